@@ -1,0 +1,20 @@
+# Notes
+
+## Open questions about the spec
+
+- **What is a confirmed night?** We take it to be what the lodge has promised: a date at that lodge. So a change is safe if the party still sleeps there on that date, even if another of the trip's days now falls on it.
+- **What if the master changes a day that a party has tailored?** We call it a conflict, even if one changed the title and the other the lodge, since a guest's own activity may not suit another lodge. A change to a day that the party has dropped is no conflict, and the day stays out.
+- **Where does a new master day go, if the party has custom days in the same gap?** After them, so that an extra night stays beside the day that it follows.
+- **May a departure that's held up by one change take a later one?** Not by itself. It takes all that's pending at once, or nothing. A planner can decline the earlier change for that party, and the later one is then tried.
+- **When does a departure stop being a future one?** At midnight in Tanzania (UTC+3), as its first day begins.
+- **May agents change anything?** No. The spec only has them see.
+
+## Rules that must always hold
+
+1. Every night of my trip has exactly one lodging.
+2. Each transfer takes me from last night's lodge to tonight's, by a known road, and there's one whenever the two differ.
+3. A night that's confirmed keeps its date and its lodge until a planner releases it.
+4. A change to the master never alters or removes my custom days, though their dates may shift.
+5. My departure takes a master change completely, or stays as it was and says why.
+6. Once my trip has begun, the master doesn't change it.
+7. An agent sees only their own parties, and changes nothing.
