@@ -1,0 +1,67 @@
+// Who is calling, and which rows they may reach. A statement takes each table from one of these
+// functions, so a handler can't reach more than its caller may.
+
+import json { Json }
+import keys
+import sql { Everyone, Row, Rows, Writable }
+import server/auth
+import server/http { Staff }
+import server/row_ids
+import server/tables
+import server/verbs
+
+// ## Callers
+
+// In order of rank, since the library knows a role by its number. Planners and the admin are staff.
+pub type Role = agent | planner | admin
+pub Role is Json
+pub Role is Row
+
+const admin_rank = 2
+claim admin_rank == Int(Role.admin)
+
+pub type Admin = verbs.HasRole<Text, admin_rank>
+
+// The first migration adds this account.
+const admin_id: Str = "1"
+
+data TokenOwner is Row { id: Int, role: Role }
+
+// The admin's token is a setting. Every other is stored, as its hash.
+pub fn sign_in(request: http.SignInRequest, admin_token: keys.Key) -> auth.SignIn<Text> {
+  proof = auth.verify_key("ADMIN_TOKEN", request.bearer(), admin_token) catch e {
+    return auth.key_unavailable(e)
+  }
+
+  if proof is not none {
+    return auth.by_proof_lookup(proof, _ => :found(copy admin_id, admin_rank))
+  }
+
+  auth.by_hash(request.bearer(), hash => {
+    owner = Accounts.whole().find_by_token<TokenOwner>("token_hash", hash) else return :unknown
+    :found("{owner.id}", Int(owner.role))
+  })
+}
+
+// ## Accounts
+
+pub type Accounts {}
+Accounts is tables.Shared { name = "account" }
+
+// The admin's own is left out, so that no stored token can outlast a change of ADMIN_TOKEN.
+pub fn accounts_to_manage(_: Admin) -> Writable<Accounts, Everyone> {
+  Accounts.rows().where("role <> 'admin'")
+}
+
+// ## Lodges
+
+pub type Lodges {}
+Lodges is tables.Shared { name = "lodge" }
+
+pub Lodges is row_ids.Table {
+  Key = Int
+  fn column() -> row_ids.Column { Lodges.whole().ids_in("id") }
+}
+
+pub fn lodges() -> Rows<Lodges> { Lodges.rows().read_only() }
+pub fn lodges_to_change(_: Staff<Text>) -> Writable<Lodges, Everyone> { Lodges.rows() }
