@@ -6,7 +6,6 @@ import keys
 import sql { Everyone, Row, Rows, Writable }
 import server/auth
 import server/http { Staff }
-import server/row_ids
 import server/tables
 import server/verbs
 
@@ -53,15 +52,16 @@ pub fn accounts_to_manage(_: Admin) -> Writable<Accounts, Everyone> {
   Accounts.rows().where("role <> 'admin'")
 }
 
-// ## Lodges
+// ## Lodges and roads
 
 pub type Lodges {}
 Lodges is tables.Shared { name = "lodge" }
 
-pub Lodges is row_ids.Table {
-  Key = Int
-  fn column() -> row_ids.Column { Lodges.whole().ids_in("id") }
-}
-
 pub fn lodges() -> Rows<Lodges> { Lodges.rows().read_only() }
 pub fn lodges_to_change(_: Staff<Text>) -> Writable<Lodges, Everyone> { Lodges.rows() }
+
+pub type RoadRows {}
+RoadRows is tables.Shared { name = "road" }
+
+pub fn roads() -> Rows<RoadRows> { RoadRows.rows().read_only() }
+pub fn roads_to_change(_: Staff<Text>) -> Writable<RoadRows, Everyone> { RoadRows.rows() }

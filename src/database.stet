@@ -25,5 +25,17 @@ pub Migrations is db.Schema {
       "create_lodge",
       "create table lodge (id bigserial primary key, name text not null unique)",
     ),
+    db.step(
+      "create_road",
+      """
+        create table road (
+          from_lodge_id bigint not null references lodge,
+          to_lodge_id bigint not null references lodge,
+          km integer not null,
+          minutes integer not null,
+          primary key (from_lodge_id, to_lodge_id),
+          check (from_lodge_id < to_lodge_id))
+        """,
+    ),
   ]
 }

@@ -4,17 +4,21 @@ import json { Json }
 import sql { Row }
 import server/db { Page, Tx }
 import server/http { Created, Staff }
-import server/row_ids { Id }
+import server/row_ids
 import server/verbs { Verbs }
-import ./access { Lodges }
+import ./access
 import ./fields { Name, Paging }
+import ./itinerary { LodgeId }
 
 pub fn add_routes(edit router: http.Router<Text>) {
   router.read("GET /lodges", list_lodges)
   router.change("POST /lodges", add_lodge)
 }
 
-pub data Lodge is Json, Row { id: Id<Lodges>, name: Text }
+pub data Lodge is Json, Row { id: LodgeId, name: Text }
+
+// A lodge is never deleted, so a repeated request may always be shown its name.
+pub Lodge is row_ids.Searchable { skip name }
 
 fn list_lodges(_: Staff<Text>, paging: Paging) -> Page<Lodge> {
   db.page<Lodge>(access.lodges(), "id", paging.page())
@@ -29,4 +33,16 @@ fn add_lodge(planner: Staff<Text>, edit tx: Tx, new: NewLodge) -> Created<Lodge>
     """)
 
   Created(added else fail error.conflict("Another lodge has that name.", code: "name_taken"))
+}
+
+pub fn with_ids(edit tx: Tx, ids: [LodgeId]) -> Map<LodgeId, Lodge> {
+  found = tx.all<Lodge>("select * from {access.lodges()} where id = any({ids})")
+  Map.of(found, lodge => (lodge.id, copy lodge))
+}
+
+pub fn check_known(edit tx: Tx, ids: [LodgeId]) {
+  known = with_ids(edit tx, ids)
+  if ids.first_where(id => not known.has(id)) is some(id) {
+    fail error.bad_request("There's no lodge {Int(id)}.", code: "unknown_lodge")
+  }
 }

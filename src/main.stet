@@ -12,10 +12,12 @@ import ./access { Role }
 import ./accounts
 import ./database
 import ./lodges
+import ./roads
 
 fn add_routes(edit router: http.Router<Text>) {
   accounts.add_routes(edit router)
   lodges.add_routes(edit router)
+  roads.add_routes(edit router)
   router.health("/healthz", () => true)
 }
 

@@ -3,7 +3,7 @@
 import json
 import keys { FakeKeys }
 import server/db { Schema }
-import server/scenarios { TestClient, as_user }
+import server/scenarios { Reply, TestClient, as_user }
 import server/test_db
 import ./database
 import ./main
@@ -31,4 +31,16 @@ pub fn add_account(name: Str, role: Str) -> Account {
     .int_at("id")
   token = admin().post("/accounts/{id}/token", "").text_at("token")
   Account { id, client: with_token(name, token) }
+}
+
+// In a new database, lodges get the ids 1, 2 and so on.
+pub fn add_lodges(planner: TestClient, names: [Str]) {
+  for name in names {
+    expect planner.post("/lodges", json.object().put("name", name).finish()).status() == 201
+  }
+}
+
+pub fn put_road(planner: TestClient, from: Int, to: Int, km: Int) -> Reply {
+  road = json.object().put("from_lodge_id", from).put("to_lodge_id", to).put("km", km)
+  planner.put("/roads", road.put("minutes", km * 2).finish())
 }

@@ -1,0 +1,43 @@
+// The roads between lodges. A road can be corrected but never removed, since saved trips use it.
+import error
+import json { Json }
+import sql { Row }
+import server/db { Page, Tx }
+import server/http { Staff }
+import server/verbs { Verbs }
+import ./access
+import ./fields { Paging }
+import ./itinerary { LodgeId }
+import ./lodges
+
+pub fn add_routes(edit router: http.Router<Text>) {
+  router.read("GET /roads", list_roads)
+  router.change("PUT /roads", put_road)
+}
+
+type Kilometers = Int where 1 <= it <= 5000
+type Minutes = Int where 1 <= it <= 24 * 60  // A transfer happens between two nights.
+
+// It's driven both ways, and is stored with the lower id first.
+data Road is Json, Row {
+  from_lodge_id: LodgeId,
+  to_lodge_id: LodgeId,
+  km: Kilometers,
+  minutes: Minutes,
+}
+
+fn list_roads(_: Staff<Text>, paging: Paging) -> Page<Road> {
+  db.page<Road>(access.roads(), "from_lodge_id, to_lodge_id", paging.page())
+}
+
+fn put_road(planner: Staff<Text>, edit tx: Tx, road: Road) {
+  (from, to) = (Int(road.from_lodge_id), Int(road.to_lodge_id))
+  if from == to { fail error.bad_request("A road joins two different lodges.") }
+  lodges.check_known(edit tx, [road.from_lodge_id, road.to_lodge_id])
+
+  tx.execute("""
+    insert into {access.roads_to_change(planner)} (from_lodge_id, to_lodge_id, km, minutes)
+    values ({min(from, to)}, {max(from, to)}, {road.km}, {road.minutes})
+    on conflict (from_lodge_id, to_lodge_id) do update set km = excluded.km, minutes = excluded.minutes
+    """)
+}

@@ -1,0 +1,38 @@
+// The road transfers between a safari's lodges. They're never stored, but built from the days each
+// time, so that none can be left behind by a change.
+import ./conflict { Conflict, Leg }
+import ./itinerary { Day, LodgeId, max_days }
+
+pub data Drive { km: Int, minutes: Int }
+
+// A road has an entry for each direction.
+pub type Roads = Map<(LodgeId, LodgeId), Drive>
+
+pub data Transfer { from: LodgeId, to: LodgeId, drive: Drive }
+
+// Returns what keeps these days from being a safari that can be driven.
+pub fn conflicts(days: [Day], roads: Roads) -> List<Conflict> {
+  if days.is_empty() { return [:no_days] }
+  if days.size > max_days { return [:too_many_days] }
+
+  var found = List<Conflict>()
+  for at in 1..days.size {
+    (from, to) = (days[at - 1].lodge_id, days[at].lodge_id)
+    if from != to and not roads.has((from, to)) {
+      found.push_unique(:no_road(Leg { from_lodge_id: from, to_lodge_id: to }))
+    }
+  }
+
+  found
+}
+
+// Returns the transfer that brings the party to the lodge of the day at `at`, if it has to move.
+pub fn transfer_on(days: [Day], at: Size, roads: Roads) -> Transfer? {
+  require at < days.size
+
+  if at == 0 { return none }
+  (from, to) = (days[at - 1].lodge_id, days[at].lodge_id)
+  if from == to { return none }
+  drive = roads.get((from, to)) else panic("days are only saved if their roads are known")
+  Transfer { from, to, drive }
+}
