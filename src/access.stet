@@ -5,7 +5,9 @@ import json { Json }
 import keys
 import sql { Everyone, Row, Rows, Writable }
 import server/auth
+import server/db { Tx }
 import server/http { Staff }
+import server/row
 import server/tables
 import server/verbs
 
@@ -20,6 +22,23 @@ const admin_rank = 2
 claim admin_rank == Int(Role.admin)
 
 pub type Admin = verbs.HasRole<Text, admin_rank>
+
+// A planner who has the outfitter's lock until their transaction ends. Lodges, roads, masters and
+// departures can only be written with one of these, so those writes take turns across all copies
+// of the server, and what one has read is still true when it commits.
+pub check Planner {}
+
+type Outfitter {}
+Outfitter is tables.Shared { name = "outfitter" }
+
+pub Planner is verbs.Caller<Text> {
+  checks = ["staff"]
+
+  fn admit(take _by: Staff<Text>, _given: (), edit tx: Tx) -> Planner {
+    _ = row.required(tx.one<Int>("select id from {Outfitter.rows()} for update"))
+    Planner {}
+  }
+}
 
 // The first migration adds this account.
 const admin_id: Str = "1"
@@ -58,10 +77,24 @@ pub type Lodges {}
 Lodges is tables.Shared { name = "lodge" }
 
 pub fn lodges() -> Rows<Lodges> { Lodges.rows().read_only() }
-pub fn lodges_to_change(_: Staff<Text>) -> Writable<Lodges, Everyone> { Lodges.rows() }
+pub fn lodges_to_change(_: Planner) -> Writable<Lodges, Everyone> { Lodges.rows() }
 
 pub type RoadRows {}
 RoadRows is tables.Shared { name = "road" }
 
 pub fn roads() -> Rows<RoadRows> { RoadRows.rows().read_only() }
-pub fn roads_to_change(_: Staff<Text>) -> Writable<RoadRows, Everyone> { RoadRows.rows() }
+pub fn roads_to_change(_: Planner) -> Writable<RoadRows, Everyone> { RoadRows.rows() }
+
+// ## Masters
+
+pub type Masters {}
+Masters is tables.Shared { name = "master" }
+
+pub fn masters() -> Rows<Masters> { Masters.rows().read_only() }
+pub fn masters_to_change(_: Planner) -> Writable<Masters, Everyone> { Masters.rows() }
+
+pub type MasterDays {}
+MasterDays is tables.Shared { name = "master_day" }
+
+pub fn master_days() -> Rows<MasterDays> { MasterDays.rows().read_only() }
+pub fn master_days_to_change(_: Planner) -> Writable<MasterDays, Everyone> { MasterDays.rows() }

@@ -37,5 +37,22 @@ pub Migrations is db.Schema {
           check (from_lodge_id < to_lodge_id))
         """,
     ),
+    db.step(
+      "create_master",
+      """
+        create table outfitter (id integer primary key check (id = 1));
+        insert into outfitter values (1);
+        create sequence day_id;
+        create table master (id bigserial primary key, name text not null, version bigint not null);
+        create table master_day (
+          master_id bigint not null references master,
+          version bigint not null,
+          position integer not null,
+          id bigint not null,
+          title text not null,
+          lodge_id bigint not null references lodge,
+          primary key (master_id, version, position))
+        """,
+    ),
   ]
 }

@@ -6,7 +6,7 @@ import server/db { Page, Tx }
 import server/http { Created, Staff }
 import server/row_ids
 import server/verbs { Verbs }
-import ./access
+import ./access { Planner }
 import ./fields { Name, Paging }
 import ./itinerary { LodgeId }
 
@@ -26,7 +26,7 @@ fn list_lodges(_: Staff<Text>, paging: Paging) -> Page<Lodge> {
 
 data NewLodge is Json { name: Name }
 
-fn add_lodge(planner: Staff<Text>, edit tx: Tx, new: NewLodge) -> Created<Lodge> {
+fn add_lodge(planner: Planner, edit tx: Tx, new: NewLodge) -> Created<Lodge> {
   added = tx.execute_one<Lodge>("""
     insert into {access.lodges_to_change(planner)} (name) values ({new.name})
     on conflict (name) do nothing returning *

@@ -12,12 +12,15 @@ import ./access { Role }
 import ./accounts
 import ./database
 import ./lodges
+import ./masters
+import ./refusals
 import ./roads
 
 fn add_routes(edit router: http.Router<Text>) {
   accounts.add_routes(edit router)
   lodges.add_routes(edit router)
   roads.add_routes(edit router)
+  masters.add_routes(edit router)
   router.health("/healthz", () => true)
 }
 
@@ -31,14 +34,14 @@ pub fn main() {
     fail config.invalid("ADMIN_TOKEN", "it's under 16 bytes, so it could be guessed")
   }
 
-  http_config = http.Config { max_body: 65_536, staff_role: Int(Role.planner) }
+  http_config = http.Config { max_body: 1 << 20, staff_role: Int(Role.planner) }
 
   // Check the settings first, since a migration can't be undone.
   http_config.validate(host)
 
-  // Transactions behave as if they ran one at a time, across all copies of the server. So what a
-  // handler has checked is still true when it commits.
-  var opened = db.open_from_settings(db.all_serializable())
+  // Planners' writes take turns by a lock (see `access.Planner`). At the serializable level, a long
+  // push could be made to start again by every small write that overtook it.
+  var opened = db.open_from_settings(db.all_read_committed())
   opened.migrate<database.Migrations>()
 
   // Up to four cores serve requests. They share what's created above, and the database's
@@ -51,7 +54,7 @@ pub fn main() {
         port,
         http_config,
         request => access.sign_in(request, admin_token),
-        http.json_errors,
+        refusals.respond,
         add_routes,
       )
     }

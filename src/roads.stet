@@ -5,10 +5,11 @@ import sql { Row }
 import server/db { Page, Tx }
 import server/http { Staff }
 import server/verbs { Verbs }
-import ./access
+import ./access { Planner }
 import ./fields { Paging }
-import ./itinerary { LodgeId }
+import ./itinerary { Day, LodgeId }
 import ./lodges
+import ./route { Drive, Roads }
 
 pub fn add_routes(edit router: http.Router<Text>) {
   router.read("GET /roads", list_roads)
@@ -30,7 +31,7 @@ fn list_roads(_: Staff<Text>, paging: Paging) -> Page<Road> {
   db.page<Road>(access.roads(), "from_lodge_id, to_lodge_id", paging.page())
 }
 
-fn put_road(planner: Staff<Text>, edit tx: Tx, road: Road) {
+fn put_road(planner: Planner, edit tx: Tx, road: Road) {
   (from, to) = (Int(road.from_lodge_id), Int(road.to_lodge_id))
   if from == to { fail error.bad_request("A road joins two different lodges.") }
   lodges.check_known(edit tx, [road.from_lodge_id, road.to_lodge_id])
@@ -40,4 +41,19 @@ fn put_road(planner: Staff<Text>, edit tx: Tx, road: Road) {
     values ({min(from, to)}, {max(from, to)}, {road.km}, {road.minutes})
     on conflict (from_lodge_id, to_lodge_id) do update set km = excluded.km, minutes = excluded.minutes
     """)
+}
+
+// Returns the roads that join any two of these days' lodges.
+pub fn among(edit tx: Tx, days: [Day]) -> Roads {
+  ids = Set.of(days.map(day => day.lodge_id)).keys()
+  var found = Roads()
+  for road in tx.all<Road>("""
+    select * from {access.roads()} where from_lodge_id = any({ids}) and to_lodge_id = any({ids})
+    """) {
+    drive = Drive { km: road.km, minutes: road.minutes }
+    found[(road.from_lodge_id, road.to_lodge_id)] = drive
+    found[(road.to_lodge_id, road.from_lodge_id)] = drive
+  }
+
+  found
 }

@@ -6,6 +6,7 @@ import server/db { Schema }
 import server/scenarios { Reply, TestClient, as_user }
 import server/test_db
 import ./database
+import ./itinerary { DayId, Edit, InsertDay, LodgeId, RemoveDay, ReplaceLodge, Retitle }
 import ./main
 
 const admin_token: Str = "the admin's token for tests"
@@ -43,4 +44,55 @@ pub fn add_lodges(planner: TestClient, names: [Str]) {
 pub fn put_road(planner: TestClient, from: Int, to: Int, km: Int) -> Reply {
   road = json.object().put("from_lodge_id", from).put("to_lodge_id", to).put("km", km)
   planner.put("/roads", road.put("minutes", km * 2).finish())
+}
+
+// Adds a planner, five lodges, and master 1, whose days 1, 2 and 3 are at lodges 1, 2 and 3. Roads
+// join every two lodges but Zanzibar, and their km are 10 times the sum of the lodges' ids.
+pub fn set_up_master() -> TestClient {
+  pat = add_account("pat", "planner").client
+  add_lodges(pat, ["Arusha", "Tarangire", "Serengeti", "Manyara", "Zanzibar"])
+  for to in 2..=4 {
+    for from in 1..to {
+      expect put_road(pat, from, to, 10 * (from + to)).status() == 204
+    }
+  }
+
+  days = `[{"title":"Arrive","lodge_id":1},{"title":"Elephants","lodge_id":2},`
+    + `{"title":"Migration","lodge_id":3}]`
+  expect pat.post("/masters", `{"name":"Northern Circuit","days":` + days + "}").status() == 201
+  pat
+}
+
+pub fn insert_day(before: Int?, lodge_id: Int, title: Str = "Walk") -> Edit {
+  :insert_day(InsertDay { before: before.map(id => DayId(id)), title, lodge_id: LodgeId(lodge_id) })
+}
+
+pub fn replace_lodge(day_id: Int, lodge_id: Int) -> Edit {
+  :replace_lodge(ReplaceLodge { day_id: DayId(day_id), lodge_id: LodgeId(lodge_id) })
+}
+
+pub fn retitle(day_id: Int, title: Str) -> Edit {
+  :retitle(Retitle { day_id: DayId(day_id), title })
+}
+
+pub fn remove_day(day_id: Int) -> Edit { :remove_day(RemoveDay { day_id: DayId(day_id) }) }
+
+pub fn change_master(planner: TestClient, edits: [Edit]) -> Reply {
+  planner.post("/masters/1/changes", json.object().put("edits", edits).finish())
+}
+
+// Returns the lodge of each night of a master or a departure, having checked its transfers.
+pub fn nights(shown: Reply) -> List<Int> {
+  lodges = List.filled_by(shown.int_at("days.size"), at => shown.int_at("days.{at}.lodge.id"))
+  for at, lodge in lodges {
+    if at == 0 or lodges[at - 1] == lodge {
+      expect shown.json_at("days.{at}.transfer") == "null"
+    } else {
+      expect shown.int_at("days.{at}.transfer.from.id") == lodges[at - 1]
+      expect shown.int_at("days.{at}.transfer.to.id") == lodge
+      expect shown.int_at("days.{at}.transfer.km") == 10 * (lodges[at - 1] + lodge)
+    }
+  }
+
+  lodges
 }

@@ -1,0 +1,95 @@
+// The routes for master safaris, which are the templates that departures are copied from.
+import error
+import json { Json }
+import server/db { Page, Tx }
+import server/http { Created, Staff }
+import server/row
+import server/row_ids
+import server/verbs { Verbs }
+import ./access { Planner }
+import ./atlas { TransferView }
+import ./edits { Edits }
+import ./fields { Name, Paging }
+import ./itinerary { Day, DayId, LodgeId, Title }
+import ./lodges { Lodge }
+import ./versions { Master }
+
+pub fn add_routes(edit router: http.Router<Text>) {
+  router.read("GET /masters", list_masters)
+  router.query("GET /masters/:id", show_master)
+  router.change("POST /masters", add_master)
+  router.change("POST /masters/:id/changes", change_master)
+}
+
+fn list_masters(_: Staff<Text>, paging: Paging) -> Page<Master> {
+  db.page<Master>(access.masters(), "id", paging.page())
+}
+
+data MasterView is Json { id: Int, name: Text, version: Int, days: List<DayView> }
+data DayView { id: DayId, title: Text, transfer: TransferView?, lodge: Lodge }
+DayView is Json { writes_null = true }
+
+// A version is never deleted, so a repeated request may always be shown it.
+MasterView is row_ids.Searchable {
+  skip name
+  skip days
+}
+
+fn view(edit tx: Tx, master: Master, days: [Day]) -> MasterView {
+  places = atlas.load(edit tx, days)
+  MasterView {
+    id: master.id,
+    name: master.name,
+    version: master.version,
+    days: List.filled_by(days.size, at => DayView {
+      id: days[at].id,
+      title: days[at].title,
+      transfer: places.transfer_on(days, at),
+      lodge: places.lodge(days[at].lodge_id),
+    }),
+  }
+}
+
+data WantedVersion is http.Query { version: Int? = none }
+
+fn show_master(_: Staff<Text>, edit tx: Tx, id: Int, wanted: WantedVersion) -> MasterView {
+  master = error.found(tx.find<Master>(access.masters(), id))
+  version = wanted.version else master.version
+  if not (1 <= version <= master.version) { fail error.not_found() }
+  view(edit tx, Master { ..master, version }, versions.days(edit tx, id, version))
+}
+
+data NewDay { title: Title, lodge_id: LodgeId }
+data NewMaster is Json { name: Name, days: List<NewDay> }
+
+fn add_master(planner: Planner, edit tx: Tx, new: NewMaster) -> Created<MasterView> {
+  lodges.check_known(edit tx, new.days.map(day => day.lodge_id))
+  master = row.required(tx.execute_one<Master>("""
+    insert into {access.masters_to_change(planner)} (name, version) values ({new.name}, 1)
+    returning *
+    """))
+
+  ids = edits.new_day_ids(edit tx, new.days.size)
+  days = List.filled_by(new.days.size, at => {
+    Day { id: ids[at], title: new.days[at].title, lodge_id: new.days[at].lodge_id }
+  })
+
+  versions.add(planner, edit tx, master, days)
+  Created(view(edit tx, master, days))
+}
+
+data Changed is Json { master: MasterView }
+
+fn change_master(planner: Planner, edit tx: Tx, id: Int, change: Edits) -> Created<Changed> {
+  before = error.found(tx.find<Master>(access.masters(), id))
+  old_days = versions.days(edit tx, id, before.version)
+  days = change.applied_to(edit tx, old_days)
+  if days == old_days {
+    fail error.conflict("These edits change nothing.", code: "no_change")
+  }
+
+  master = Master { ..copy before, version: before.version + 1 }
+  tx.save(access.masters_to_change(planner), before, master)
+  versions.add(planner, edit tx, master, days)
+  Created(Changed { master: view(edit tx, master, days) })
+}
