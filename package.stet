@@ -7,4 +7,6 @@ limits src/main.stet
 
   // One file says which rows a statement can reach. Plain SQL can reach any (stet doc POSTGRES).
   only src/access may use server/tables
+  only src/stored may use src/access.departure_days, src/access.departure_days_to_change
+  only src/stored may use src/access.departures_to_change
   nobody may use db.unchecked

@@ -6,8 +6,9 @@ import keys
 import sql { Everyone, Row, Rows, Writable }
 import server/auth
 import server/db { Tx }
-import server/http { Staff }
+import server/http { MaybeStaff, Staff }
 import server/row
+import server/row_ids
 import server/tables
 import server/verbs
 
@@ -71,6 +72,10 @@ pub fn accounts_to_manage(_: Admin) -> Writable<Accounts, Everyone> {
   Accounts.rows().where("role <> 'admin'")
 }
 
+pub fn accounts(_: Staff<Text>) -> Rows<Accounts> { Accounts.rows().read_only() }
+
+pub fn agents(_: Planner) -> Rows<Accounts> { Accounts.rows().where("role = 'agent'").read_only() }
+
 // ## Lodges and roads
 
 pub type Lodges {}
@@ -98,3 +103,38 @@ MasterDays is tables.Shared { name = "master_day" }
 
 pub fn master_days() -> Rows<MasterDays> { MasterDays.rows().read_only() }
 pub fn master_days_to_change(_: Planner) -> Writable<MasterDays, Everyone> { MasterDays.rows() }
+
+// ## Departures
+
+pub type Departures {}
+
+Departures is tables.Shared {
+  name = "departure"
+  fixed = ["master_id"]
+}
+
+pub Departures is row_ids.Table {
+  Key = Int
+  fn column() -> row_ids.Column { Departures.whole().ids_in("id") }
+}
+
+// Staff see every party, and an agent only their own.
+pub fn visible_departures(user: MaybeStaff<Text>) -> Rows<Departures> {
+  if user.staff is not none { return Departures.rows().read_only() }
+  agent_id = user.caller.id.to_int() else panic("sign_in only gives the ids of accounts")
+  Departures.rows().where("agent_id = {agent_id}").read_only()
+}
+
+pub fn departures_to_change(_: Planner) -> Writable<Departures, Everyone> { Departures.rows() }
+
+// These have every party's rows, so package.stet lets only stored.stet use them. That finds the
+// departure among the caller's first.
+
+pub type DepartureDays {}
+DepartureDays is tables.Shared { name = "departure_day" }
+
+pub fn departure_days() -> Rows<DepartureDays> { DepartureDays.rows().read_only() }
+
+pub fn departure_days_to_change(_: Planner) -> Writable<DepartureDays, Everyone> {
+  DepartureDays.rows()
+}

@@ -3,18 +3,26 @@ import error
 import json { Json }
 import sql { Row }
 import server/auth
-import server/db { Tx }
-import server/http { Created }
+import server/db { Page, Tx }
+import server/http { Created, Staff }
 import server/row
 import server/verbs { Verbs }
-import ./access { Admin, Role }
-import ./fields { Name }
+import ./access { Admin, Planner, Role }
+import ./fields { Name, Paging }
 
 pub fn add_routes(edit router: http.Router<Text>) {
+  router.read("GET /accounts", list_accounts)
   router.change("POST /accounts", add_account)
 
   // A token is never stored, so a retry can't be sent the same one. It gets a new one.
   router.change("POST /accounts/:id/token", replace_token, key: :ignored)
+}
+
+data Account is Json, Row { id: Int, name: Text, role: Role }
+
+// Planners need this to find a party's agent.
+fn list_accounts(staff: Staff<Text>, paging: Paging) -> Page<Account> {
+  db.page<Account>(access.accounts(staff), "id", paging.page())
 }
 
 data NewAccount is Json { name: Name, role: Role }
@@ -36,4 +44,10 @@ fn replace_token(admin: Admin, edit tx: Tx, id: Int) -> http.Response {
     "update {access.accounts_to_manage(admin)} set token_hash = {token.hash} where id = {id}"
   )
   http.json_with_token(201, "token", token)
+}
+
+pub fn check_agent(planner: Planner, edit tx: Tx, id: Int) {
+  if tx.find<Account>(access.agents(planner), id) is none {
+    fail error.bad_request("There's no such agent.", code: "unknown_agent")
+  }
 }

@@ -2,7 +2,7 @@
 import json { Json }
 import ./itinerary { LodgeId }
 
-pub type Conflict = no_days | too_many_days | no_road(Leg)
+pub type Conflict = no_days | too_many_days | no_road(Leg) | in_the_past
 
 pub Conflict is Json { tag = :member("reason") }
 

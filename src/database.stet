@@ -1,5 +1,6 @@
 // The tables, and the rules that the database itself enforces.
 import server/db
+import server/db_rules
 import server/idempotency_sql
 
 pub type Migrations {}
@@ -52,6 +53,38 @@ pub Migrations is db.Schema {
           title text not null,
           lodge_id bigint not null references lodge,
           primary key (master_id, version, position))
+        """,
+    ),
+    db.step(
+      "create_departure",
+      """
+        create table departure (
+          id bigserial primary key,
+          master_id bigint not null references master,
+          version bigint not null,
+          agent_id bigint not null references account,
+          party text not null,
+          starts_on date not null);
+        create index on departure (starts_on, id);
+        create index on departure (agent_id, starts_on, id);
+        create index on departure (master_id, starts_on, id);
+        create table departure_day (
+          departure_id bigint not null references departure on delete cascade,
+          date date not null,
+          id bigint not null,
+          title text not null,
+          lodge_id bigint not null references lodge,
+          primary key (departure_id, date))
+        """,
+    ),
+
+    // The primary key rules out two lodgings for a night, and this rules out a night with none.
+    db_rules.always(
+      "every_night_has_a_lodging",
+      "departure",
+      """
+        (select min(date) = departure.starts_on and max(date) - min(date) + 1 = count(*)
+         from departure_day where departure_id = departure.id)
         """,
     ),
   ]

@@ -11,6 +11,7 @@ import server/http
 import ./access { Role }
 import ./accounts
 import ./database
+import ./departures
 import ./lodges
 import ./masters
 import ./refusals
@@ -21,6 +22,7 @@ fn add_routes(edit router: http.Router<Text>) {
   lodges.add_routes(edit router)
   roads.add_routes(edit router)
   masters.add_routes(edit router)
+  departures.add_routes(edit router)
   router.health("/healthz", () => true)
 }
 

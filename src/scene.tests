@@ -96,3 +96,15 @@ pub fn nights(shown: Reply) -> List<Int> {
 
   lodges
 }
+
+pub fn add_departure(planner: TestClient, agent_id: Int, starts_on: Str = "2027-07-01") -> Reply {
+  new = json.object().put("master_id", 1).put("agent_id", agent_id).put("party", "The Okafors")
+  planner.post("/departures", new.put("starts_on", starts_on).finish())
+}
+
+// Returns the planner of `set_up_master`, and the agent of departure 1, which starts on 2027-07-01.
+pub fn set_up_departure() -> (TestClient, TestClient) {
+  (pat, ann) = (set_up_master(), add_account("ann", "agent"))
+  expect add_departure(pat, ann.id).status() == 201
+  (pat, ann.client)
+}

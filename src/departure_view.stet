@@ -1,0 +1,51 @@
+// A departure's complete itinerary, as planners and its agent see it.
+import json { Json }
+import time { Date }
+import server/db { Tx }
+import server/row_ids { Id }
+import ./access { Departures }
+import ./atlas { TransferView }
+import ./itinerary { DayId }
+import ./lodges { Lodge }
+import ./stored { Departure }
+
+pub data DepartureView {
+  id: Id<Departures>,
+  party: Text,
+  agent_id: Int,
+  master_id: Int,
+  version: Int,
+  starts_on: Date,
+  ends_on: Date,
+  days: List<DayView>,
+}
+
+pub DepartureView is Json { writes_null = true }
+
+// The days are part of the departure, and go when it does.
+pub DepartureView is row_ids.Searchable { skip days }
+
+pub data DayView { id: DayId, date: Date, title: Text, transfer: TransferView?, lodge: Lodge }
+pub DayView is Json { writes_null = true }
+
+pub fn of(edit tx: Tx, departure: Departure) -> DepartureView {
+  shown = departure.trip
+  places = atlas.load(edit tx, shown.days)
+
+  DepartureView {
+    id: Id<Departures>(departure.id),
+    party: departure.party,
+    agent_id: departure.agent_id,
+    master_id: departure.master_id,
+    version: shown.version,
+    starts_on: shown.starts_on,
+    ends_on: shown.date_of(shown.days.size),
+    days: List.filled_by(shown.days.size, at => DayView {
+      id: shown.days[at].id,
+      date: shown.date_of(at),
+      title: shown.days[at].title,
+      transfer: places.transfer_on(shown.days, at),
+      lodge: places.lodge(shown.days[at].lodge_id),
+    }),
+  }
+}

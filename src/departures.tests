@@ -1,0 +1,67 @@
+import keys { KeyChecks }
+import server/db
+import server/scenarios
+import server/test_db
+import ./scene { add_account, nights, set_up_departure, with_server }
+
+with scenarios, Keys, KeyChecks = scene.test_keys()
+
+test "a departure is a dated copy of the master" {
+  with_server(() => {
+    (_, ann) = set_up_departure()
+    shown = ann.get("/departures/1")
+    expect nights(shown) == [1, 2, 3]
+    expect shown.text_at("days.1.date") == "2027-07-02" and shown.text_at("ends_on") == "2027-07-04"
+    expect shown.text_at("days.1.title") == "Elephants"
+    expect shown.json_at("days.1.transfer")
+      == `{"from":{"id":1,"name":"Arusha"},"to":{"id":2,"name":"Tarangire"},"km":30,"minutes":60}`
+  })
+}
+
+test "a departure needs an agent, and a start that hasn't passed" {
+  with_server(() => {
+    (pat, ann) = (scene.set_up_master(), add_account("ann", "agent"))
+    expect pat.get("/accounts").json_at("items.2") == `{"id":3,"name":"ann","role":"agent"}`
+    expect scene.add_departure(pat, 2).text_at("code") == "unknown_agent"
+    expect scene.add_departure(pat, ann.id, "2027-02-28").json_at("conflicts")
+      == `[{"reason":"in_the_past"}]`
+    expect scene.add_departure(pat, ann.id, "9999-12-31").status() == 400
+    expect scene.add_departure(pat, ann.id, "2027-03-01").status() == 201
+    expect scene.add_departure(pat, ann.id, "9998-12-31").text_at("ends_on") == "9999-01-03"
+  })
+}
+
+test "an agent sees only their own parties" {
+  with_server(() => {
+    (pat, ann) = set_up_departure()
+    bo = add_account("bo", "agent")
+    expect scene.add_departure(pat, bo.id).status() == 201
+    expect pat.get("/departures").int_at("items.size") == 2
+    expect pat.get("/departures?master_id=2").int_at("items.size") == 0
+
+    listed = ann.get("/departures")
+    expect listed.int_at("items.size") == 1 and listed.int_at("items.0.id") == 1
+    expect ann.get("/departures/2").status() == 404
+    expect scene.add_departure(ann, bo.id).status() == 403
+  })
+}
+
+// Sends a statement as another program might, and says whether the database refused it.
+fn is_refused(statement: Sql) -> Bool {
+  with db.Pool = db.new_pool(), db.Db = test_db.of_scene() {
+    db.transaction(tx => tx.execute(db.unchecked(statement))) catch _ { return true }
+  }
+
+  false
+}
+
+test "the database itself keeps exactly one lodging for each night" {
+  with_server(() => {
+    _ = set_up_departure()
+    expect is_refused("delete from departure_day where date = '2027-07-02'")
+    expect is_refused("delete from departure_day")
+    expect is_refused("update departure set starts_on = '2027-06-30'")
+    expect is_refused("insert into departure_day values (1, '2027-07-02', 9, 'Twice', 4)")
+    expect not is_refused("insert into departure_day values (1, '2027-07-04', 9, 'More', 4)")
+  })
+}

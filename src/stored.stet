@@ -1,0 +1,63 @@
+// Loads and saves departures.
+import error
+import sql { Row, Rows }
+import time { Date }
+import server/db { Tx }
+import server/row
+import ./access { Departures, Planner }
+import ./itinerary { Day }
+import ./trip { StartDate, Trip }
+
+pub data Departure { id: Int, master_id: Int, agent_id: Int, party: Text, trip: Trip }
+
+data DepartureRow is Row {
+  id: Int,
+  master_id: Int,
+  version: Int,
+  agent_id: Int,
+  party: Text,
+  starts_on: StartDate,
+}
+
+data DayRow is Row { departure_id: Int, date: Date, day: Day }
+
+// Fails with 404 unless the departure is one of `allowed`.
+pub fn load(edit tx: Tx, allowed: Rows<Departures>, id: Int) -> Departure {
+  found = error.found(tx.find<DepartureRow>(allowed, id))
+  days = tx.all<Day>(
+    "select id, title, lodge_id from {access.departure_days()} where departure_id = {id} order by date"
+  )
+
+  Departure {
+    id,
+    master_id: found.master_id,
+    agent_id: found.agent_id,
+    party: found.party,
+    trip: Trip.restore(found.starts_on, found.version, days),
+  }
+}
+
+pub fn add(
+  planner: Planner,
+  edit tx: Tx,
+  master_id: Int,
+  agent_id: Int,
+  party: Str,
+  take new: Trip,
+) -> Departure {
+  id = row.required(tx.execute_one<Int>("""
+    insert into {access.departures_to_change(planner)} (master_id, version, agent_id, party, starts_on)
+    values ({master_id}, {new.version}, {agent_id}, {party}, {new.starts_on})
+    returning id
+    """))
+
+  added = Departure { id, master_id, agent_id, party, trip: new }
+  _ = tx.insert_all(access.departure_days_to_change(planner), added.day_rows())
+  added
+}
+
+fn Departure.day_rows(self) -> List<DayRow> {
+  List.filled_by(@trip.days.size, at => {
+    DayRow { departure_id: @id, date: @trip.date_of(at), day: @trip.days[at] }
+  })
+}
