@@ -9,9 +9,12 @@ import server/verbs { Verbs }
 import ./access { Planner }
 import ./accounts
 import ./departure_view { DepartureView }
+import ./edits { Edits }
 import ./fields { Name, Paging }
+import ./itinerary { Day }
 import ./refusals
-import ./stored
+import ./roads
+import ./stored { Departure }
 import ./trip { StartDate, Trip }
 import ./versions { Master }
 
@@ -19,6 +22,9 @@ pub fn add_routes(edit router: http.Router<Text>) {
   router.read("GET /departures", list_departures)
   router.query("GET /departures/:id", show_departure)
   router.change("POST /departures", add_departure)
+  router.change("PATCH /departures/:id", amend_departure)
+  router.change("POST /departures/:id/edits", tailor_days)
+  router.change("DELETE /departures/:id", cancel_departure)
 }
 
 fn today() -> Date { trip.date_in_tanzania(Clock.now()) }
@@ -59,4 +65,55 @@ fn add_departure(planner: Planner, edit tx: Tx, new: NewDeparture) -> Created<De
 
   added = stored.add(planner, edit tx, master.id, new.agent_id, new.party, copied)
   Created(departure_view.of(edit tx, added))
+}
+
+// Every change that a planner makes to a departure goes through here.
+fn update(
+  planner: Planner,
+  edit tx: Tx,
+  id: Int,
+  change: fn(edit Tx, edit Departure) fails error.Error,
+) -> DepartureView {
+  before = stored.load_to_change(planner, edit tx, id)
+  var after = copy before
+  change(edit tx, edit after)
+  stored.save(planner, edit tx, before, after)
+  departure_view.of(edit tx, after)
+}
+
+fn tailor(edit tx: Tx, edit tailored: Trip, starts_on: StartDate, take days: List<Day>) {
+  known = roads.among(edit tx, days)
+  tailored.tailor(starts_on, days, known, today()) catch refused {
+    fail refusals.for_conflicts(refused.conflicts)
+  }
+}
+
+data Amendment { party: Name? = none, agent_id: Int? = none, starts_on: StartDate? = none }
+Amendment is Json { null_is_none = false }
+
+fn amend_departure(planner: Planner, edit tx: Tx, id: Int, new: Amendment) -> DepartureView {
+  update(planner, edit tx, id, (same, departure) => {
+    if new.party is some(party) { departure.party = party }
+    if new.agent_id is some(agent_id) {
+      accounts.check_agent(planner, edit same, agent_id)
+      departure.agent_id = agent_id
+    }
+
+    if new.starts_on is some(starts_on) {
+      tailor(edit same, edit departure.trip, starts_on, departure.trip.days)
+    }
+  })
+}
+
+fn tailor_days(planner: Planner, edit tx: Tx, id: Int, change: Edits) -> DepartureView {
+  update(planner, edit tx, id, (same, departure) => {
+    days = change.applied_to(edit same, departure.trip.days)
+    tailor(edit same, edit departure.trip, departure.trip.starts_on, days)
+  })
+}
+
+fn cancel_departure(planner: Planner, edit tx: Tx, id: Int) {
+  departure = stored.load_to_change(planner, edit tx, id)
+  if departure.trip.starts_on.is_before(today()) { fail refusals.for_conflicts([:in_the_past]) }
+  stored.delete(planner, edit tx, departure)
 }

@@ -46,6 +46,60 @@ test "an agent sees only their own parties" {
   })
 }
 
+test "tailoring shifts the later dates and rebuilds the transfers, for that party alone" {
+  with_server(() => {
+    (pat, ann) = set_up_departure()
+    expect scene.add_departure(pat, 3).status() == 201
+    expect scene.tailor(pat, 1, [scene.insert_day(2, 4), scene.replace_lodge(3, 2)]).status() == 200
+
+    shown = ann.get("/departures/1")
+    expect nights(shown) == [1, 4, 2, 2] and shown.text_at("days.3.date") == "2027-07-04"
+    expect nights(ann.get("/departures/2")) == [1, 2, 3]
+      and nights(pat.get("/masters/1")) == [1, 2, 3]
+
+    expect scene.tailor(pat, 1, [scene.remove_day(1), scene.insert_day(none, 5)]).status() == 409
+    expect scene.tailor(ann, 1, [scene.remove_day(1)]).status() == 403
+    expect ann.get("/departures/1").body == shown.body
+  })
+}
+
+test "a departure can be moved, handed to another agent, and canceled" {
+  with_server(() => {
+    ((pat, ann), bo) = (set_up_departure(), add_account("bo", "agent"))
+    expect pat.patch("/departures/1", `{"agent_id":2}`).text_at("code") == "unknown_agent"
+    expect pat.patch("/departures/1", `{"starts_on":"2028-02-28","agent_id":4,"party":"The Lees"}`)
+        .status()
+      == 200
+
+    shown = bo.client.get("/departures/1")
+    expect shown.text_at("days.2.date") == "2028-03-01" and shown.text_at("party") == "The Lees"
+    expect ann.get("/departures/1").status() == 404
+
+    expect bo.client.delete("/departures/1").status() == 403
+    expect pat.delete("/departures/1").status() == 204
+    expect pat.get("/departures/1").status() == 404
+  })
+}
+
+test "a trip that's under way keeps the days that are over" {
+  with_server(() => {
+    (pat, ann) = (scene.set_up_master(), add_account("ann", "agent"))
+    expect scene.add_departure(pat, ann.id, "2027-03-01").status() == 201
+    scenarios.wait(12h)  // It's now 2 March in Tanzania, but not in UTC.
+
+    for refused in [
+      scene.tailor(pat, 1, [scene.replace_lodge(1, 4)]),
+      scene.tailor(pat, 1, [scene.insert_day(1, 1)]),
+      pat.patch("/departures/1", `{"starts_on":"2027-04-01"}`),
+      pat.delete("/departures/1"),
+    ] {
+      expect refused.json_at("conflicts") == `[{"reason":"in_the_past"}]`
+    }
+
+    expect nights(scene.tailor(pat, 1, [scene.replace_lodge(2, 4)])) == [1, 4, 3]
+  })
+}
+
 // Sends a statement as another program might, and says whether the database refused it.
 fn is_refused(statement: Sql) -> Bool {
   with db.Pool = db.new_pool(), db.Db = test_db.of_scene() {

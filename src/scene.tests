@@ -81,6 +81,10 @@ pub fn change_master(planner: TestClient, edits: [Edit]) -> Reply {
   planner.post("/masters/1/changes", json.object().put("edits", edits).finish())
 }
 
+pub fn tailor(planner: TestClient, departure_id: Int, edits: [Edit]) -> Reply {
+  planner.post("/departures/{departure_id}/edits", json.object().put("edits", edits).finish())
+}
+
 // Returns the lodge of each night of a master or a departure, having checked its transfers.
 pub fn nights(shown: Reply) -> List<Int> {
   lodges = List.filled_by(shown.int_at("days.size"), at => shown.int_at("days.{at}.lodge.id"))

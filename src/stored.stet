@@ -37,6 +37,10 @@ pub fn load(edit tx: Tx, allowed: Rows<Departures>, id: Int) -> Departure {
   }
 }
 
+pub fn load_to_change(planner: Planner, edit tx: Tx, id: Int) -> Departure {
+  load(edit tx, access.departures_to_change(planner).read_only(), id)
+}
+
 pub fn add(
   planner: Planner,
   edit tx: Tx,
@@ -54,6 +58,32 @@ pub fn add(
   added = Departure { id, master_id, agent_id, party, trip: new }
   _ = tx.insert_all(access.departure_days_to_change(planner), added.day_rows())
   added
+}
+
+// Writes what differs between a departure as it was loaded and as it is now.
+pub fn save(planner: Planner, edit tx: Tx, before: Departure, after: Departure) {
+  tx.save(access.departures_to_change(planner), before.row(), after.row())
+
+  if after.trip.starts_on != before.trip.starts_on or after.trip.days != before.trip.days {
+    days = access.departure_days_to_change(planner)
+    tx.execute("delete from {days} where departure_id = {after.id}")
+    _ = tx.insert_all(days, after.day_rows())
+  }
+}
+
+pub fn delete(planner: Planner, edit tx: Tx, departure: Departure) {
+  tx.delete(access.departures_to_change(planner), departure.row())
+}
+
+fn Departure.row(self) -> DepartureRow {
+  DepartureRow {
+    id: @id,
+    master_id: @master_id,
+    version: @trip.version,
+    agent_id: @agent_id,
+    party: @party,
+    starts_on: @trip.starts_on,
+  }
 }
 
 fn Departure.day_rows(self) -> List<DayRow> {
