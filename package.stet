@@ -9,4 +9,5 @@ limits src/main.stet
   only src/access may use server/tables
   only src/stored may use src/access.departure_days, src/access.departure_days_to_change
   only src/stored may use src/access.departures_to_change
+  only src/stored may use src/access.confirmations, src/access.confirmations_to_change
   nobody may use db.unchecked

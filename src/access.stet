@@ -138,3 +138,12 @@ pub fn departure_days() -> Rows<DepartureDays> { DepartureDays.rows().read_only(
 pub fn departure_days_to_change(_: Planner) -> Writable<DepartureDays, Everyone> {
   DepartureDays.rows()
 }
+
+pub type Confirmations {}
+Confirmations is tables.Shared { name = "confirmation" }
+
+pub fn confirmations() -> Rows<Confirmations> { Confirmations.rows().read_only() }
+
+pub fn confirmations_to_change(_: Planner) -> Writable<Confirmations, Everyone> {
+  Confirmations.rows()
+}

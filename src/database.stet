@@ -87,5 +87,22 @@ pub Migrations is db.Schema {
          from departure_day where departure_id = departure.id)
         """,
     ),
+
+    // The foreign key keeps a confirmed night from moving. It's deferred, since a trip's days are
+    // deleted and written again when they change.
+    db.step(
+      "create_confirmation",
+      """
+        alter table departure_day add unique (departure_id, date, lodge_id);
+        create table confirmation (
+          departure_id bigint not null,
+          date date not null,
+          lodge_id bigint not null,
+          reference text not null,
+          primary key (departure_id, date),
+          foreign key (departure_id, date, lodge_id)
+            references departure_day (departure_id, date, lodge_id) deferrable initially deferred)
+        """,
+    ),
   ]
 }

@@ -25,7 +25,15 @@ pub DepartureView is Json { writes_null = true }
 // The days are part of the departure, and go when it does.
 pub DepartureView is row_ids.Searchable { skip days }
 
-pub data DayView { id: DayId, date: Date, title: Text, transfer: TransferView?, lodge: Lodge }
+pub data DayView {
+  id: DayId,
+  date: Date,
+  title: Text,
+  transfer: TransferView?,
+  lodge: Lodge,
+  confirmation: Text?,  // The lodge's reference, if the night is confirmed.
+}
+
 pub DayView is Json { writes_null = true }
 
 pub fn of(edit tx: Tx, departure: Departure) -> DepartureView {
@@ -46,6 +54,7 @@ pub fn of(edit tx: Tx, departure: Departure) -> DepartureView {
       title: shown.days[at].title,
       transfer: places.transfer_on(shown.days, at),
       lodge: places.lodge(shown.days[at].lodge_id),
+      confirmation: shown.confirmation_on(shown.date_of(at))?.reference,
     }),
   }
 }

@@ -11,11 +11,11 @@ import ./accounts
 import ./departure_view { DepartureView }
 import ./edits { Edits }
 import ./fields { Name, Paging }
-import ./itinerary { Day }
+import ./itinerary { Day, LodgeId }
 import ./refusals
 import ./roads
 import ./stored { Departure }
-import ./trip { StartDate, Trip }
+import ./trip { Confirmation, StartDate, Trip }
 import ./versions { Master }
 
 pub fn add_routes(edit router: http.Router<Text>) {
@@ -25,6 +25,8 @@ pub fn add_routes(edit router: http.Router<Text>) {
   router.change("PATCH /departures/:id", amend_departure)
   router.change("POST /departures/:id/edits", tailor_days)
   router.change("DELETE /departures/:id", cancel_departure)
+  router.change("PUT /departures/:id/confirmations/:date", confirm_night)
+  router.change("DELETE /departures/:id/confirmations/:date", release_night)
 }
 
 fn today() -> Date { trip.date_in_tanzania(Clock.now()) }
@@ -114,6 +116,35 @@ fn tailor_days(planner: Planner, edit tx: Tx, id: Int, change: Edits) -> Departu
 
 fn cancel_departure(planner: Planner, edit tx: Tx, id: Int) {
   departure = stored.load_to_change(planner, edit tx, id)
-  if departure.trip.starts_on.is_before(today()) { fail refusals.for_conflicts([:in_the_past]) }
+  conflicts = departure.trip.conflicts_with_canceling(today())
+  if not conflicts.is_empty() { fail refusals.for_conflicts(conflicts) }
   stored.delete(planner, edit tx, departure)
+}
+
+// `reference` is the lodge's own, for the booking.
+data Booking is Json { lodge_id: LodgeId, reference: Name }
+
+fn confirm_night(
+  planner: Planner,
+  edit tx: Tx,
+  id: Int,
+  date: Date,
+  new: Booking,
+) -> DepartureView {
+  update(planner, edit tx, id, (_, departure) => {
+    night = Confirmation { date, lodge_id: new.lodge_id, reference: new.reference }
+    if not departure.trip.confirm(night) {
+      fail error.conflict(
+        "The party doesn't sleep at that lodge on that date.",
+        code: "no_such_night",
+      )
+    }
+  })
+}
+
+fn release_night(planner: Planner, edit tx: Tx, id: Int, date: Date) -> DepartureView {
+  update(planner, edit tx, id, (_, departure) => {
+    if departure.trip.confirmation_on(date) is none { fail error.not_found() }
+    departure.trip.release(date)
+  })
 }

@@ -100,6 +100,41 @@ test "a trip that's under way keeps the days that are over" {
   })
 }
 
+test "a night is confirmed by its date and its lodge" {
+  with_server(() => {
+    (pat, ann) = set_up_departure()
+    for date in ["2027-07-01", "2027-06-30", "2027-07-04", "0000-01-01"] {
+      expect scene.confirm(pat, 1, date, 2).text_at("code") == "no_such_night"
+    }
+
+    expect scene.confirm(ann, 1, "2027-07-02", 2).status() == 403
+    expect scene.confirm(pat, 1, "2027-07-02", 2).text_at("days.1.confirmation") == "R-2"
+    expect pat.put("/departures/1/confirmations/2027-07-02", `{"lodge_id":2,"reference":"X"}`)
+        .status()
+      == 200
+    shown = ann.get("/departures/1")
+    expect shown.text_at("days.1.confirmation") == "X"
+      and shown.json_at("days.0.confirmation") == "null"
+  })
+}
+
+test "not even a planner moves a confirmed night without releasing it" {
+  with_server(() => {
+    (pat, _) = set_up_departure()
+    expect scene.confirm(pat, 1, "2027-07-02", 2).status() == 200
+    expect scene.tailor(pat, 1, [scene.insert_day(2, 4)]).json_at("conflicts")
+      == `[{"reason":"confirmed_night","date":"2027-07-02","lodge_id":2,"new_lodge_id":4}]`
+    expect pat.patch("/departures/1", `{"starts_on":"2027-08-01"}`).status() == 409
+    expect pat.delete("/departures/1").json_at("conflicts")
+      == `[{"reason":"confirmed_night","date":"2027-07-02","lodge_id":2}]`
+    expect nights(scene.tailor(pat, 1, [scene.insert_day(3, 4)])) == [1, 2, 4, 3]
+
+    expect pat.delete("/departures/1/confirmations/2027-07-01").status() == 404
+    expect pat.delete("/departures/1/confirmations/2027-07-02").status() == 200
+    expect nights(scene.tailor(pat, 1, [scene.insert_day(2, 4)])) == [1, 4, 2, 4, 3]
+  })
+}
+
 // Sends a statement as another program might, and says whether the database refused it.
 fn is_refused(statement: Sql) -> Bool {
   with db.Pool = db.new_pool(), db.Db = test_db.of_scene() {
@@ -117,5 +152,15 @@ test "the database itself keeps exactly one lodging for each night" {
     expect is_refused("update departure set starts_on = '2027-06-30'")
     expect is_refused("insert into departure_day values (1, '2027-07-02', 9, 'Twice', 4)")
     expect not is_refused("insert into departure_day values (1, '2027-07-04', 9, 'More', 4)")
+  })
+}
+
+test "the database itself keeps a confirmed night in its place" {
+  with_server(() => {
+    (pat, _) = set_up_departure()
+    expect scene.confirm(pat, 1, "2027-07-03", 3).status() == 200
+    expect is_refused("update departure_day set lodge_id = 4 where date = '2027-07-03'")
+    expect is_refused("delete from departure_day where date = '2027-07-03'")
+    expect not is_refused("update departure_day set lodge_id = 4 where date = '2027-07-02'")
   })
 }

@@ -85,6 +85,11 @@ pub fn tailor(planner: TestClient, departure_id: Int, edits: [Edit]) -> Reply {
   planner.post("/departures/{departure_id}/edits", json.object().put("edits", edits).finish())
 }
 
+pub fn confirm(planner: TestClient, departure_id: Int, date: Str, lodge_id: Int) -> Reply {
+  booking = json.object().put("lodge_id", lodge_id).put("reference", "R-{lodge_id}").finish()
+  planner.put("/departures/{departure_id}/confirmations/{date}", booking)
+}
+
 // Returns the lodge of each night of a master or a departure, having checked its transfers.
 pub fn nights(shown: Reply) -> List<Int> {
   lodges = List.filled_by(shown.int_at("days.size"), at => shown.int_at("days.{at}.lodge.id"))

@@ -6,7 +6,7 @@ import server/db { Tx }
 import server/row
 import ./access { Departures, Planner }
 import ./itinerary { Day }
-import ./trip { StartDate, Trip }
+import ./trip { Confirmation, StartDate, Trip }
 
 pub data Departure { id: Int, master_id: Int, agent_id: Int, party: Text, trip: Trip }
 
@@ -20,6 +20,7 @@ data DepartureRow is Row {
 }
 
 data DayRow is Row { departure_id: Int, date: Date, day: Day }
+data ConfirmationRow is Row { departure_id: Int, night: Confirmation }
 
 // Fails with 404 unless the departure is one of `allowed`.
 pub fn load(edit tx: Tx, allowed: Rows<Departures>, id: Int) -> Departure {
@@ -28,12 +29,18 @@ pub fn load(edit tx: Tx, allowed: Rows<Departures>, id: Int) -> Departure {
     "select id, title, lodge_id from {access.departure_days()} where departure_id = {id} order by date"
   )
 
+  confirmations = tx.all<Confirmation>("""
+    select date, lodge_id, reference from {access.confirmations()}
+    where departure_id = {id} order by date
+    """)
+
   Departure {
     id,
     master_id: found.master_id,
     agent_id: found.agent_id,
     party: found.party,
-    trip: Trip.restore(found.starts_on, found.version, days),
+    trip: Trip.restore(found.starts_on, found.version, days, confirmations)
+      else panic("a foreign key ties each confirmation to its night"),
   }
 }
 
@@ -68,6 +75,15 @@ pub fn save(planner: Planner, edit tx: Tx, before: Departure, after: Departure) 
     days = access.departure_days_to_change(planner)
     tx.execute("delete from {days} where departure_id = {after.id}")
     _ = tx.insert_all(days, after.day_rows())
+  }
+
+  if after.trip.confirmations != before.trip.confirmations {
+    confirmations = access.confirmations_to_change(planner)
+    tx.execute("delete from {confirmations} where departure_id = {after.id}")
+    _ = tx.insert_all(confirmations, after.trip.confirmations.map(night => ConfirmationRow {
+      departure_id: after.id,
+      night,
+    }))
   }
 }
 

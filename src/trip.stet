@@ -1,12 +1,17 @@
 // One party's dated copy of a master, and every way in which it may change. Nothing here reads the
 // database or the clock.
+import sql { Row }
 import time { Date }
-import ./conflict { Conflict }
-import ./itinerary { Day }
+import ./conflict { Conflict, LostNight }
+import ./itinerary { Day, LodgeId }
 import ./route { Roads }
 
 // This leaves room in the calendar for the longest trip.
 pub type StartDate = Date where it.year < 9999
+
+// A lodge's promise of a bed on a date. It isn't tied to one of the trip's days, so nothing that
+// shifts those can move it. They can only stop fitting it, and such a change is refused.
+pub data Confirmation is Row { date: Date, lodge_id: LodgeId, reference: Text }
 
 // The days fall on consecutive dates, and the party leaves on the morning after the last.
 // `version` is that of the master which the trip was last brought level with.
@@ -14,7 +19,10 @@ pub type Trip {
   pub readonly starts_on: StartDate,
   pub readonly version: Int,
   pub readonly days: List<Day>,
+  pub readonly confirmations: List<Confirmation> = [],
 }
+  // On each confirmed night, the party sleeps at the lodge that confirmed it.
+  claim every night in @confirmations { lodge_on(@starts_on, @days, night.date) == night.lodge_id }
 
 pub data Refused { conflicts: List<Conflict> }
 
@@ -23,13 +31,60 @@ pub fn Trip.new(starts_on: StartDate, version: Int, take days: List<Day>, today:
   Trip { starts_on, version, days }
 }
 
-pub fn Trip.restore(starts_on: StartDate, version: Int, take days: List<Day>) -> Trip {
-  Trip { starts_on, version, days }
+// This is none if a confirmation doesn't fit the days.
+pub fn Trip.restore(
+  starts_on: StartDate,
+  version: Int,
+  take days: List<Day>,
+  take confirmations: List<Confirmation>,
+) -> Trip? {
+  if not lost_nights(confirmations, starts_on, days).is_empty() { return none }
+  Trip { starts_on, version, days, confirmations }
 }
 
 pub fn Trip.date_of(self, position: Int) -> Date {
   @starts_on.plus_days(position) else panic("a StartDate leaves room for the longest trip")
 }
+
+fn lodge_on(starts_on: Date, days: [Day], date: Date) -> LodgeId? {
+  days.get(date.day_number() - starts_on.day_number())?.lodge_id
+}
+
+// ## Confirmed nights
+
+pub fn Trip.confirmation_on(self, date: Date) -> read Confirmation? {
+  @confirmations.first_where(night => night.date == date)
+}
+
+// Returns false if the party doesn't sleep at that lodge on that date, as when the trip has shifted
+// since the planner asked the lodge.
+pub fn Trip.confirm(edit self, take night: Confirmation) -> Bool {
+  if lodge_on(@starts_on, @days, night.date) != night.lodge_id { return false }
+  @release(night.date)
+  @confirmations.push(night)
+  true
+}
+
+pub fn Trip.release(edit self, date: Date) { @confirmations.retain(night => night.date != date) }
+
+// Returns a conflict for each confirmed night that these days wouldn't keep.
+fn lost_nights(confirmations: [Confirmation], starts_on: Date, days: [Day]) -> List<Conflict> {
+  var lost = List<Conflict>()
+  for night in confirmations {
+    new_lodge_id = lodge_on(starts_on, days, night.date)
+    if new_lodge_id != night.lodge_id {
+      lost.push(:confirmed_night(LostNight {
+        date: night.date,
+        lodge_id: night.lodge_id,
+        new_lodge_id,
+      }))
+    }
+  }
+
+  lost
+}
+
+// ## A planner's changes
 
 // Gives the trip the start and the days that a planner has chosen for this party.
 pub fn Trip.tailor(
@@ -39,12 +94,18 @@ pub fn Trip.tailor(
   roads: Roads,
   today: Date,
 ) {
-  var conflicts = route.conflicts(days, roads)
+  var conflicts = route.conflicts(days, roads) + lost_nights(@confirmations, starts_on, days)
   if past(starts_on, days, today) != past(@starts_on, @days, today) { conflicts.push(:in_the_past) }
   if not conflicts.is_empty() { fail Refused { conflicts } }
 
   @starts_on = starts_on
   @days = days
+}
+
+// A trip that's canceled loses all of its days.
+pub fn Trip.conflicts_with_canceling(self, today: Date) -> List<Conflict> {
+  if past(@starts_on, @days, today) is not none { return [:in_the_past] }
+  lost_nights(@confirmations, @starts_on, [])
 }
 
 // Returns the days that are over, with the date of the first.
