@@ -1,0 +1,52 @@
+// A three-way merge of a safari's days. Comparing a party's days with the version that they came
+// from shows what was tailored, and comparing that version with the latest shows what the master
+// has changed.
+import ./conflict { Conflict, CustomDay }
+import ./itinerary { Day, find }
+
+// What has happened to a master between the version that a trip came from and the latest.
+pub data Change { base: List<Day>, latest: List<Day> }
+
+// A custom day is one that was added for the party, or altered for it.
+pub fn is_custom(day: Day, base: [Day]) -> Bool { not base.has(day) }
+
+// Returns the party's days with all of the change made, even where it has conflicts.
+pub fn Change.applied_to(self, days: [Day]) -> List<Day> {
+  var merged = days.filter_map(day => @revised(day))
+
+  // A new day goes just before the next of the master's days that the party has, or else at the
+  // end. So custom days stay with the day that they follow.
+  var next = merged.size
+  for day in reverse @latest {
+    if find(@base, day.id) is none {
+      merged.insert(next, day)
+    } else if merged.find_where(kept => kept.id == day.id) is some(at) {
+      next = at
+    }
+  }
+
+  merged
+}
+
+// Returns a conflict for each custom day that the change would alter or remove.
+pub fn Change.custom_days_lost(self, days: [Day]) -> List<Conflict> {
+  var lost = List<Conflict>()
+  for day in days {
+    if is_custom(day, @base) and @revised(day) != day {
+      lost.push(:custom_day(CustomDay { day_id: day.id }))
+    }
+  }
+
+  lost
+}
+
+// Returns one of the party's days as the change leaves it, or none if it's removed.
+fn Change.revised(self, day: Day) -> Day? {
+  was = find(@base, day.id) else return day
+  now = try find(@latest, day.id)
+  Day {
+    id: day.id,
+    title: if now.title == was.title { day.title } else { now.title },
+    lodge_id: if now.lodge_id == was.lodge_id { day.lodge_id } else { now.lodge_id },
+  }
+}
