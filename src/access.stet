@@ -125,6 +125,8 @@ pub fn visible_departures(user: MaybeStaff<Text>) -> Rows<Departures> {
   Departures.rows().where("agent_id = {agent_id}").read_only()
 }
 
+pub fn all_departures(_: Planner) -> Rows<Departures> { Departures.rows().read_only() }
+
 pub fn departures_to_change(_: Planner) -> Writable<Departures, Everyone> { Departures.rows() }
 
 // These have every party's rows, so package.stet lets only stored.stet use them. That finds the

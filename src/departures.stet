@@ -8,10 +8,12 @@ import server/http { Created, MaybeStaff }
 import server/verbs { Verbs }
 import ./access { Planner }
 import ./accounts
+import ./calendar { today }
 import ./departure_view { DepartureView }
 import ./edits { Edits }
 import ./fields { Name, Paging }
 import ./itinerary { Day, LodgeId }
+import ./push { Summary }
 import ./refusals
 import ./roads
 import ./stored { Departure }
@@ -29,22 +31,12 @@ pub fn add_routes(edit router: http.Router<Text>) {
   router.change("DELETE /departures/:id/confirmations/:date", release_night)
 }
 
-fn today() -> Date { trip.date_in_tanzania(Clock.now()) }
-
-data Summary is Json, Row {
-  id: Int,
-  party: Text,
-  agent_id: Int,
-  master_id: Int,
-  version: Int,
-  starts_on: Date,
-}
-
-data Filter is http.Query { master_id: Int? = none }
+data Filter is http.Query { master_id: Int? = none, has_pending: Bool? = none }
 
 fn list_departures(user: MaybeStaff<Text>, filter: Filter, paging: Paging) -> Page<Summary> {
-  var rows = access.visible_departures(user)
+  var rows = push.summaries(access.visible_departures(user), today())
   if filter.master_id is some(id) { rows = rows.where("master_id = {id}") }
+  if filter.has_pending is some(wanted) { rows = rows.where("has_pending = {wanted}") }
   db.page<Summary>(rows, "starts_on, id", paging.page())
 }
 
@@ -69,16 +61,18 @@ fn add_departure(planner: Planner, edit tx: Tx, new: NewDeparture) -> Created<De
   Created(departure_view.of(edit tx, added))
 }
 
-// Every change that a planner makes to a departure goes through here.
+// Every change that a planner makes to a departure goes through here. It may have cleared the last
+// conflict, so the master's pending changes are then tried again.
 fn update(
   planner: Planner,
   edit tx: Tx,
   id: Int,
   change: fn(edit Tx, edit Departure) fails error.Error,
 ) -> DepartureView {
-  before = stored.load_to_change(planner, edit tx, id)
+  before = stored.load(edit tx, access.all_departures(planner), id)
   var after = copy before
   change(edit tx, edit after)
+  _ = push.catch_up(edit tx, edit after, today())
   stored.save(planner, edit tx, before, after)
   departure_view.of(edit tx, after)
 }
@@ -115,7 +109,7 @@ fn tailor_days(planner: Planner, edit tx: Tx, id: Int, change: Edits) -> Departu
 }
 
 fn cancel_departure(planner: Planner, edit tx: Tx, id: Int) {
-  departure = stored.load_to_change(planner, edit tx, id)
+  departure = stored.load(edit tx, access.all_departures(planner), id)
   conflicts = departure.trip.conflicts_with_canceling(today())
   if not conflicts.is_empty() { fail refusals.for_conflicts(conflicts) }
   stored.delete(planner, edit tx, departure)

@@ -12,6 +12,7 @@ import ./edits { Edits }
 import ./fields { Name, Paging }
 import ./itinerary { Day, DayId, LodgeId, Title }
 import ./lodges { Lodge }
+import ./push
 import ./versions { Master }
 
 pub fn add_routes(edit router: http.Router<Text>) {
@@ -78,7 +79,7 @@ fn add_master(planner: Planner, edit tx: Tx, new: NewMaster) -> Created<MasterVi
   Created(view(edit tx, master, days))
 }
 
-data Changed is Json { master: MasterView }
+data Changed is Json { master: MasterView, departures: push.Report }
 
 fn change_master(planner: Planner, edit tx: Tx, id: Int, change: Edits) -> Created<Changed> {
   before = error.found(tx.find<Master>(access.masters(), id))
@@ -91,5 +92,6 @@ fn change_master(planner: Planner, edit tx: Tx, id: Int, change: Edits) -> Creat
   master = Master { ..copy before, version: before.version + 1 }
   tx.save(access.masters_to_change(planner), before, master)
   versions.add(planner, edit tx, master, days)
-  Created(Changed { master: view(edit tx, master, days) })
+  departures = push.to_departures(planner, edit tx, id)
+  Created(Changed { master: view(edit tx, master, days), departures })
 }

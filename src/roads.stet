@@ -9,6 +9,7 @@ import ./access { Planner }
 import ./fields { Paging }
 import ./itinerary { Day, LodgeId }
 import ./lodges
+import ./push
 import ./route { Drive, Roads }
 
 pub fn add_routes(edit router: http.Router<Text>) {
@@ -31,7 +32,8 @@ fn list_roads(_: Staff<Text>, paging: Paging) -> Page<Road> {
   db.page<Road>(access.roads(), "from_lodge_id, to_lodge_id", paging.page())
 }
 
-fn put_road(planner: Planner, edit tx: Tx, road: Road) {
+// A departure may have been waiting for this road, so those that are behind are tried again.
+fn put_road(planner: Planner, edit tx: Tx, road: Road) -> push.Report {
   (from, to) = (Int(road.from_lodge_id), Int(road.to_lodge_id))
   if from == to { fail error.bad_request("A road joins two different lodges.") }
   lodges.check_known(edit tx, [road.from_lodge_id, road.to_lodge_id])
@@ -41,6 +43,8 @@ fn put_road(planner: Planner, edit tx: Tx, road: Road) {
     values ({min(from, to)}, {max(from, to)}, {road.km}, {road.minutes})
     on conflict (from_lodge_id, to_lodge_id) do update set km = excluded.km, minutes = excluded.minutes
     """)
+
+  push.to_departures(planner, edit tx, none)
 }
 
 // Returns the roads that join any two of these days' lodges.

@@ -8,8 +8,8 @@ test "two lodges have one road, whichever end it's given from" {
   with_server(() => {
     pat = add_account("pat", "planner").client
     add_lodges(pat, ["Arusha", "Tarangire"])
-    expect scene.put_road(pat, 1, 2, 120).status() == 204
-    expect scene.put_road(pat, 2, 1, 130).status() == 204
+    expect scene.put_road(pat, 1, 2, 120).status() == 200
+    expect scene.put_road(pat, 2, 1, 130).status() == 200
     expect pat.get("/roads").json_at("items")
       == `[{"from_lodge_id":1,"to_lodge_id":2,"km":130,"minutes":260}]`
   })

@@ -53,7 +53,7 @@ pub fn set_up_master() -> TestClient {
   add_lodges(pat, ["Arusha", "Tarangire", "Serengeti", "Manyara", "Zanzibar"])
   for to in 2..=4 {
     for from in 1..to {
-      expect put_road(pat, from, to, 10 * (from + to)).status() == 204
+      expect put_road(pat, from, to, 10 * (from + to)).status() == 200
     }
   }
 

@@ -44,10 +44,6 @@ pub fn load(edit tx: Tx, allowed: Rows<Departures>, id: Int) -> Departure {
   }
 }
 
-pub fn load_to_change(planner: Planner, edit tx: Tx, id: Int) -> Departure {
-  load(edit tx, access.departures_to_change(planner).read_only(), id)
-}
-
 pub fn add(
   planner: Planner,
   edit tx: Tx,

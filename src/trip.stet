@@ -4,6 +4,7 @@ import sql { Row }
 import time { Date }
 import ./conflict { Conflict, LostNight }
 import ./itinerary { Day, LodgeId }
+import ./merge { Change }
 import ./route { Roads }
 
 // This leaves room in the calendar for the longest trip.
@@ -114,5 +115,26 @@ fn past(starts_on: Date, days: [Day], today: Date) -> (Date, [Day])? {
   if elapsed > 0 { (starts_on, days.first_items(elapsed)) } else { none }
 }
 
-// Tanzania is three hours ahead of UTC all year.
-pub fn date_in_tanzania(now: Moment) -> Date { time.date(now + 3h) }
+// ## The master's changes
+
+pub fn Trip.is_future(self, today: Date) -> Bool { today.is_before(@starts_on) }
+
+pub fn Trip.conflicts_with(self, change: Change, roads: Roads) -> List<Conflict> {
+  merged = change.applied_to(@days)
+  lost_nights(@confirmations, @starts_on, merged)
+    + change.custom_days_lost(@days)
+    + route.conflicts(merged, roads)
+}
+
+pub type Outcome = applied | held(List<Conflict>) | not_due
+
+// Takes all of the change that leads to the master's `version`, or stays as it was.
+pub fn Trip.follow(edit self, change: Change, version: Int, roads: Roads, today: Date) -> Outcome {
+  if not @is_future(today) { return :not_due }
+  conflicts = @conflicts_with(change, roads)
+  if not conflicts.is_empty() { return :held(conflicts) }
+
+  @days = change.applied_to(@days)
+  @version = version
+  :applied
+}

@@ -1,0 +1,151 @@
+import keys { KeyChecks }
+import tasks
+import server/scenarios
+import ./scene {
+  change_master, confirm, insert_day, nights, remove_day, replace_lodge, retitle, set_up_departure,
+  tailor, with_server,
+}
+
+with scenarios, Keys, KeyChecks = scene.test_keys()
+
+test "a safe change shifts the dates and rebuilds the transfers, around the custom days" {
+  with_server(() => {
+    (pat, ann) = set_up_departure()
+    expect tailor(pat, 1, [insert_day(none, 3, "Balloon")]).status() == 200
+    expect confirm(pat, 1, "2027-07-01", 1).status() == 200
+    expect change_master(pat, [insert_day(2, 4), replace_lodge(3, 1)]).json_at("departures")
+      == `{"applied":[1],"held":[]}`
+
+    shown = ann.get("/departures/1")
+    expect nights(shown) == [1, 4, 2, 1, 3] and shown.int_at("version") == 2
+    expect shown.text_at("days.4.title") == "Balloon"
+      and shown.text_at("days.4.date") == "2027-07-05"
+    expect shown.text_at("days.0.confirmation") == "R-1"
+  })
+}
+
+test "a confirmed night holds back all of a change, for that party alone, until it's released" {
+  with_server(() => {
+    (pat, ann) = set_up_departure()
+    expect scene.add_departure(pat, 3).status() == 201
+    before = confirm(pat, 1, "2027-07-03", 3)
+
+    report = change_master(pat, [retitle(1, "Land"), insert_day(2, 4)])
+    expect report.json_at("departures.applied") == "[2]"
+    expect report.int_at("departures.held.0.departure_id") == 1
+    expect report.json_at("departures.held.0.conflicts")
+      == `[{"reason":"confirmed_night","date":"2027-07-03","lodge_id":3,"new_lodge_id":2}]`
+    expect ann.get("/departures/1").json_at("days") == before.json_at("days")
+    behind = ann.get("/departures?has_pending=true")
+    expect behind.int_at("items.size") == 1 and behind.int_at("items.0.id") == 1
+
+    expect pat.delete("/departures/1/confirmations/2027-07-03").status() == 200
+    expect ann.get("/departures/1").json_at("days") == ann.get("/departures/2").json_at("days")
+    expect ann.get("/departures?has_pending=true").int_at("items.size") == 0
+  })
+}
+
+test "a day may shift onto a confirmed night at its own lodge" {
+  with_server(() => {
+    (pat, ann) = set_up_departure()
+    expect confirm(pat, 1, "2027-07-02", 2).status() == 200
+    expect change_master(pat, [insert_day(2, 2)]).json_at("departures.applied") == "[1]"
+    shown = ann.get("/departures/1")
+    expect nights(shown) == [1, 2, 2, 3] and shown.text_at("days.1.confirmation") == "R-2"
+    expect shown.json_at("days.2.confirmation") == "null"
+  })
+}
+
+test "a change that's undone holds nothing back" {
+  with_server(() => {
+    (pat, ann) = set_up_departure()
+    expect tailor(pat, 1, [replace_lodge(2, 4)]).status() == 200
+    expect change_master(pat, [replace_lodge(2, 3)]).json_at("departures.held.0.conflicts")
+      == `[{"reason":"custom_day","day_id":2}]`
+    expect change_master(pat, [remove_day(1)]).json_at("departures.applied") == "[]"
+    expect change_master(pat, [replace_lodge(2, 2)]).json_at("departures.applied") == "[1]"
+    expect nights(ann.get("/departures/1")) == [4, 3]
+  })
+}
+
+test "a change waits for the road to a custom day" {
+  with_server(() => {
+    (pat, ann) = set_up_departure()
+    expect scene.put_road(pat, 3, 5, 80).status() == 200
+    expect tailor(pat, 1, [insert_day(none, 5)]).status() == 200
+    expect change_master(pat, [replace_lodge(3, 4)]).json_at("departures.held.0.conflicts")
+      == `[{"reason":"no_road","from_lodge_id":4,"to_lodge_id":5}]`
+    expect scene.put_road(pat, 5, 4, 90).json_at("applied") == "[1]"
+    expect nights(ann.get("/departures/1")) == [1, 2, 4, 5]
+  })
+}
+
+test "a change never leaves a party with no days" {
+  with_server(() => {
+    (pat, _) = set_up_departure()
+    expect tailor(pat, 1, [remove_day(1), remove_day(2)]).status() == 200
+    expect change_master(pat, [remove_day(3)]).json_at("departures.held.0.conflicts")
+      == `[{"reason":"no_days"}]`
+  })
+}
+
+test "a departure takes changes until midnight in Tanzania, as its first day begins" {
+  with_server(() => {
+    (pat, ann) = set_up_departure()
+    expect pat.patch("/departures/1", `{"starts_on":"2027-03-02"}`).status() == 200
+    scenarios.wait(11h + 50m)
+    expect change_master(pat, [replace_lodge(2, 4)]).json_at("departures.applied") == "[1]"
+    scenarios.wait(20m)
+    expect change_master(pat, [replace_lodge(3, 4)]).json_at("departures")
+      == `{"applied":[],"held":[]}`
+    expect nights(confirm(pat, 1, "2027-03-02", 1)) == [1, 4, 3]
+    expect ann.get("/departures?has_pending=true").int_at("items.size") == 0
+  })
+}
+
+test "of a confirmation and a change that would move it, exactly one wins" {
+  with_server(() => {
+    (pat, ann) = set_up_departure()
+    replies = simulate(only: [], () => tasks.map_index(2, at => {
+      if at == 0 {
+        confirm(pat, 1, "2027-07-02", 2)
+      } else {
+        change_master(pat, [insert_day(2, 4)])
+      }
+    }))
+
+    (status, shown) = (replies[0].status(), ann.get("/departures/1"))
+    if replies[1].json_at("departures.applied") == "[1]" {
+      expect status == 409 and nights(shown) == [1, 4, 2, 3] and not shown.contains("R-2")
+    } else {
+      expect status == 200 and nights(shown) == [1, 2, 3] and shown.contains("R-2")
+    }
+  })
+}
+
+test "a departure that's made during a change gets that change" {
+  with_server(() => {
+    (pat, ann) = set_up_departure()
+    _ = simulate(only: [], () => tasks.map_index(2, at => {
+      if at == 0 { scene.add_departure(pat, 3) } else { change_master(pat, [insert_day(2, 4)]) }
+    }))
+
+    expect nights(ann.get("/departures/2")) == [1, 4, 2, 3]
+  })
+}
+
+test "whatever fails, a change reaches the master and its departures together, and once" {
+  set_time_limit(5m)
+  with_server(() => {
+    (pat, ann) = set_up_departure()
+    expect scene.add_departure(pat, 3).status() == 201
+    retrying = pat.with_header("idempotency-key", "k")
+    _ = simulate(() => change_master(retrying, [insert_day(2, 4)]))
+
+    seen = [pat.get("/masters/1"), ann.get("/departures/1"), ann.get("/departures/2")].map(nights)
+    expect seen.all(lodges => lodges == [1, 2, 3]) or seen.all(lodges => lodges == [1, 4, 2, 3])
+
+    expect change_master(retrying, [insert_day(2, 4)]).json_at("departures.applied") == "[1,2]"
+    expect nights(ann.get("/departures/2")) == [1, 4, 2, 3]
+  })
+}
