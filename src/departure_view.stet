@@ -7,7 +7,11 @@ import ./access { Departures }
 import ./atlas { TransferView }
 import ./itinerary { DayId }
 import ./lodges { Lodge }
+import ./merge
+import ./pending_view { PendingView }
+import ./push
 import ./stored { Departure }
+import ./versions
 
 pub data DepartureView {
   id: Id<Departures>,
@@ -18,17 +22,22 @@ pub data DepartureView {
   starts_on: Date,
   ends_on: Date,
   days: List<DayView>,
+  pending: PendingView?,
 }
 
 pub DepartureView is Json { writes_null = true }
 
-// The days are part of the departure, and go when it does.
-pub DepartureView is row_ids.Searchable { skip days }
+// These are part of the departure, and go when it does.
+pub DepartureView is row_ids.Searchable {
+  skip days
+  skip pending
+}
 
 pub data DayView {
   id: DayId,
   date: Date,
   title: Text,
+  is_custom: Bool,
   transfer: TransferView?,
   lodge: Lodge,
   confirmation: Text?,  // The lodge's reference, if the night is confirmed.
@@ -36,9 +45,11 @@ pub data DayView {
 
 pub DayView is Json { writes_null = true }
 
-pub fn of(edit tx: Tx, departure: Departure) -> DepartureView {
+pub fn of(edit tx: Tx, departure: Departure, today: Date) -> DepartureView {
   shown = departure.trip
   places = atlas.load(edit tx, shown.days)
+  base = versions.days(edit tx, departure.master_id, shown.version)
+  pending = push.pending_for(edit tx, departure, today)
 
   DepartureView {
     id: Id<Departures>(departure.id),
@@ -52,9 +63,11 @@ pub fn of(edit tx: Tx, departure: Departure) -> DepartureView {
       id: shown.days[at].id,
       date: shown.date_of(at),
       title: shown.days[at].title,
+      is_custom: merge.is_custom(shown.days[at], base),
       transfer: places.transfer_on(shown.days, at),
       lodge: places.lodge(shown.days[at].lodge_id),
       confirmation: shown.confirmation_on(shown.date_of(at))?.reference,
     }),
+    pending: pending.map(found => pending_view.of(edit tx, shown, found)),
   }
 }

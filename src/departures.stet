@@ -42,7 +42,7 @@ fn list_departures(user: MaybeStaff<Text>, filter: Filter, paging: Paging) -> Pa
 
 fn show_departure(user: MaybeStaff<Text>, edit tx: Tx, id: Int) -> DepartureView {
   departure = stored.load(edit tx, access.visible_departures(user), id)
-  departure_view.of(edit tx, departure)
+  departure_view.of(edit tx, departure, today())
 }
 
 data NewDeparture is Json { master_id: Int, agent_id: Int, party: Name, starts_on: StartDate }
@@ -58,7 +58,7 @@ fn add_departure(planner: Planner, edit tx: Tx, new: NewDeparture) -> Created<De
   }
 
   added = stored.add(planner, edit tx, master.id, new.agent_id, new.party, copied)
-  Created(departure_view.of(edit tx, added))
+  Created(departure_view.of(edit tx, added, today()))
 }
 
 // Every change that a planner makes to a departure goes through here. It may have cleared the last
@@ -74,7 +74,7 @@ fn update(
   change(edit tx, edit after)
   _ = push.catch_up(edit tx, edit after, today())
   stored.save(planner, edit tx, before, after)
-  departure_view.of(edit tx, after)
+  departure_view.of(edit tx, after, today())
 }
 
 fn tailor(edit tx: Tx, edit tailored: Trip, starts_on: StartDate, take days: List<Day>) {

@@ -40,6 +40,17 @@ pub fn Change.custom_days_lost(self, days: [Day]) -> List<Conflict> {
   lost
 }
 
+// One of the master's days, in the base and in the latest version. It's in at least one of them.
+pub data Difference { was: Day?, now: Day? }
+
+// Lists the days that were removed, and then those that were added or altered, in order.
+pub fn Change.differences(self) -> List<Difference> {
+  removed = @base.filter(day => find(@latest, day.id) is none)
+  added_or_altered = @latest.filter(day => not @base.has(day))
+  removed.map(day => Difference { was: day, now: none })
+    + added_or_altered.map(day => Difference { was: find(@base, day.id), now: day })
+}
+
 // Returns one of the party's days as the change leaves it, or none if it's removed.
 fn Change.revised(self, day: Day) -> Day? {
   was = find(@base, day.id) else return day

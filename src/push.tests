@@ -45,6 +45,32 @@ test "a confirmed night holds back all of a change, for that party alone, until 
   })
 }
 
+test "an agent sees which days are custom, what's pending, and why" {
+  with_server(() => {
+    (pat, ann) = set_up_departure()
+    expect tailor(pat, 1, [retitle(2, "Balloon")]).json_at("pending") == "null"
+    expect change_master(pat, [remove_day(1), replace_lodge(2, 4), insert_day(none, 1)]).status()
+      == 201
+
+    shown = ann.get("/departures/1")
+    expect [0, 1, 2].map(at => shown.json_at("days.{at}.is_custom")) == ["false", "true", "false"]
+    expect shown.int_at("version") == 1 and shown.int_at("pending.version") == 2
+    expect shown.json_at("pending.conflicts") == `[{"reason":"custom_day","day_id":2}]`
+    expect shown.int_at("pending.changes.size") == 3
+    expect shown.json_at("pending.changes.0")
+      == `{"was":{"id":1,"number":1,"title":"Arrive","lodge":{"id":1,"name":"Arusha"}},"now":null}`
+    expect shown.text_at("pending.changes.1.was.lodge.name") == "Tarangire"
+    expect shown.text_at("pending.changes.1.now.lodge.name") == "Manyara"
+    expect shown.json_at("pending.changes.2.was") == "null"
+    expect shown.int_at("pending.changes.2.now.number") == 3
+
+    // Giving the party the master's new lodge clears the conflict, and keeps its own title.
+    after = tailor(pat, 1, [replace_lodge(2, 4)])
+    expect nights(after) == [4, 3, 1] and after.text_at("days.0.title") == "Balloon"
+    expect after.json_at("pending") == "null"
+  })
+}
+
 test "a day may shift onto a confirmed night at its own lodge" {
   with_server(() => {
     (pat, ann) = set_up_departure()
@@ -99,6 +125,7 @@ test "a departure takes changes until midnight in Tanzania, as its first day beg
     expect change_master(pat, [replace_lodge(3, 4)]).json_at("departures")
       == `{"applied":[],"held":[]}`
     expect nights(confirm(pat, 1, "2027-03-02", 1)) == [1, 4, 3]
+    expect ann.get("/departures/1").json_at("pending") == "null"
     expect ann.get("/departures?has_pending=true").int_at("items.size") == 0
   })
 }
