@@ -29,6 +29,7 @@ pub fn add_routes(edit router: http.Router<Text>) {
   router.change("DELETE /departures/:id", cancel_departure)
   router.change("PUT /departures/:id/confirmations/:date", confirm_night)
   router.change("DELETE /departures/:id/confirmations/:date", release_night)
+  router.change("POST /departures/:id/decline", decline_changes)
 }
 
 data Filter is http.Query { master_id: Int? = none, has_pending: Bool? = none }
@@ -140,5 +141,20 @@ fn release_night(planner: Planner, edit tx: Tx, id: Int, date: Date) -> Departur
   update(planner, edit tx, id, (_, departure) => {
     if departure.trip.confirmation_on(date) is none { fail error.not_found() }
     departure.trip.release(date)
+  })
+}
+
+// The planner names the version, so that they don't decline a later one that they haven't seen.
+data Declined is Json { through_version: Int }
+
+fn decline_changes(planner: Planner, edit tx: Tx, id: Int, declined: Declined) -> DepartureView {
+  update(planner, edit tx, id, (same, departure) => {
+    version = declined.through_version
+    if not (push.pending_for(edit same, departure, today()) is some(pending)
+        and departure.trip.version < version <= pending.version) {
+      fail error.conflict("That version isn't pending for this departure.", code: "not_pending")
+    }
+
+    departure.trip.decline(version)
   })
 }

@@ -94,6 +94,29 @@ test "a change that's undone holds nothing back" {
   })
 }
 
+test "once a planner declines a change for a party, it takes the later ones" {
+  with_server(() => {
+    (pat, ann) = set_up_departure()
+    expect confirm(pat, 1, "2027-07-02", 2).status() == 200
+    expect change_master(pat, [insert_day(1, 4), replace_lodge(2, 4)]).status() == 201
+    expect change_master(pat, [replace_lodge(3, 1)]).json_at("departures.applied") == "[]"
+
+    expect ann.post("/departures/1/decline", `{"through_version":2}`).status() == 403
+    for body in [`{"through_version":1}`, `{"through_version":4}`] {
+      expect pat.post("/departures/1/decline", body).text_at("code") == "not_pending"
+    }
+
+    after = pat.post("/departures/1/decline", `{"through_version":2}`)
+    expect nights(after) == [1, 2, 1] and after.int_at("version") == 3
+    expect after.json_at("days.1.is_custom") == "true" and after.json_at("pending") == "null"
+
+    // What was declined doesn't come back, even once nothing is in its way.
+    expect pat.delete("/departures/1/confirmations/2027-07-02").status() == 200
+    expect change_master(pat, [retitle(1, "Land")]).json_at("departures.applied") == "[1]"
+    expect nights(ann.get("/departures/1")) == [1, 2, 1]
+  })
+}
+
 test "a change waits for the road to a custom day" {
   with_server(() => {
     (pat, ann) = set_up_departure()

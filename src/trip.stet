@@ -138,3 +138,7 @@ pub fn Trip.follow(edit self, change: Change, version: Int, roads: Roads, today:
   @version = version
   :applied
 }
+
+// Passes over the master's changes up to its `version`. The trip stays as it is, so the ways in
+// which it differs from that version now count as tailoring.
+pub fn Trip.decline(edit self, version: Int) { @version = version }
