@@ -21,7 +21,12 @@ pub data Day is Row { id: DayId, title: Title, lodge_id: LodgeId }
 
 pub const max_days = 120
 
-pub fn find(days: [Day], id: DayId) -> read Day? { days.first_where(day => day.id == id) }
+pub fn find(days: [Day], id: DayId) -> read Day? {
+  claim (result is none) == every day in days { day.id != id }
+  claim if result is some(found) { found.id == id and days.has(found) }
+
+  days.first_where(day => day.id == id)
+}
 
 // With no `before`, the day goes at the end.
 pub data InsertDay { before: DayId? = none, title: Title, lodge_id: LodgeId }

@@ -10,8 +10,42 @@ pub data Change { base: List<Day>, latest: List<Day> }
 // A custom day is one that was added for the party, or altered for it.
 pub fn is_custom(day: Day, base: [Day]) -> Bool { not base.has(day) }
 
+// `after` is the party's `day` with whatever the master changed between `was` and `now`, and with
+// nothing else changed.
+spec fn is_updated(after: Day, day: Day, was: Day, now: Day) -> Bool {
+  after.id == day.id
+    and after.title == (if was.title != now.title { now.title } else { day.title })
+    and after.lodge_id == (if was.lodge_id != now.lodge_id { now.lodge_id } else { day.lodge_id })
+}
+
+// What it means for a party's days to have taken all of a change.
+pub spec fn Change.is_taken(self, before: [Day], after: [Day]) -> Bool {
+  has_new_days = every day in @latest { find(@base, day.id) is not none or after.has(day) }
+  lacks_removed_days = every day in after {
+    find(@base, day.id) is none or find(@latest, day.id) is not none
+  }
+
+  has_updates = every day in before {
+    if find(@base, day.id) is some(was) and find(@latest, day.id) is some(now) {
+      any updated in after { is_updated(updated, day, was, now) }
+    }
+  }
+
+  has_new_days and lacks_removed_days and has_updates
+}
+
 // Returns the party's days with all of the change made, even where it has conflicts.
 pub fn Change.applied_to(self, days: [Day]) -> List<Day> {
+  claim @is_taken(days, result)
+  claim every day in days {
+    if @revised(day) is some(kept) { result.has(kept) }
+  }
+
+  // The only days that a party gains are the master's new ones, so a dropped day stays out.
+  claim every day in result {
+    find(days, day.id) is not none or (@latest.has(day) and find(@base, day.id) is none)
+  }
+
   var merged = days.filter_map(day => @revised(day))
 
   // A new day goes just before the next of the master's days that the party has, or else at the
@@ -30,6 +64,8 @@ pub fn Change.applied_to(self, days: [Day]) -> List<Day> {
 
 // Returns a conflict for each custom day that the change would alter or remove.
 pub fn Change.custom_days_lost(self, days: [Day]) -> List<Conflict> {
+  claim result.is_empty() == every day in days { @base.has(day) or @revised(day) == day }
+
   var lost = List<Conflict>()
   for day in days {
     if is_custom(day, @base) and @revised(day) != day {

@@ -10,8 +10,17 @@ pub type Roads = Map<(LodgeId, LodgeId), Drive>
 
 pub data Transfer { from: LodgeId, to: LodgeId, drive: Drive }
 
+pub spec fn can_be_driven(days: [Day], roads: Roads) -> Bool {
+  1 <= days.size <= 120 and every at in 1..days.size {
+    days[at - 1].lodge_id == days[at].lodge_id
+      or roads.has((days[at - 1].lodge_id, days[at].lodge_id))
+  }
+}
+
 // Returns what keeps these days from being a safari that can be driven.
 pub fn conflicts(days: [Day], roads: Roads) -> List<Conflict> {
+  claim result.is_empty() == can_be_driven(days, roads)
+
   if days.is_empty() { return [:no_days] }
   if days.size > max_days { return [:too_many_days] }
 
@@ -29,6 +38,12 @@ pub fn conflicts(days: [Day], roads: Roads) -> List<Conflict> {
 // Returns the transfer that brings the party to the lodge of the day at `at`, if it has to move.
 pub fn transfer_on(days: [Day], at: Size, roads: Roads) -> Transfer? {
   require at < days.size
+  claim (result is not none) == (at > 0 and days[at - 1].lodge_id != days[at].lodge_id)
+  claim if result is some(transfer) {
+    transfer.from == days[at - 1].lodge_id
+      and transfer.to == days[at].lodge_id
+      and roads.get((transfer.from, transfer.to)) == transfer.drive
+  }
 
   if at == 0 { return none }
   (from, to) = (days[at - 1].lodge_id, days[at].lodge_id)

@@ -48,6 +48,12 @@ pub fn Trip.date_of(self, position: Int) -> Date {
 }
 
 fn lodge_on(starts_on: Date, days: [Day], date: Date) -> LodgeId? {
+  claim every at in 0..days.size {
+    if date.day_number() == starts_on.day_number() + at { result == days[at].lodge_id }
+  }
+
+  claim (result is not none) == (0 <= date.day_number() - starts_on.day_number() < days.size)
+
   days.get(date.day_number() - starts_on.day_number())?.lodge_id
 }
 
@@ -60,16 +66,27 @@ pub fn Trip.confirmation_on(self, date: Date) -> read Confirmation? {
 // Returns false if the party doesn't sleep at that lodge on that date, as when the trip has shifted
 // since the planner asked the lodge.
 pub fn Trip.confirm(edit self, take night: Confirmation) -> Bool {
+  claim result == (lodge_on(@starts_on, @days, night.date) == night.lodge_id)
+  claim if result { @confirmations.has(night) } else { self == old self }
+  claim every other in old @confirmations { other.date == night.date or @confirmations.has(other) }
+
   if lodge_on(@starts_on, @days, night.date) != night.lodge_id { return false }
   @release(night.date)
   @confirmations.push(night)
   true
 }
 
-pub fn Trip.release(edit self, date: Date) { @confirmations.retain(night => night.date != date) }
+pub fn Trip.release(edit self, date: Date) {
+  claim every night in old @confirmations { @confirmations.has(night) == (night.date != date) }
+
+  @confirmations.retain(night => night.date != date)
+}
 
 // Returns a conflict for each confirmed night that these days wouldn't keep.
 fn lost_nights(confirmations: [Confirmation], starts_on: Date, days: [Day]) -> List<Conflict> {
+  claim result.is_empty()
+    == every night in confirmations { lodge_on(starts_on, days, night.date) == night.lodge_id }
+
   var lost = List<Conflict>()
   for night in confirmations {
     new_lodge_id = lodge_on(starts_on, days, night.date)
@@ -95,6 +112,9 @@ pub fn Trip.tailor(
   roads: Roads,
   today: Date,
 ) {
+  claim @confirmations == old @confirmations
+  claim if succeeds { route.can_be_driven(@days, roads) } else { self == old self }
+
   var conflicts = route.conflicts(days, roads) + lost_nights(@confirmations, starts_on, days)
   if past(starts_on, days, today) != past(@starts_on, @days, today) { conflicts.push(:in_the_past) }
   if not conflicts.is_empty() { fail Refused { conflicts } }
@@ -130,6 +150,23 @@ pub type Outcome = applied | held(List<Conflict>) | not_due
 
 // Takes all of the change that leads to the master's `version`, or stays as it was.
 pub fn Trip.follow(edit self, change: Change, version: Int, roads: Roads, today: Date) -> Outcome {
+  // It's all or nothing.
+  claim if result is :applied {
+    change.is_taken(old @days, @days) and @version == version and route.can_be_driven(@days, roads)
+  } else {
+    self == old self
+  }
+
+  // With the type's claim, this means that no confirmed night moves.
+  claim @confirmations == old @confirmations and @starts_on == old @starts_on
+
+  // Each day that was added or altered for the party is still there, just as it was.
+  claim every day in old @days { change.base.has(day) or @days.has(day) }
+
+  // A trip is left alone once it has begun. One that's held is told why.
+  claim (result is :not_due) == (today.day_number() >= @starts_on.day_number())
+  claim if result is :held(conflicts) { not conflicts.is_empty() }
+
   if not @is_future(today) { return :not_due }
   conflicts = @conflicts_with(change, roads)
   if not conflicts.is_empty() { return :held(conflicts) }
