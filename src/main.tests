@@ -1,4 +1,7 @@
+import json
 import keys { KeyChecks }
+import server/access_test { Customer }
+import server/request_search
 import server/scenarios { anonymous }
 import ./scene { add_account, admin, with_server }
 
@@ -22,4 +25,89 @@ test "no stored token has the admin's role" {
     expect admin().post("/accounts", `{"name":"bo","role":"admin"}`).status() == 400
     expect admin().post("/accounts/1/token", "").status() == 404
   })
+}
+
+// The outfitter's own rows, which its agents' parties share.
+fn with_master(run: fn()) {
+  with_server(() => {
+    _ = scene.set_up_master()
+    run()
+  })
+}
+
+// An agent whose party has a custom day, a confirmed night and a pending change.
+fn set_up_agent(name: Str) -> Customer {
+  (agent, planner) = (add_account(name, "agent"), add_account("planner", "planner").client)
+  master = planner.post("/masters", `{"name":"Short","days":[{"title":"Arrive","lodge_id":1}]}`)
+  (master_id, day_id) = (master.int_at("id"), master.int_at("days.0.id"))
+
+  for starts_on in ["2027-07-01", "2027-08-01"] {
+    new = json.object().put("master_id", master_id).put("agent_id", agent.id).put("party", name)
+    id = planner.post("/departures", new.put("starts_on", starts_on).finish()).int_at("id")
+    expect scene.tailor(planner, id, [scene.insert_day(none, 2, "Balloon for {name}")]).status()
+      == 200
+    expect scene.confirm(planner, id, starts_on, 1).status() == 200
+    expect agent.client.get("/departures/{id}").status() == 200
+  }
+
+  edits = json.object().put("edits", [scene.replace_lodge(day_id, 4)]).finish()
+  expect planner.post("/masters/{master_id}/changes", edits).int_at("departures.held.size") == 2
+  _ = agent.client.get(
+    "/departures?after={agent.client.get("/departures?limit=1").text_at("next")}"
+  )
+
+  Customer {
+    people: [agent.client],
+    staff: [admin(), planner],
+    staff_only: [
+      "/accounts/*",
+      "/lodges",
+      "/roads",
+      "/masters/*",
+      "POST /departures",
+      "PATCH /departures/:id",
+      "DELETE /departures/:id",
+      "/departures/:id/edits",
+      "/departures/:id/decline",
+      "/departures/:id/confirmations/:date",
+    ],
+    refused: [(agent.client, "POST PUT PATCH DELETE /*")],
+  }
+}
+
+// This finds each route by itself, including any that are added later.
+test "each route keeps agents apart, and none lets them write" {
+  set_time_limit(5m)
+  access_test.run(with_master, set_up_agent)
+}
+
+// A planner who has sent each kind of write, for the search to vary.
+fn set_up_planner(name: Str) -> Customer {
+  (agent, planner) = (add_account("agent", "agent"), add_account(name, "planner").client)
+  (id, spare) = (
+    scene.add_departure(planner, agent.id).int_at("id"),
+    scene.add_departure(planner, agent.id, "2027-03-02").int_at("id"),
+  )
+
+  shown = scene.tailor(planner, id, [scene.insert_day(none, 4), scene.retitle(3, name)])
+  expect scene.confirm(planner, id, "2027-07-01", shown.int_at("days.0.lodge.id")).status() == 200
+  version =
+    scene.change_master(planner, [scene.retitle(3, "Rest, says {name}")]).int_at("master.version")
+  declined = json.object().put("through_version", version).finish()
+  expect planner.post("/departures/{id}/decline", declined).status() == 200
+  expect planner.delete("/departures/{id}/confirmations/2027-07-01").status() == 200
+  expect planner.patch("/departures/{id}", `{"starts_on":"2027-07-02"}`).status() == 200
+  expect planner.delete("/departures/{spare}").status() == 204
+  Customer { people: [planner] }
+}
+
+test "no sequence of requests breaks a rule or gets a 500" (seed: request_search.Seed) {
+  set_time_limit(5m)
+  request_search.run(
+    with_master,
+    seed,
+    set_up_planner,
+    except: ["POST /accounts", "POST /accounts/:id/token"],
+    requests: 200,
+  )
 }
