@@ -19,7 +19,7 @@ pub fn add_routes(edit router: http.Router<Text>) {
   router.read("GET /masters", list_masters)
   router.query("GET /masters/:id", show_master)
   router.change("POST /masters", add_master)
-  router.change("POST /masters/:id/changes", change_master)
+  router.with(push.route_options, group => group.change("POST /masters/:id/changes", change_master))
 }
 
 fn list_masters(_: Staff<Text>, paging: Paging) -> Page<Master> {

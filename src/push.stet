@@ -4,6 +4,7 @@ import json { Json }
 import sql { Row, Rows }
 import time { Date }
 import server/db { Tx }
+import server/http
 import server/row
 import ./access { Departures, Planner }
 import ./calendar
@@ -14,6 +15,10 @@ import ./route { Roads }
 import ./stored { Departure }
 import ./trip { Outcome }
 import ./versions { Master }
+
+// For the routes that push. A push takes 2 to 15 ms for each departure, and if it ran out of time,
+// a popular master could never be changed.
+pub const route_options = http.Options { time_limit: 10m }
 
 // All that a departure has yet to take, and the roads that it could need.
 pub data Pending { version: Int, change: Change, roads: Roads }

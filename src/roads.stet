@@ -14,7 +14,7 @@ import ./route { Drive, Roads }
 
 pub fn add_routes(edit router: http.Router<Text>) {
   router.read("GET /roads", list_roads)
-  router.change("PUT /roads", put_road)
+  router.with(push.route_options, group => group.change("PUT /roads", put_road))
 }
 
 type Kilometers = Int where 1 <= it <= 5000

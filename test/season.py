@@ -1,0 +1,124 @@
+#!/usr/bin/env python3
+"""Runs two copies of the built server on one database, with a season of the longest safaris.
+
+Usage: season.py [DEPARTURES [DAYS]], with PROGRAM, PORT and DATABASE_URL set.
+"""
+import datetime
+import json
+import os
+import subprocess
+import sys
+import time
+import urllib.error
+import urllib.request
+from concurrent.futures import ThreadPoolExecutor
+
+DEPARTURES = int(sys.argv[1]) if len(sys.argv) > 1 else 100
+DAYS = int(sys.argv[2]) if len(sys.argv) > 2 else 120
+TOKEN = "the-admin-token-for-this-script"
+PORTS = [int(os.environ["PORT"]) + copy for copy in range(2)]
+TITLE = "\N{ELEPHANT}" * 500
+
+
+def call(method, path, body=None, copy=0, allowed=(200, 201)):
+    request = urllib.request.Request(
+        f"http://127.0.0.1:{PORTS[copy]}{path}",
+        method=method,
+        data=None if body is None else json.dumps(body, ensure_ascii=False).encode(),
+        headers={"authorization": f"Bearer {TOKEN}", "content-type": "application/json"},
+    )
+    try:
+        reply = urllib.request.urlopen(request, timeout=300)
+    except urllib.error.HTTPError as refusal:
+        reply = refusal
+    text = reply.read()
+    assert reply.status in allowed, (method, path, reply.status, text[:300])
+    return json.loads(text)
+
+
+def wait_until_up(copy):
+    for _ in range(600):
+        try:
+            return call("GET", "/lodges", copy=copy)
+        except OSError:
+            time.sleep(0.1)
+    sys.exit("the server didn't start")
+
+
+def nights(shown):
+    """Returns a departure's lodges, having checked its dates and its transfers."""
+    start, last = datetime.date.fromisoformat(shown["starts_on"]), None
+    for offset, day in enumerate(shown["days"]):
+        assert day["date"] == str(start + datetime.timedelta(offset))
+        if last in (None, day["lodge"]):
+            assert day["transfer"] is None
+        else:
+            assert (day["transfer"]["from"], day["transfer"]["to"]) == (last, day["lodge"])
+        last = day["lodge"]
+    return [day["lodge"]["id"] for day in shown["days"]]
+
+
+def change_master(edits):
+    began = time.monotonic()
+    report = call("POST", "/masters/1/changes", {"edits": edits})["departures"]
+    print(f"{len(report['applied'])} applied, {len(report['held'])} held:",
+          f"{time.monotonic() - began:.1f} s", flush=True)
+    return report
+
+
+def run():
+    agent = call("POST", "/accounts", {"name": "Ann", "role": "agent"})["id"]
+    lodges = [call("POST", "/lodges", {"name": f"Lodge {n}"})["id"] for n in range(DAYS)]
+    for here, there in zip(lodges, lodges[1:]):
+        call("PUT", "/roads", {"from_lodge_id": here, "to_lodge_id": there, "km": 80, "minutes": 120})
+
+    days = [{"title": TITLE, "lodge_id": lodge} for lodge in lodges[1:]]
+    master = call("POST", "/masters", {"name": "Grand Tour", "days": days})
+    start = datetime.date.today() + datetime.timedelta(30)
+    new = {"master_id": 1, "agent_id": agent, "party": "A party", "starts_on": str(start)}
+    ids = [call("POST", "/departures", new)["id"] for _ in range(DEPARTURES)]
+
+    # While one copy shifts every night of every trip, the other confirms some of the first nights.
+    def confirm(departure):
+        booking = {"lodge_id": lodges[1], "reference": "R"}
+        path = f"/departures/{departure}/confirmations/{start}"
+        return "days" in call("PUT", path, booking, copy=1, allowed=(200, 409))
+
+    first = {"type": "insert_day", "before": master["days"][0]["id"], "title": TITLE, "lodge_id": lodges[0]}
+    confirmed = [departure for departure in ids[:2] if confirm(departure)]
+    with ThreadPoolExecutor(5) as pool:
+        tries = [pool.submit(confirm, departure) for departure in ids[2:4]]
+        pushed = pool.submit(change_master, [first])
+        tries += [pool.submit(confirm, departure) for departure in ids[4:20]]
+    confirmed += [departure for departure, won in zip(ids[2:], tries) if won.result()]
+
+    assert confirmed[:2] == ids[:2]
+    assert [held["departure_id"] for held in pushed.result()["held"]] == confirmed
+    for departure in ids:
+        shown = call("GET", f"/departures/{departure}", copy=1)
+        assert nights(shown) == (lodges[1:] if departure in confirmed else lodges)
+        assert (shown["pending"] is not None) == (departure in confirmed)
+
+    # The largest change: as many edits as one may have, each with the longest title.
+    day_ids = [day["id"] for day in master["days"]]
+    retitles = [
+        {"type": "retitle", "day_id": day_ids[n % len(day_ids)], "title": "\N{LION FACE}" * 500}
+        for n in range(500)
+    ]
+    assert len(change_master(retitles)["applied"]) == DEPARTURES - len(confirmed)
+    assert len(call("GET", f"/departures/{ids[0]}")["pending"]["changes"]) == DAYS
+    assert len(call("POST", f"/departures/{ids[0]}/edits", {"edits": retitles})["days"]) == DAYS - 1
+
+
+servers = [
+    subprocess.Popen([os.environ["PROGRAM"]], env={**os.environ, "PORT": str(port), "ADMIN_TOKEN": TOKEN})
+    for port in PORTS
+]
+try:
+    for copy in range(len(servers)):
+        wait_until_up(copy)
+    run()
+finally:
+    for server in servers:
+        server.terminate()
+        server.wait()
