@@ -104,5 +104,15 @@ pub Migrations is db.Schema {
             references departure_day (departure_id, date, lodge_id) deferrable initially deferred)
         """,
     ),
+
+    // A merge finds each day by its id.
+    db.step(
+      "master_day_ids_differ",
+      "create unique index concurrently if not exists master_day_ids_differ on master_day (master_id, version, id)",
+    ),
+    db.step(
+      "departure_day_ids_differ",
+      "create unique index concurrently if not exists departure_day_ids_differ on departure_day (departure_id, id)",
+    ),
   ]
 }

@@ -1,7 +1,6 @@
 // The routes for departures. Planners make and tailor them, and agents read their own.
 import error
 import json { Json }
-import sql { Row }
 import time { Date }
 import server/db { Page, Tx }
 import server/http { Created, MaybeStaff }

@@ -1,7 +1,5 @@
 import keys { KeyChecks }
-import server/db
 import server/scenarios
-import server/test_db
 import ./scene { add_account, nights, set_up_departure, with_server }
 
 with scenarios, Keys, KeyChecks = scene.test_keys()
@@ -132,35 +130,5 @@ test "not even a planner moves a confirmed night without releasing it" {
     expect pat.delete("/departures/1/confirmations/2027-07-01").status() == 404
     expect pat.delete("/departures/1/confirmations/2027-07-02").status() == 200
     expect nights(scene.tailor(pat, 1, [scene.insert_day(2, 4)])) == [1, 4, 2, 4, 3]
-  })
-}
-
-// Sends a statement as another program might, and says whether the database refused it.
-fn is_refused(statement: Sql) -> Bool {
-  with db.Pool = db.new_pool(), db.Db = test_db.of_scene() {
-    db.transaction(tx => tx.execute(db.unchecked(statement))) catch _ { return true }
-  }
-
-  false
-}
-
-test "the database itself keeps exactly one lodging for each night" {
-  with_server(() => {
-    _ = set_up_departure()
-    expect is_refused("delete from departure_day where date = '2027-07-02'")
-    expect is_refused("delete from departure_day")
-    expect is_refused("update departure set starts_on = '2027-06-30'")
-    expect is_refused("insert into departure_day values (1, '2027-07-02', 9, 'Twice', 4)")
-    expect not is_refused("insert into departure_day values (1, '2027-07-04', 9, 'More', 4)")
-  })
-}
-
-test "the database itself keeps a confirmed night in its place" {
-  with_server(() => {
-    (pat, _) = set_up_departure()
-    expect scene.confirm(pat, 1, "2027-07-03", 3).status() == 200
-    expect is_refused("update departure_day set lodge_id = 4 where date = '2027-07-03'")
-    expect is_refused("delete from departure_day where date = '2027-07-03'")
-    expect not is_refused("update departure_day set lodge_id = 4 where date = '2027-07-02'")
   })
 }

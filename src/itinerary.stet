@@ -21,6 +21,17 @@ pub data Day is Row { id: DayId, title: Title, lodge_id: LodgeId }
 
 pub const max_days = 120
 
+pub fn have_different_ids(days: [Day]) -> Bool {
+  claim result == days.all_distinct(day => day.id)
+
+  every i in 0..days.size {
+    every j in 0..i { days[i].id != days[j].id }
+  }
+}
+
+// Edits and merges find a day by its id, so they only start from days like these.
+pub type Days = List<Day> where have_different_ids(it)
+
 pub fn find(days: [Day], id: DayId) -> read Day? {
   claim (result is none) == every day in days { day.id != id }
   claim if result is some(found) { found.id == id and days.has(found) }
@@ -47,8 +58,19 @@ pub data NoSuchDay { id: DayId }
 // Returns the days after each edit in turn. `new_ids` has an unused id for each edit.
 pub fn edited(take days: List<Day>, edits: [Edit], new_ids: [DayId]) -> List<Day> {
   require new_ids.size == edits.size
+  require have_different_ids(days)
+  require every at in 0..new_ids.size {
+    find(days, new_ids[at]) is none and every earlier in 0..at { new_ids[earlier] != new_ids[at] }
+  }
+
+  claim if succeeds { result.all_distinct(day => day.id) }
 
   for at, step in edits {
+    invariant days.all_distinct(day => day.id)
+    invariant every day in days {
+      every later in at..new_ids.size { day.id != new_ids[later] }
+    }
+
     match step {
       :insert_day(new) => {
         place = if new.before is some(id) { position(days, id) } else { days.size }

@@ -2,10 +2,10 @@
 // from shows what was tailored, and comparing that version with the latest shows what the master
 // has changed.
 import ./conflict { Conflict, CustomDay }
-import ./itinerary { Day, find }
+import ./itinerary { Day, Days, find, have_different_ids }
 
 // What has happened to a master between the version that a trip came from and the latest.
-pub data Change { base: List<Day>, latest: List<Day> }
+pub data Change { base: Days, latest: Days }
 
 // A custom day is one that was added for the party, or altered for it.
 pub fn is_custom(day: Day, base: [Day]) -> Bool { not base.has(day) }
@@ -36,7 +36,14 @@ pub spec fn Change.is_taken(self, before: [Day], after: [Day]) -> Bool {
 
 // Returns the party's days with all of the change made, even where it has conflicts.
 pub fn Change.applied_to(self, days: [Day]) -> List<Day> {
+  // No id is used twice, so none of the party's days has that of a day which the master has added.
+  require have_different_ids(days)
+  require every day in days {
+    find(@base, day.id) is not none or find(@latest, day.id) is none
+  }
+
   claim @is_taken(days, result)
+  claim result.all_distinct(day => day.id)
   claim every day in days {
     if @revised(day) is some(kept) { result.has(kept) }
   }
@@ -51,7 +58,14 @@ pub fn Change.applied_to(self, days: [Day]) -> List<Day> {
   // A new day goes just before the next of the master's days that the party has, or else at the
   // end. So custom days stay with the day that they follow.
   var next = merged.size
-  for day in reverse @latest {
+  for place, day in reverse @latest {
+    invariant merged.all_distinct(kept => kept.id)
+    invariant every kept in merged {
+      every earlier in 0..place {
+        kept.id != @latest[earlier].id or find(@base, kept.id) is not none
+      }
+    }
+
     if find(@base, day.id) is none {
       merged.insert(next, day)
     } else if merged.find_where(kept => kept.id == day.id) is some(at) {

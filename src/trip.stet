@@ -3,7 +3,7 @@
 import sql { Row }
 import time { Date }
 import ./conflict { Conflict, LostNight }
-import ./itinerary { Day, LodgeId }
+import ./itinerary { Day, Days, LodgeId }
 import ./merge { Change }
 import ./route { Roads }
 
@@ -25,9 +25,12 @@ pub type Trip {
   // On each confirmed night, the party sleeps at the lodge that confirmed it.
   claim every night in @confirmations { lodge_on(@starts_on, @days, night.date) == night.lodge_id }
 
+  // No day comes twice.
+  claim @days.all_distinct(day => day.id)
+
 pub data Refused { conflicts: List<Conflict> }
 
-pub fn Trip.new(starts_on: StartDate, version: Int, take days: List<Day>, today: Date) -> Trip {
+pub fn Trip.new(starts_on: StartDate, version: Int, take days: Days, today: Date) -> Trip {
   if starts_on.is_before(today) { fail Refused { conflicts: [:in_the_past] } }
   Trip { starts_on, version, days }
 }
@@ -36,7 +39,7 @@ pub fn Trip.new(starts_on: StartDate, version: Int, take days: List<Day>, today:
 pub fn Trip.restore(
   starts_on: StartDate,
   version: Int,
-  take days: List<Day>,
+  take days: Days,
   take confirmations: List<Confirmation>,
 ) -> Trip? {
   if not lost_nights(confirmations, starts_on, days).is_empty() { return none }
@@ -105,13 +108,7 @@ fn lost_nights(confirmations: [Confirmation], starts_on: Date, days: [Day]) -> L
 // ## A planner's changes
 
 // Gives the trip the start and the days that a planner has chosen for this party.
-pub fn Trip.tailor(
-  edit self,
-  starts_on: StartDate,
-  take days: List<Day>,
-  roads: Roads,
-  today: Date,
-) {
+pub fn Trip.tailor(edit self, starts_on: StartDate, take days: Days, roads: Roads, today: Date) {
   claim @confirmations == old @confirmations
   claim if succeeds { route.can_be_driven(@days, roads) } else { self == old self }
 

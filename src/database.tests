@@ -1,0 +1,69 @@
+// The rules that the database enforces, tried with statements that no route would send.
+import keys { KeyChecks }
+import sql
+import server/scenarios
+import server/test_db
+import ./scene { set_up_departure, with_server }
+
+with scenarios, Keys, KeyChecks = scene.test_keys()
+
+// Sends statements in one transaction, as another program might. Returns why they were refused.
+fn refusal_of(statements: [Sql]) -> Text? {
+  with db.Pool = db.new_pool(), db.Db = test_db.of_scene() {
+    db.transaction(
+      tx => for statement in statements { tx.execute(db.unchecked(statement)) }
+    ) catch e {
+      return "{e.detail()}"
+    }
+  }
+
+  none
+}
+
+fn expect_accepted(statements: [Sql]) { expect refusal_of(statements) == none }
+
+// `rule` is part of the name of a rule or a constraint, so that a slip in the SQL can't pass.
+fn expect_refused(rule: Str, statements: [Sql]) {
+  expect (refusal_of(statements) else "accepted").contains(rule)
+}
+
+test "the database itself keeps exactly one lodging for each night" {
+  with_server(() => {
+    _ = set_up_departure()
+    rule = "every_night_has_a_lodging"
+    expect_refused(rule, ["delete from departure_day where date = '2027-07-02'"])
+    expect_refused(rule, ["delete from departure_day"])
+    expect_refused(rule, ["update departure set starts_on = '2027-06-30'"])
+    expect_refused("departure_day_pkey", [
+      "insert into departure_day select id, '2027-07-02', 9, 'Twice', 4 from departure",
+    ])
+
+    expect_accepted([
+      "insert into departure_day select id, '2027-07-04', 9, 'More', 4 from departure",
+    ])
+  })
+}
+
+test "the database itself keeps a confirmed night in its place" {
+  with_server(() => {
+    (pat, _) = set_up_departure()
+    expect scene.confirm(pat, 1, "2027-07-03", 3).status() == 200
+    rule = "confirmation_departure_id_date_lodge_id_fkey"
+    expect_refused(rule, ["update departure_day set lodge_id = 4 where date = '2027-07-03'"])
+    expect_refused(rule, ["delete from departure_day where date = '2027-07-03'"])
+    expect_accepted(["update departure_day set lodge_id = 4 where date = '2027-07-02'"])
+  })
+}
+
+test "the database itself refuses a day that comes twice" {
+  with_server(() => {
+    _ = set_up_departure()
+    expect_refused("departure_day_ids_differ", [
+      "update departure_day set id = 1 where date = '2027-07-02'",
+    ])
+
+    expect_refused("master_day_ids_differ", [
+      "insert into master_day values (1, 1, 3, 1, 'Again', 3)",
+    ])
+  })
+}
