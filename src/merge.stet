@@ -2,7 +2,7 @@
 // from shows what was tailored, and comparing that version with the latest shows what the master
 // has changed.
 import ./conflict { Conflict, CustomDay }
-import ./itinerary { Day, Days, find, have_different_ids }
+import ./itinerary { Day, DayId, Days, find, have_different_ids }
 
 // What has happened to a master between the version that a trip came from and the latest.
 pub data Change { base: Days, latest: Days }
@@ -34,6 +34,64 @@ pub spec fn Change.is_taken(self, before: [Day], after: [Day]) -> Bool {
   has_new_days and lacks_removed_days and has_updates
 }
 
+spec fn Change.adds(self, id: DayId) -> Bool {
+  @latest.any(day => day.id == id) and not @base.any(day => day.id == id)
+}
+
+spec fn Change.removes(self, id: DayId) -> Bool {
+  @base.any(day => day.id == id) and not @latest.any(day => day.id == id)
+}
+
+// The place of the first of the master's days, from `from` on, that the party hasn't dropped. It's
+// past the end if there's none.
+spec fn Change.first_undropped(self, from: Int, days: [Day]) -> Int {
+  decreases @latest.size - from
+  claim result >= from
+  claim every place, skipped in @latest {
+    if from <= place < result {
+      not @adds(skipped.id) and days.all(day => day.id != skipped.id)
+    }
+  }
+
+  id = @latest.get(from)?.id else return from
+  if @adds(id) or days.any(day => day.id == id) { from } else { @first_undropped(from + 1, days) }
+}
+
+// Apart from the new days, the party has those that it had and that remain, in the same order.
+spec fn Change.keeps_order(self, before: [Day], after: [Day]) -> Bool {
+  after.filter(day => not @adds(day.id)).map(day => day.id)
+    == before.filter(day => not @removes(day.id)).map(day => day.id)
+}
+
+// A new day is just before the next of the master's days that the party has, or else it's last.
+spec fn Change.places_new_days(self, before: [Day], after: [Day]) -> Bool {
+  every at in 0..after.size {
+    every place in 0..@latest.size {
+      if after[at].id == @latest[place].id and @adds(@latest[place].id) {
+        after.get(at + 1)?.id == @latest.get(@first_undropped(place + 1, before))?.id
+      }
+    }
+  }
+}
+
+// A day's place gives it its date, and these two rules leave just one place for each.
+pub spec fn Change.is_in_order(self, before: [Day], after: [Day]) -> Bool {
+  @keeps_order(before, after) and @places_new_days(before, after)
+}
+
+// No two of the master's days come the other way round in `days`.
+pub spec fn follows_order_of(days: [Day], master: [Day]) -> Bool {
+  every at in 0..days.size {
+    every earlier in 0..at {
+      every place in 0..master.size {
+        every later in place..master.size {
+          not (days[at].id == master[place].id and days[earlier].id == master[later].id)
+        }
+      }
+    }
+  }
+}
+
 // Returns the party's days with all of the change made, even where it has conflicts.
 pub fn Change.applied_to(self, days: [Day]) -> List<Day> {
   // No id is used twice, so none of the party's days has that of a day which the master has added.
@@ -43,6 +101,8 @@ pub fn Change.applied_to(self, days: [Day]) -> List<Day> {
   }
 
   claim @is_taken(days, result)
+  claim @is_in_order(days, result)
+  claim if follows_order_of(days, @latest) { follows_order_of(result, @latest) }
   claim result.all_distinct(day => day.id)
   claim every day in days {
     if @revised(day) is some(kept) { result.has(kept) }
@@ -54,19 +114,42 @@ pub fn Change.applied_to(self, days: [Day]) -> List<Day> {
   }
 
   var merged = days.filter_map(day => @revised(day))
+  proof revising_keeps_order(self, days)
+  proof revising_follows_order(self, days)
+  proof filter_all(merged, day => not @adds(day.id))
 
   // A new day goes just before the next of the master's days that the party has, or else at the
   // end. So custom days stay with the day that they follow.
   var next = merged.size
   for place, day in reverse @latest {
     invariant merged.all_distinct(kept => kept.id)
+    invariant 0 <= next <= merged.size
+    invariant merged.get(next)?.id == @latest.get(@first_undropped(place, days))?.id
+    invariant every kept in merged { @adds(kept.id) or days.any(own => own.id == kept.id) }
+    invariant every own in days { @removes(own.id) or merged.any(kept => kept.id == own.id) }
+    invariant @keeps_order(days, merged)
+    invariant @places_new_days(days, merged)
+    invariant if follows_order_of(days, @latest) { follows_order_of(merged, @latest) }
     invariant every kept in merged {
       every earlier in 0..place {
         kept.id != @latest[earlier].id or find(@base, kept.id) is not none
       }
     }
 
+    prove @first_undropped(place, days)
+      == if @adds(day.id) or days.any(own => own.id == day.id) {
+        place
+      } else {
+        @first_undropped(place + 1, days)
+      }
+
+    prove if not @adds(day.id) {
+      merged.any(kept => kept.id == day.id) == days.any(own => own.id == day.id)
+    }
+
     if find(@base, day.id) is none {
+      proof inserting_keeps_order(self, days, merged, next, day)
+      prove if next > 0 { not @adds(merged[next - 1].id) }
       merged.insert(next, day)
     } else if merged.find_where(kept => kept.id == day.id) is some(at) {
       next = at
@@ -110,4 +193,26 @@ fn Change.revised(self, day: Day) -> Day? {
     title: if now.title == was.title { day.title } else { now.title },
     lodge_id: if now.lodge_id == was.lodge_id { day.lodge_id } else { now.lodge_id },
   }
+}
+
+// ## Lemmas
+
+proof fn revising_keeps_order(change: Change, days: [Day]) {
+  claim days.filter_map(day => change.revised(day)).map(day => day.id)
+    == days.filter(day => not change.removes(day.id)).map(day => day.id)
+}
+
+proof fn revising_follows_order(change: Change, days: [Day]) {
+  claim if follows_order_of(days, change.latest) {
+    follows_order_of(days.filter_map(day => change.revised(day)), change.latest)
+  }
+
+  if days.size > 0 { revising_follows_order(change, days[..days.size - 1]) }
+}
+
+proof fn inserting_keeps_order(change: Change, days: [Day], merged: [Day], at: Int, new: Day) {
+  require 0 <= at <= merged.size and change.adds(new.id) and change.keeps_order(days, merged)
+  claim change.keeps_order(days, merged[..at] + [new] + merged[at..])
+
+  filter_join(merged[..at], merged[at..], day => not change.adds(day.id))
 }

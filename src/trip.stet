@@ -149,7 +149,10 @@ pub type Outcome = applied | held(List<Conflict>) | not_due
 pub fn Trip.follow(edit self, change: Change, version: Int, roads: Roads, today: Date) -> Outcome {
   // It's all or nothing.
   claim if result is :applied {
-    change.is_taken(old @days, @days) and @version == version and route.can_be_driven(@days, roads)
+    change.is_taken(old @days, @days)
+      and change.is_in_order(old @days, @days)
+      and @version == version
+      and route.can_be_driven(@days, roads)
   } else {
     self == old self
   }
