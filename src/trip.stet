@@ -31,6 +31,11 @@ pub type Trip {
 pub data Refused { conflicts: List<Conflict> }
 
 pub fn Trip.new(starts_on: StartDate, version: Int, take days: Days, today: Date) -> Trip {
+  claim succeeds == (starts_on.day_number() >= today.day_number())
+  claim if succeeds {
+    result.starts_on == starts_on and result.version == version and result.days == days
+  }
+
   if starts_on.is_before(today) { fail Refused { conflicts: [:in_the_past] } }
   Trip { starts_on, version, days }
 }
@@ -47,6 +52,8 @@ pub fn Trip.restore(
 }
 
 pub fn Trip.date_of(self, position: Int) -> Date {
+  claim result.day_number() == @starts_on.day_number() + position
+
   @starts_on.plus_days(position) else panic("a StartDate leaves room for the longest trip")
 }
 
@@ -72,6 +79,7 @@ pub fn Trip.confirm(edit self, take night: Confirmation) -> Bool {
   claim result == (lodge_on(@starts_on, @days, night.date) == night.lodge_id)
   claim if result { @confirmations.has(night) } else { self == old self }
   claim every other in old @confirmations { other.date == night.date or @confirmations.has(other) }
+  claim @starts_on == old @starts_on and @version == old @version and @days == old @days
 
   if lodge_on(@starts_on, @days, night.date) != night.lodge_id { return false }
   @release(night.date)
@@ -81,8 +89,15 @@ pub fn Trip.confirm(edit self, take night: Confirmation) -> Bool {
 
 pub fn Trip.release(edit self, date: Date) {
   claim every night in old @confirmations { @confirmations.has(night) == (night.date != date) }
+  claim @starts_on == old @starts_on and @version == old @version and @days == old @days
 
   @confirmations.retain(night => night.date != date)
+}
+
+spec fn keeps_nights(confirmations: [Confirmation], starts_on: Date, days: [Day]) -> Bool {
+  every night in confirmations {
+    day_on(starts_on, days, night.date)?.lodge_id == night.lodge_id
+  }
 }
 
 // Returns a conflict for each confirmed night that these days wouldn't keep.
@@ -107,10 +122,42 @@ fn lost_nights(confirmations: [Confirmation], starts_on: Date, days: [Day]) -> L
 
 // ## A planner's changes
 
+// What the party does on a date, if that's during its trip.
+spec fn day_on(starts_on: Date, days: [Day], date: Date) -> Day? {
+  at = date.day_number() - starts_on.day_number()
+  if 0 <= at < days.size { days[at] } else { none }
+}
+
 // Gives the trip the start and the days that a planner has chosen for this party.
 pub fn Trip.tailor(edit self, starts_on: StartDate, take days: Days, roads: Roads, today: Date) {
-  claim @confirmations == old @confirmations
-  claim if succeeds { route.can_be_driven(@days, roads) } else { self == old self }
+  claim @confirmations == old @confirmations and @version == old @version
+  claim if succeeds {
+    @starts_on == starts_on and @days == old days and route.can_be_driven(@days, roads)
+  } else {
+    self == old self
+  }
+
+  // No date that's over gains a day, loses one or has it altered.
+  claim every date: Date {
+    if date.day_number() < today.day_number() {
+      day_on(@starts_on, @days, date) == day_on(old @starts_on, old @days, date)
+    }
+  }
+
+  // Days that can be driven are accepted, if they keep the confirmed nights and the days that are
+  // over.
+  spec elapsed = today.day_number() - old @starts_on.day_number()
+  spec keeps_past = if elapsed > 0 {
+    starts_on == old @starts_on
+      and (old days).first_items(elapsed) == (old @days).first_items(elapsed)
+  } else {
+    starts_on.day_number() >= today.day_number()
+  }
+
+  claim succeeds
+    == (keeps_past
+      and route.can_be_driven(old days, roads)
+      and keeps_nights(@confirmations, starts_on, old days))
 
   var conflicts = route.conflicts(days, roads) + lost_nights(@confirmations, starts_on, days)
   if past(starts_on, days, today) != past(@starts_on, @days, today) { conflicts.push(:in_the_past) }
@@ -122,6 +169,9 @@ pub fn Trip.tailor(edit self, starts_on: StartDate, take days: Days, roads: Road
 
 // A trip that's canceled loses all of its days.
 pub fn Trip.conflicts_with_canceling(self, today: Date) -> List<Conflict> {
+  claim result.is_empty()
+    == (@confirmations.is_empty() and today.day_number() <= @starts_on.day_number())
+
   if past(@starts_on, @days, today) is not none { return [:in_the_past] }
   lost_nights(@confirmations, @starts_on, [])
 }
@@ -178,4 +228,8 @@ pub fn Trip.follow(edit self, change: Change, version: Int, roads: Roads, today:
 
 // Passes over the master's changes up to its `version`. The trip stays as it is, so the ways in
 // which it differs from that version now count as tailoring.
-pub fn Trip.decline(edit self, version: Int) { @version = version }
+pub fn Trip.decline(edit self, version: Int) {
+  claim self == Trip { ..old self, version }
+
+  @version = version
+}
