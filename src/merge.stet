@@ -159,12 +159,30 @@ pub fn Change.applied_to(self, days: [Day]) -> List<Day> {
   merged
 }
 
+// The party has tailored this one of the master's days, and the master has since removed it, or
+// given it a new title or lodge that isn't the party's.
+pub spec fn Change.loses(self, id: DayId, days: [Day]) -> Bool {
+  was = find(@base, id) else return false
+  any day in days {
+    day.id == id
+      and day != was
+      and not (find(@latest, id) is some(now) and is_updated(day, day, was, now))
+  }
+}
+
 // Returns a conflict for each custom day that the change would alter or remove.
 pub fn Change.custom_days_lost(self, days: [Day]) -> List<Conflict> {
   claim result.is_empty() == every day in days { @base.has(day) or @revised(day) == day }
+  claim every conflict: Conflict {
+    result.has(conflict) == (conflict is :custom_day(custom) and @loses(custom.day_id, days))
+  }
 
   var lost = List<Conflict>()
-  for day in days {
+  for at, day in days {
+    invariant every conflict: Conflict {
+      lost.has(conflict) == (conflict is :custom_day(custom) and @loses(custom.day_id, days[..at]))
+    }
+
     if is_custom(day, @base) and @revised(day) != day {
       lost.push(:custom_day(CustomDay { day_id: day.id }))
     }
@@ -178,6 +196,16 @@ pub data Difference { was: Day?, now: Day? }
 
 // Lists the days that were removed, and then those that were added or altered, in order.
 pub fn Change.differences(self) -> List<Difference> {
+  claim every difference: Difference {
+    result.has(difference) == match (difference.was, difference.now) {
+      (some(was), none) => @base.has(was) and @removes(was.id)
+      (none, some(now)) => @latest.has(now) and @adds(now.id)
+      (some(was), some(now)) =>
+        @base.has(was) and @latest.has(now) and was.id == now.id and was != now
+      (none, none) => false
+    }
+  }
+
   removed = @base.filter(day => find(@latest, day.id) is none)
   added_or_altered = @latest.filter(day => not @base.has(day))
   removed.map(day => Difference { was: day, now: none })

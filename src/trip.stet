@@ -100,13 +100,35 @@ spec fn keeps_nights(confirmations: [Confirmation], starts_on: Date, days: [Day]
   }
 }
 
+// The night is confirmed, and these days would put the party at the other lodge, or at none.
+spec fn is_lost(
+  lost: LostNight,
+  confirmations: [Confirmation],
+  starts_on: Date,
+  days: [Day],
+) -> Bool {
+  confirmations.any(night => night.date == lost.date and night.lodge_id == lost.lodge_id)
+    and lost.new_lodge_id == day_on(starts_on, days, lost.date)?.lodge_id
+    and lost.new_lodge_id != lost.lodge_id
+}
+
 // Returns a conflict for each confirmed night that these days wouldn't keep.
 fn lost_nights(confirmations: [Confirmation], starts_on: Date, days: [Day]) -> List<Conflict> {
   claim result.is_empty()
     == every night in confirmations { lodge_on(starts_on, days, night.date) == night.lodge_id }
+  claim every conflict: Conflict {
+    result.has(conflict)
+      == (conflict is :confirmed_night(night) and is_lost(night, confirmations, starts_on, days))
+  }
 
   var lost = List<Conflict>()
-  for night in confirmations {
+  for at, night in confirmations {
+    invariant every conflict: Conflict {
+      lost.has(conflict)
+        == (conflict is :confirmed_night(seen)
+          and is_lost(seen, confirmations[..at], starts_on, days))
+    }
+
     new_lodge_id = lodge_on(starts_on, days, night.date)
     if new_lodge_id != night.lodge_id {
       lost.push(:confirmed_night(LostNight {
@@ -187,6 +209,18 @@ fn past(starts_on: Date, days: [Day], today: Date) -> (Date, [Day])? {
 pub fn Trip.is_future(self, today: Date) -> Bool { today.is_before(@starts_on) }
 
 pub fn Trip.conflicts_with(self, change: Change, roads: Roads) -> List<Conflict> {
+  // Each conflict that's reported is real, and none is left out.
+  claim every conflict: Conflict {
+    result.has(conflict) == match conflict {
+      :confirmed_night(night) =>
+        is_lost(night, @confirmations, @starts_on, change.applied_to(@days))
+      :custom_day(custom) => change.loses(custom.day_id, @days)
+      :no_days | :too_many_days | :no_road(_) =>
+        route.is_conflict(conflict, change.applied_to(@days), roads)
+      :in_the_past => false
+    }
+  }
+
   merged = change.applied_to(@days)
   lost_nights(@confirmations, @starts_on, merged)
     + change.custom_days_lost(@days)
@@ -215,7 +249,9 @@ pub fn Trip.follow(edit self, change: Change, version: Int, roads: Roads, today:
 
   // A trip is left alone once it has begun. One that's held is told why.
   claim (result is :not_due) == (today.day_number() >= @starts_on.day_number())
-  claim if result is :held(conflicts) { not conflicts.is_empty() }
+  claim if result is :held(conflicts) {
+    not conflicts.is_empty() and conflicts == @conflicts_with(change, roads)
+  }
 
   if not @is_future(today) { return :not_due }
   conflicts = @conflicts_with(change, roads)
