@@ -114,5 +114,48 @@ pub Migrations is db.Schema {
       "departure_day_ids_differ",
       "create unique index concurrently if not exists departure_day_ids_differ on departure_day (departure_id, id)",
     ),
+
+    // Each day is checked as it's written, and a road stays. One `always` rule could say the same,
+    // but then writing any road would check every trip that there has ever been.
+    db_rules.on_insert("new_night_has_its_roads", "departure_day", night_has_its_roads),
+    db_rules.on_update("changed_night_has_its_roads", "departure_day", night_has_its_roads),
+    db_rules.on_delete("road_stays", "road", "false"),
+    db_rules.on_update(
+      "road_keeps_its_ends",
+      "road",
+      "new.from_lodge_id = old.from_lodge_id and new.to_lodge_id = old.to_lodge_id",
+    ),
+
+    // A new departure is a copy of these days, and is later compared with them.
+    db_rules.on_insert(
+      "master_day_has_its_roads",
+      "master_day",
+      """
+        not exists (
+          select from master_day beside
+          where beside.master_id = new.master_id and beside.version = new.version
+            and beside.position between new.position - 1 and new.position + 1
+            and beside.lodge_id <> new.lodge_id
+            and not exists (
+              select from road
+              where from_lodge_id = least(beside.lodge_id, new.lodge_id)
+                and to_lodge_id = greatest(beside.lodge_id, new.lodge_id)))
+        """,
+    ),
+    db_rules.on_update("master_day_is_final", "master_day", "false"),
+    db_rules.on_delete("master_day_stays", "master_day", "false"),
   ]
 }
+
+// This is part of steps that have run, so it can't be edited either.
+const night_has_its_roads: Literal = """
+  not exists (
+    select from departure_day beside
+    where beside.departure_id = new.departure_id
+      and beside.date between new.date - 1 and new.date + 1
+      and beside.lodge_id <> new.lodge_id
+      and not exists (
+        select from road
+        where from_lodge_id = least(beside.lodge_id, new.lodge_id)
+          and to_lodge_id = greatest(beside.lodge_id, new.lodge_id)))
+  """

@@ -67,3 +67,40 @@ test "the database itself refuses a day that comes twice" {
     ])
   })
 }
+
+// No road leads to Zanzibar, which is lodge 5.
+test "the database itself refuses two nights with no road between them" {
+  with_server(() => {
+    _ = set_up_departure()
+    rule = "changed_night_has_its_roads"
+    expect_refused(rule, ["update departure_day set lodge_id = 5 where date = '2027-07-01'"])
+    expect_refused(rule, ["update departure_day set lodge_id = 5 where date = '2027-07-03'"])
+    expect_refused("new_night_has_its_roads", [
+      "insert into departure_day select id, '2027-07-04', 9, 'Beach', 5 from departure",
+    ])
+
+    expect_refused("new_night_has_its_roads", [
+      "update departure set starts_on = '2027-06-30'",
+      "insert into departure_day select id, '2027-06-30', 9, 'Beach', 5 from departure",
+    ])
+
+    expect_refused("master_day_has_its_roads", [
+      "insert into master_day values (1, 1, 3, 9, 'Beach', 5)",
+    ])
+
+    expect_refused("road_stays", ["delete from road where to_lodge_id = 2"])
+    expect_refused("road_keeps_its_ends", ["update road set to_lodge_id = 5 where to_lodge_id = 2"])
+
+    // A stay at one lodge needs no road, and a road can be driven either way.
+    expect_accepted(["update departure_day set lodge_id = 5"])
+    expect_accepted(["update departure_day set lodge_id = 4 - id"])
+  })
+}
+
+test "the database itself keeps a master's versions as they were" {
+  with_server(() => {
+    _ = set_up_departure()
+    expect_refused("master_day_is_final", ["update master_day set title = 'Rest' where id = 2"])
+    expect_refused("master_day_stays", ["delete from master_day where id = 2"])
+  })
+}
