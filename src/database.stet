@@ -144,6 +144,29 @@ pub Migrations is db.Schema {
     ),
     db_rules.on_update("master_day_is_final", "master_day", "false"),
     db_rules.on_delete("master_day_stays", "master_day", "false"),
+
+    // A planner's release marks the row and then deletes it, in one transaction. Any other delete
+    // has to put the same night back. So a save that loses a confirmation is refused.
+    db.step(
+      "add_confirmation_is_released",
+      "alter table confirmation add column is_released boolean not null default false",
+    ),
+    db_rules.on_delete(
+      "confirmation_stays_until_released",
+      "confirmation",
+      """
+        old.is_released or exists (
+          select from confirmation kept
+          where kept.departure_id = old.departure_id and kept.date = old.date
+            and kept.lodge_id = old.lodge_id)
+        """,
+    ),
+    db_rules.on_update(
+      "confirmation_keeps_its_night",
+      "confirmation",
+      "new.departure_id = old.departure_id and new.date = old.date and new.lodge_id = old.lodge_id",
+    ),
+    db_rules.always("released_confirmation_goes", "confirmation", "not is_released"),
   ]
 }
 

@@ -55,6 +55,39 @@ test "the database itself keeps a confirmed night in its place" {
   })
 }
 
+test "the database itself keeps a confirmation until it's released" {
+  with_server(() => {
+    (pat, _) = set_up_departure()
+    expect scene.confirm(pat, 1, "2027-07-03", 3).status() == 200
+    expect_refused("confirmation_stays_until_released", ["delete from confirmation"])
+    expect_refused("confirmation_stays_until_released", [
+      "delete from confirmation",
+      "delete from departure",
+    ])
+
+    // The night and its confirmation can't move together either.
+    expect_refused("confirmation_keeps_its_night", [
+      "update departure_day set lodge_id = 4 where date = '2027-07-03'",
+      "update confirmation set lodge_id = 4",
+    ])
+
+    expect_refused("confirmation_keeps_its_night", [
+      "update departure_day set lodge_id = 3",
+      "update confirmation set date = '2027-07-02'",
+    ])
+
+    expect_refused("confirmation_stays_until_released", [
+      "update departure_day set lodge_id = 4 where date = '2027-07-03'",
+      "delete from confirmation",
+      "insert into confirmation select id, '2027-07-03', 4, 'R-4' from departure",
+    ])
+
+    // A mark can't be left for a later transaction to use.
+    expect_refused("released_confirmation_goes", ["update confirmation set is_released = true"])
+    expect_accepted(["update confirmation set is_released = true", "delete from confirmation"])
+  })
+}
+
 test "the database itself refuses a day that comes twice" {
   with_server(() => {
     _ = set_up_departure()

@@ -137,8 +137,9 @@ fn confirm_night(
 }
 
 fn release_night(planner: Planner, edit tx: Tx, id: Int, date: Date) -> DepartureView {
-  update(planner, edit tx, id, (_, departure) => {
+  update(planner, edit tx, id, (same, departure) => {
     if departure.trip.confirmation_on(date) is none { fail error.not_found() }
+    stored.mark_released(planner, edit same, id, date)
     departure.trip.release(date)
   })
 }

@@ -16,6 +16,11 @@ import ./lodges
 import ./masters
 import ./refusals
 import ./roads
+import ./stored
+
+// The database only lets a confirmation go once it's marked, and only a planner's release marks
+// one.
+claim never uses stored.mark_released except [departures.release_night]
 
 fn add_routes(edit router: http.Router<Text>) {
   accounts.add_routes(edit router)

@@ -83,6 +83,14 @@ pub fn save(planner: Planner, edit tx: Tx, before: Departure, after: Departure) 
   }
 }
 
+// Tells the database that a planner has released this night, so that `save` may drop it.
+pub fn mark_released(planner: Planner, edit tx: Tx, id: Int, date: Date) {
+  tx.must_change("""
+    update {access.confirmations_to_change(planner)} set is_released = true
+    where departure_id = {id} and date = {date}
+    """)
+}
+
 pub fn delete(planner: Planner, edit tx: Tx, departure: Departure) {
   tx.delete(access.departures_to_change(planner), departure.row())
 }
