@@ -167,6 +167,59 @@ pub Migrations is db.Schema {
       "new.departure_id = old.departure_id and new.date = old.date and new.lodge_id = old.lodge_id",
     ),
     db_rules.always("released_confirmation_goes", "confirmation", "not is_released"),
+
+    // A departure only passes over the versions that a planner has declined for it.
+    db.step(
+      "add_departure_declined_through",
+      "alter table departure add column declined_through bigint not null default 0",
+    ),
+    db_rules.always("declined_versions_are_passed", "departure", "declined_through <= version"),
+    db_rules.on_update(
+      "version_only_rises",
+      "departure",
+      """
+        new.master_id = old.master_id and new.version >= old.version
+          and new.version <= (select version from master where id = new.master_id)
+        """,
+    ),
+
+    // Of the rest, it has each new day, no removed day, and each new title and lodge. `own` is null
+    // for a day that the party has dropped, which needn't take an update.
+    db_rules.on_update(
+      "version_is_taken_whole",
+      "departure",
+      """
+        new.version = old.version or not exists (
+          select from (
+            select id, title, lodge_id from master_day
+            where master_id = new.master_id and version = greatest(old.version, new.declined_through)
+          ) base
+          full join (
+            select id, title, lodge_id from master_day
+            where master_id = new.master_id and version = new.version
+          ) latest on latest.id = base.id
+          left join departure_day own
+            on own.departure_id = new.id and own.id = coalesce(latest.id, base.id)
+          where case
+            when latest.id is null then own.id is not null
+            when base.id is null and own.id is null then true
+            else latest.title is distinct from base.title and own.title <> latest.title
+              or latest.lodge_id is distinct from base.lodge_id and own.lodge_id <> latest.lodge_id
+          end)
+        """,
+    ),
+    db_rules.on_update(
+      "version_is_taken_in_order",
+      "departure",
+      """
+        new.version = old.version or (
+          select array_agg(own.id order by own.date)
+            is not distinct from array_agg(own.id order by latest.position)
+          from departure_day own join master_day latest on latest.id = own.id
+          where own.departure_id = new.id
+            and latest.master_id = new.master_id and latest.version = new.version)
+        """,
+    ),
   ]
 }
 

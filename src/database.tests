@@ -3,7 +3,7 @@ import keys { KeyChecks }
 import sql
 import server/scenarios
 import server/test_db
-import ./scene { set_up_departure, with_server }
+import ./scene { insert_day, remove_day, replace_lodge, retitle, set_up_departure, with_server }
 
 with scenarios, Keys, KeyChecks = scene.test_keys()
 
@@ -135,5 +135,66 @@ test "the database itself keeps a master's versions as they were" {
     _ = set_up_departure()
     expect_refused("master_day_is_final", ["update master_day set title = 'Rest' where id = 2"])
     expect_refused("master_day_stays", ["delete from master_day where id = 2"])
+  })
+}
+
+// Leaves departure 1 at version 1. Version 2 has the days "Land" (1), "Walk" (5) and "Migration"
+// (3), at lodges 1, 2 and 4.
+fn set_up_held_departure() {
+  (pat, _) = set_up_departure()
+  expect scene.tailor(pat, 1, [retitle(2, "Balloon")]).status() == 200
+  edits = [insert_day(3, 2), remove_day(2), retitle(1, "Land"), replace_lodge(3, 4)]
+  expect scene.change_master(pat, edits).int_at("departures.held.size") == 1
+}
+
+// Gives the departure these days, each as (place, id, title, lodge), and raises it to version 2.
+fn taking(days: Sql) -> List<Sql> {
+  insert: Sql = """
+    insert into departure_day
+    select departure.id, starts_on + place, day_id, title, lodge_id
+    from departure, (values {days}) as days (place, day_id, title, lodge_id)
+    """
+
+  ["delete from departure_day", insert, "update departure set version = 2"]
+}
+
+test "the database itself refuses a version that's taken only in part, or out of order" {
+  with_server(() => {
+    set_up_held_departure()
+    expect_refused("version_is_taken_whole", ["update departure set version = 2"])
+    partial: List<Sql> = [
+      "(0, 1, 'Arrive', 1), (1, 5, 'Walk', 2), (2, 3, 'Migration', 4)",
+      "(0, 1, 'Land', 1), (1, 5, 'Walk', 2), (2, 3, 'Migration', 3)",
+      "(0, 1, 'Land', 1), (1, 3, 'Migration', 4)",
+      "(0, 1, 'Land', 1), (1, 5, 'Rest', 2), (2, 3, 'Migration', 4)",
+      "(0, 1, 'Land', 1), (1, 5, 'Walk', 3), (2, 3, 'Migration', 4)",
+      "(0, 1, 'Land', 1), (1, 2, 'Balloon', 2), (2, 5, 'Walk', 2), (3, 3, 'Migration', 4)",
+    ]
+
+    for days in partial { expect_refused("version_is_taken_whole", taking(days)) }
+    expect_refused(
+      "version_is_taken_in_order",
+      taking("(0, 1, 'Land', 1), (1, 3, 'Migration', 4), (2, 5, 'Walk', 2)"),
+    )
+
+    // A party may have dropped one of the old days, and have others of its own.
+    expect_accepted(taking("(0, 9, 'Market', 1), (1, 5, 'Walk', 2), (2, 3, 'Balloon', 4)"))
+    expect_refused("version_only_rises", ["update departure set version = 1"])
+  })
+}
+
+test "the database itself only lets a departure pass over a version that's declined" {
+  with_server(() => {
+    set_up_held_departure()
+    expect_refused("version_only_rises", ["update departure set declined_through = 3, version = 3"])
+    expect_refused("declined_versions_are_passed", ["update departure set declined_through = 2"])
+
+    // Declining one version doesn't let it off the next.
+    expect scene.change_master(scene.admin(), [retitle(3, "Rest")]).status() == 201
+    expect_refused("version_is_taken_whole", [
+      "update departure set declined_through = 2, version = 3",
+    ])
+
+    expect_accepted(["update departure set declined_through = 2, version = 2"])
   })
 }

@@ -155,6 +155,7 @@ fn decline_changes(planner: Planner, edit tx: Tx, id: Int, declined: Declined) -
       fail error.conflict("That version isn't pending for this departure.", code: "not_pending")
     }
 
+    stored.mark_declined(planner, edit same, id, version)
     departure.trip.decline(version)
   })
 }

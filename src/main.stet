@@ -18,8 +18,8 @@ import ./refusals
 import ./roads
 import ./stored
 
-// The database only lets a confirmation go once it's marked, and only a planner's release marks
-// one.
+// These marks let a save past the database's rules, so only a planner's own request makes each.
+claim never uses stored.mark_declined except [departures.decline_changes]
 claim never uses stored.mark_released except [departures.release_night]
 
 fn add_routes(edit router: http.Router<Text>) {

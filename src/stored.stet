@@ -91,6 +91,14 @@ pub fn mark_released(planner: Planner, edit tx: Tx, id: Int, date: Date) {
     """)
 }
 
+// Tells the database that a planner has declined the changes up to this version, so that `save` may
+// reach it without them.
+pub fn mark_declined(planner: Planner, edit tx: Tx, id: Int, version: Int) {
+  tx.must_change(
+    "update {access.departures_to_change(planner)} set declined_through = {version} where id = {id}"
+  )
+}
+
 pub fn delete(planner: Planner, edit tx: Tx, departure: Departure) {
   tx.delete(access.departures_to_change(planner), departure.row())
 }
