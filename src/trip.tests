@@ -1,3 +1,4 @@
+import ./model { Model, Night, Party }
 import ./samples { Place, Steps, after_steps, day, four_days, roads_among }
 
 fn date(text: Str) -> Date { Date.parse(text) else panic("it's a date") }
@@ -78,6 +79,49 @@ test "a trip takes a change just when the plain version finds it safe" (
   }
 
   expect outcome is :held(_) and followed.days == days and followed.version == 1
+}
+
+type Places = List<Place> where it.size <= 3
+
+// This starts from any master, has several confirmed nights, and compares the conflicts too.
+test "a trip takes a change, or is held, just as the model's is" (
+  earlier: Steps,
+  by_master: Steps,
+  by_party: Steps,
+  confirmed: Places,
+) {
+  base = after_steps(four_days(), earlier, 30)
+  (latest, days) = (after_steps(base, by_master, 10), after_steps(base, by_party, 20))
+  var followed = july_trip(copy days), roads = roads_among([1, 2, 3])
+  for at in confirmed {
+    if at < days.size { confirm_at(edit followed, at) }
+  }
+
+  roads.retain((ends, _) => Int(ends.0) == 2 or Int(ends.1) == 2)
+  plain = Model {
+    today: date("2027-06-30"),
+    km: Map.of(roads.keys(), ends => (ends, 1)),
+    versions: Map.of_pairs([(1, [copy base, copy latest])]),
+  }
+
+  nights = followed.confirmations.map(night => {
+    Night { date: night.date, lodge_id: night.lodge_id, reference: night.reference }
+  })
+
+  (merged, conflicts) = plain.caught_up(Party {
+    id: 1,
+    agent_id: 1,
+    master_id: 1,
+    version: 1,
+    starts_on: followed.starts_on,
+    days,
+    confirmed: nights,
+  })
+
+  match followed.follow(Change { base, latest }, 2, roads, plain.today) {
+    :held(found) => expect model.sorted(found) == model.sorted(conflicts)
+    else => expect conflicts.is_empty() and followed.days == merged.days
+  }
 }
 
 test "a change is held if it would end the trip before a confirmed night" {

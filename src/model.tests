@@ -1,0 +1,250 @@
+// A slow, plain outfitter, written from README.md and NOTES.md for tests to compare with the
+// server. It shares the server's types for days, edits and conflicts, and must call none of its
+// functions.
+import json
+import time { Date }
+import ./conflict { Conflict, CustomDay, Leg, LostNight }
+import ./itinerary { Day, DayId, Edit, LodgeId }
+
+pub data Night { date: Date, lodge_id: LodgeId, reference: Text }
+
+pub data Party {
+  id: Int,
+  agent_id: Int,
+  master_id: Int,
+  version: Int,
+  starts_on: Date,
+  days: List<Day>,
+  confirmed: List<Night> = [],
+}
+
+pub data Model {
+  today: Date,
+  km: Map<(LodgeId, LodgeId), Int> = Map(),
+  versions: Map<Int, List<List<Day>>> = Map(),  // By the master's id, oldest first.
+  parties: List<Party> = [],
+}
+
+pub data Refusal { code: Text, conflicts: List<Conflict> = [] }
+
+// Each departure that a push tried, by its id. Those with no conflicts took the change.
+pub type Report = Map<Int, List<Conflict>>
+
+pub fn days_after(date: Date, count: Int) -> Date {
+  date.plus_days(count) else panic("tests stay in the calendar")
+}
+
+pub fn with_id(days: [Day], id: DayId) -> Day? { days.first_where(day => day.id == id) }
+
+pub fn Party.day_on(self, date: Date) -> Day? {
+  for at, day in @days {
+    if days_after(@starts_on, at) == date { return day }
+  }
+
+  none
+}
+
+pub fn Model.latest(self, master_id: Int) -> Int { @versions[master_id].size }
+
+pub fn Model.master_days(self, master_id: Int, version: Int) -> List<Day> {
+  @versions[master_id][version - 1]
+}
+
+pub fn Model.has_pending(self, party: Party) -> Bool {
+  @today.is_before(party.starts_on) and party.version < @latest(party.master_id)
+}
+
+// ## Conflicts
+
+// The order of a list of conflicts means nothing, so tests compare them in this one.
+pub fn sorted(conflicts: [Conflict]) -> List<Conflict> {
+  conflicts.sorted_by(conflict => json.encode(conflict))
+}
+
+fn refuse_any(take conflicts: List<Conflict>) {
+  if not conflicts.is_empty() { fail Refusal { code: "conflicts", conflicts } }
+}
+
+fn Model.route_conflicts(self, days: [Day]) -> List<Conflict> {
+  if days.is_empty() { return [:no_days] }
+  if days.size > 120 { return [:too_many_days] }
+
+  var found = List<Conflict>(), here = days[0].lodge_id
+  for day in days {
+    if day.lodge_id != here and not @km.has((here, day.lodge_id)) {
+      found.push_unique(:no_road(Leg { from_lodge_id: here, to_lodge_id: day.lodge_id }))
+    }
+
+    here = day.lodge_id
+  }
+
+  found
+}
+
+fn Party.lost_nights(self) -> List<Conflict> {
+  @confirmed.filter_map(night => {
+    new_lodge_id = @day_on(night.date)?.lodge_id
+    if new_lodge_id == night.lodge_id { return none }
+    Conflict.confirmed_night(LostNight { date: night.date, lodge_id: night.lodge_id, new_lodge_id })
+  })
+}
+
+// Each day before today, with its date.
+fn Model.past(self, party: Party) -> List<(Date, Day)> {
+  List
+    .filled_by(party.days.size, at => (days_after(party.starts_on, at), party.days[at]))
+    .filter(((date, _)) => date.is_before(@today))
+}
+
+// Returns the party as it would be with all that's pending, and the reasons why it can't be.
+pub fn Model.caught_up(self, party: Party) -> (Party, List<Conflict>) {
+  version = @latest(party.master_id)
+  (base, latest) =
+    (@master_days(party.master_id, party.version), @master_days(party.master_id, version))
+  var days = List<Day>(), conflicts = List<Conflict>()
+
+  for own in party.days {
+    var after = some(copy own)
+    if with_id(base, own.id) is some(was) {
+      after = with_id(latest, own.id).map(now => Day {
+        id: own.id,
+        title: if now.title != was.title { now.title } else { own.title },
+        lodge_id: if now.lodge_id != was.lodge_id { now.lodge_id } else { own.lodge_id },
+      })
+
+      if own != was and after != own { conflicts.push(:custom_day(CustomDay { day_id: own.id })) }
+    }
+
+    // A new day waits until a later one of the master's days needs it in front.
+    add_new_days(edit days, latest[..latest.find_where(day => day.id == own.id) else 0], base)
+    if after is some(kept) { days.push(kept) }
+  }
+
+  add_new_days(edit days, latest, base)
+  merged = Party { ..copy party, version, days }
+  conflicts += merged.lost_nights() + @route_conflicts(merged.days)
+  (merged, conflicts)
+}
+
+fn add_new_days(edit days: List<Day>, from: [Day], base: [Day]) {
+  for day in from {
+    if with_id(base, day.id) is none { days.push_unique(day) }
+  }
+}
+
+// ## What planners do
+
+// Returns none if nothing is pending.
+fn Model.catch_up(edit self, at: Int) -> List<Conflict>? {
+  if not @has_pending(@parties[at]) { return none }
+  (merged, conflicts) = @caught_up(@parties[at])
+  if conflicts.is_empty() { @parties[at] = merged }
+  conflicts
+}
+
+fn Model.push(edit self, master_id: Int?) -> Report {
+  var report = Report()
+  for at in 0..@parties.size {
+    if master_id is some(id) and id != @parties[at].master_id { continue }
+    if @catch_up(at) is some(conflicts) { report[@parties[at].id] = conflicts }
+  }
+
+  report
+}
+
+// `ids` has the id that the server gave each new day, by its title.
+fn edited(take days: List<Day>, edits: [Edit], ids: Map<Text, DayId>) -> List<Day> {
+  for step in edits {
+    named = match step {
+      :insert_day(new) => new.before
+      :replace_lodge(new) => some(new.day_id)
+      :retitle(new) => some(new.day_id)
+      :remove_day(gone) => some(gone.day_id)
+    }
+
+    at = days.find_where(day => named == day.id) else days.size
+    if named is not none and at == days.size { fail Refusal { code: "unknown_day" } }
+    match step {
+      :insert_day(new) => {
+        id = ids.get(new.title) else DayId(0)  // The server refused, so there's no id to match.
+        days.insert(at, Day { id, title: new.title, lodge_id: new.lodge_id })
+      }
+      :replace_lodge(new) => days[at].lodge_id = new.lodge_id
+      :retitle(new) => days[at].title = new.title
+      :remove_day(_) => _ = days.remove(at)
+    }
+  }
+
+  days
+}
+
+pub fn Model.put_road(edit self, from: LodgeId, to: LodgeId, km: Int) -> Report {
+  @km[(from, to)] = km
+  @km[(to, from)] = km
+  @push(none)
+}
+
+pub fn Model.change_master(edit self, id: Int, edits: [Edit], ids: Map<Text, DayId>) -> Report {
+  before = @master_days(id, @latest(id))
+  days = edited(before, edits, ids)
+  if days == before { fail Refusal { code: "no_change" } }
+  refuse_any(@route_conflicts(days))
+  @versions[id].push(days)
+  @push(id)
+}
+
+pub fn Model.add_party(edit self, id: Int, agent_id: Int, master_id: Int, starts_on: Date) {
+  if starts_on.is_before(@today) { refuse_any([:in_the_past]) }
+  version = @latest(master_id)
+  days = @master_days(master_id, version)
+  @parties.push(Party { id, agent_id, master_id, version, starts_on, days })
+}
+
+// The rest take a party's place in `parties`.
+
+fn Model.change_party(edit self, at: Int, take changed: Party) {
+  var conflicts = @route_conflicts(changed.days) + changed.lost_nights()
+  if @past(changed) != @past(@parties[at]) { conflicts.push(:in_the_past) }
+  refuse_any(conflicts)
+  @parties[at] = changed
+  _ = @catch_up(at)
+}
+
+pub fn Model.tailor(edit self, at: Int, edits: [Edit], ids: Map<Text, DayId>) {
+  @change_party(at, Party { ..copy @parties[at], days: edited(@parties[at].days, edits, ids) })
+}
+
+pub fn Model.amend(edit self, at: Int, agent_id: Int, starts_on: Date) {
+  @change_party(at, Party { ..copy @parties[at], agent_id, starts_on })
+}
+
+pub fn Model.confirm(edit self, at: Int, take night: Night) {
+  if @parties[at].day_on(night.date)?.lodge_id != night.lodge_id {
+    fail Refusal { code: "no_such_night" }
+  }
+
+  @parties[at].confirmed.retain(other => other.date != night.date)
+  @parties[at].confirmed.push(night)
+}
+
+pub fn Model.release(edit self, at: Int, date: Date) {
+  if @parties[at].confirmed.all(night => night.date != date) { fail Refusal { code: "not_found" } }
+  @parties[at].confirmed.retain(night => night.date != date)
+  _ = @catch_up(at)
+}
+
+pub fn Model.decline(edit self, at: Int, version: Int) {
+  party = @parties[at]
+  if not (@has_pending(party) and party.version < version <= @latest(party.master_id)) {
+    fail Refusal { code: "not_pending" }
+  }
+
+  @parties[at].version = version
+  _ = @catch_up(at)
+}
+
+pub fn Model.cancel(edit self, at: Int) {
+  if not @past(@parties[at]).is_empty() { refuse_any([:in_the_past]) }
+  refuse_any(Party { ..copy @parties[at], days: [] }.lost_nights())
+  _ = @parties.remove(at)
+}
