@@ -25,7 +25,7 @@ pub data Model {
   parties: List<Party> = [],
 }
 
-pub data Refusal { code: Text, conflicts: List<Conflict> = [] }
+pub data Refusal { status: Int = 409, code: Text? = none, conflicts: List<Conflict> = [] }
 
 // Each departure that a push tried, by its id. Those with no conflicts took the change.
 pub type Report = Map<Int, List<Conflict>>
@@ -228,7 +228,7 @@ pub fn Model.confirm(edit self, at: Int, take night: Night) {
 }
 
 pub fn Model.release(edit self, at: Int, date: Date) {
-  if @parties[at].confirmed.all(night => night.date != date) { fail Refusal { code: "not_found" } }
+  if @parties[at].confirmed.all(night => night.date != date) { fail Refusal { status: 404 } }
   @parties[at].confirmed.retain(night => night.date != date)
   _ = @catch_up(at)
 }

@@ -1,0 +1,357 @@
+// Long, random histories, played on both the server and the model. After each step, the planner's
+// reply and all that each agent can read have to be what the model says.
+import json { Json }
+import keys { KeyChecks }
+import random { Rng }
+import time { Date }
+import server/scenarios { Reply, TestClient }
+import ./conflict { Conflict }
+import ./itinerary { Day, DayId, Edit, LodgeId }
+import ./model { Model, Night, Party, Refusal, days_after }
+import ./replies
+import ./scene { Account, add_account, with_server }
+import ./samples
+
+with scenarios, Keys, KeyChecks = scene.test_keys()
+
+// Few parties, lodges, titles and dates are used, so that steps often collide.
+const max_future_parties = 3
+
+table Step      | weight: F64 {
+  change_master | 6.0
+  tailor        | 5.0
+  confirm       | 3.0
+  release       | 2.0
+  decline       | 2.0
+  put_road      | 1.0
+  add_party     | 3.0
+  amend         | 1.0
+  cancel        | 0.5
+  next_day      | 0.6
+}
+
+data History {
+  rng: Rng,
+  planner: TestClient,
+  agents: List<Account>,
+  plain: Model,
+  reply: Reply? = none,         // To the step's request.
+  day_ids: Set<DayId> = Set(),  // Every one that the server has given out.
+  outcomes: Set<Text> = Set(),  // Such as "release let one catch up".
+}
+
+fn History.pick<T: Copy>(edit self, items: [T]) -> T {
+  @rng.choice(items) else panic("there's something to pick")
+}
+
+fn History.any_lodge(edit self) -> Int { @pick([1, 1, 2, 2, 3, 3, 4, 5]) }
+fn History.any_agent(edit self) -> Int { @agents[@rng.below(2)].id }
+
+fn History.any_start(edit self) -> Date {
+  days_after(@plain.today, @pick([-1, 0, 1, 1, 2, 2, 3, 4]))
+}
+
+// Each new day has a title of its own, by which `new_day_ids` finds it.
+fn History.any_edits(edit self, days: [Day]) -> List<Edit> {
+  List.filled_by(@pick([1, 1, 1, 2, 3]), _ => {
+    id = Int(@pick(days).id)
+    match @pick([0, 1, 2, if days.size > 3 or @rng.chance(0.3) { 3 } else { 0 }]) {
+      0 => {
+        before = if @rng.chance(0.8) { some(id) } else { none }
+        scene.insert_day(before, @any_lodge(), "New {@rng.next()}")
+      }
+      1 => scene.replace_lodge(id, @any_lodge())
+      2 => scene.retitle(id, if @rng.chance(0.5) { "Walk" } else { "Rest" })
+      else => scene.remove_day(id)
+    }
+  })
+}
+
+// The ids in a reply's `days` that have never been used before, by title.
+fn History.new_day_ids(edit self, reply: Reply, days: Str) -> Map<Text, DayId> {
+  var ids = Map<Text, DayId>()
+  if reply.status() >= 400 { return ids }
+  for at in 0..reply.int_at("{days}.size") {
+    id = DayId(reply.int_at("{days}.{at}.id"))
+    if not @day_ids.has(id) { ids[reply.text_at("{days}.{at}.title")] = id }
+    @day_ids.add(id)
+  }
+
+  ids
+}
+
+fn History.add_master(edit self, lodges: [Int]) {
+  days = lodges.map(lodge => "\{\"title\":\"Drive\",\"lodge_id\":{lodge}}").join(",")
+  reply = @planner.post("/masters", `{"name":"Circuit","days":[` + days + "]}")
+  first = List.filled_by(
+    lodges.size,
+    at => samples.day(reply.int_at("days.{at}.id"), lodges[at], "Drive"),
+  )
+  @day_ids.extend(first.map(day => day.id))
+  @plain.versions[reply.int_at("id")] = [first]
+}
+
+fn History.put_road(edit self, from: Int, to: Int) {
+  km = @rng.between(1, 700)
+  report = @plain.put_road(LodgeId(from), LodgeId(to), km)
+  replies.expect_report(scene.put_road(@planner, from, to, km).body, report)
+}
+
+// ## Steps
+// Each sends its request, and then does the same to the model, which fails if it should be refused.
+
+fn History.send(edit self, method: Str, path: Str, body: Str = "") -> Reply {
+  reply = @planner.call(method, path, body)
+  @reply = reply
+  reply
+}
+
+fn History.change_master(edit self) {
+  id = @pick([1, 1, 1, 2])
+  edits = @any_edits(@plain.master_days(id, @plain.latest(id)))
+  reply = @send("POST", "/masters/{id}/changes", json.object().put("edits", edits).finish())
+  ids = @new_day_ids(reply, "master.days")
+  report = @plain.change_master(id, edits, ids)
+  replies.expect_report(reply.json_at("departures"), report)
+}
+
+fn History.add_party(edit self) {
+  (agent_id, master_id, starts_on) = (@any_agent(), @pick([1, 1, 1, 2]), @any_start())
+  new = json.object()
+    .put("master_id", master_id)
+    .put("agent_id", agent_id)
+    .put("party", "The Okafors")
+  reply = @send("POST", "/departures", new.put("starts_on", starts_on).finish())
+  id = if reply.status() == 201 { reply.int_at("id") } else { 0 }
+  @plain.add_party(id, agent_id, master_id, starts_on)
+  replies.expect_itinerary(reply, @plain, @plain.parties[@plain.parties.size - 1])
+}
+
+fn History.tailor(edit self, at: Int, party: Party) {
+  var edits = @any_edits(party.days)
+
+  // A planner often clears a conflict by giving a custom day the master's title and lodge.
+  if @rng.choice(@plain.caught_up(party).1) is some(:custom_day(custom)) and @rng.chance(0.5) {
+    version = @pick([party.version, @plain.latest(party.master_id)])
+    if model.with_id(@plain.master_days(party.master_id, version), custom.day_id) is some(day) {
+      edits = [
+        scene.retitle(Int(day.id), day.title),
+        scene.replace_lodge(Int(day.id), Int(day.lodge_id)),
+      ]
+    }
+  }
+
+  reply = @send("POST", "/departures/{party.id}/edits", json.object().put("edits", edits).finish())
+  ids = @new_day_ids(reply, "days")
+  @plain.tailor(at, edits, ids)
+}
+
+fn History.confirm(edit self, at: Int, party: Party) {
+  date = days_after(party.starts_on, @rng.below(party.days.size + 1))
+  lodge_id = if party.day_on(date) is some(day) and @rng.chance(0.9) {
+    day.lodge_id
+  } else {
+    LodgeId(1)
+  }
+
+  reference = "R-{@rng.below(100)}"
+  booking = json.object().put("lodge_id", lodge_id).put("reference", reference).finish()
+  _ = @send("PUT", "/departures/{party.id}/confirmations/{date}", booking)
+  @plain.confirm(at, Night { date, lodge_id, reference })
+}
+
+fn History.release(edit self, at: Int, party: Party) {
+  date = @rng.choice(party.confirmed)?.date else party.starts_on
+  _ = @send("DELETE", "/departures/{party.id}/confirmations/{date}")
+  @plain.release(at, date)
+}
+
+fn History.decline(edit self, at: Int, party: Party) {
+  version = party.version + @pick([0, 1, 1, 1, 2])
+  body = json.object().put("through_version", version).finish()
+  _ = @send("POST", "/departures/{party.id}/decline", body)
+  @plain.decline(at, version)
+}
+
+fn History.amend(edit self, at: Int, party: Party) {
+  (agent_id, starts_on) =
+    (@any_agent(), if @rng.chance(0.7) { @any_start() } else { party.starts_on })
+  body = json.object().put("agent_id", agent_id).put("starts_on", starts_on).finish()
+  _ = @send("PATCH", "/departures/{party.id}", body)
+  @plain.amend(at, agent_id, starts_on)
+}
+
+// Picks a party. One that's held is the likeliest, and one that has begun the least likely.
+fn History.with_party(edit self, change: fn(edit History, Int, Party) fails Refusal) {
+  weights = @plain.parties.map(party => {
+    if @plain.has_pending(party) {
+      10.0
+    } else if @plain.today.is_before(party.starts_on) {
+      6.0
+    } else {
+      1.0
+    }
+  })
+
+  at = @rng.weighted(weights) else return
+  change(edit self, at, copy @plain.parties[at])
+  replies.expect_itinerary(@reply else panic("it sent a request"), @plain, @plain.parties[at])
+}
+
+// Roads are only added when a departure waits for one, so that some stay missing for a long time.
+fn History.awaited_road(self) -> (Int, Int)? {
+  for party in @plain.parties.filter(party => @plain.has_pending(party)) {
+    for conflict in @plain.caught_up(party).1 {
+      if conflict is :no_road(leg) { return (Int(leg.from_lodge_id), Int(leg.to_lodge_id)) }
+    }
+  }
+
+  none
+}
+
+fn History.run(edit self, step: Step) {
+  match step {
+    :change_master => @change_master()
+    :tailor => @with_party(History.tailor)
+    :confirm => @with_party(History.confirm)
+    :release => @with_party(History.release)
+    :decline => @with_party(History.decline)
+    :amend => @with_party(History.amend)
+    :put_road => {
+      (from, to) = @awaited_road() else (@pick([2, 3]), 1)
+      @put_road(from, to)
+    }
+    :add_party => {
+      future = @plain.parties.count(party => @plain.today.is_before(party.starts_on))
+      if future < max_future_parties { @add_party() }
+    }
+    :cancel => if not @plain.parties.is_empty() {
+      at = @rng.below(@plain.parties.size)
+      _ = @send("DELETE", "/departures/{@plain.parties[at].id}")
+      @plain.cancel(at)
+    }
+    :next_day => {
+      scenarios.move_clock(24h)
+      @plain.today = days_after(@plain.today, 1)
+    }
+  }
+}
+
+// ## Comparing
+
+fn History.take_step(edit self, step: Step) {
+  held = @plain.parties.filter(party => @plain.has_pending(party))
+  @reply = none
+  @run(step) catch Refusal(refusal) {
+    reply = @reply else panic("only a request can be refused")
+    expect reply.status() == refusal.status
+    if refusal.code is some(code) { expect reply.text_at("code") == code }
+    if refusal.code == "conflicts" {
+      conflicts = json.decode<List<Conflict>>(reply.json_at("conflicts"))
+      expect model.sorted(conflicts) == model.sorted(refusal.conflicts)
+      for conflict in conflicts { @outcomes.add("{step} refused: {reason(conflict)}") }
+    }
+
+    return
+  }
+
+  if @reply is some(reply) { expect reply.status() < 300 }
+  for before in held {
+    after = @plain.parties.first_where(party => party.id == before.id) else continue
+    if @plain.has_pending(after) {
+      for conflict in @plain.caught_up(after).1 { @outcomes.add("held: {reason(conflict)}") }
+    } else if after.version == before.version {
+      @outcomes.add("began while held")
+    } else if after.days != before.days {
+      @outcomes.add("{step} let one catch up")
+      if after.version > before.version + 2 { @outcomes.add("caught up by three versions") }
+    }
+  }
+}
+
+fn reason(conflict: Conflict) -> Text { json.parse(json.encode(conflict)).at("reason").text() }
+
+fn History.compare_reads(edit self) {
+  (master_id, has_pending) = (@pick([1, 2]), @rng.chance(0.5))
+  for agent in @agents {
+    own = @plain.parties.filter(party => party.agent_id == agent.id)
+    replies.expect_list(agent.client, "", @plain, own)
+    replies.expect_list(
+      agent.client,
+      "&master_id={master_id}&has_pending={has_pending}",
+      @plain,
+      own.filter(
+        party => party.master_id == master_id and @plain.has_pending(party) == has_pending
+      ),
+    )
+
+    for party in @plain.parties {
+      reply = agent.client.get("/departures/{party.id}")
+      if party.agent_id == agent.id {
+        replies.expect_itinerary(reply, @plain, party)
+      } else {
+        expect reply.status() == 404
+      }
+    }
+  }
+}
+
+// Returns the outcomes that it came to.
+fn play(seed: u64, step_count: Int) -> Set<Text> {
+  var outcomes = Set<Text>()
+  with_server(() => {
+    var history = History {
+      rng: random.new(seed),
+      planner: add_account("pat", "planner").client,
+      agents: [add_account("ann", "agent"), add_account("bo", "agent")],
+      plain: Model { today: Date.parse("2027-03-01") else panic("it's a date") },
+    }
+
+    scene.add_lodges(history.planner, replies.lodge_names.map(name => name[..]))
+    for (from, to) in [(1, 2), (1, 3), (2, 3), (2, 4), (3, 4), (1, 5), (3, 5)] {
+      history.put_road(from, to)
+    }
+
+    history.add_master([1, 2, 2, 3, 4])
+    history.add_master([1, 3])
+
+    for _ in 0..step_count {
+      history.take_step(Step.all[history.rng.weighted(Step.all.map(step => step.weight)) else 0])
+      history.compare_reads()
+    }
+
+    outcomes = history.outcomes
+  })
+
+  outcomes
+}
+
+test "the server agrees with the model through any history" (seed: u64) {
+  set_time_limit(5m)
+  _ = play(seed, 60)
+}
+
+// This also shows that the steps still reach the cases that matter. If a change to them loses one,
+// look for another seed.
+test "the server agrees with the model through a long history, which meets each hard case" {
+  set_time_limit(5m)
+  outcomes = play(1, 300)
+  missed = [
+    "held: confirmed_night",
+    "held: custom_day",
+    "held: no_road",
+    "release let one catch up",
+    "tailor let one catch up",
+    "decline let one catch up",
+    "put_road let one catch up",
+    "caught up by three versions",
+    "began while held",
+    "tailor refused: in_the_past",
+    "tailor refused: confirmed_night",
+    "tailor refused: no_road",
+    "amend refused: in_the_past",
+    "amend refused: confirmed_night",
+  ].filter(outcome => not outcomes.has(outcome))
+
+  expect missed.join(", ") == ""
+}
