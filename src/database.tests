@@ -138,7 +138,7 @@ test "the database itself keeps a master's versions as they were" {
   })
 }
 
-// Leaves departure 1 at version 1. Version 2 has the days "Land" (1), "Walk" (5) and "Migration"
+// Leaves departure 1 at version 1. Version 2 has the days "Land" (1), "Walk" (4) and "Migration"
 // (3), at lodges 1, 2 and 4.
 fn set_up_held_departure() {
   (pat, _) = set_up_departure()
@@ -163,22 +163,22 @@ test "the database itself refuses a version that's taken only in part, or out of
     set_up_held_departure()
     expect_refused("version_is_taken_whole", ["update departure set version = 2"])
     partial: List<Sql> = [
-      "(0, 1, 'Arrive', 1), (1, 5, 'Walk', 2), (2, 3, 'Migration', 4)",
-      "(0, 1, 'Land', 1), (1, 5, 'Walk', 2), (2, 3, 'Migration', 3)",
+      "(0, 1, 'Arrive', 1), (1, 4, 'Walk', 2), (2, 3, 'Migration', 4)",
+      "(0, 1, 'Land', 1), (1, 4, 'Walk', 2), (2, 3, 'Migration', 3)",
       "(0, 1, 'Land', 1), (1, 3, 'Migration', 4)",
-      "(0, 1, 'Land', 1), (1, 5, 'Rest', 2), (2, 3, 'Migration', 4)",
-      "(0, 1, 'Land', 1), (1, 5, 'Walk', 3), (2, 3, 'Migration', 4)",
-      "(0, 1, 'Land', 1), (1, 2, 'Balloon', 2), (2, 5, 'Walk', 2), (3, 3, 'Migration', 4)",
+      "(0, 1, 'Land', 1), (1, 4, 'Rest', 2), (2, 3, 'Migration', 4)",
+      "(0, 1, 'Land', 1), (1, 4, 'Walk', 3), (2, 3, 'Migration', 4)",
+      "(0, 1, 'Land', 1), (1, 2, 'Balloon', 2), (2, 4, 'Walk', 2), (3, 3, 'Migration', 4)",
     ]
 
     for days in partial { expect_refused("version_is_taken_whole", taking(days)) }
     expect_refused(
       "version_is_taken_in_order",
-      taking("(0, 1, 'Land', 1), (1, 3, 'Migration', 4), (2, 5, 'Walk', 2)"),
+      taking("(0, 1, 'Land', 1), (1, 3, 'Migration', 4), (2, 4, 'Walk', 2)"),
     )
 
     // A party may have dropped one of the old days, and have others of its own.
-    expect_accepted(taking("(0, 9, 'Market', 1), (1, 5, 'Walk', 2), (2, 3, 'Balloon', 4)"))
+    expect_accepted(taking("(0, 9, 'Market', 1), (1, 4, 'Walk', 2), (2, 3, 'Balloon', 4)"))
     expect_refused("version_only_rises", ["update departure set version = 1"])
   })
 }

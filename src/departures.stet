@@ -103,7 +103,7 @@ fn amend_departure(planner: Planner, edit tx: Tx, id: Int, new: Amendment) -> De
 
 fn tailor_days(planner: Planner, edit tx: Tx, id: Int, change: Edits) -> DepartureView {
   update(planner, edit tx, id, (same, departure) => {
-    days = change.applied_to(edit same, departure.trip.days)
+    days = change.applied_to_party(edit same, departure.trip.days)
     tailor(edit same, edit departure.trip, departure.trip.starts_on, days)
   })
 }

@@ -70,7 +70,7 @@ fn add_master(planner: Planner, edit tx: Tx, new: NewMaster) -> Created<MasterVi
     returning *
     """))
 
-  ids = edits.new_day_ids(edit tx, new.days.size)
+  ids = edits.new_master_day_ids(edit tx, new.days.size)
   days = List.filled_by(new.days.size, at => {
     Day { id: ids[at], title: new.days[at].title, lodge_id: new.days[at].lodge_id }
   })
@@ -84,7 +84,7 @@ data Changed is Json { master: MasterView, departures: push.Report }
 fn change_master(planner: Planner, edit tx: Tx, id: Int, change: Edits) -> Created<Changed> {
   before = error.found(tx.find<Master>(access.masters(), id))
   old_days = versions.days(edit tx, id, before.version)
-  days = change.applied_to(edit tx, old_days)
+  days = change.applied_to_master(edit tx, old_days)
   if days == old_days {
     fail error.conflict("These edits change nothing.", code: "no_change")
   }
