@@ -30,4 +30,6 @@
 - A departure can't start before today. Once it's under way, a planner may still tailor today and the days to come, but can't move or cancel it after its first day.
 - Once a trip has begun, it has no pending changes, even if it was held.
 - After a change is declined, it never comes back. The days that it would have altered or removed count as custom, and those that it would have added count as dropped.
+- A departure's id, and that of a day which is added for one party, is a random number of 15 digits, so that an agent can't count other agents' parties or days from the gaps. Those that were made by an earlier build keep their small ids.
+- Lists of departures and reports are in order of start, and then of id.
 - A name or a reference has up to 200 characters, a title up to 500, a change up to 500 edits, and a request up to 1 MiB.

@@ -46,8 +46,8 @@ test "the database itself keeps exactly one lodging for each night" {
 
 test "the database itself keeps a confirmed night in its place" {
   with_server(() => {
-    (pat, _) = set_up_departure()
-    expect scene.confirm(pat, 1, "2027-07-03", 3).status() == 200
+    (pat, _, id) = set_up_departure()
+    expect scene.confirm(pat, id, "2027-07-03", 3).status() == 200
     rule = "confirmation_departure_id_date_lodge_id_fkey"
     expect_refused(rule, ["update departure_day set lodge_id = 4 where date = '2027-07-03'"])
     expect_refused(rule, ["delete from departure_day where date = '2027-07-03'"])
@@ -57,8 +57,8 @@ test "the database itself keeps a confirmed night in its place" {
 
 test "the database itself keeps a confirmation until it's released" {
   with_server(() => {
-    (pat, _) = set_up_departure()
-    expect scene.confirm(pat, 1, "2027-07-03", 3).status() == 200
+    (pat, _, id) = set_up_departure()
+    expect scene.confirm(pat, id, "2027-07-03", 3).status() == 200
     expect_refused("confirmation_stays_until_released", ["delete from confirmation"])
     expect_refused("confirmation_stays_until_released", [
       "delete from confirmation",
@@ -138,11 +138,11 @@ test "the database itself keeps a master's versions as they were" {
   })
 }
 
-// Leaves departure 1 at version 1. Version 2 has the days "Land" (1), "Walk" (4) and "Migration"
+// Leaves the departure at version 1. Version 2 has the days "Land" (1), "Walk" (4) and "Migration"
 // (3), at lodges 1, 2 and 4.
 fn set_up_held_departure() {
-  (pat, _) = set_up_departure()
-  expect scene.tailor(pat, 1, [retitle(2, "Balloon")]).status() == 200
+  (pat, _, id) = set_up_departure()
+  expect scene.tailor(pat, id, [retitle(2, "Balloon")]).status() == 200
   edits = [insert_day(3, 2), remove_day(2), retitle(1, "Land"), replace_lodge(3, 4)]
   expect scene.change_master(pat, edits).int_at("departures.held.size") == 1
 }

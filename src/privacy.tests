@@ -1,5 +1,6 @@
 // Each scene is played twice, with and without something of Ann's. Bo has to be sent the same bytes
 // in both, whatever he asks for.
+import json
 import keys { KeyChecks }
 import server/scenarios { TestClient, anonymous }
 import server/two_worlds
@@ -29,4 +30,42 @@ test "an agent can't tell how another's party was tailored, or that it's held" {
     expect change_master(pat, [insert_day(2, 4)]).status() == 201
     worlds.also_get(["/departures?has_pending=true", "/departures?has_pending=false"])
   })
+}
+
+test "an agent can't tell that another has parties, from their own ids, lists or pages" {
+  set_time_limit(5m)
+  two_worlds.run(with_server, worlds => {
+    (pat, ann, bo) = set_up()
+    expect add_departure(pat, bo.id, "2027-07-01").status() == 201
+
+    // Hers start before his, with them, between them and after them.
+    _ = worlds.secretly(owner: ann.client, outsiders: [bo.client, anonymous()], () => {
+      for starts_on in ["2027-06-01", "2027-07-01", "2027-07-15"] {
+        expect add_departure(pat, ann.id, starts_on).status() == 201
+      }
+
+      confirm(pat, add_departure(pat, ann.id, "2027-09-01").int_at("id"), "2027-09-02", 2)
+    })
+
+    for starts_on in ["2027-07-01", "2027-08-01"] {
+      id = add_departure(pat, bo.id, starts_on).int_at("id")
+      expect confirm(pat, id, starts_on, 1).status() == 200
+    }
+
+    expect change_master(pat, [replace_lodge(1, 4), replace_lodge(2, 4)]).status() == 201
+    expect page_count(bo.client, "") == 3 and page_count(bo.client, "&master_id=1") == 3
+    expect page_count(bo.client, "&has_pending=true") == 2
+    expect page_count(bo.client, "&has_pending=false") == 1
+  })
+}
+
+// Reads the list one departure at a time, so that each cursor is compared too.
+fn page_count(agent: TestClient, filter: Str) -> Int {
+  var count = 1, page = agent.get("/departures?limit=1{filter}")
+  while json.parse(page.body).at("next").opt_text() is some(next) {
+    page = agent.get("/departures?limit=1&after={next}{filter}")
+    count += 1
+  }
+
+  count
 }

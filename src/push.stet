@@ -69,7 +69,7 @@ pub fn to_departures(planner: Planner, edit tx: Tx, master_id: Int?) -> Report {
   if master_id is some(id) { behind = behind.where("master_id = {id}") }
 
   var report = Report { applied: [], held: [] }
-  for summary in tx.all<Summary>("select * from {behind} order by id") {
+  for summary in tx.all<Summary>("select * from {behind} order by starts_on, id") {
     before = stored.load(edit tx, access.all_departures(planner), summary.id)
     var after = copy before
     match catch_up(edit tx, edit after, today) {

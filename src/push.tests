@@ -10,13 +10,13 @@ with scenarios, Keys, KeyChecks = scene.test_keys()
 
 test "a safe change shifts the dates and rebuilds the transfers, around the custom days" {
   with_server(() => {
-    (pat, ann) = set_up_departure()
-    expect tailor(pat, 1, [insert_day(none, 3, "Balloon")]).status() == 200
-    expect confirm(pat, 1, "2027-07-01", 1).status() == 200
+    (pat, ann, id) = set_up_departure()
+    expect tailor(pat, id, [insert_day(none, 3, "Balloon")]).status() == 200
+    expect confirm(pat, id, "2027-07-01", 1).status() == 200
     expect change_master(pat, [insert_day(2, 4), replace_lodge(3, 1)]).json_at("departures")
-      == `{"applied":[1],"held":[]}`
+      == "\{\"applied\":[{id}],\"held\":[]}"
 
-    shown = ann.get("/departures/1")
+    shown = ann.get("/departures/{id}")
     expect nights(shown) == [1, 4, 2, 1, 3] and shown.int_at("version") == 2
     expect shown.text_at("days.4.title") == "Balloon"
       and shown.text_at("days.4.date") == "2027-07-05"
@@ -26,33 +26,34 @@ test "a safe change shifts the dates and rebuilds the transfers, around the cust
 
 test "a confirmed night holds back all of a change, for that party alone, until it's released" {
   with_server(() => {
-    (pat, ann) = set_up_departure()
-    expect scene.add_departure(pat, 3).status() == 201
-    before = confirm(pat, 1, "2027-07-03", 3)
+    (pat, ann, id) = set_up_departure()
+    other = scene.add_departure(pat, 3).int_at("id")
+    before = confirm(pat, id, "2027-07-03", 3)
 
     report = change_master(pat, [retitle(1, "Land"), insert_day(2, 4)])
-    expect report.json_at("departures.applied") == "[2]"
-    expect report.int_at("departures.held.0.departure_id") == 1
+    expect report.json_at("departures.applied") == "[{other}]"
+    expect report.int_at("departures.held.0.departure_id") == id
     expect report.json_at("departures.held.0.conflicts")
       == `[{"reason":"confirmed_night","date":"2027-07-03","lodge_id":3,"new_lodge_id":2}]`
-    expect ann.get("/departures/1").json_at("days") == before.json_at("days")
+    expect ann.get("/departures/{id}").json_at("days") == before.json_at("days")
     behind = ann.get("/departures?has_pending=true")
-    expect behind.int_at("items.size") == 1 and behind.int_at("items.0.id") == 1
+    expect behind.int_at("items.size") == 1 and behind.int_at("items.0.id") == id
 
-    expect pat.delete("/departures/1/confirmations/2027-07-03").status() == 200
-    expect ann.get("/departures/1").json_at("days") == ann.get("/departures/2").json_at("days")
+    expect pat.delete("/departures/{id}/confirmations/2027-07-03").status() == 200
+    expect ann.get("/departures/{id}").json_at("days")
+      == ann.get("/departures/{other}").json_at("days")
     expect ann.get("/departures?has_pending=true").int_at("items.size") == 0
   })
 }
 
 test "an agent sees which days are custom, what's pending, and why" {
   with_server(() => {
-    (pat, ann) = set_up_departure()
-    expect tailor(pat, 1, [retitle(2, "Balloon")]).json_at("pending") == "null"
+    (pat, ann, id) = set_up_departure()
+    expect tailor(pat, id, [retitle(2, "Balloon")]).json_at("pending") == "null"
     expect change_master(pat, [remove_day(1), replace_lodge(2, 4), insert_day(none, 1)]).status()
       == 201
 
-    shown = ann.get("/departures/1")
+    shown = ann.get("/departures/{id}")
     expect [0, 1, 2].map(at => shown.json_at("days.{at}.is_custom")) == ["false", "true", "false"]
     expect shown.int_at("version") == 1 and shown.int_at("pending.version") == 2
     expect shown.json_at("pending.conflicts") == `[{"reason":"custom_day","day_id":2}]`
@@ -65,7 +66,7 @@ test "an agent sees which days are custom, what's pending, and why" {
     expect shown.int_at("pending.changes.2.now.number") == 3
 
     // Giving the party the master's new lodge clears the conflict, and keeps its own title.
-    after = tailor(pat, 1, [replace_lodge(2, 4)])
+    after = tailor(pat, id, [replace_lodge(2, 4)])
     expect nights(after) == [4, 3, 1] and after.text_at("days.0.title") == "Balloon"
     expect after.json_at("pending") == "null"
   })
@@ -73,10 +74,10 @@ test "an agent sees which days are custom, what's pending, and why" {
 
 test "a day may shift onto a confirmed night at its own lodge" {
   with_server(() => {
-    (pat, ann) = set_up_departure()
-    expect confirm(pat, 1, "2027-07-02", 2).status() == 200
-    expect change_master(pat, [insert_day(2, 2)]).json_at("departures.applied") == "[1]"
-    shown = ann.get("/departures/1")
+    (pat, ann, id) = set_up_departure()
+    expect confirm(pat, id, "2027-07-02", 2).status() == 200
+    expect change_master(pat, [insert_day(2, 2)]).json_at("departures.applied") == "[{id}]"
+    shown = ann.get("/departures/{id}")
     expect nights(shown) == [1, 2, 2, 3] and shown.text_at("days.1.confirmation") == "R-2"
     expect shown.json_at("days.2.confirmation") == "null"
   })
@@ -84,55 +85,55 @@ test "a day may shift onto a confirmed night at its own lodge" {
 
 test "a change that's undone holds nothing back" {
   with_server(() => {
-    (pat, ann) = set_up_departure()
-    expect tailor(pat, 1, [replace_lodge(2, 4)]).status() == 200
+    (pat, ann, id) = set_up_departure()
+    expect tailor(pat, id, [replace_lodge(2, 4)]).status() == 200
     expect change_master(pat, [replace_lodge(2, 3)]).json_at("departures.held.0.conflicts")
       == `[{"reason":"custom_day","day_id":2}]`
     expect change_master(pat, [remove_day(1)]).json_at("departures.applied") == "[]"
-    expect change_master(pat, [replace_lodge(2, 2)]).json_at("departures.applied") == "[1]"
-    expect nights(ann.get("/departures/1")) == [4, 3]
+    expect change_master(pat, [replace_lodge(2, 2)]).json_at("departures.applied") == "[{id}]"
+    expect nights(ann.get("/departures/{id}")) == [4, 3]
   })
 }
 
 test "once a planner declines a change for a party, it takes the later ones" {
   with_server(() => {
-    (pat, ann) = set_up_departure()
-    expect confirm(pat, 1, "2027-07-02", 2).status() == 200
+    (pat, ann, id) = set_up_departure()
+    expect confirm(pat, id, "2027-07-02", 2).status() == 200
     expect change_master(pat, [insert_day(1, 4), replace_lodge(2, 4)]).status() == 201
     expect change_master(pat, [replace_lodge(3, 1)]).json_at("departures.applied") == "[]"
 
-    expect ann.post("/departures/1/decline", `{"through_version":2}`).status() == 403
+    expect ann.post("/departures/{id}/decline", `{"through_version":2}`).status() == 403
     for body in [`{"through_version":1}`, `{"through_version":4}`] {
-      expect pat.post("/departures/1/decline", body).text_at("code") == "not_pending"
+      expect pat.post("/departures/{id}/decline", body).text_at("code") == "not_pending"
     }
 
-    after = pat.post("/departures/1/decline", `{"through_version":2}`)
+    after = pat.post("/departures/{id}/decline", `{"through_version":2}`)
     expect nights(after) == [1, 2, 1] and after.int_at("version") == 3
     expect after.json_at("days.1.is_custom") == "true" and after.json_at("pending") == "null"
 
     // What was declined doesn't come back, even once nothing is in its way.
-    expect pat.delete("/departures/1/confirmations/2027-07-02").status() == 200
-    expect change_master(pat, [retitle(1, "Land")]).json_at("departures.applied") == "[1]"
-    expect nights(ann.get("/departures/1")) == [1, 2, 1]
+    expect pat.delete("/departures/{id}/confirmations/2027-07-02").status() == 200
+    expect change_master(pat, [retitle(1, "Land")]).json_at("departures.applied") == "[{id}]"
+    expect nights(ann.get("/departures/{id}")) == [1, 2, 1]
   })
 }
 
 test "a change waits for the road to a custom day" {
   with_server(() => {
-    (pat, ann) = set_up_departure()
+    (pat, ann, id) = set_up_departure()
     expect scene.put_road(pat, 3, 5, 80).status() == 200
-    expect tailor(pat, 1, [insert_day(none, 5)]).status() == 200
+    expect tailor(pat, id, [insert_day(none, 5)]).status() == 200
     expect change_master(pat, [replace_lodge(3, 4)]).json_at("departures.held.0.conflicts")
       == `[{"reason":"no_road","from_lodge_id":4,"to_lodge_id":5}]`
-    expect scene.put_road(pat, 5, 4, 90).json_at("applied") == "[1]"
-    expect nights(ann.get("/departures/1")) == [1, 2, 4, 5]
+    expect scene.put_road(pat, 5, 4, 90).json_at("applied") == "[{id}]"
+    expect nights(ann.get("/departures/{id}")) == [1, 2, 4, 5]
   })
 }
 
 test "a change never leaves a party with no days" {
   with_server(() => {
-    (pat, _) = set_up_departure()
-    expect tailor(pat, 1, [remove_day(1), remove_day(2)]).status() == 200
+    (pat, _, id) = set_up_departure()
+    expect tailor(pat, id, [remove_day(1), remove_day(2)]).status() == 200
     expect change_master(pat, [remove_day(3)]).json_at("departures.held.0.conflicts")
       == `[{"reason":"no_days"}]`
   })
@@ -140,32 +141,32 @@ test "a change never leaves a party with no days" {
 
 test "a departure takes changes until midnight in Tanzania, as its first day begins" {
   with_server(() => {
-    (pat, ann) = set_up_departure()
-    expect pat.patch("/departures/1", `{"starts_on":"2027-03-02"}`).status() == 200
+    (pat, ann, id) = set_up_departure()
+    expect pat.patch("/departures/{id}", `{"starts_on":"2027-03-02"}`).status() == 200
     scenarios.wait(11h + 50m)
-    expect change_master(pat, [replace_lodge(2, 4)]).json_at("departures.applied") == "[1]"
+    expect change_master(pat, [replace_lodge(2, 4)]).json_at("departures.applied") == "[{id}]"
     scenarios.wait(20m)
     expect change_master(pat, [replace_lodge(3, 4)]).json_at("departures")
       == `{"applied":[],"held":[]}`
-    expect nights(confirm(pat, 1, "2027-03-02", 1)) == [1, 4, 3]
-    expect ann.get("/departures/1").json_at("pending") == "null"
+    expect nights(confirm(pat, id, "2027-03-02", 1)) == [1, 4, 3]
+    expect ann.get("/departures/{id}").json_at("pending") == "null"
     expect ann.get("/departures?has_pending=true").int_at("items.size") == 0
   })
 }
 
 test "of a confirmation and a change that would move it, exactly one wins" {
   with_server(() => {
-    (pat, ann) = set_up_departure()
+    (pat, ann, id) = set_up_departure()
     replies = simulate(only: [], () => tasks.map_index(2, at => {
       if at == 0 {
-        confirm(pat, 1, "2027-07-02", 2)
+        confirm(pat, id, "2027-07-02", 2)
       } else {
         change_master(pat, [insert_day(2, 4)])
       }
     }))
 
-    (status, shown) = (replies[0].status(), ann.get("/departures/1"))
-    if replies[1].json_at("departures.applied") == "[1]" {
+    (status, shown) = (replies[0].status(), ann.get("/departures/{id}"))
+    if replies[1].json_at("departures.applied") == "[{id}]" {
       expect status == 409 and nights(shown) == [1, 4, 2, 3] and not shown.contains("R-2")
     } else {
       expect status == 200 and nights(shown) == [1, 2, 3] and shown.contains("R-2")
@@ -175,27 +176,31 @@ test "of a confirmation and a change that would move it, exactly one wins" {
 
 test "a departure that's made during a change gets that change" {
   with_server(() => {
-    (pat, ann) = set_up_departure()
-    _ = simulate(only: [], () => tasks.map_index(2, at => {
+    (pat, ann, _) = set_up_departure()
+    replies = simulate(only: [], () => tasks.map_index(2, at => {
       if at == 0 { scene.add_departure(pat, 3) } else { change_master(pat, [insert_day(2, 4)]) }
     }))
 
-    expect nights(ann.get("/departures/2")) == [1, 4, 2, 3]
+    other = replies[0].int_at("id")
+    expect nights(ann.get("/departures/{other}")) == [1, 4, 2, 3]
   })
 }
 
 test "whatever fails, a change reaches the master and its departures together, and once" {
   set_time_limit(5m)
   with_server(() => {
-    (pat, ann) = set_up_departure()
-    expect scene.add_departure(pat, 3).status() == 201
+    (pat, ann, id) = set_up_departure()
+    other = scene.add_departure(pat, 3, "2027-07-02").int_at("id")
     retrying = pat.with_header("idempotency-key", "k")
     _ = simulate(() => change_master(retrying, [insert_day(2, 4)]))
 
-    seen = [pat.get("/masters/1"), ann.get("/departures/1"), ann.get("/departures/2")].map(nights)
+    seen = [pat.get("/masters/1"), ann.get("/departures/{id}"), ann.get("/departures/{other}")].map(
+      nights
+    )
     expect seen.all(lodges => lodges == [1, 2, 3]) or seen.all(lodges => lodges == [1, 4, 2, 3])
 
-    expect change_master(retrying, [insert_day(2, 4)]).json_at("departures.applied") == "[1,2]"
-    expect nights(ann.get("/departures/2")) == [1, 4, 2, 3]
+    expect change_master(retrying, [insert_day(2, 4)]).json_at("departures.applied")
+      == "[{id},{other}]"
+    expect nights(ann.get("/departures/{other}")) == [1, 4, 2, 3]
   })
 }

@@ -111,9 +111,8 @@ pub fn add_departure(planner: TestClient, agent_id: Int, starts_on: Str = "2027-
   planner.post("/departures", new.put("starts_on", starts_on).finish())
 }
 
-// Returns the planner of `set_up_master`, and the agent of departure 1, which starts on 2027-07-01.
-pub fn set_up_departure() -> (TestClient, TestClient) {
+// Returns the planner of `set_up_master`, and the agent and id of a departure on 2027-07-01.
+pub fn set_up_departure() -> (TestClient, TestClient, Int) {
   (pat, ann) = (set_up_master(), add_account("ann", "agent"))
-  expect add_departure(pat, ann.id).status() == 201
-  (pat, ann.client)
+  (pat, ann.client, add_departure(pat, ann.id).int_at("id"))
 }

@@ -3,8 +3,8 @@ import error
 import sql { Row, Rows }
 import time { Date }
 import server/db { Tx }
-import server/row
 import ./access { Departures, Planner }
+import ./ids
 import ./itinerary { Day }
 import ./trip { Confirmation, StartDate, Trip }
 
@@ -52,13 +52,8 @@ pub fn add(
   party: Str,
   take new: Trip,
 ) -> Departure {
-  id = row.required(tx.execute_one<Int>("""
-    insert into {access.departures_to_change(planner)} (master_id, version, agent_id, party, starts_on)
-    values ({master_id}, {new.version}, {agent_id}, {party}, {new.starts_on})
-    returning id
-    """))
-
-  added = Departure { id, master_id, agent_id, party, trip: new }
+  added = Departure { id: ids.unpredictable(), master_id, agent_id, party, trip: new }
+  tx.insert(access.departures_to_change(planner), added.row())
   _ = tx.insert_all(access.departure_days_to_change(planner), added.day_rows())
   added
 }

@@ -93,7 +93,7 @@ def run():
     confirmed += [departure for departure, won in zip(ids[2:], tries) if won.result()]
 
     assert confirmed[:2] == ids[:2]
-    assert [held["departure_id"] for held in pushed.result()["held"]] == confirmed
+    assert [held["departure_id"] for held in pushed.result()["held"]] == sorted(confirmed)
     for departure in ids:
         shown = call("GET", f"/departures/{departure}", copy=1)
         assert nights(shown) == (lodges[1:] if departure in confirmed else lodges)
