@@ -115,10 +115,39 @@ pub Migrations is db.Schema {
       "create unique index concurrently if not exists departure_day_ids_differ on departure_day (departure_id, id)",
     ),
 
-    // Each day is checked as it's written, and a road stays. One `always` rule could say the same,
-    // but then writing any road would check every trip that there has ever been.
-    db_rules.on_insert("new_night_has_its_roads", "departure_day", night_has_its_roads),
-    db_rules.on_update("changed_night_has_its_roads", "departure_day", night_has_its_roads),
+    // This checks a trip once for each statement that writes its days. A rule of db_rules would
+    // either check each day by itself, which makes a push half as slow again, or check every trip
+    // whenever a road is written. The lock keeps two writers from changing neighboring nights.
+    db.step(
+      "night_has_its_road",
+      """
+        create function check_roads() returns trigger language plpgsql
+        set enable_seqscan = off set jit = off as $$
+        declare
+          trips bigint[] := array(select distinct departure_id from written);
+        begin
+          perform from departure where id = any(trips) for no key update;
+          if exists (
+            select from (
+              select date, lodge_id, lag(date) over trip as last_date, lag(lodge_id) over trip as last_id
+              from departure_day where departure_id = any(trips)
+              window trip as (partition by departure_id order by date)
+            ) night
+            where last_date = date - 1 and last_id <> lodge_id and (
+              select true from road
+              where from_lodge_id = least(last_id, lodge_id) and to_lodge_id = greatest(last_id, lodge_id)
+            ) is null
+          ) then
+            raise integrity_constraint_violation using constraint = 'night_has_its_road';
+          end if;
+          return null;
+        end $$;
+        create trigger new_night_has_its_road after insert on departure_day
+          referencing new table as written for each statement execute function check_roads();
+        create trigger changed_night_has_its_road after update on departure_day
+          referencing new table as written for each statement execute function check_roads()
+        """,
+    ),
     db_rules.on_delete("road_stays", "road", "false"),
     db_rules.on_update(
       "road_keeps_its_ends",
@@ -173,13 +202,13 @@ pub Migrations is db.Schema {
       "add_departure_declined_through",
       "alter table departure add column declined_through bigint not null default 0",
     ),
-    db_rules.always("declined_versions_are_passed", "departure", "declined_through <= version"),
     db_rules.on_update(
       "version_only_rises",
       "departure",
       """
         new.master_id = old.master_id and new.version >= old.version
           and new.version <= (select version from master where id = new.master_id)
+          and new.declined_through <= (select version from departure where id = new.id)
         """,
     ),
 
@@ -214,24 +243,13 @@ pub Migrations is db.Schema {
       """
         new.version = old.version or (
           select array_agg(own.id order by own.date)
-            is not distinct from array_agg(own.id order by latest.position)
-          from departure_day own join master_day latest on latest.id = own.id
-          where own.departure_id = new.id
-            and latest.master_id = new.master_id and latest.version = new.version)
+            is not distinct from array_agg(own.id order by array_position(latest.ids, own.id))
+          from departure_day own, (
+            select array_agg(id order by position) as ids from master_day
+            where master_id = new.master_id and version = new.version
+          ) latest
+          where own.departure_id = new.id and own.id = any(latest.ids))
         """,
     ),
   ]
 }
-
-// This is part of steps that have run, so it can't be edited either.
-const night_has_its_roads: Literal = """
-  not exists (
-    select from departure_day beside
-    where beside.departure_id = new.departure_id
-      and beside.date between new.date - 1 and new.date + 1
-      and beside.lodge_id <> new.lodge_id
-      and not exists (
-        select from road
-        where from_lodge_id = least(beside.lodge_id, new.lodge_id)
-          and to_lodge_id = greatest(beside.lodge_id, new.lodge_id)))
-  """

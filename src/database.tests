@@ -1,6 +1,7 @@
 // The rules that the database enforces, tried with statements that no route would send.
 import keys { KeyChecks }
 import sql
+import tasks
 import server/scenarios
 import server/test_db
 import ./scene { insert_day, remove_day, replace_lodge, retitle, set_up_departure, with_server }
@@ -10,9 +11,10 @@ with scenarios, Keys, KeyChecks = scene.test_keys()
 // Sends statements in one transaction, as another program might. Returns why they were refused.
 fn refusal_of(statements: [Sql]) -> Text? {
   with db.Pool = db.new_pool(), db.Db = test_db.of_scene() {
-    db.transaction(
-      tx => for statement in statements { tx.execute(db.unchecked(statement)) }
-    ) catch e {
+    db.read_committed(tx => {
+      for statement in statements { tx.execute(db.unchecked(statement)) }
+      _ = tx.one<Int>("select 1")  // This sends them before the commit, so that two can overlap.
+    }) catch e {
       return "{e.detail()}"
     }
   }
@@ -105,14 +107,14 @@ test "the database itself refuses a day that comes twice" {
 test "the database itself refuses two nights with no road between them" {
   with_server(() => {
     _ = set_up_departure()
-    rule = "changed_night_has_its_roads"
+    rule = "night_has_its_road"
     expect_refused(rule, ["update departure_day set lodge_id = 5 where date = '2027-07-01'"])
     expect_refused(rule, ["update departure_day set lodge_id = 5 where date = '2027-07-03'"])
-    expect_refused("new_night_has_its_roads", [
+    expect_refused(rule, [
       "insert into departure_day select id, '2027-07-04', 9, 'Beach', 5 from departure",
     ])
 
-    expect_refused("new_night_has_its_roads", [
+    expect_refused(rule, [
       "update departure set starts_on = '2027-06-30'",
       "insert into departure_day select id, '2027-06-30', 9, 'Beach', 5 from departure",
     ])
@@ -127,6 +129,22 @@ test "the database itself refuses two nights with no road between them" {
     // A stay at one lodge needs no road, and a road can be driven either way.
     expect_accepted(["update departure_day set lodge_id = 5"])
     expect_accepted(["update departure_day set lodge_id = 4 - id"])
+  })
+}
+
+test "two programs can't each change one of two nights, and leave no road between them" {
+  with_server(() => {
+    (pat, _, _) = set_up_departure()
+    expect scene.put_road(pat, 2, 5, 70).status() == 200
+    changes: List<Sql> = [
+      "update departure_day set lodge_id = 5 where date = '2027-07-01'",
+      "update departure_day set lodge_id = 4 where date = '2027-07-02'",
+    ]
+
+    refusals = tasks.map_index(2, at => refusal_of([changes[at]]))
+
+    expect refusals.count(refusal => refusal is none) == 1
+    expect refusals.any(refusal => (refusal else "").contains("night_has_its_road"))
   })
 }
 
@@ -187,7 +205,7 @@ test "the database itself only lets a departure pass over a version that's decli
   with_server(() => {
     set_up_held_departure()
     expect_refused("version_only_rises", ["update departure set declined_through = 3, version = 3"])
-    expect_refused("declined_versions_are_passed", ["update departure set declined_through = 2"])
+    expect_refused("version_only_rises", ["update departure set declined_through = 2"])
 
     // Declining one version doesn't let it off the next.
     expect scene.change_master(scene.admin(), [retitle(3, "Rest")]).status() == 201

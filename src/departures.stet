@@ -79,6 +79,8 @@ fn update(
 
 fn tailor(edit tx: Tx, edit tailored: Trip, starts_on: StartDate, take days: List<Day>) {
   known = roads.among(edit tx, days)
+
+  // allow(slow-guard): a trip has at most 120 days, and a change adds at most 500
   tailored.tailor(starts_on, days, known, today()) catch refused {
     fail refusals.for_conflicts(refused.conflicts)
   }

@@ -22,6 +22,8 @@ pub fn Edits.applied_to_party(self, edit tx: Tx, days: [Day]) -> List<Day> {
 
 fn Edits.applied_to(self, edit tx: Tx, days: [Day], new_ids: [DayId]) -> List<Day> {
   lodges.check_known(edit tx, @edits.filter_map(lodge_named))
+
+  // allow(slow-guard): a change has at most 500 edits
   itinerary.edited(copy days, @edits, new_ids) catch missing {
     fail refusals.for_missing_day(missing)
   }

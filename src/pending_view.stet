@@ -27,7 +27,7 @@ pub fn of(edit tx: Tx, behind: Trip, pending: Pending) -> PendingView {
       was: difference.was.map(day => master_day(day, change.base, places)),
       now: difference.now.map(day => master_day(day, change.latest, places)),
     }),
-    conflicts: behind.conflicts_with(change, pending.roads),
+    conflicts: behind.conflicts_with(change, pending.roads_for(edit tx, behind)),
   }
 }
 

@@ -13,15 +13,15 @@ import ./merge { Change }
 import ./roads
 import ./route { Roads }
 import ./stored { Departure }
-import ./trip { Outcome }
+import ./trip { Outcome, Trip }
 import ./versions { Master }
 
 // For the routes that push. A push takes 2 to 15 ms for each departure, and if it ran out of time,
 // a popular master could never be changed.
 pub const route_options = http.Options { time_limit: 10m }
 
-// All that a departure has yet to take, and the roads that it could need.
-pub data Pending { version: Int, change: Change, roads: Roads }
+// All that a departure has yet to take.
+pub data Pending { version: Int, change: Change }
 
 pub fn pending_for(edit tx: Tx, departure: Departure, today: Date) -> Pending? {
   if not departure.trip.is_future(today) { return none }
@@ -30,14 +30,23 @@ pub fn pending_for(edit tx: Tx, departure: Departure, today: Date) -> Pending? {
 
   base = versions.days(edit tx, master.id, departure.trip.version)
   latest = versions.days(edit tx, master.id, master.version)
-  known = roads.among(edit tx, departure.trip.days + latest)
-  Pending { version: master.version, change: Change { base, latest }, roads: known }
+  Pending { version: master.version, change: Change { base, latest } }
+}
+
+// The roads that a trip could need once it has taken this.
+pub fn Pending.roads_for(self, edit tx: Tx, behind: Trip) -> Roads {
+  roads.among(edit tx, behind.days + @change.latest)
+}
+
+fn Pending.offer_to(self, edit tx: Tx, edit behind: Trip, today: Date) -> Outcome {
+  known = @roads_for(edit tx, behind)
+  behind.follow(@change, @version, known, today)
 }
 
 // The caller saves the departure.
 pub fn catch_up(edit tx: Tx, edit departure: Departure, today: Date) -> Outcome {
   pending = pending_for(edit tx, departure, today) else return :not_due
-  departure.trip.follow(pending.change, pending.version, pending.roads, today)
+  pending.offer_to(edit tx, edit departure.trip, today)
 }
 
 pub data Summary is Json, Row {
@@ -69,16 +78,25 @@ pub fn to_departures(planner: Planner, edit tx: Tx, master_id: Int?) -> Report {
   if master_id is some(id) { behind = behind.where("master_id = {id}") }
 
   var report = Report { applied: [], held: [] }
+  var pending: Pending? = none, pending_since: (Int, Int)? = none
   for summary in tx.all<Summary>("select * from {behind} order by starts_on, id") {
     before = stored.load(edit tx, access.all_departures(planner), summary.id)
+
+    // Most are at the same version of the same master as the last, and so have the same to take.
+    if pending_since != (summary.master_id, summary.version) {
+      pending = pending_for(edit tx, before, today)
+      pending_since = (summary.master_id, summary.version)
+    }
+
+    due = pending else panic("has_pending and pending_for agree")
     var after = copy before
-    match catch_up(edit tx, edit after, today) {
+    match due.offer_to(edit tx, edit after.trip, today) {
       :applied => {
         stored.save(planner, edit tx, before, after)
         report.applied.push(summary.id)
       }
       :held(conflicts) => report.held.push(Held { departure_id: summary.id, conflicts })
-      :not_due => panic("has_pending and pending_for agree")
+      :not_due => panic("has_pending and follow agree")
     }
   }
 

@@ -39,6 +39,7 @@ pub fn load(edit tx: Tx, allowed: Rows<Departures>, id: Int) -> Departure {
     master_id: found.master_id,
     agent_id: found.agent_id,
     party: found.party,
+    // allow(slow-guard): a trip has at most 120 days
     trip: Trip.restore(found.starts_on, found.version, days, confirmations)
       else panic("a foreign key ties each confirmation to its night"),
   }
@@ -62,11 +63,16 @@ pub fn add(
 pub fn save(planner: Planner, edit tx: Tx, before: Departure, after: Departure) {
   tx.save(access.departures_to_change(planner), before.row(), after.row())
 
-  if after.trip.starts_on != before.trip.starts_on or after.trip.days != before.trip.days {
-    days = access.departure_days_to_change(planner)
-    tx.execute("delete from {days} where departure_id = {after.id}")
-    _ = tx.insert_all(days, after.day_rows())
+  // Writing days is most of what a push costs, so those that are the same are left alone.
+  (old_rows, new_rows) = (before.day_rows(), after.day_rows())
+  stale = old_rows.filter(row => not new_rows.has(row)).map(row => row.date)
+  fresh = new_rows.filter(row => not old_rows.has(row))
+  days = access.departure_days_to_change(planner)
+  if not stale.is_empty() {
+    tx.execute("delete from {days} where departure_id = {after.id} and date = any({stale})")
   }
+
+  _ = tx.insert_all(days, fresh)
 
   if after.trip.confirmations != before.trip.confirmations {
     confirmations = access.confirmations_to_change(planner)

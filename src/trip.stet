@@ -221,6 +221,7 @@ pub fn Trip.conflicts_with(self, change: Change, roads: Roads) -> List<Conflict>
     }
   }
 
+  // allow(slow-guard): it costs less than the merge itself
   merged = change.applied_to(@days)
   lost_nights(@confirmations, @starts_on, merged)
     + change.custom_days_lost(@days)
@@ -257,6 +258,7 @@ pub fn Trip.follow(edit self, change: Change, version: Int, roads: Roads, today:
   conflicts = @conflicts_with(change, roads)
   if not conflicts.is_empty() { return :held(conflicts) }
 
+  // allow(slow-guard): it costs less than the merge itself
   @days = change.applied_to(@days)
   @version = version
   :applied

@@ -4,7 +4,7 @@ import json { Json }
 import sql { Row }
 import server/db { Tx }
 import ./access { Planner }
-import ./itinerary { Day }
+import ./itinerary { Day, Days }
 import ./refusals
 import ./roads
 import ./route
@@ -13,7 +13,8 @@ import ./route
 pub data Master is Json, Row { id: Int, name: Text, version: Int }
 
 // This is empty if there's no such version.
-pub fn days(edit tx: Tx, master_id: Int, version: Int) -> List<Day> {
+pub fn days(edit tx: Tx, master_id: Int, version: Int) -> Days {
+  // allow(slow-guard): a version has at most 120 days
   tx.all<Day>("""
     select id, title, lodge_id from {access.master_days()}
     where master_id = {master_id} and version = {version} order by position
