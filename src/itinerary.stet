@@ -66,6 +66,7 @@ pub fn edited(take days: List<Day>, edits: [Edit], new_ids: [DayId]) -> List<Day
   claim if succeeds { result.all_distinct(day => day.id) }
 
   for at, step in edits {
+    // The ids stay different, since those that are yet to be used are in none of the days.
     invariant days.all_distinct(day => day.id)
     invariant every day in days {
       every later in at..new_ids.size { day.id != new_ids[later] }

@@ -116,25 +116,33 @@ pub fn Change.applied_to(self, days: [Day]) -> List<Day> {
   var merged = days.filter_map(day => @revised(day))
   proof revising_keeps_order(self, days)
   proof revising_follows_order(self, days)
+  proof revising_keeps_ids_different(self, days)
   proof filter_all(merged, day => not @adds(day.id))
 
   // A new day goes just before the next of the master's days that the party has, or else at the
   // end. So custom days stay with the day that they follow.
   var next = merged.size
   for place, day in reverse @latest {
+    // `merged` has the party's remaining days, and the new days from `place` on, once each.
     invariant merged.all_distinct(kept => kept.id)
-    invariant 0 <= next <= merged.size
-    invariant merged.get(next)?.id == @latest.get(@first_undropped(place, days))?.id
     invariant every kept in merged { @adds(kept.id) or days.any(own => own.id == kept.id) }
     invariant every own in days { @removes(own.id) or merged.any(kept => kept.id == own.id) }
-    invariant @keeps_order(days, merged)
-    invariant @places_new_days(days, merged)
-    invariant if follows_order_of(days, @latest) { follows_order_of(merged, @latest) }
+    invariant every later in place..@latest.size {
+      find(@base, @latest[later].id) is not none or merged.has(@latest[later])
+    }
+
     invariant every kept in merged {
       every earlier in 0..place {
         kept.id != @latest[earlier].id or find(@base, kept.id) is not none
       }
     }
+
+    // They're in order, and `next` is where the first of the master's days from `place` on is.
+    invariant 0 <= next <= merged.size
+    invariant merged.get(next)?.id == @latest.get(@first_undropped(place, days))?.id
+    invariant @keeps_order(days, merged)
+    invariant @places_new_days(days, merged)
+    invariant if follows_order_of(days, @latest) { follows_order_of(merged, @latest) }
 
     prove @first_undropped(place, days)
       == if @adds(day.id) or days.any(own => own.id == day.id) {
@@ -238,9 +246,14 @@ proof fn revising_follows_order(change: Change, days: [Day]) {
   if days.size > 0 { revising_follows_order(change, days[..days.size - 1]) }
 }
 
+proof fn revising_keeps_ids_different(change: Change, days: [Day]) {
+  require days.all_distinct(day => day.id)
+  claim days.filter_map(day => change.revised(day)).all_distinct(day => day.id)
+
+  if days.size > 0 { revising_keeps_ids_different(change, days[..days.size - 1]) }
+}
+
 proof fn inserting_keeps_order(change: Change, days: [Day], merged: [Day], at: Int, new: Day) {
   require 0 <= at <= merged.size and change.adds(new.id) and change.keeps_order(days, merged)
   claim change.keeps_order(days, merged[..at] + [new] + merged[at..])
-
-  filter_join(merged[..at], merged[at..], day => not change.adds(day.id))
 }

@@ -209,6 +209,11 @@ fn past(starts_on: Date, days: [Day], today: Date) -> (Date, [Day])? {
 pub fn Trip.is_future(self, today: Date) -> Bool { today.is_before(@starts_on) }
 
 pub fn Trip.conflicts_with(self, change: Change, roads: Roads) -> List<Conflict> {
+  // With no conflicts, each custom day comes through the merge as it was.
+  claim if result.is_empty() {
+    every day in @days { change.base.has(day) or change.applied_to(@days).has(day) }
+  }
+
   // Each conflict that's reported is real, and none is left out.
   claim every conflict: Conflict {
     result.has(conflict) == match conflict {
