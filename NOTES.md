@@ -7,7 +7,7 @@
 - **Is a day still custom once the master has come to match it?** No. A day is custom if it differs from the version that the trip was last brought level with. So if the master adopts a party's lodge and later replaces it, the party follows.
 - **Where does a new master day go, if the party has custom days in the same gap?** After them, so that an extra night stays beside the day that it follows.
 - **May a departure that's held up by one change take a later one?** Not by itself. It takes all that's pending at once, or nothing. A planner can decline the earlier change for that party, and the later one is then tried.
-- **When does a departure stop being a future one?** At midnight in Tanzania (UTC+3), as its first day begins.
+- **When does a departure stop being a future one?** At midnight in Tanzania (UTC+3), as its first day begins. A push goes by the date on which it began, so one that runs past midnight can still reach a trip that starts that day.
 - **May agents change anything?** No. The spec only has them see.
 
 ## Rules that must always hold
@@ -18,7 +18,9 @@
 4. A change to the master never alters or removes my custom days, though their dates may shift.
 5. My departure takes a master change completely, or stays as it was and says why.
 6. Once my trip has begun, the master doesn't change it.
-7. An agent sees only their own parties, and changes nothing.
+7. An agent sees only their own parties, and changes nothing. Nothing that they're sent depends on another agent's parties.
+8. No day of my trip comes twice, and a change to the master keeps my days in their order.
+9. A day that's over never changes.
 
 ## Other rules
 
