@@ -164,6 +164,13 @@ pub fn Change.applied_to(self, days: [Day]) -> List<Day> {
     }
   }
 
+  // Each day that the party shares with both versions is there, with the master's changes.
+  prove every own in days {
+    if find(@base, own.id) is some(was) and find(@latest, own.id) is some(now) {
+      @revised(own) is some(kept) and merged.has(kept) and is_updated(kept, own, was, now)
+    }
+  }
+
   merged
 }
 
