@@ -95,6 +95,19 @@ test "a change that's undone holds nothing back" {
   })
 }
 
+test "a custom day outlasts a master that matches it for a while" {
+  with_server(() => {
+    (pat, ann, id) = set_up_departure()
+    expect tailor(pat, id, [replace_lodge(2, 4)]).status() == 200
+    expect change_master(pat, [replace_lodge(2, 4)]).json_at("departures.applied") == "[{id}]"
+
+    report = change_master(pat, [each(replace_lodge(2, 2), remove_day(2))])
+    shown = ann.get("/departures/{id}")
+    expect nights(shown) == [1, 4, 3] and shown.json_at("days.1.is_custom") == "true"
+    expect report.json_at("departures.held.0.conflicts") == `[{"reason":"custom_day","day_id":2}]`
+  })
+}
+
 test "once a planner declines a change for a party, it takes the later ones" {
   with_server(() => {
     (pat, ann, id) = set_up_departure()
