@@ -67,6 +67,10 @@ fn History.any_edits(edit self, days: [Day]) -> List<Edit> {
   })
 }
 
+fn edits_to_match(day: Day) -> List<Edit> {
+  [scene.retitle(Int(day.id), day.title), scene.replace_lodge(Int(day.id), Int(day.lodge_id))]
+}
+
 // The ids in a reply's `days` that have never been used before, by title.
 fn History.new_day_ids(edit self, reply: Reply, days: Str) -> Map<Text, DayId> {
   var ids = Map<Text, DayId>()
@@ -108,7 +112,17 @@ fn History.send(edit self, method: Str, path: Str, body: Str = "") -> Reply {
 
 fn History.change_master(edit self) {
   id = @pick([1, 1, 1, 2])
-  edits = @any_edits(@plain.master_days(id, @plain.latest(id)))
+  days = @plain.master_days(id, @plain.latest(id))
+  var edits = @any_edits(days)
+
+  // A master sometimes adopts what a party has asked for.
+  tailored = @plain.parties
+    .filter(party => @plain.today.is_before(party.starts_on))
+    .flat_map(
+      party => party.days.filter(own => model.with_id(days, own.id) is some(day) and day != own)
+    )
+  if @rng.choice(tailored) is some(day) and @rng.chance(0.3) { edits = edits_to_match(day) }
+
   reply = @send("POST", "/masters/{id}/changes", json.object().put("edits", edits).finish())
   ids = @new_day_ids(reply, "master.days")
   report = @plain.change_master(id, edits, ids)
@@ -134,10 +148,7 @@ fn History.tailor(edit self, at: Int, party: Party) {
   if @rng.choice(@plain.caught_up(party).1) is some(:custom_day(custom)) and @rng.chance(0.5) {
     version = @pick([party.version, @plain.latest(party.master_id)])
     if model.with_id(@plain.master_days(party.master_id, version), custom.day_id) is some(day) {
-      edits = [
-        scene.retitle(Int(day.id), day.title),
-        scene.replace_lodge(Int(day.id), Int(day.lodge_id)),
-      ]
+      edits = edits_to_match(day)
     }
   }
 
@@ -259,7 +270,14 @@ fn History.take_step(edit self, step: Step) {
   for before in held {
     after = @plain.parties.first_where(party => party.id == before.id) else continue
     if @plain.has_pending(after) {
-      for conflict in @plain.caught_up(after).1 { @outcomes.add("held: {reason(conflict)}") }
+      base = @plain.master_days(after.master_id, after.version)
+      for conflict in @plain.caught_up(after).1 {
+        @outcomes.add("held: {reason(conflict)}")
+        if conflict is :custom_day(custom)
+            and model.with_id(after.days, custom.day_id) == model.with_id(base, custom.day_id) {
+          @outcomes.add("held for a day that the master had matched")
+        }
+      }
     } else if after.version == before.version {
       @outcomes.add("began while held")
     } else if after.days != before.days {
@@ -340,6 +358,7 @@ test "the server agrees with the model through a long history, which meets each 
     "held: confirmed_night",
     "held: custom_day",
     "held: no_road",
+    "held for a day that the master had matched",
     "release let one catch up",
     "tailor let one catch up",
     "decline let one catch up",

@@ -16,6 +16,15 @@ pub data Party {
   starts_on: Date,
   days: List<Day>,
   confirmed: List<Night> = [],
+  wishes: Set<(DayId, Wish)> = Set(),
+}
+
+// Something that a planner gave one of the party's days, and that the master didn't have there.
+pub type Wish = title(Text) | lodge(LodgeId)
+
+fn wishes_met(days: [Day]) -> Set<(DayId, Wish)> {
+  Set.of(days.map(day => (day.id, Wish.title(day.title))))
+    .union(Set.of(days.map(day => (day.id, Wish.lodge(day.lodge_id)))))
 }
 
 pub data Model {
@@ -52,6 +61,11 @@ pub fn Model.master_days(self, master_id: Int, version: Int) -> List<Day> {
 
 pub fn Model.has_pending(self, party: Party) -> Bool {
   @today.is_before(party.starts_on) and party.version < @latest(party.master_id)
+}
+
+pub fn Model.is_custom(self, party: Party, day: Day) -> Bool {
+  with_id(@master_days(party.master_id, party.version), day.id) != day
+    or party.wishes.has_any(wishes_met([day]))
 }
 
 // ## Conflicts
@@ -112,7 +126,9 @@ pub fn Model.caught_up(self, party: Party) -> (Party, List<Conflict>) {
         lodge_id: if now.lodge_id != was.lodge_id { now.lodge_id } else { own.lodge_id },
       })
 
-      if own != was and after != own { conflicts.push(:custom_day(CustomDay { day_id: own.id })) }
+      if @is_custom(party, own) and after != own {
+        conflicts.push(:custom_day(CustomDay { day_id: own.id }))
+      }
     }
 
     // A new day waits until a later one of the master's days needs it in front.
@@ -211,7 +227,13 @@ fn Model.change_party(edit self, at: Int, take changed: Party) {
 }
 
 pub fn Model.tailor(edit self, at: Int, edits: [Edit], ids: Map<Text, DayId>) {
-  @change_party(at, Party { ..copy @parties[at], days: edited(@parties[at].days, edits, ids) })
+  party = @parties[at]
+  days = edited(party.days, edits, ids)
+  standard = @master_days(party.master_id, party.version)
+    + @master_days(party.master_id, @latest(party.master_id))
+  new_wishes = wishes_met(days).difference(wishes_met(party.days + standard))
+  wishes = party.wishes.intersection(wishes_met(days)).union(new_wishes)
+  @change_party(at, Party { ..copy party, days, wishes })
 }
 
 pub fn Model.amend(edit self, at: Int, agent_id: Int, starts_on: Date) {

@@ -68,7 +68,7 @@ fn dated_day(plain: Model, party: Party, date: Date) -> DatedDay {
     id: day.id,
     date,
     title: day.title,
-    is_custom: with_id(plain.master_days(party.master_id, party.version), day.id) != day,
+    is_custom: plain.is_custom(party, day),
     transfer: plain.km.get((from, day.lodge_id)).map(km => {
       Transfer { from: lodge(from), to: lodge(day.lodge_id), km, minutes: 2 * km }
     }),
