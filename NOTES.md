@@ -4,7 +4,7 @@
 
 - **What is a confirmed night?** We take it to be what the lodge has promised: a date at that lodge. So a change is safe if the party still sleeps there on that date, even if another of the trip's days now falls on it.
 - **What if the master changes a day that a party has tailored?** We call it a conflict, even if one changed the title and the other the lodge, since a guest's own activity may not suit another lodge. A change to a day that the party has dropped is no conflict, and the day stays out.
-- **Is a day still custom once the master has come to match it?** No. A day is custom if it differs from the version that the trip was last brought level with. So if the master adopts a party's lodge and later replaces it, the party follows.
+- **Is a day still custom once the master has come to match it?** Yes, if a planner chose its title or its lodge for the party. So if the master adopts a party's lodge and later replaces it, that's a conflict. A choice ends when a planner changes that title or lodge to the master's, from the trip's version or the latest.
 - **Where does a new master day go, if the party has custom days in the same gap?** After them, so that an extra night stays beside the day that it follows.
 - **May a departure that's held up by one change take a later one?** Not by itself. It takes all that's pending at once, or nothing. A planner can decline the earlier change for that party, and the later one is then tried.
 - **When does a departure stop being a future one?** At midnight in Tanzania (UTC+3), as its first day begins. A push goes by the date on which it began, so one that runs past midnight can still reach a trip that starts that day.
@@ -31,7 +31,7 @@
 - A planner's own edits can't move a confirmed night either, and a departure that has one can't be canceled.
 - A departure can't start before today. Once it's under way, a planner may still tailor today and the days to come, but can't move or cancel it after its first day.
 - Once a trip has begun, it has no pending changes, even if it was held.
-- After a change is declined, it never comes back. The days that it would have altered or removed count as custom, and those that it would have added count as dropped.
+- After a change is declined, it never comes back. The days that it would have altered or removed count as custom while they differ from the master's, and those that it would have added count as dropped.
 - A departure's id, and that of a day which is added for one party, is a random number of 15 digits, so that an agent can't count other agents' parties or days from the gaps. Those that were made by an earlier build keep their small ids.
 - Lists of departures and reports are in order of start, and then of id.
 - A name or a reference has up to 200 characters, a title up to 500, a change up to 500 edits, and a request up to 1 MiB.

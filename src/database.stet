@@ -251,5 +251,34 @@ pub Migrations is db.Schema {
           where own.departure_id = new.id and own.id = any(latest.ids))
         """,
     ),
+
+    // These have the ids of days. For the trips that are already stored, whatever differs from
+    // their version counts as chosen.
+    db.step(
+      "add_departure_choices",
+      """
+        alter table departure
+          add column chosen_titles bigint[] not null default '\{}',
+          add column chosen_lodges bigint[] not null default '\{}'
+        """,
+    ),
+    db.step(
+      "fill_departure_choices",
+      """
+        update departure set chosen_titles = found.titles, chosen_lodges = found.lodges
+        from (
+          select trip.id,
+            coalesce(array_agg(own.id) filter (where own.title <> base.title), '\{}') as titles,
+            coalesce(array_agg(own.id) filter (where own.lodge_id <> base.lodge_id), '\{}') as lodges
+          from departure trip
+          join departure_day own on own.departure_id = trip.id
+          join master_day base
+            on base.master_id = trip.master_id and base.version = trip.version and base.id = own.id
+          where (own.title <> base.title or own.lodge_id <> base.lodge_id)
+          group by trip.id
+        ) found
+        where departure.id = found.id
+        """,
+    ),
   ]
 }

@@ -4,6 +4,7 @@ import sql
 import tasks
 import server/scenarios
 import server/test_db
+import ./main
 import ./scene { insert_day, remove_day, replace_lodge, retitle, set_up_departure, with_server }
 
 with scenarios, Keys, KeyChecks = scene.test_keys()
@@ -214,5 +215,29 @@ test "the database itself only lets a departure pass over a version that's decli
     ])
 
     expect_accepted(["update departure set declined_through = 2, version = 2"])
+  })
+}
+
+test "an upgrade records what was already tailored" {
+  before_choices = Migrations.steps[..25]
+  rows: List<Sql> = [
+    """
+      insert into account (name, role) values ('ann', 'agent');
+      insert into lodge (name) values ('Arusha'), ('Tarangire');
+      insert into road values (1, 2, 30, 60);
+      insert into master (name, version) values ('Short', 1);
+      insert into master_day select 1, 1, at, nextval('day_id'), 'Drive', 1 from generate_series(0, 2) at;
+      with trip as (insert into departure values (7, 1, 1, 2, 'The Okafors', '2027-07-01'))
+      insert into departure_day values
+        (7, '2027-07-01', 1, 'Balloon', 1), (7, '2027-07-02', 2, 'Drive', 2),
+        (7, '2027-07-03', 3, 'Drive', 1)
+      """,
+  ]
+
+  test_db.run(main.main, before_choices, inserts: rows, () => {
+    matching = scene.change_master(scene.admin(), [retitle(1, "Balloon"), replace_lodge(2, 2)])
+    expect matching.json_at("departures.applied") == "[7]"
+    shown = scene.admin().get("/departures/7")
+    expect [0, 1, 2].map(at => shown.json_at("days.{at}.is_custom")) == ["true", "true", "false"]
   })
 }

@@ -63,7 +63,7 @@ pub fn of(edit tx: Tx, departure: Departure, today: Date) -> DepartureView {
       id: shown.days[at].id,
       date: shown.date_of(at),
       title: shown.days[at].title,
-      is_custom: merge.is_custom(shown.days[at], base),
+      is_custom: merge.is_custom(shown.days[at], base, shown.chosen),
       transfer: places.transfer_on(shown.days, at),
       lodge: places.lodge(shown.days[at].lodge_id),
       confirmation: shown.confirmation_on(shown.date_of(at))?.reference,

@@ -4,6 +4,7 @@ import json { Json }
 import time { Date }
 import server/db { Page, Tx }
 import server/http { Created, MaybeStaff }
+import server/row
 import server/verbs { Verbs }
 import ./access { Planner }
 import ./accounts
@@ -77,11 +78,14 @@ fn update(
   departure_view.of(edit tx, after, today())
 }
 
-fn tailor(edit tx: Tx, edit tailored: Trip, starts_on: StartDate, take days: List<Day>) {
+fn tailor(edit tx: Tx, edit departure: Departure, starts_on: StartDate, take days: List<Day>) {
+  master = row.required(tx.find<Master>(access.masters(), departure.master_id))
+  standard = versions.days(edit tx, master.id, departure.trip.version)
+    + versions.days(edit tx, master.id, master.version)
   known = roads.among(edit tx, days)
 
   // allow(slow-guard): a trip has at most 120 days, and a change adds at most 500
-  tailored.tailor(starts_on, days, known, today()) catch refused {
+  departure.trip.tailor(starts_on, days, standard, known, today()) catch refused {
     fail refusals.for_conflicts(refused.conflicts)
   }
 }
@@ -98,7 +102,7 @@ fn amend_departure(planner: Planner, edit tx: Tx, id: Int, new: Amendment) -> De
     }
 
     if new.starts_on is some(starts_on) {
-      tailor(edit same, edit departure.trip, starts_on, departure.trip.days)
+      tailor(edit same, edit departure, starts_on, departure.trip.days)
     }
   })
 }
@@ -106,7 +110,7 @@ fn amend_departure(planner: Planner, edit tx: Tx, id: Int, new: Amendment) -> De
 fn tailor_days(planner: Planner, edit tx: Tx, id: Int, change: Edits) -> DepartureView {
   update(planner, edit tx, id, (same, departure) => {
     days = change.applied_to_party(edit same, departure.trip.days)
-    tailor(edit same, edit departure.trip, departure.trip.starts_on, days)
+    tailor(edit same, edit departure, departure.trip.starts_on, days)
   })
 }
 

@@ -353,7 +353,7 @@ test "the server agrees with the model through any history" (seed: u64) {
 // look for another seed.
 test "the server agrees with the model through a long history, which meets each hard case" {
   set_time_limit(5m)
-  outcomes = play(1, 300)
+  outcomes = play(18, 300)
   missed = [
     "held: confirmed_night",
     "held: custom_day",

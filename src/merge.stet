@@ -1,14 +1,18 @@
 // A three-way merge of a safari's days. Comparing a party's days with the version that they came
 // from shows what was tailored, and comparing that version with the latest shows what the master
 // has changed.
+import ./choices { Choices }
 import ./conflict { Conflict, CustomDay }
 import ./itinerary { Day, DayId, Days, find, have_different_ids }
 
 // What has happened to a master between the version that a trip came from and the latest.
 pub data Change { base: Days, latest: Days }
 
-// A custom day is one that was added for the party, or altered for it.
-pub fn is_custom(day: Day, base: [Day]) -> Bool { not base.has(day) }
+// A custom day is one that was added for the party, or altered for it. It stays custom if the
+// master comes to match it.
+pub fn is_custom(day: Day, base: [Day], chosen: Choices) -> Bool {
+  not base.has(day) or chosen.cover(day.id)
+}
 
 // `after` is the party's `day` with whatever the master changed between `was` and `now`, and with
 // nothing else changed.
@@ -176,29 +180,34 @@ pub fn Change.applied_to(self, days: [Day]) -> List<Day> {
 
 // The party has tailored this one of the master's days, and the master has since removed it, or
 // given it a new title or lodge that isn't the party's.
-pub spec fn Change.loses(self, id: DayId, days: [Day]) -> Bool {
+pub spec fn Change.loses(self, id: DayId, days: [Day], chosen: Choices) -> Bool {
   was = find(@base, id) else return false
   any day in days {
     day.id == id
-      and day != was
+      and (day != was or chosen.cover(id))
       and not (find(@latest, id) is some(now) and is_updated(day, day, was, now))
   }
 }
 
 // Returns a conflict for each custom day that the change would alter or remove.
-pub fn Change.custom_days_lost(self, days: [Day]) -> List<Conflict> {
-  claim result.is_empty() == every day in days { @base.has(day) or @revised(day) == day }
+pub fn Change.custom_days_lost(self, days: [Day], chosen: Choices) -> List<Conflict> {
+  claim result.is_empty() == every day in days {
+    (@base.has(day) and not chosen.cover(day.id)) or @revised(day) == day
+  }
+
   claim every conflict: Conflict {
-    result.has(conflict) == (conflict is :custom_day(custom) and @loses(custom.day_id, days))
+    result.has(conflict)
+      == (conflict is :custom_day(custom) and @loses(custom.day_id, days, chosen))
   }
 
   var lost = List<Conflict>()
   for at, day in days {
     invariant every conflict: Conflict {
-      lost.has(conflict) == (conflict is :custom_day(custom) and @loses(custom.day_id, days[..at]))
+      lost.has(conflict)
+        == (conflict is :custom_day(custom) and @loses(custom.day_id, days[..at], chosen))
     }
 
-    if is_custom(day, @base) and @revised(day) != day {
+    if is_custom(day, @base, chosen) and @revised(day) != day {
       lost.push(:custom_day(CustomDay { day_id: day.id }))
     }
   }

@@ -8,34 +8,37 @@ fn lost(id: Int) -> List<Conflict> { [:custom_day(CustomDay { day_id: DayId(id) 
 test "new days go after the custom days in the same gap" {
   change = change_to([day(5, 50), day(1, 10), day(6, 50), day(2, 20), day(7, 50)])
   days = [day(91, 10), day(1, 10), day(92, 10), day(2, 20), day(93, 20)]
-  expect change.custom_days_lost(days).is_empty()
+  expect change.custom_days_lost(days, Choices {}).is_empty()
   expect change.applied_to(days).map(merged => Int(merged.id)) == [91, 5, 1, 92, 6, 2, 93, 7]
 }
 
 test "a day that the party dropped stays out, whatever the master does to it" {
   change = change_to([day(5, 50), day(1, 30), day(2, 20)])
-  expect change.custom_days_lost([day(2, 20)]).is_empty()
+  expect change.custom_days_lost([day(2, 20)], Choices {}).is_empty()
   expect change.applied_to([day(2, 20)]) == [day(5, 50), day(2, 20)]
 }
 
 test "altering or removing a tailored day is a conflict" {
   tailored = [day(1, 10), if each(true, false) { day(2, 40) } else { day(2, 20, "Balloon") }]
-  expect change_to([day(1, 10), day(2, 30)]).custom_days_lost(tailored) == lost(2)
-  expect change_to([day(1, 10), day(2, 20, "Walk")]).custom_days_lost(tailored) == lost(2)
-  expect change_to([day(1, 10)]).custom_days_lost(tailored) == lost(2)
-  expect change_to([day(1, 30), day(2, 20)]).custom_days_lost(tailored).is_empty()
+  expect change_to([day(1, 10), day(2, 30)]).custom_days_lost(tailored, Choices {}) == lost(2)
+  expect change_to([day(1, 10), day(2, 20, "Walk")]).custom_days_lost(tailored, Choices {})
+    == lost(2)
+  expect change_to([day(1, 10)]).custom_days_lost(tailored, Choices {}) == lost(2)
+  expect change_to([day(1, 30), day(2, 20)]).custom_days_lost(tailored, Choices {}).is_empty()
 }
 
 test "a tailored day that already has the master's change is no conflict" {
   (change, days) = (change_to([day(1, 10), day(2, 30)]), [day(1, 10), day(2, 30, "Balloon")])
-  expect change.custom_days_lost(days).is_empty() and change.applied_to(days) == days
+  expect change.custom_days_lost(days, Choices {}).is_empty() and change.applied_to(days) == days
 }
 
 test "if only one side has changed, the merge is that side" (steps: Steps) {
   (base, changed) = (four_days(), after_steps(four_days(), steps, 10))
   (by_master, by_nobody) = (Change { base, latest: changed }, Change { base, latest: base })
-  expect by_master.applied_to(base) == changed and by_master.custom_days_lost(base).is_empty()
-  expect by_nobody.applied_to(changed) == changed and by_nobody.custom_days_lost(changed).is_empty()
+  expect by_master.applied_to(base) == changed
+    and by_master.custom_days_lost(base, Choices {}).is_empty()
+  expect by_nobody.applied_to(changed) == changed
+    and by_nobody.custom_days_lost(changed, Choices {}).is_empty()
 }
 
 fn ids(days: [Day]) -> List<Int> { days.map(one => Int(one.id)) }

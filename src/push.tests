@@ -108,6 +108,22 @@ test "a custom day outlasts a master that matches it for a while" {
   })
 }
 
+test "a chosen lodge follows the master again only once a planner gives it the master's" {
+  with_server(() => {
+    (pat, _, id) = set_up_departure()
+    expect tailor(pat, id, [replace_lodge(2, 4), retitle(2, "Balloon")]).status() == 200
+    expect change_master(pat, [replace_lodge(2, 4)]).json_at("departures.applied") == "[{id}]"
+
+    // The day is now just like the master's, but only its title was taken back.
+    expect tailor(pat, id, [retitle(2, "Elephants")]).json_at("days.1.is_custom") == "true"
+    expect change_master(pat, [replace_lodge(2, 2)]).json_at("departures.applied") == "[]"
+
+    level = tailor(pat, id, [replace_lodge(2, 2)])
+    expect level.json_at("days.1.is_custom") == "false" and level.json_at("pending") == "null"
+    expect change_master(pat, [replace_lodge(2, 1)]).json_at("departures.applied") == "[{id}]"
+  })
+}
+
 test "once a planner declines a change for a party, it takes the later ones" {
   with_server(() => {
     (pat, ann, id) = set_up_departure()

@@ -4,6 +4,7 @@ import sql { Row, Rows }
 import time { Date }
 import server/db { Tx }
 import ./access { Departures, Planner }
+import ./choices { Choices }
 import ./ids
 import ./itinerary { Day }
 import ./trip { Confirmation, StartDate, Trip }
@@ -17,6 +18,7 @@ data DepartureRow is Row {
   agent_id: Int,
   party: Text,
   starts_on: StartDate,
+  chosen: Choices,
 }
 
 data DayRow is Row { departure_id: Int, date: Date, day: Day }
@@ -40,7 +42,7 @@ pub fn load(edit tx: Tx, allowed: Rows<Departures>, id: Int) -> Departure {
     agent_id: found.agent_id,
     party: found.party,
     // allow(slow-guard): a trip has at most 120 days
-    trip: Trip.restore(found.starts_on, found.version, days, confirmations)
+    trip: Trip.restore(found.starts_on, found.version, days, found.chosen, confirmations)
       else panic("a foreign key ties each confirmation to its night"),
   }
 }
@@ -112,6 +114,7 @@ fn Departure.row(self) -> DepartureRow {
     agent_id: @agent_id,
     party: @party,
     starts_on: @trip.starts_on,
+    chosen: @trip.chosen,
   }
 }
 

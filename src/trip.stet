@@ -2,6 +2,7 @@
 // database or the clock.
 import sql { Row }
 import time { Date }
+import ./choices { Choices }
 import ./conflict { Conflict, LostNight }
 import ./itinerary { Day, Days, LodgeId }
 import ./merge { Change }
@@ -20,6 +21,7 @@ pub type Trip {
   pub readonly starts_on: StartDate,
   pub readonly version: Int,
   pub readonly days: List<Day>,
+  pub readonly chosen: Choices = Choices {},
   pub readonly confirmations: List<Confirmation> = [],
 }
   // On each confirmed night, the party sleeps at the lodge that confirmed it.
@@ -45,10 +47,11 @@ pub fn Trip.restore(
   starts_on: StartDate,
   version: Int,
   take days: Days,
+  take chosen: Choices,
   take confirmations: List<Confirmation>,
 ) -> Trip? {
   if not lost_nights(confirmations, starts_on, days).is_empty() { return none }
-  Trip { starts_on, version, days, confirmations }
+  Trip { starts_on, version, days, chosen, confirmations }
 }
 
 pub fn Trip.date_of(self, position: Int) -> Date {
@@ -79,7 +82,7 @@ pub fn Trip.confirm(edit self, take night: Confirmation) -> Bool {
   claim result == (lodge_on(@starts_on, @days, night.date) == night.lodge_id)
   claim if result { @confirmations.has(night) } else { self == old self }
   claim every other in old @confirmations { other.date == night.date or @confirmations.has(other) }
-  claim @starts_on == old @starts_on and @version == old @version and @days == old @days
+  claim self == Trip { ..old self, confirmations: @confirmations }
 
   if lodge_on(@starts_on, @days, night.date) != night.lodge_id { return false }
   @release(night.date)
@@ -89,7 +92,7 @@ pub fn Trip.confirm(edit self, take night: Confirmation) -> Bool {
 
 pub fn Trip.release(edit self, date: Date) {
   claim every night in old @confirmations { @confirmations.has(night) == (night.date != date) }
-  claim @starts_on == old @starts_on and @version == old @version and @days == old @days
+  claim self == Trip { ..old self, confirmations: @confirmations }
 
   @confirmations.retain(night => night.date != date)
 }
@@ -150,13 +153,35 @@ spec fn day_on(starts_on: Date, days: [Day], date: Date) -> Day? {
   if 0 <= at < days.size { days[at] } else { none }
 }
 
-// Gives the trip the start and the days that a planner has chosen for this party.
-pub fn Trip.tailor(edit self, starts_on: StartDate, take days: Days, roads: Roads, today: Date) {
+// Gives the trip the start and the days that a planner has chosen for this party. `standard` has
+// the master's days, from the trip's version and the latest.
+pub fn Trip.tailor(
+  edit self,
+  starts_on: StartDate,
+  take days: Days,
+  standard: [Day],
+  roads: Roads,
+  today: Date,
+) {
   claim @confirmations == old @confirmations and @version == old @version
   claim if succeeds {
     @starts_on == starts_on and @days == old days and route.can_be_driven(@days, roads)
   } else {
     self == old self
+  }
+
+  // A new title or lodge that isn't the master's is recorded as chosen. A day that the planner
+  // leaves alone stays as chosen as it was.
+  claim every day in @days {
+    same = (old @days + standard).filter(other => other.id == day.id)
+    if same.all(other => other.title != day.title)
+        or same.all(other => other.lodge_id != day.lodge_id) {
+      @chosen.cover(day.id)
+    }
+  }
+
+  claim every day in @days {
+    if (old @days).has(day) { @chosen.cover(day.id) == (old @chosen).cover(day.id) }
   }
 
   // No date that's over gains a day, loses one or has it altered.
@@ -185,6 +210,7 @@ pub fn Trip.tailor(edit self, starts_on: StartDate, take days: Days, roads: Road
   if past(starts_on, days, today) != past(@starts_on, @days, today) { conflicts.push(:in_the_past) }
   if not conflicts.is_empty() { fail Refused { conflicts } }
 
+  @chosen = @chosen.after_tailoring(@days, days, standard)
   @starts_on = starts_on
   @days = days
 }
@@ -211,7 +237,9 @@ pub fn Trip.is_future(self, today: Date) -> Bool { today.is_before(@starts_on) }
 pub fn Trip.conflicts_with(self, change: Change, roads: Roads) -> List<Conflict> {
   // With no conflicts, each custom day comes through the merge as it was.
   claim if result.is_empty() {
-    every day in @days { change.base.has(day) or change.applied_to(@days).has(day) }
+    every day in @days {
+      (change.base.has(day) and not @chosen.cover(day.id)) or change.applied_to(@days).has(day)
+    }
   }
 
   // Each conflict that's reported is real, and none is left out.
@@ -219,7 +247,7 @@ pub fn Trip.conflicts_with(self, change: Change, roads: Roads) -> List<Conflict>
     result.has(conflict) == match conflict {
       :confirmed_night(night) =>
         is_lost(night, @confirmations, @starts_on, change.applied_to(@days))
-      :custom_day(custom) => change.loses(custom.day_id, @days)
+      :custom_day(custom) => change.loses(custom.day_id, @days, @chosen)
       :no_days | :too_many_days | :no_road(_) =>
         route.is_conflict(conflict, change.applied_to(@days), roads)
       :in_the_past => false
@@ -229,7 +257,7 @@ pub fn Trip.conflicts_with(self, change: Change, roads: Roads) -> List<Conflict>
   // allow(slow-guard): it costs less than the merge itself
   merged = change.applied_to(@days)
   lost_nights(@confirmations, @starts_on, merged)
-    + change.custom_days_lost(@days)
+    + change.custom_days_lost(@days, @chosen)
     + route.conflicts(merged, roads)
 }
 
@@ -252,6 +280,12 @@ pub fn Trip.follow(edit self, change: Change, version: Int, roads: Roads, today:
 
   // Each day that was added or altered for the party is still there, just as it was.
   claim every day in old @days { change.base.has(day) or @days.has(day) }
+
+  // What a planner chose is kept, and still counts as chosen. So it outlasts any run of changes.
+  claim @chosen == old @chosen
+  claim every day in old @days {
+    if @chosen.cover(day.id) { @days.has(day) }
+  }
 
   // A trip is left alone once it has begun. One that's held is told why.
   claim (result is :not_due) == (today.day_number() >= @starts_on.day_number())

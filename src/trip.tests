@@ -144,6 +144,7 @@ test "a trip that's over can't be made longer in the past" {
   expect ended.tailor(
     ended.starts_on,
     [day(1, 1), day(2, 1)],
+    [],
     Roads(),
     date("2027-08-01"),
   ) fails Refused { conflicts: [:in_the_past] }
