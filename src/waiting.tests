@@ -1,0 +1,57 @@
+// What happens while planners' writes wait for the outfitter's lock, as they do during a long push.
+import keys { KeyChecks }
+import tasks
+import server/db
+import server/scenarios { Reply }
+import server/test_db
+import ./scene { set_up_departure, with_server }
+
+with scenarios, Keys, KeyChecks = scene.test_keys()
+
+// Holds the lock for 20 seconds. It starts `waiting` after one, and `meanwhile` after two.
+fn during_a_push<T: Owned>(waiting: concurrent fn() -> T, meanwhile: concurrent fn()) -> T {
+  (_, result, _) = tasks.all(
+    () => {
+      with db.Pool = db.new_pool(), db.Db = test_db.of_scene() {
+        db.transaction_no_retry(tx => {
+          // The database would end a transaction that sat idle.
+          for _ in 0..20 {
+            _ = tx.one<Int>(db.unchecked("select id from outfitter for update"))
+            scenarios.wait(1s)
+          }
+        })
+      }
+    },
+    () => {
+      scenarios.wait(1s)
+      waiting()
+    },
+    () => {
+      scenarios.wait(2s)
+      meanwhile()
+    },
+  )
+
+  result
+}
+
+fn expect_at_once(status: Int, send: fn() -> Reply) {
+  began = Clock.monotonic()
+  expect send().status() == status
+  expect Clock.monotonic() - began < 1s
+}
+
+// The server has 16 connections to the database.
+const crowd = 20
+
+test "an agent gets an itinerary at once, however many writes are waiting" {
+  with_server(() => {
+    (pat, ann, id) = set_up_departure()
+    statuses = during_a_push(
+      () => tasks.map_index(crowd, _ => scene.confirm(pat, id, "2027-07-01", 1).status()),
+      () => expect_at_once(200, () => ann.get("/departures/{id}")),
+    )
+
+    expect statuses.all(status => status == 200)
+  })
+}
