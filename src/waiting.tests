@@ -4,7 +4,7 @@ import tasks
 import server/db
 import server/scenarios { Reply }
 import server/test_db
-import ./scene { set_up_departure, with_server }
+import ./scene { admin, set_up_departure, with_server }
 
 with scenarios, Keys, KeyChecks = scene.test_keys()
 
@@ -53,5 +53,48 @@ test "an agent gets an itinerary at once, however many writes are waiting" {
     )
 
     expect statuses.all(status => status == 200)
+  })
+}
+
+// Each of the planners' routes that write, with a body that it accepts.
+fn any_write(departure_id: Int) -> (Str, Text, Str) {
+  departure = "/departures/{departure_id}"
+  edits = `{"edits":[{"type":"insert_day","title":"Walk","lodge_id":3}]}`
+  writes: List<(Str, Text, Str)> = [
+    ("POST", "/lodges", `{"name":"Ruaha"}`),
+    ("PUT", "/roads", `{"from_lodge_id":1,"to_lodge_id":5,"km":60,"minutes":120}`),
+    ("POST", "/masters", `{"name":"Short","days":[{"title":"Arrive","lodge_id":1}]}`),
+    ("POST", "/masters/1/changes", edits),
+    ("POST", "/departures", `{"master_id":1,"agent_id":3,"party":"Lee","starts_on":"2027-08-01"}`),
+    ("PATCH", "{departure}", `{"party":"The Lees"}`),
+    ("POST", "{departure}/edits", edits),
+    ("PUT", "{departure}/confirmations/2027-07-02", `{"lodge_id":2,"reference":"R"}`),
+    ("DELETE", "{departure}/confirmations/2027-07-01", ""),
+    ("POST", "{departure}/decline", `{"through_version":2}`),
+    ("DELETE", "{departure}", ""),
+  ]
+
+  writes[each(0..writes.size)]
+}
+
+test "no kind of waiting write holds up a read, or the admin's accounts" {
+  set_time_limit(5m)
+  with_server(() => {
+    (pat, ann, id) = set_up_departure()
+    (method, path, body) = any_write(id)
+    statuses = during_a_push(
+      () => tasks.map_index(crowd, _ => pat.call(method, path, body).status()),
+      () => {
+        for own in ["/departures", "/departures/{id}"] { expect_at_once(200, () => ann.get(own)) }
+        for common in ["/accounts", "/lodges", "/roads", "/masters", "/masters/1"] {
+          expect_at_once(200, () => pat.get(common))
+        }
+
+        expect_at_once(201, () => admin().post("/accounts", `{"name":"bo","role":"agent"}`))
+        expect_at_once(201, () => admin().post("/accounts/3/token", ""))
+      },
+    )
+
+    expect statuses.all(status => status < 500)
   })
 }
