@@ -19,10 +19,13 @@ pub type Role = agent | planner | admin
 pub Role is Json
 pub Role is Row
 
+pub data User { account_id: Int, role: Role }
+User is Row { account_id as "id" }
+
 const admin_rank = 2
 claim admin_rank == Int(Role.admin)
 
-pub type Admin = verbs.HasRole<Text, admin_rank>
+pub type Admin = verbs.HasRole<User, admin_rank>
 
 // A planner who has the outfitter's lock until their transaction ends. Lodges, roads, masters and
 // departures can only be written with one of these, so those writes take turns across all copies
@@ -32,35 +35,39 @@ pub check Planner {}
 type Outfitter {}
 Outfitter is tables.Shared { name = "outfitter" }
 
-pub Planner is verbs.Caller<Text> {
+pub Planner is verbs.Caller<User> {
   checks = ["staff"]
 
-  fn admit(take _by: Staff<Text>, _given: (), edit tx: Tx) -> Planner {
+  fn admit(take _by: Staff<User>, _given: (), edit tx: Tx) -> Planner {
     _ = row.required(tx.one<Int>("select id from {Outfitter.rows()} for update"))
     Planner {}
   }
 }
 
 // The first migration adds this account.
-const admin_id: Str = "1"
-
-data TokenOwner is Row { id: Int, role: Role }
+const admin = User { account_id: 1, role: :admin }
 
 // The admin's token is a setting. Every other is stored, as its hash.
-pub fn sign_in(request: http.SignInRequest, admin_token: keys.Key) -> auth.SignIn<Text> {
+pub fn sign_in(request: http.SignInRequest, admin_token: keys.Key) -> auth.SignIn<User> {
   proof = auth.verify_key("ADMIN_TOKEN", request.bearer(), admin_token) catch e {
     return auth.key_unavailable(e)
   }
 
   if proof is not none {
-    return auth.by_proof_lookup(proof, _ => :found(copy admin_id, admin_rank))
+    return auth.by_proof_lookup_with_id(proof, _ => admin.found(), User.name)
   }
 
-  auth.by_hash(request.bearer(), hash => {
-    owner = Accounts.whole().find_by_token<TokenOwner>("token_hash", hash) else return :unknown
-    :found("{owner.id}", Int(owner.role))
-  })
+  auth.by_hash_with_id(
+    request.bearer(),
+    hash => Accounts.whole().find_by_token<User>("token_hash", hash)?.found() else :unknown,
+    User.name,
+  )
 }
+
+fn User.found(self) -> auth.LookupResult<User> { :found(self, Int(@role)) }
+
+// The library keeps their idempotency keys under this.
+fn User.name(self) -> Text { "{@account_id}" }
 
 // ## Accounts
 
@@ -72,7 +79,7 @@ pub fn accounts_to_manage(_: Admin) -> Writable<Accounts, Everyone> {
   Accounts.rows().where("role <> 'admin'")
 }
 
-pub fn accounts(_: Staff<Text>) -> Rows<Accounts> { Accounts.rows().read_only() }
+pub fn accounts(_: Staff<User>) -> Rows<Accounts> { Accounts.rows().read_only() }
 
 pub fn agents(_: Planner) -> Rows<Accounts> { Accounts.rows().where("role = 'agent'").read_only() }
 
@@ -119,10 +126,9 @@ pub Departures is row_ids.Table {
 }
 
 // Staff see every party, and an agent only their own.
-pub fn visible_departures(user: MaybeStaff<Text>) -> Rows<Departures> {
+pub fn visible_departures(user: MaybeStaff<User>) -> Rows<Departures> {
   if user.staff is not none { return Departures.rows().read_only() }
-  agent_id = user.caller.id.to_int() else panic("sign_in only gives the ids of accounts")
-  Departures.rows().where("agent_id = {agent_id}").read_only()
+  Departures.rows().where("agent_id = {user.caller.id.account_id}").read_only()
 }
 
 pub fn all_departures(_: Planner) -> Rows<Departures> { Departures.rows().read_only() }

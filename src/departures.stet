@@ -6,7 +6,7 @@ import server/db { Page, Tx }
 import server/http { Created, MaybeStaff }
 import server/row
 import server/verbs { Verbs }
-import ./access { Planner }
+import ./access { Planner, User }
 import ./accounts
 import ./calendar { today }
 import ./departure_view { DepartureView }
@@ -20,7 +20,7 @@ import ./stored { Departure }
 import ./trip { Confirmation, StartDate, Trip }
 import ./versions { Master }
 
-pub fn add_routes(edit router: http.Router<Text>) {
+pub fn add_routes(edit router: http.Router<User>) {
   router.read("GET /departures", list_departures)
   router.query("GET /departures/:id", show_departure)
   router.change("POST /departures", add_departure)
@@ -34,14 +34,14 @@ pub fn add_routes(edit router: http.Router<Text>) {
 
 data Filter is http.Query { master_id: Int? = none, has_pending: Bool? = none }
 
-fn list_departures(user: MaybeStaff<Text>, filter: Filter, paging: Paging) -> Page<Summary> {
+fn list_departures(user: MaybeStaff<User>, filter: Filter, paging: Paging) -> Page<Summary> {
   var rows = push.summaries(access.visible_departures(user), today())
   if filter.master_id is some(id) { rows = rows.where("master_id = {id}") }
   if filter.has_pending is some(wanted) { rows = rows.where("has_pending = {wanted}") }
   db.page<Summary>(rows, "starts_on, id", paging.page())
 }
 
-fn show_departure(user: MaybeStaff<Text>, edit tx: Tx, id: Int) -> DepartureView {
+fn show_departure(user: MaybeStaff<User>, edit tx: Tx, id: Int) -> DepartureView {
   departure = stored.load(edit tx, access.visible_departures(user), id)
   departure_view.of(edit tx, departure, today())
 }

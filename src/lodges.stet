@@ -6,11 +6,11 @@ import server/db { Page, Tx }
 import server/http { Created, Staff }
 import server/row_ids
 import server/verbs { Verbs }
-import ./access { Planner }
+import ./access { Planner, User }
 import ./fields { Name, Paging }
 import ./itinerary { LodgeId }
 
-pub fn add_routes(edit router: http.Router<Text>) {
+pub fn add_routes(edit router: http.Router<User>) {
   router.read("GET /lodges", list_lodges)
   router.change("POST /lodges", add_lodge)
 }
@@ -20,7 +20,7 @@ pub data Lodge is Json, Row { id: LodgeId, name: Text }
 // A lodge is never deleted, so a repeated request may always be shown its name.
 pub Lodge is row_ids.Searchable { skip name }
 
-fn list_lodges(_: Staff<Text>, paging: Paging) -> Page<Lodge> {
+fn list_lodges(_: Staff<User>, paging: Paging) -> Page<Lodge> {
   db.page<Lodge>(access.lodges(), "id", paging.page())
 }
 

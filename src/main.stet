@@ -8,7 +8,7 @@ import system
 import server/config
 import server/db { Db, Tx }
 import server/http
-import ./access { Role }
+import ./access { Role, User }
 import ./accounts
 import ./database
 import ./departures
@@ -22,7 +22,7 @@ import ./stored
 claim never uses stored.mark_declined except [departures.decline_changes]
 claim never uses stored.mark_released except [departures.release_night]
 
-fn add_routes(edit router: http.Router<Text>) {
+fn add_routes(edit router: http.Router<User>) {
   accounts.add_routes(edit router)
   lodges.add_routes(edit router)
   roads.add_routes(edit router)

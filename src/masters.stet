@@ -6,7 +6,7 @@ import server/http { Created, Staff }
 import server/row
 import server/row_ids
 import server/verbs { Verbs }
-import ./access { Planner }
+import ./access { Planner, User }
 import ./atlas { TransferView }
 import ./edits { Edits }
 import ./fields { Name, Paging }
@@ -15,14 +15,14 @@ import ./lodges { Lodge }
 import ./push
 import ./versions { Master }
 
-pub fn add_routes(edit router: http.Router<Text>) {
+pub fn add_routes(edit router: http.Router<User>) {
   router.read("GET /masters", list_masters)
   router.query("GET /masters/:id", show_master)
   router.change("POST /masters", add_master)
   router.with(push.route_options, group => group.change("POST /masters/:id/changes", change_master))
 }
 
-fn list_masters(_: Staff<Text>, paging: Paging) -> Page<Master> {
+fn list_masters(_: Staff<User>, paging: Paging) -> Page<Master> {
   db.page<Master>(access.masters(), "id", paging.page())
 }
 
@@ -53,7 +53,7 @@ fn view(edit tx: Tx, master: Master, days: [Day]) -> MasterView {
 
 data WantedVersion is http.Query { version: Int? = none }
 
-fn show_master(_: Staff<Text>, edit tx: Tx, id: Int, wanted: WantedVersion) -> MasterView {
+fn show_master(_: Staff<User>, edit tx: Tx, id: Int, wanted: WantedVersion) -> MasterView {
   master = error.found(tx.find<Master>(access.masters(), id))
   version = wanted.version else master.version
   if not (1 <= version <= master.version) { fail error.not_found() }

@@ -5,14 +5,14 @@ import sql { Row }
 import server/db { Page, Tx }
 import server/http { Staff }
 import server/verbs { Verbs }
-import ./access { Planner }
+import ./access { Planner, User }
 import ./fields { Paging }
 import ./itinerary { Day, LodgeId }
 import ./lodges
 import ./push
 import ./route { Drive, Roads }
 
-pub fn add_routes(edit router: http.Router<Text>) {
+pub fn add_routes(edit router: http.Router<User>) {
   router.read("GET /roads", list_roads)
   router.with(push.route_options, group => group.change("PUT /roads", put_road))
 }
@@ -28,7 +28,7 @@ data Road is Json, Row {
   minutes: Minutes,
 }
 
-fn list_roads(_: Staff<Text>, paging: Paging) -> Page<Road> {
+fn list_roads(_: Staff<User>, paging: Paging) -> Page<Road> {
   db.page<Road>(access.roads(), "from_lodge_id, to_lodge_id", paging.page())
 }
 
