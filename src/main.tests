@@ -27,6 +27,15 @@ test "no stored token has the admin's role" {
   })
 }
 
+test "a write of over 1 MiB gets 413" {
+  with_server(() => {
+    (pat, _, id) = scene.set_up_departure()
+    (method, path, body) = scene.each_write(id)
+    expect pat.call(method, path, body.pad_end((1 << 20) + 1)).status() == 413
+    expect pat.post("/lodges", `{"name":"Ruaha"}`.pad_end(1 << 20)).status() == 201
+  })
+}
+
 // The outfitter's own rows, which its agents' parties share.
 fn with_master(run: fn()) {
   with_server(() => {

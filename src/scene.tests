@@ -116,3 +116,24 @@ pub fn set_up_departure() -> (TestClient, TestClient, Int) {
   (pat, ann) = (set_up_master(), add_account("ann", "agent"))
   (pat, ann.client, add_departure(pat, ann.id).int_at("id"))
 }
+
+// The method, path and body of each of the planners' writes, after `set_up_departure`.
+pub fn each_write(departure_id: Int) -> (Str, Text, Str) {
+  departure = "/departures/{departure_id}"
+  edits = `{"edits":[{"type":"insert_day","title":"Walk","lodge_id":3}]}`
+  writes: List<(Str, Text, Str)> = [
+    ("POST", "/lodges", `{"name":"Ruaha"}`),
+    ("PUT", "/roads", `{"from_lodge_id":1,"to_lodge_id":5,"km":60,"minutes":120}`),
+    ("POST", "/masters", `{"name":"Short","days":[{"title":"Arrive","lodge_id":1}]}`),
+    ("POST", "/masters/1/changes", edits),
+    ("POST", "/departures", `{"master_id":1,"agent_id":3,"party":"Lee","starts_on":"2027-08-01"}`),
+    ("PATCH", "{departure}", `{"party":"The Lees"}`),
+    ("POST", "{departure}/edits", edits),
+    ("PUT", "{departure}/confirmations/2027-07-02", `{"lodge_id":2,"reference":"R"}`),
+    ("DELETE", "{departure}/confirmations/2027-07-01", ""),
+    ("POST", "{departure}/decline", `{"through_version":2}`),
+    ("DELETE", "{departure}", ""),
+  ]
+
+  writes[each(0..writes.size)]
+}

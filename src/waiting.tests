@@ -56,32 +56,11 @@ test "an agent gets an itinerary at once, however many writes are waiting" {
   })
 }
 
-// Each of the planners' routes that write, with a body that it accepts.
-fn any_write(departure_id: Int) -> (Str, Text, Str) {
-  departure = "/departures/{departure_id}"
-  edits = `{"edits":[{"type":"insert_day","title":"Walk","lodge_id":3}]}`
-  writes: List<(Str, Text, Str)> = [
-    ("POST", "/lodges", `{"name":"Ruaha"}`),
-    ("PUT", "/roads", `{"from_lodge_id":1,"to_lodge_id":5,"km":60,"minutes":120}`),
-    ("POST", "/masters", `{"name":"Short","days":[{"title":"Arrive","lodge_id":1}]}`),
-    ("POST", "/masters/1/changes", edits),
-    ("POST", "/departures", `{"master_id":1,"agent_id":3,"party":"Lee","starts_on":"2027-08-01"}`),
-    ("PATCH", "{departure}", `{"party":"The Lees"}`),
-    ("POST", "{departure}/edits", edits),
-    ("PUT", "{departure}/confirmations/2027-07-02", `{"lodge_id":2,"reference":"R"}`),
-    ("DELETE", "{departure}/confirmations/2027-07-01", ""),
-    ("POST", "{departure}/decline", `{"through_version":2}`),
-    ("DELETE", "{departure}", ""),
-  ]
-
-  writes[each(0..writes.size)]
-}
-
 test "no kind of waiting write holds up a read, or the admin's accounts" {
   set_time_limit(5m)
   with_server(() => {
     (pat, ann, id) = set_up_departure()
-    (method, path, body) = any_write(id)
+    (method, path, body) = scene.each_write(id)
     statuses = during_a_push(
       () => tasks.map_index(crowd, _ => pat.call(method, path, body).status()),
       () => {
