@@ -8,6 +8,7 @@ import system
 import server/config
 import server/db { Db, Tx }
 import server/http
+import server/slots { SlotTable, Slots }
 import ./access { Role, User }
 import ./accounts
 import ./database
@@ -17,6 +18,7 @@ import ./masters
 import ./refusals
 import ./roads
 import ./stored
+import ./write_queue { WriteQueue }
 
 // These marks let a save past the database's rules, so only a planner's own request makes each.
 claim never uses stored.mark_declined except [departures.decline_changes]
@@ -41,7 +43,7 @@ pub fn main() {
     fail config.invalid("ADMIN_TOKEN", "it's under 16 bytes, so it could be guessed")
   }
 
-  http_config = http.Config { max_body: 1 << 20, staff_role: Int(Role.planner) }
+  http_config = http.Config { max_body: write_queue.max_body, staff_role: Int(Role.planner) }
 
   // Check the settings first, since a migration can't be undone.
   http_config.validate(host)
@@ -54,16 +56,19 @@ pub fn main() {
   // Up to four cores serve requests. They share what's created above, and the database's
   // connections. Each has its own copy of anything that's created inside this call
   // (`stet doc SERVICE.cores`).
-  cores.each(config.core_count(port), _ => {
-    with Db = opened {
-      http.serve(
-        host,
-        port,
-        http_config,
-        request => access.sign_in(request, admin_token),
-        refusals.respond,
-        add_routes,
-      )
-    }
-  })
+  with Slots = SlotTable.new() {
+    cores.each(config.core_count(port), _ => {
+      with Db = opened {
+        http.serve(
+          host,
+          port,
+          http_config,
+          request => access.sign_in(request, admin_token),
+          refusals.respond,
+          add_routes,
+          order: WriteQueue {},
+        )
+      }
+    })
+  }
 }

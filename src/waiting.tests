@@ -8,14 +8,18 @@ import ./scene { admin, set_up_departure, with_server }
 
 with scenarios, Keys, KeyChecks = scene.test_keys()
 
-// Holds the lock for 20 seconds. It starts `waiting` after one, and `meanwhile` after two.
-fn during_a_push<T: Owned>(waiting: concurrent fn() -> T, meanwhile: concurrent fn()) -> T {
+// Holds the lock for some seconds. It starts `waiting` after one, and `meanwhile` after two.
+fn during_a_push<T: Owned>(
+  seconds: Int = 20,
+  waiting: concurrent fn() -> T,
+  meanwhile: concurrent fn(),
+) -> T {
   (_, result, _) = tasks.all(
     () => {
       with db.Pool = db.new_pool(), db.Db = test_db.of_scene() {
         db.transaction_no_retry(tx => {
           // The database would end a transaction that sat idle.
-          for _ in 0..20 {
+          for _ in 0..seconds {
             _ = tx.one<Int>(db.unchecked("select id from outfitter for update"))
             scenarios.wait(1s)
           }
@@ -56,6 +60,20 @@ test "an agent gets an itinerary at once, however many writes are waiting" {
   })
 }
 
+test "writes that wait too long get 503, and aren't saved" {
+  with_server(() => {
+    (pat, ann, id) = set_up_departure()
+    statuses = during_a_push(
+      70,
+      () => tasks.map_index(crowd, _ => scene.confirm(pat, id, "2027-07-01", 1).status()),
+      () => {},
+    )
+
+    expect statuses.all(status => status == 503)
+    expect ann.get("/departures/{id}").json_at("days.0.confirmation") == "null"
+  })
+}
+
 test "no kind of waiting write holds up a read, or the admin's accounts" {
   set_time_limit(5m)
   with_server(() => {
@@ -69,6 +87,7 @@ test "no kind of waiting write holds up a read, or the admin's accounts" {
           expect_at_once(200, () => pat.get(common))
         }
 
+        expect_at_once(403, () => ann.call(method, path, body))
         expect_at_once(201, () => admin().post("/accounts", `{"name":"bo","role":"agent"}`))
         expect_at_once(201, () => admin().post("/accounts/3/token", ""))
       },
