@@ -96,3 +96,16 @@ test "no kind of waiting write holds up a read, or the admin's accounts" {
     expect statuses.all(status => status < 500)
   })
 }
+
+test "a master's change isn't saved if its planner's token is ended while it waits" {
+  with_server(() => {
+    (pat, ann, id) = set_up_departure()
+    status = during_a_push(
+      () => scene.change_master(pat, [scene.remove_day(2)]).status(),
+      () => expect_at_once(201, () => admin().post("/accounts/2/token", "")),
+    )
+
+    expect scene.nights(ann.get("/departures/{id}")) == [1, 2, 3]
+    expect status == 401
+  })
+}
