@@ -109,3 +109,19 @@ test "a master's change isn't saved if its planner's token is ended while it wai
     expect status == 401
   })
 }
+
+test "each waiting write is refused once its token is ended, and not for another's" {
+  set_time_limit(5m)
+  with_server(() => {
+    (pat, _, id) = set_up_departure()
+    sam = scene.add_account("sam", "planner").client
+    (method, path, body) = scene.each_write(id)
+    statuses = during_a_push(
+      () => tasks.map([pat, sam, admin()], sender => sender.call(method, path, body).status()),
+      () => expect_at_once(201, () => admin().post("/accounts/2/token", "")),
+    )
+
+    expect statuses.map(status => status == 401) == [true, false, false]
+    expect statuses.all(status => status < 500)
+  })
+}
