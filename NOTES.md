@@ -33,5 +33,6 @@
 - Once a trip has begun, it has no pending changes, even if it was held.
 - After a change is declined, it never comes back. The days that it would have altered or removed count as custom while they differ from the master's, and those that it would have added count as dropped.
 - A departure's id, and that of a day which is added for one party, is a random number of 15 digits, so that an agent can't count other agents' parties or days from the gaps. Those that were made by an earlier build keep their small ids.
+- Once the admin has replaced a planner's token, a write that was sent with it and is still waiting for its turn is refused. One that already has its turn, such as a push that's under way, runs to its end.
 - Lists of departures and reports are in order of start, and then of id.
 - A name or a reference has up to 200 characters, a title up to 500, a change up to 500 edits, and a request up to 1 MiB.

@@ -1,6 +1,7 @@
 // Who is calling, and which rows they may reach. A statement takes each table from one of these
 // functions, so a handler can't reach more than its caller may.
 
+import error
 import json { Json }
 import keys
 import sql { Everyone, Row, Rows, Writable }
@@ -19,7 +20,8 @@ pub type Role = agent | planner | admin
 pub Role is Json
 pub Role is Row
 
-pub data User { account_id: Int, role: Role }
+// `token_hash` is that of the token which they sent. The admin's account has none.
+pub type User { account_id: Int, pub readonly role: Role, token_hash: [u8; 32]? = none }
 User is Row { account_id as "id" }
 
 const admin_rank = 2
@@ -38,8 +40,14 @@ Outfitter is tables.Shared { name = "outfitter" }
 pub Planner is verbs.Caller<User> {
   checks = ["staff"]
 
-  fn admit(take _by: Staff<User>, _given: (), edit tx: Tx) -> Planner {
+  fn admit(take by: Staff<User>, _given: (), edit tx: Tx) -> Planner {
     _ = row.required(tx.one<Int>("select id from {Outfitter.rows()} for update"))
+
+    // That can take minutes, in which the admin may have ended their token.
+    if tx.find<User>(Accounts.rows(), by.id.account_id) != by.id {
+      fail error.new(401, "sign in to do this")
+    }
+
     Planner {}
   }
 }
