@@ -6,8 +6,9 @@
 - **What if the master changes a day that a party has tailored?** We call it a conflict, even if one changed the title and the other the lodge, since a guest's own activity may not suit another lodge. A change to a day that the party has dropped is no conflict, and the day stays out.
 - **Is a day still custom once the master has come to match it?** Yes, if a planner chose its title or its lodge for the party. So if the master adopts a party's lodge and later replaces it, that's a conflict. A choice ends when a planner changes that title or lodge to the master's, from the trip's version or the latest.
 - **Where does a new master day go, if the party has custom days in the same gap?** After them, so that an extra night stays beside the day that it follows.
-- **May a departure that's held up by one change take a later one?** Not by itself. It takes all that's pending at once, or nothing. A planner can decline the earlier change for that party, and the later one is then tried.
-- **When does a departure stop being a future one?** At midnight in Tanzania (UTC+3), as its first day begins. A push goes by the date on which it began, so one that runs past midnight can still reach a trip that starts that day.
+- **May a departure that's held up by one change take a later one?** Not by itself. It takes all that's pending at once, or nothing. A planner can decline the earlier change for that party, and the later one is then tried. It doesn't work the other way round: declining the later one passes over the earlier one too, even if that has become safe.
+- **When does a departure stop being a future one?** At midnight in Tanzania (UTC+3), as its first day begins. A push goes by the date on which it began, so one that runs past midnight can still reach a trip that starts that day. The alternative is to refuse such a push, for the planner to send again.
+- **May a night that's over be confirmed or released?** Yes, so that a planner can correct the record. Releasing it erases the lodge's reference. The alternative is to refuse both.
 - **May agents change anything?** No. The spec only has them see.
 
 ## Rules that must always hold
@@ -17,10 +18,10 @@
 3. A night that's confirmed keeps its date and its lodge until a planner releases it.
 4. A change to the master never alters or removes my custom days, though their dates may shift.
 5. My departure takes a master change completely, or stays as it was and says why.
-6. Once my trip has begun, the master doesn't change it.
+6. A change that's made to the master once my trip has begun doesn't reach it.
 7. An agent sees only their own parties, and changes nothing. Nothing that they're sent depends on another agent's parties.
 8. No day of my trip comes twice, and a change to the master keeps my days in their order.
-9. A day that's over never changes.
+9. A day that's over keeps its date, its title and its lodge.
 
 ## Other rules
 

@@ -100,6 +100,17 @@ test "a trip that's under way keeps the days that are over" {
   })
 }
 
+test "a night that's over can still be confirmed and released" {
+  with_server(() => {
+    (pat, ann) = (scene.set_up_master(), add_account("ann", "agent"))
+    id = scene.add_departure(pat, ann.id, "2027-03-01").int_at("id")
+    scenarios.move_clock(48h)
+    expect scene.confirm(pat, id, "2027-03-01", 1).text_at("days.0.confirmation") == "R-1"
+    released = pat.delete("/departures/{id}/confirmations/2027-03-01")
+    expect nights(released) == [1, 2, 3] and released.json_at("days.0.confirmation") == "null"
+  })
+}
+
 test "a night is confirmed by its date and its lodge" {
   with_server(() => {
     (pat, ann, id) = set_up_departure()

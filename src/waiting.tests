@@ -1,6 +1,8 @@
 // What happens while planners' writes wait for the outfitter's lock, as they do during a long push.
 import keys { KeyChecks }
+import sql
 import tasks
+import time
 import server/db
 import server/scenarios { Reply }
 import server/test_db
@@ -11,6 +13,7 @@ with scenarios, Keys, KeyChecks = scene.test_keys()
 // Holds the lock for some seconds. It starts `waiting` after one, and `meanwhile` after two.
 fn during_a_push<T: Owned>(
   seconds: Int = 20,
+  lock: Sql = "select id from outfitter for update",
   waiting: concurrent fn() -> T,
   meanwhile: concurrent fn(),
 ) -> T {
@@ -20,7 +23,7 @@ fn during_a_push<T: Owned>(
         db.transaction_no_retry(tx => {
           // The database would end a transaction that sat idle.
           for _ in 0..seconds {
-            _ = tx.one<Int>(db.unchecked("select id from outfitter for update"))
+            _ = tx.one<Int>(db.unchecked(lock))
             scenarios.wait(1s)
           }
         })
@@ -123,5 +126,26 @@ test "each waiting write is refused once its token is ended, and not for another
 
     expect statuses.map(status => status == 401) == [true, false, false]
     expect statuses.all(status => status < 500)
+  })
+}
+
+// Holding the departure's own row stalls the push after it has begun.
+test "a push that runs past midnight goes by the date on which it began" {
+  with_server(() => {
+    (pat, ann, id) = set_up_departure()
+    expect pat.patch("/departures/{id}", `{"starts_on":"2027-03-02"}`).status() == 200
+    scenarios.move_clock(
+      (time.parse("2027-03-01T20:59:50Z") else panic("it's a time")) - Clock.now()
+    )
+    report = during_a_push(
+      lock: "select id from departure for update",
+      () => scene.change_master(pat, [scene.replace_lodge(1, 4)]),
+      () => {},
+    )
+
+    expect report.json_at("departures.applied") == "[{id}]"
+    expect scene.nights(ann.get("/departures/{id}")) == [4, 2, 3]
+    expect scene.change_master(pat, [scene.replace_lodge(1, 1)]).json_at("departures.applied")
+      == "[]"
   })
 }
