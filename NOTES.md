@@ -2,37 +2,42 @@
 
 ## Open questions about the spec
 
-- **What is a confirmed night?** We take it to be what the lodge has promised: a date at that lodge. So a change is safe if the party still sleeps there on that date, even if another of the trip's days now falls on it.
-- **What if the master changes a day that a party has tailored?** We call it a conflict, even if one changed the title and the other the lodge, since a guest's own activity may not suit another lodge. A change to a day that the party has dropped is no conflict, and the day stays out.
-- **Is a day still custom once the master has come to match it?** Yes, if a planner chose its title or its lodge for the party. So if the master adopts a party's lodge and later replaces it, that's a conflict. A choice ends when a planner changes that title or lodge to the master's, from the trip's version or the latest.
-- **Where does a new master day go, if the party has custom days in the same gap?** After them, so that an extra night stays beside the day that it follows.
-- **May a departure that's held up by one change take a later one?** Not by itself. It takes all that's pending at once, or nothing. A planner can decline the earlier change for that party, and the later one is then tried. It doesn't work the other way round: declining the later one passes over the earlier one too, even if that has become safe.
-- **When does a departure stop being a future one?** At midnight in Tanzania (UTC+3), as its first day begins. A push goes by the date on which it began, so one that runs past midnight can still reach a trip that starts that day. The alternative is to refuse such a push, for the planner to send again.
-- **May a night that's over be confirmed or released?** Yes, so that a planner can correct the record. Releasing it erases the lodge's reference. The alternative is to refuse both.
-- **May agents change anything?** No. The spec only has them see.
+- **Is a spare needed if the rebooked trip would use it, though it isn't in `book`?** That happens when the confirmation that called for it is released, and another still holds the party. We follow the ticket, so `is_needed` is false. But the plan's `days` show it as a confirmation, since it would become one.
 
 ## Rules that must always hold
 
 1. Every night of my trip has exactly one lodging.
 2. Each transfer takes me from last night's lodge to tonight's, by a known road, and there's one whenever the two differ.
-3. A night that's confirmed keeps its date and its lodge until a planner releases it.
+3. A night that's confirmed keeps its date and its lodge until a planner releases it or rebooks the party.
 4. A change to the master never alters or removes my custom days, though their dates may shift.
 5. My departure takes a master change completely, or stays as it was and says why.
 6. A change that's made to the master once my trip has begun doesn't reach it.
 7. An agent sees only their own parties, and changes nothing. Nothing that they're sent depends on another agent's parties.
 8. No day of my trip comes twice, and a change to the master keeps my days in their order.
 9. A day that's over keeps its date, its title and its lodge.
+10. Only a planner rebooks my party, and it happens completely or not at all. Every date and every day that had a confirmed bed, and is still in the trip, has one afterwards.
+11. No bed is forgotten or counted twice. Each stays exactly one confirmation or one spare, with its date, lodge and reference, until a planner releases, removes or corrects that very bed.
 
 ## Other rules
 
+- A confirmed night is what the lodge has promised: a date at that lodge. So a change is safe if the party still sleeps there on that date, even if another of the trip's days now falls on it.
+- A master's change to a day that a party has tailored is a conflict, even if one changed the title and the other the lodge. A change to a day that the party has dropped is no conflict, and the day stays out.
+- A day whose title or lodge a planner chose for the party stays custom when the master comes to match it. A choice ends when a planner changes that title or lodge to the master's, from the trip's version or the latest.
+- A new master day goes after the party's custom days in the same gap, so that an extra night stays beside the day that it follows.
+- A departure takes all that's pending at once, or nothing. Once a planner declines an earlier change, the later ones are tried. Declining a later one passes over the earlier ones too, even those that have become safe.
+- A departure stops being a future one at midnight in Tanzania (UTC+3), as its first day begins. A push goes by the date on which it began, so one that runs past midnight can still reach a trip that starts that day.
+- A night that's over may be confirmed or released, so that a planner can correct the record. Releasing any night erases the lodge's reference, and leaves no spare.
 - A day is its activities and the night that follows. The party leaves on `ends_on`, the morning after its last night. There's no transfer to the first lodge or from the last.
 - A transfer needs a road that joins its two lodges directly. A road is the same both ways, is at most 5,000 km and 24 hours, and can be corrected but not removed. A correction shows in every trip, even a past one.
 - Lodges, masters and their versions are never deleted. No two lodges have exactly the same name.
 - Edits that change nothing in a master are refused, and make no version.
 - A planner's own edits can't move a confirmed night either, and a departure that has one can't be canceled.
 - A departure can't start before today. Once it's under way, a planner may still tailor today and the days to come, but can't move or cancel it after its first day.
-- Once a trip has begun, it has no pending changes, even if it was held.
+- Once a trip has begun, it has no pending changes, even if it was held. So it can't be rebooked, and none of its spares is needed.
 - After a change is declined, it never comes back. The days that it would have altered or removed count as custom while they differ from the master's, and those that it would have added count as dropped.
+- Spares never hold up a master's change, an edit or a move. They keep their dates and lodges through those, a decline and the trip's start. A departure that has one can't be canceled.
+- At the end of every write, and after any catching up, a spare at the date and lodge of an unconfirmed night becomes its confirmation. From then on it's corrected or released as a confirmation, and can hold up a change like any other.
+- A spare can only be recorded or corrected while a plan has its night in `book`. Any spare can be removed.
 - A departure's id, and that of a day which is added for one party, is a random number of 15 digits, so that an agent can't count other agents' parties or days from the gaps. Those that were made by an earlier build keep their small ids.
 - Once the admin has replaced a planner's token, a write that was sent with it and is still waiting for its turn is refused. One that already has its turn, such as a push that's under way, runs to its end.
 - Lists of departures and reports are in order of start, and then of id.
