@@ -17,7 +17,7 @@ import ./push { Summary }
 import ./refusals
 import ./roads
 import ./stored { Departure }
-import ./trip { Confirmation, StartDate, Trip }
+import ./trip { Bed, StartDate, Trip }
 import ./versions { Master }
 
 pub fn add_routes(edit router: http.Router<User>) {
@@ -132,7 +132,7 @@ fn confirm_night(
   new: Booking,
 ) -> DepartureView {
   update(planner, edit tx, id, (_, departure) => {
-    night = Confirmation { date, lodge_id: new.lodge_id, reference: new.reference }
+    night = Bed { date, lodge_id: new.lodge_id, reference: new.reference }
     if not departure.trip.confirm(night) {
       fail error.conflict(
         "The party doesn't sleep at that lodge on that date.",

@@ -7,7 +7,7 @@ import ./access { Departures, Planner }
 import ./choices { Choices }
 import ./ids
 import ./itinerary { Day }
-import ./trip { Confirmation, StartDate, Trip }
+import ./trip { Bed, StartDate, Trip }
 
 pub data Departure { id: Int, master_id: Int, agent_id: Int, party: Text, trip: Trip }
 
@@ -22,7 +22,7 @@ data DepartureRow is Row {
 }
 
 data DayRow is Row { departure_id: Int, date: Date, day: Day }
-data ConfirmationRow is Row { departure_id: Int, night: Confirmation }
+data ConfirmationRow is Row { departure_id: Int, night: Bed }
 
 // Fails with 404 unless the departure is one of `allowed`.
 pub fn load(edit tx: Tx, allowed: Rows<Departures>, id: Int) -> Departure {
@@ -31,7 +31,7 @@ pub fn load(edit tx: Tx, allowed: Rows<Departures>, id: Int) -> Departure {
     "select id, title, lodge_id from {access.departure_days()} where departure_id = {id} order by date"
   )
 
-  confirmations = tx.all<Confirmation>("""
+  confirmations = tx.all<Bed>("""
     select date, lodge_id, reference from {access.confirmations()}
     where departure_id = {id} order by date
     """)

@@ -13,7 +13,7 @@ pub type StartDate = Date where it.year < 9999
 
 // A lodge's promise of a bed on a date. It isn't tied to one of the trip's days, so nothing that
 // shifts those can move it. They can only stop fitting it, and such a change is refused.
-pub data Confirmation is Row { date: Date, lodge_id: LodgeId, reference: Text }
+pub data Bed is Row { date: Date, lodge_id: LodgeId, reference: Text }
 
 // The days fall on consecutive dates, and the party leaves on the morning after the last.
 // `version` is that of the master which the trip was last brought level with.
@@ -22,7 +22,7 @@ pub type Trip {
   pub readonly version: Int,
   pub readonly days: List<Day>,
   pub readonly chosen: Choices = Choices {},
-  pub readonly confirmations: List<Confirmation> = [],
+  pub readonly confirmations: List<Bed> = [],
 }
   // On each confirmed night, the party sleeps at the lodge that confirmed it.
   claim every night in @confirmations { lodge_on(@starts_on, @days, night.date) == night.lodge_id }
@@ -48,7 +48,7 @@ pub fn Trip.restore(
   version: Int,
   take days: Days,
   take chosen: Choices,
-  take confirmations: List<Confirmation>,
+  take confirmations: List<Bed>,
 ) -> Trip? {
   if not lost_nights(confirmations, starts_on, days).is_empty() { return none }
   Trip { starts_on, version, days, chosen, confirmations }
@@ -72,13 +72,13 @@ fn lodge_on(starts_on: Date, days: [Day], date: Date) -> LodgeId? {
 
 // ## Confirmed nights
 
-pub fn Trip.confirmation_on(self, date: Date) -> read Confirmation? {
+pub fn Trip.confirmation_on(self, date: Date) -> read Bed? {
   @confirmations.first_where(night => night.date == date)
 }
 
 // Returns false if the party doesn't sleep at that lodge on that date, as when the trip has shifted
 // since the planner asked the lodge.
-pub fn Trip.confirm(edit self, take night: Confirmation) -> Bool {
+pub fn Trip.confirm(edit self, take night: Bed) -> Bool {
   claim result == (lodge_on(@starts_on, @days, night.date) == night.lodge_id)
   claim if result { @confirmations.has(night) } else { self == old self }
   claim every other in old @confirmations { other.date == night.date or @confirmations.has(other) }
@@ -97,26 +97,21 @@ pub fn Trip.release(edit self, date: Date) {
   @confirmations.retain(night => night.date != date)
 }
 
-spec fn keeps_nights(confirmations: [Confirmation], starts_on: Date, days: [Day]) -> Bool {
+spec fn keeps_nights(confirmations: [Bed], starts_on: Date, days: [Day]) -> Bool {
   every night in confirmations {
     day_on(starts_on, days, night.date)?.lodge_id == night.lodge_id
   }
 }
 
 // The night is confirmed, and these days would put the party at the other lodge, or at none.
-spec fn is_lost(
-  lost: LostNight,
-  confirmations: [Confirmation],
-  starts_on: Date,
-  days: [Day],
-) -> Bool {
+spec fn is_lost(lost: LostNight, confirmations: [Bed], starts_on: Date, days: [Day]) -> Bool {
   confirmations.any(night => night.date == lost.date and night.lodge_id == lost.lodge_id)
     and lost.new_lodge_id == day_on(starts_on, days, lost.date)?.lodge_id
     and lost.new_lodge_id != lost.lodge_id
 }
 
 // Returns a conflict for each confirmed night that these days wouldn't keep.
-fn lost_nights(confirmations: [Confirmation], starts_on: Date, days: [Day]) -> List<Conflict> {
+fn lost_nights(confirmations: [Bed], starts_on: Date, days: [Day]) -> List<Conflict> {
   claim result.is_empty()
     == every night in confirmations { lodge_on(starts_on, days, night.date) == night.lodge_id }
   claim every conflict: Conflict {

@@ -8,11 +8,7 @@ fn july_trip(take days: List<Day>) -> Trip {
 }
 
 fn confirm_at(edit confirmed: Trip, at: Int) {
-  night = Confirmation {
-    date: confirmed.date_of(at),
-    lodge_id: confirmed.days[at].lodge_id,
-    reference: "R",
-  }
+  night = Bed { date: confirmed.date_of(at), lodge_id: confirmed.days[at].lodge_id, reference: "R" }
 
   expect confirmed.confirm(night)
 }
