@@ -11,6 +11,7 @@ import ./merge
 import ./pending_view { PendingView }
 import ./push
 import ./stored { Departure }
+import ./trip { Trip }
 import ./versions
 
 pub data DepartureView {
@@ -47,8 +48,6 @@ pub DayView is Json { writes_null = true }
 
 pub fn of(edit tx: Tx, departure: Departure, today: Date) -> DepartureView {
   shown = departure.trip
-  places = atlas.load(edit tx, shown.days)
-  base = versions.days(edit tx, departure.master_id, shown.version)
   pending = push.pending_for(edit tx, departure, today)
 
   DepartureView {
@@ -59,15 +58,22 @@ pub fn of(edit tx: Tx, departure: Departure, today: Date) -> DepartureView {
     version: shown.version,
     starts_on: shown.starts_on,
     ends_on: shown.date_of(shown.days.size),
-    days: List.filled_by(shown.days.size, at => DayView {
-      id: shown.days[at].id,
-      date: shown.date_of(at),
-      title: shown.days[at].title,
-      is_custom: merge.is_custom(shown.days[at], base, shown.chosen),
-      transfer: places.transfer_on(shown.days, at),
-      lodge: places.lodge(shown.days[at].lodge_id),
-      confirmation: shown.confirmation_on(shown.date_of(at))?.reference,
-    }),
+    days: days(edit tx, departure.master_id, shown),
     pending: pending.map(found => pending_view.of(edit tx, shown, found)),
   }
+}
+
+pub fn days(edit tx: Tx, master_id: Int, shown: Trip) -> List<DayView> {
+  places = atlas.load(edit tx, shown.days)
+  base = versions.days(edit tx, master_id, shown.version)
+
+  List.filled_by(shown.days.size, at => DayView {
+    id: shown.days[at].id,
+    date: shown.date_of(at),
+    title: shown.days[at].title,
+    is_custom: merge.is_custom(shown.days[at], base, shown.chosen),
+    transfer: places.transfer_on(shown.days, at),
+    lodge: places.lodge(shown.days[at].lodge_id),
+    confirmation: shown.confirmation_on(shown.date_of(at))?.reference,
+  })
 }

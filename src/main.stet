@@ -15,6 +15,7 @@ import ./database
 import ./departures
 import ./lodges
 import ./masters
+import ./rebooking
 import ./refusals
 import ./roads
 import ./stored
@@ -30,6 +31,7 @@ claim never uses stored.mark_released except [departures.release_night]
 claim never uses Trip.tailor except [departures.amend_departure, departures.tailor_days]
 claim never uses Trip.new except [departures.add_departure]
 claim never uses Trip.restore except [stored.load]
+claim never uses Trip.if_rebooked except [rebooking.show_plan]
 
 fn add_routes(edit router: http.Router<User>) {
   accounts.add_routes(edit router)
@@ -37,6 +39,7 @@ fn add_routes(edit router: http.Router<User>) {
   roads.add_routes(edit router)
   masters.add_routes(edit router)
   departures.add_routes(edit router)
+  rebooking.add_routes(edit router)
   router.health("/healthz", () => true)
 }
 

@@ -10,6 +10,7 @@ import ./access { Departures, Planner }
 import ./calendar
 import ./conflict { Conflict }
 import ./merge { Change }
+import ./plan { Plan }
 import ./roads
 import ./route { Roads }
 import ./stored { Departure }
@@ -36,6 +37,10 @@ pub fn pending_for(edit tx: Tx, departure: Departure, today: Date) -> Pending? {
 // The roads that a trip could need once it has taken this.
 pub fn Pending.roads_for(self, edit tx: Tx, behind: Trip) -> Roads {
   roads.among(edit tx, behind.days + @change.latest)
+}
+
+pub fn Pending.plan_for(self, edit tx: Tx, behind: Trip) -> Plan {
+  plan.of(behind, @change, @roads_for(edit tx, behind))
 }
 
 fn Pending.offer_to(self, edit tx: Tx, edit behind: Trip, today: Date) -> Outcome {

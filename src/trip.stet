@@ -1,10 +1,11 @@
 // One party's dated copy of a master, and every way in which it may change. Nothing here reads the
 // database or the clock.
+import json { Json }
 import sql { Row }
 import time { Date }
 import ./choices { Choices }
 import ./conflict { Conflict, LostNight }
-import ./itinerary { Day, Days, LodgeId }
+import ./itinerary { Day, DayId, Days, LodgeId }
 import ./merge { Change }
 import ./route { Roads }
 
@@ -13,7 +14,16 @@ pub type StartDate = Date where it.year < 9999
 
 // A lodge's promise of a bed on a date. It isn't tied to one of the trip's days, so nothing that
 // shifts those can move it. They can only stop fitting it, and such a change is refused.
-pub data Bed is Row { date: Date, lodge_id: LodgeId, reference: Text }
+pub data Bed is Json, Row { date: Date, lodge_id: LodgeId, reference: Text }
+
+pub fn Bed.is_at(self, date: Date, lodge_id: LodgeId) -> Bool {
+  @date == date and @lodge_id == lodge_id
+}
+
+// A party with these days would sleep in it.
+pub fn Bed.fits(self, starts_on: Date, days: [Day]) -> Bool {
+  lodge_on(starts_on, days, @date) == @lodge_id
+}
 
 // The days fall on consecutive dates, and the party leaves on the morning after the last.
 // `version` is that of the master which the trip was last brought level with.
@@ -74,6 +84,11 @@ fn lodge_on(starts_on: Date, days: [Day], date: Date) -> LodgeId? {
 
 pub fn Trip.confirmation_on(self, date: Date) -> read Bed? {
   @confirmations.first_where(night => night.date == date)
+}
+
+pub fn Trip.has_confirmed_day(self, id: DayId) -> Bool {
+  at = @days.find_where(day => day.id == id) else return false
+  @confirmation_on(@date_of(at)) is not none
 }
 
 // Returns false if the party doesn't sleep at that lodge on that date, as when the trip has shifted
@@ -304,4 +319,14 @@ pub fn Trip.decline(edit self, version: Int) {
   claim self == Trip { ..old self, version }
 
   @version = version
+}
+
+// ## Rebooking
+
+// Returns the trip as rebooking would leave it, even if that would now be refused.
+pub fn Trip.if_rebooked(self, change: Change, version: Int) -> Trip {
+  // allow(slow-guard): it costs less than the merge itself
+  days = change.applied_to(@days)
+  confirmations = @confirmations.filter(bed => bed.fits(@starts_on, days))
+  Trip { starts_on: @starts_on, version, days, chosen: @chosen, confirmations }
 }

@@ -1,0 +1,131 @@
+import json
+import keys { KeyChecks }
+import server/scenarios { Reply, TestClient }
+import ./scene {
+  add_account, change_master, insert_day, nights, remove_day, replace_lodge, retitle, with_server,
+}
+
+with scenarios, Keys, KeyChecks = scene.test_keys()
+
+const arusha = 1
+const tarangire = 2
+const karatu = 3
+const serengeti = 4
+const crater = 5
+const manyara = 6
+
+// The master's days have the ids 1 to 5.
+const first_nights: List<Int> = [arusha, tarangire, serengeti, serengeti, crater]
+
+// A party that starts on 2035-07-01, with its planner and its agent.
+data Party { pat: TestClient, ann: TestClient, id: Int }
+
+// `confirmed` has days of July, whose references are R1 to R5.
+fn set_up(confirmed: [Int] = [1, 2, 3, 4, 5]) -> Party {
+  (pat, ann) = (add_account("pat", "planner").client, add_account("ann", "agent").client)
+  scene.add_lodges(pat, ["Arusha", "Tarangire", "Karatu", "Serengeti", "Crater", "Manyara"])
+  for to in 2..=6 {
+    for from in 1..to {
+      expect scene.put_road(pat, from, to, 10 * (from + to)).status() == 200
+    }
+  }
+
+  days = first_nights.map(lodge => "\{\"title\":\"Drive\",\"lodge_id\":{lodge}}").join(",")
+  expect pat.post("/masters", `{"name":"Circuit","days":[` + days + "]}").status() == 201
+
+  party = Party { pat, ann, id: scene.add_departure(pat, 3, july(1)).int_at("id") }
+  for day in confirmed {
+    expect party.confirm(day, first_nights[day - 1], "R{day}").status() == 200
+  }
+
+  party
+}
+
+// Version 2 adds day 6, at Karatu, before the first Serengeti day.
+fn held_by_the_insert(confirmed: [Int] = [1, 2, 3, 4, 5]) -> Party {
+  party = set_up(confirmed)
+  expect change_master(party.pat, [insert_day(3, karatu)]).int_at("departures.held.size") == 1
+  party
+}
+
+fn july(day: Int) -> Text { "2035-07-{day.zero_pad(2)}" }
+
+fn Party.shown(self) -> Reply { @ann.get("/departures/{@id}") }
+fn Party.plan(self) -> Reply { @pat.get("/departures/{@id}/rebooking") }
+
+fn Party.confirm(self, day: Int, lodge: Int, reference: Str) -> Reply {
+  booking = json.object().put("lodge_id", lodge).put("reference", reference).finish()
+  @pat.put("/departures/{@id}/confirmations/{july(day)}", booking)
+}
+
+// Each night's reference, or a dash.
+fn confirmations(shown: Reply) -> Text {
+  List
+    .filled_by(shown.int_at("days.size"), at => {
+      json.decode<Text?>(shown.json_at("days.{at}.confirmation")) else "-"
+    })
+    .join(" ")
+}
+
+// The JSON of some beds, each given as a day of July, a lodge and a reference.
+fn beds(listed: [(Int, Int, Str?)]) -> Text {
+  items = listed.map(((day, lodge, reference)) => {
+    "\{\"date\":\"{july(day)}\",\"lodge_id\":{lodge},\"reference\":{json.encode(reference)}}"
+  })
+
+  "[{items.join(",")}]"
+}
+
+fn expect_refused(reply: Reply, code: Str) {
+  expect reply.status() == 409 and reply.text_at("code") == code
+}
+
+// ## The plan
+
+test "a plan has the new itinerary, the beds to book and those to give back" {
+  with_server(() => {
+    party = held_by_the_insert()
+    shown = party.plan()
+    expect shown.int_at("version") == 2 and shown.text_at("ends_on") == july(7)
+    expect nights(shown) == [arusha, tarangire, karatu, serengeti, serengeti, crater]
+    expect confirmations(shown) == "R1 R2 - R4 - -"
+    expect shown.json_at("book")
+      == beds([(3, karatu, none), (5, serengeti, none), (6, crater, none)])
+    expect shown.json_at("give_back") == beds([(3, serengeti, "R3"), (5, crater, "R5")])
+
+    path = "/departures/{party.id}/rebooking"
+    expect party.ann.get(path).body == shown.body
+    expect add_account("bo", "agent").client.get(path).status() == 404
+  })
+}
+
+test "a plan books a confirmed date, and the day that leaves it" {
+  with_server(() => {
+    expect held_by_the_insert([5]).plan().json_at("book")
+      == beds([(5, serengeti, none), (6, crater, none)])
+  })
+}
+
+test "there's no plan with nothing pending, or once the trip has begun" {
+  with_server(() => {
+    party = set_up([])
+    expect_refused(party.plan(), "not_pending")
+
+    expect party.pat.patch("/departures/{party.id}", `{"starts_on":"2027-03-02"}`).status() == 200
+    expect scene.confirm(party.pat, party.id, "2027-03-06", crater).status() == 200
+    expect change_master(party.pat, [remove_day(5)]).status() == 201
+    expect party.plan().status() == 200
+    scenarios.move_clock(24h)
+    expect_refused(party.plan(), "not_pending")
+  })
+}
+
+test "there's no plan while the party has other conflicts" {
+  with_server(() => {
+    party = held_by_the_insert()
+    expect scene.tailor(party.pat, party.id, [retitle(2, "Balloon")]).status() == 200
+    expect change_master(party.pat, [replace_lodge(2, manyara)]).status() == 201
+    expect_refused(party.plan(), "conflicts")
+    expect party.plan().json_at("conflicts") == `[{"reason":"custom_day","day_id":2}]`
+  })
+}
