@@ -10,4 +10,5 @@ limits src/main.stet
   only src/stored may use src/access.departure_days, src/access.departure_days_to_change
   only src/stored may use src/access.departures_to_change
   only src/stored may use src/access.confirmations, src/access.confirmations_to_change
+  only src/stored may use src/access.spares, src/access.spares_to_change
   nobody may use db.unchecked

@@ -163,3 +163,9 @@ pub fn confirmations() -> Rows<Confirmations> { Confirmations.rows().read_only()
 pub fn confirmations_to_change(_: Planner) -> Writable<Confirmations, Everyone> {
   Confirmations.rows()
 }
+
+pub type Spares {}
+Spares is tables.Shared { name = "spare" }
+
+pub fn spares() -> Rows<Spares> { Spares.rows().read_only() }
+pub fn spares_to_change(_: Planner) -> Writable<Spares, Everyone> { Spares.rows() }

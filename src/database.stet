@@ -280,5 +280,20 @@ pub Migrations is db.Schema {
         where departure.id = found.id
         """,
     ),
+
+    // A spare isn't tied to a night. Its foreign key keeps its departure from being deleted.
+    db.step(
+      "create_spare",
+      """
+        create table spare (
+          departure_id bigint not null references departure,
+          date date not null,
+          lodge_id bigint not null references lodge,
+          reference text not null,
+          primary key (departure_id, date, lodge_id));
+        create index on spare (date, lodge_id, departure_id);
+        create index on spare (lodge_id, date, departure_id)
+        """,
+    ),
   ]
 }

@@ -63,8 +63,9 @@ fn add_departure(planner: Planner, edit tx: Tx, new: NewDeparture) -> Created<De
 }
 
 // Every change that a planner makes to a departure goes through here. It may have cleared the last
-// conflict, so the master's pending changes are then tried again.
-fn update(
+// conflict, so the master's pending changes are then tried again, and last any spare that fits is
+// used.
+pub fn update(
   planner: Planner,
   edit tx: Tx,
   id: Int,
@@ -74,6 +75,7 @@ fn update(
   var after = copy before
   change(edit tx, edit after)
   _ = push.catch_up(edit tx, edit after, today())
+  after.trip.use_spares()
   stored.save(planner, edit tx, before, after)
   departure_view.of(edit tx, after, today())
 }
@@ -118,6 +120,10 @@ fn cancel_departure(planner: Planner, edit tx: Tx, id: Int) {
   departure = stored.load(edit tx, access.all_departures(planner), id)
   conflicts = departure.trip.conflicts_with_canceling(today())
   if not conflicts.is_empty() { fail refusals.for_conflicts(conflicts) }
+  if not departure.trip.spares.is_empty() {
+    fail error.conflict("Lodges still hold spare beds for this party.", code: "has_spares")
+  }
+
   stored.delete(planner, edit tx, departure)
 }
 

@@ -18,6 +18,7 @@ import ./masters
 import ./rebooking
 import ./refusals
 import ./roads
+import ./spares
 import ./stored
 import ./trip { Trip }
 import ./write_queue { WriteQueue }
@@ -40,6 +41,7 @@ fn add_routes(edit router: http.Router<User>) {
   masters.add_routes(edit router)
   departures.add_routes(edit router)
   rebooking.add_routes(edit router)
+  spares.add_routes(edit router)
   router.health("/healthz", () => true)
 }
 

@@ -44,7 +44,7 @@ fn with_master(run: fn()) {
   })
 }
 
-// An agent whose party has a custom day, a confirmed night and a pending change.
+// An agent whose party has a custom day, a confirmed night, a pending change and a spare.
 fn set_up_agent(name: Str) -> Customer {
   (agent, planner) = (add_account(name, "agent"), add_account("planner", "planner").client)
   master = planner.post("/masters", `{"name":"Short","days":[{"title":"Arrive","lodge_id":1}]}`)
@@ -60,7 +60,11 @@ fn set_up_agent(name: Str) -> Customer {
   }
 
   edits = json.object().put("edits", [scene.replace_lodge(day_id, 4)]).finish()
-  expect planner.post("/masters/{master_id}/changes", edits).int_at("departures.held.size") == 2
+  report = planner.post("/masters/{master_id}/changes", edits)
+  expect report.int_at("departures.held.size") == 2
+  held = report.int_at("departures.held.0.departure_id")
+  expect scene.put_spare(planner, held, "2027-07-01", 4, "Spare for {name}").status() == 200
+  expect agent.client.get("/departures/{held}/rebooking").status() == 200
   _ = agent.client.get(
     "/departures?after={agent.client.get("/departures?limit=1").text_at("next")}"
   )
@@ -79,6 +83,7 @@ fn set_up_agent(name: Str) -> Customer {
       "/departures/:id/edits",
       "/departures/:id/decline",
       "/departures/:id/confirmations/:date",
+      "/departures/:id/spares/:date/:lodge_id",
     ],
     refused: [(agent.client, "POST PUT PATCH DELETE /*")],
   }
@@ -93,20 +98,28 @@ test "each route keeps agents apart, and none lets them write" {
 // A planner who has sent each kind of write, for the search to vary.
 fn set_up_planner(name: Str) -> Customer {
   (agent, planner) = (add_account("agent", "agent"), add_account(name, "planner").client)
-  (id, spare) = (
+  (id, other) = (
     scene.add_departure(planner, agent.id).int_at("id"),
     scene.add_departure(planner, agent.id, "2027-03-02").int_at("id"),
   )
 
   shown = scene.tailor(planner, id, [scene.insert_day(none, 4), scene.retitle(3, name)])
-  expect scene.confirm(planner, id, "2027-07-01", shown.int_at("days.0.lodge.id")).status() == 200
+  lodge = shown.int_at("days.0.lodge.id")
+  expect scene.confirm(planner, id, "2027-07-01", lodge).status() == 200
   version =
     scene.change_master(planner, [scene.retitle(3, "Rest, says {name}")]).int_at("master.version")
   declined = json.object().put("through_version", version).finish()
   expect planner.post("/departures/{id}/decline", declined).status() == 200
+
+  new_lodge = if lodge == 1 { 2 } else { 1 }
+  expect scene.change_master(planner, [scene.replace_lodge(1, new_lodge)]).status() == 201
+  expect planner.get("/departures/{id}/rebooking").status() == 200
+  expect scene.put_spare(planner, id, "2027-07-01", new_lodge, "S").status() == 200
+  expect planner.delete("/departures/{id}/spares/2027-07-01/{new_lodge}").status() == 204
+
   expect planner.delete("/departures/{id}/confirmations/2027-07-01").status() == 200
   expect planner.patch("/departures/{id}", `{"starts_on":"2027-07-02"}`).status() == 200
-  expect planner.delete("/departures/{spare}").status() == 204
+  expect planner.delete("/departures/{other}").status() == 204
   Customer { people: [planner] }
 }
 

@@ -8,8 +8,13 @@ import ./trip { Bed, Refused, Trip }
 
 pub data Plan { book: List<NeededBed>, give_back: List<Bed> }
 
+// `reference` is that of the party's spare, if it has one yet.
 pub data NeededBed { date: Date, lodge_id: LodgeId, reference: Text? }
 pub NeededBed is Json { writes_null = true }
+
+pub fn Plan.books(self, date: Date, lodge_id: LodgeId) -> Bool {
+  @book.any(needed => needed.date == date and needed.lodge_id == lodge_id)
+}
 
 // Fails with the conflicts that no new beds would clear.
 pub fn of(held: Trip, change: Change, roads: Roads) -> Plan {
@@ -27,7 +32,7 @@ fn to_book(held: Trip, days: [Day]) -> List<NeededBed> {
     (date, lodge_id) = (held.date_of(at), day.lodge_id)
     has_bed = held.confirmation_on(date) is not none or held.has_confirmed_day(day.id)
     if has_bed and not held.confirmations.any(bed => bed.is_at(date, lodge_id)) {
-      book.push(NeededBed { date, lodge_id, reference: none })
+      book.push(NeededBed { date, lodge_id, reference: held.spare_at(date, lodge_id)?.reference })
     }
   }
 

@@ -97,6 +97,7 @@ pub fn to_departures(planner: Planner, edit tx: Tx, master_id: Int?) -> Report {
     var after = copy before
     match due.offer_to(edit tx, edit after.trip, today) {
       :applied => {
+        after.trip.use_spares()
         stored.save(planner, edit tx, before, after)
         report.applied.push(summary.id)
       }

@@ -18,7 +18,7 @@ const manyara = 6
 const first_nights: List<Int> = [arusha, tarangire, serengeti, serengeti, crater]
 
 // A party that starts on 2035-07-01, with its planner and its agent.
-data Party { pat: TestClient, ann: TestClient, id: Int }
+data Party { pat: TestClient, agent: TestClient, id: Int }
 
 // `confirmed` has days of July, whose references are R1 to R5.
 fn set_up(confirmed: [Int] = [1, 2, 3, 4, 5]) -> Party {
@@ -33,7 +33,7 @@ fn set_up(confirmed: [Int] = [1, 2, 3, 4, 5]) -> Party {
   days = first_nights.map(lodge => "\{\"title\":\"Drive\",\"lodge_id\":{lodge}}").join(",")
   expect pat.post("/masters", `{"name":"Circuit","days":[` + days + "]}").status() == 201
 
-  party = Party { pat, ann, id: scene.add_departure(pat, 3, july(1)).int_at("id") }
+  party = Party { pat, agent: ann, id: scene.add_departure(pat, 3, july(1)).int_at("id") }
   for day in confirmed {
     expect party.confirm(day, first_nights[day - 1], "R{day}").status() == 200
   }
@@ -50,12 +50,48 @@ fn held_by_the_insert(confirmed: [Int] = [1, 2, 3, 4, 5]) -> Party {
 
 fn july(day: Int) -> Text { "2035-07-{day.zero_pad(2)}" }
 
-fn Party.shown(self) -> Reply { @ann.get("/departures/{@id}") }
+// Adds a party with the same start, for another agent.
+fn Party.beside(self, agent: scene.Account) -> Party {
+  Party {
+    pat: @pat,
+    agent: agent.client,
+    id: scene.add_departure(@pat, agent.id, july(1)).int_at("id"),
+  }
+}
+
+fn Party.shown(self) -> Reply { @agent.get("/departures/{@id}") }
 fn Party.plan(self) -> Reply { @pat.get("/departures/{@id}/rebooking") }
 
 fn Party.confirm(self, day: Int, lodge: Int, reference: Str) -> Reply {
   booking = json.object().put("lodge_id", lodge).put("reference", reference).finish()
   @pat.put("/departures/{@id}/confirmations/{july(day)}", booking)
+}
+
+fn Party.release(self, day: Int) -> Reply {
+  @pat.delete("/departures/{@id}/confirmations/{july(day)}")
+}
+
+fn Party.put_spare(self, day: Int, lodge: Int, reference: Str) -> Reply {
+  scene.put_spare(@pat, @id, july(day), lodge, reference)
+}
+
+fn Party.remove_spare(self, day: Int, lodge: Int) -> Reply {
+  @pat.delete("/departures/{@id}/spares/{july(day)}/{lodge}")
+}
+
+fn Party.decline(self, version: Int) -> Reply {
+  @pat.post("/departures/{@id}/decline", json.object().put("through_version", version).finish())
+}
+
+fn Party.cancel(self) -> Reply { @pat.delete("/departures/{@id}") }
+
+// A fully confirmed party that's held by the insert, and has each spare that it needs.
+fn ready_to_rebook() -> Party {
+  party = held_by_the_insert()
+  expect party.put_spare(3, karatu, "K3").status() == 200
+  expect party.put_spare(5, serengeti, "S5").status() == 200
+  expect party.put_spare(6, crater, "C6").status() == 200
+  party
 }
 
 // Each night's reference, or a dash.
@@ -94,7 +130,7 @@ test "a plan has the new itinerary, the beds to book and those to give back" {
     expect shown.json_at("give_back") == beds([(3, serengeti, "R3"), (5, crater, "R5")])
 
     path = "/departures/{party.id}/rebooking"
-    expect party.ann.get(path).body == shown.body
+    expect party.agent.get(path).body == shown.body
     expect add_account("bo", "agent").client.get(path).status() == 404
   })
 }
@@ -127,5 +163,112 @@ test "there's no plan while the party has other conflicts" {
     expect change_master(party.pat, [replace_lodge(2, manyara)]).status() == 201
     expect_refused(party.plan(), "conflicts")
     expect party.plan().json_at("conflicts") == `[{"reason":"custom_day","day_id":2}]`
+  })
+}
+
+// ## Spares
+
+test "a spare is recorded or corrected only for a night that the plan books" {
+  with_server(() => {
+    party = ready_to_rebook()
+    for (day, lodge) in [(4, serengeti), (3, manyara), (7, crater), (3, 99)] {
+      expect_refused(party.put_spare(day, lodge, "X"), "no_such_night")
+    }
+
+    expect party.put_spare(3, karatu, " ").status() == 400
+
+    // Having every spare doesn't make the switch.
+    shown = party.put_spare(3, karatu, "K-3")
+    expect shown.body == party.shown().body
+    expect shown.int_at("version") == 1 and confirmations(shown) == "R1 R2 R3 R4 R5"
+    expect party.plan().json_at("book")
+      == beds([(3, karatu, "K-3"), (5, serengeti, "S5"), (6, crater, "C6")])
+    expect confirmations(party.plan()) == "R1 R2 K-3 R4 S5 C6"
+
+    expect party.decline(2).status() == 200
+    expect_refused(party.put_spare(3, karatu, "K3"), "no_such_night")
+  })
+}
+
+test "a departure can't be canceled until its spares are removed" {
+  with_server(() => {
+    party = ready_to_rebook()
+    expect party.decline(2).status() == 200
+    expect_refused(party.cancel(), "conflicts")
+    for day in 1..=5 { expect party.release(day).status() == 200 }
+
+    for (day, lodge) in [(3, karatu), (5, serengeti), (6, crater)] {
+      expect_refused(party.cancel(), "has_spares")
+      expect party.remove_spare(day, manyara).status() == 404
+      expect party.remove_spare(day, lodge).status() == 204
+      expect party.remove_spare(day, lodge).status() == 404
+    }
+
+    expect party.cancel().status() == 204
+  })
+}
+
+test "a spare becomes a confirmation when the departure catches up by itself" {
+  with_server(() => {
+    party = held_by_the_insert([5])
+    expect party.put_spare(6, crater, "C6").status() == 200
+    shown = party.release(5)
+    expect shown.int_at("version") == 2 and confirmations(shown) == "- - - - - C6"
+    expect party.remove_spare(6, crater).status() == 404
+  })
+}
+
+test "a spare where the party already sleeps is a confirmation at once" {
+  with_server(() => {
+    party = held_by_the_insert([3])
+    expect party.plan().json_at("book") == beds([(3, karatu, none), (4, serengeti, none)])
+    shown = party.put_spare(4, serengeti, "S4")
+    expect shown.int_at("version") == 1 and confirmations(shown) == "- - R3 S4 -"
+    expect party.plan().json_at("book") == beds([(3, karatu, none), (5, serengeti, none)])
+  })
+}
+
+test "a spare keeps its date through an edit or a move, and is used once it fits" {
+  with_server(() => {
+    party = held_by_the_insert([5])
+    expect party.put_spare(6, crater, "C6").status() == 200
+    expect party.decline(2).status() == 200
+    expect confirmations(party.release(5)) == "- - - - -"
+
+    if each(true, false) {
+      path = "/departures/{party.id}"
+      expect confirmations(party.pat.patch(path, `{"starts_on":"2035-08-01"}`)) == "- - - - -"
+      expect confirmations(party.pat.patch(path, `{"starts_on":"2035-07-02"}`)) == "- - - - C6"
+    } else {
+      expect confirmations(scene.tailor(party.pat, party.id, [insert_day(1, arusha)]))
+        == "- - - - - C6"
+    }
+  })
+}
+
+test "a spare that fits only partway through a write doesn't hold up the catching up" {
+  with_server(() => {
+    party = held_by_the_insert([5])
+    expect party.put_spare(6, crater, "C6").status() == 200
+
+    // The edit puts Crater on 5 and 6 July. With the master's change, it's on 4 and 5 July.
+    expect change_master(party.pat, [remove_day(6), remove_day(1)]).status() == 201
+    shown = scene.tailor(party.pat, party.id, [insert_day(none, crater)])
+    expect shown.int_at("version") == 3 and confirmations(shown) == "- - - - R5"
+    expect party.remove_spare(6, crater).status() == 204
+  })
+}
+
+test "one party's spare doesn't show in another's plan for the same nights" {
+  with_server(() => {
+    (party, bo) = (set_up([5]), add_account("bo", "agent"))
+    other = party.beside(bo)
+    expect other.confirm(5, crater, "B5").status() == 200
+    expect change_master(party.pat, [insert_day(3, karatu)]).int_at("departures.held.size") == 2
+
+    before = other.plan()
+    expect party.put_spare(6, crater, "C6").status() == 200
+    expect bo.client.get("/departures/{other.id}/rebooking").body == before.body
+    expect other.remove_spare(6, crater).status() == 404
   })
 }

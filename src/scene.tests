@@ -90,6 +90,17 @@ pub fn confirm(planner: TestClient, departure_id: Int, date: Str, lodge_id: Int)
   planner.put("/departures/{departure_id}/confirmations/{date}", booking)
 }
 
+pub fn put_spare(
+  planner: TestClient,
+  departure_id: Int,
+  date: Str,
+  lodge_id: Int,
+  reference: Str,
+) -> Reply {
+  body = json.object().put("reference", reference).finish()
+  planner.put("/departures/{departure_id}/spares/{date}/{lodge_id}", body)
+}
+
 // Returns the lodge of each night of a master or a departure, having checked its transfers.
 pub fn nights(shown: Reply) -> List<Int> {
   lodges = List.filled_by(shown.int_at("days.size"), at => shown.int_at("days.{at}.lodge.id"))
@@ -132,6 +143,8 @@ pub fn each_write(departure_id: Int) -> (Str, Text, Str) {
     ("PUT", "{departure}/confirmations/2027-07-02", `{"lodge_id":2,"reference":"R"}`),
     ("DELETE", "{departure}/confirmations/2027-07-01", ""),
     ("POST", "{departure}/decline", `{"through_version":2}`),
+    ("PUT", "{departure}/spares/2027-07-02/4", `{"reference":"S"}`),
+    ("DELETE", "{departure}/spares/2027-07-02/4", ""),
     ("DELETE", "{departure}", ""),
   ]
 

@@ -22,7 +22,8 @@ data DepartureRow is Row {
 }
 
 data DayRow is Row { departure_id: Int, date: Date, day: Day }
-data ConfirmationRow is Row { departure_id: Int, night: Bed }
+data BedRow is Row { departure_id: Int, bed: Bed }
+data LoadedBed is Row { is_spare: Bool, bed: Bed }
 
 // Fails with 404 unless the departure is one of `allowed`.
 pub fn load(edit tx: Tx, allowed: Rows<Departures>, id: Int) -> Departure {
@@ -31,10 +32,16 @@ pub fn load(edit tx: Tx, allowed: Rows<Departures>, id: Int) -> Departure {
     "select id, title, lodge_id from {access.departure_days()} where departure_id = {id} order by date"
   )
 
-  confirmations = tx.all<Bed>("""
-    select date, lodge_id, reference from {access.confirmations()}
-    where departure_id = {id} order by date
+  // One statement reads both kinds, since a push does this for each departure.
+  beds = tx.all<LoadedBed>("""
+    select false as is_spare, date, lodge_id, reference
+    from {access.confirmations()} where departure_id = {id}
+    union all
+    select true, date, lodge_id, reference from {access.spares()} where departure_id = {id}
+    order by date, lodge_id
     """)
+  confirmations = beds.filter(row => not row.is_spare).map(row => row.bed)
+  spares = beds.filter(row => row.is_spare).map(row => row.bed)
 
   Departure {
     id,
@@ -42,8 +49,8 @@ pub fn load(edit tx: Tx, allowed: Rows<Departures>, id: Int) -> Departure {
     agent_id: found.agent_id,
     party: found.party,
     // allow(slow-guard): a trip has at most 120 days
-    trip: Trip.restore(found.starts_on, found.version, days, found.chosen, confirmations)
-      else panic("a foreign key ties each confirmation to its night"),
+    trip: Trip.restore(found.starts_on, found.version, days, found.chosen, confirmations, spares)
+      else panic("each confirmation is saved with its night, and each bed once"),
   }
 }
 
@@ -63,6 +70,9 @@ pub fn add(
 
 // Writes what differs between a departure as it was loaded and as it is now.
 pub fn save(planner: Planner, edit tx: Tx, before: Departure, after: Departure) {
+  // Every write ends by making confirmations of the spares that fit.
+  proved require after.trip.has_used_spares()
+
   tx.save(access.departures_to_change(planner), before.row(), after.row())
 
   // Writing days is most of what a push costs, so those that are the same are left alone.
@@ -76,14 +86,38 @@ pub fn save(planner: Planner, edit tx: Tx, before: Departure, after: Departure) 
 
   _ = tx.insert_all(days, fresh)
 
-  if after.trip.confirmations != before.trip.confirmations {
-    confirmations = access.confirmations_to_change(planner)
-    tx.execute("delete from {confirmations} where departure_id = {after.id}")
-    _ = tx.insert_all(confirmations, after.trip.confirmations.map(night => ConfirmationRow {
-      departure_id: after.id,
-      night,
-    }))
+  save_confirmations(
+    planner,
+    edit tx,
+    after.id,
+    before.trip.confirmations,
+    after.trip.confirmations,
+  )
+  save_spares(planner, edit tx, after.id, before.trip.spares, after.trip.spares)
+}
+
+fn save_confirmations(planner: Planner, edit tx: Tx, id: Int, before: [Bed], after: [Bed]) {
+  rows = access.confirmations_to_change(planner)
+  for bed in without(before, after) {
+    tx.execute("delete from {rows} where departure_id = {id} and date = {bed.date}")
   }
+
+  _ = tx.insert_all(rows, without(after, before).map(bed => BedRow { departure_id: id, bed }))
+}
+
+fn save_spares(planner: Planner, edit tx: Tx, id: Int, before: [Bed], after: [Bed]) {
+  rows = access.spares_to_change(planner)
+  for bed in without(before, after) {
+    tx.execute(
+      "delete from {rows} where departure_id = {id} and date = {bed.date} and lodge_id = {bed.lodge_id}"
+    )
+  }
+
+  _ = tx.insert_all(rows, without(after, before).map(bed => BedRow { departure_id: id, bed }))
+}
+
+fn without(beds: [Bed], others: [Bed]) -> List<Bed> {
+  Set.of(beds).difference(Set.of(others)).keys()
 }
 
 // Tells the database that a planner has released this night, so that `save` may drop it.
@@ -103,6 +137,9 @@ pub fn mark_declined(planner: Planner, edit tx: Tx, id: Int, version: Int) {
 }
 
 pub fn delete(planner: Planner, edit tx: Tx, departure: Departure) {
+  // No bed is forgotten with it.
+  proved require departure.trip.confirmations.is_empty() and departure.trip.spares.is_empty()
+
   tx.delete(access.departures_to_change(planner), departure.row())
 }
 

@@ -13,7 +13,7 @@ import ./route { Roads }
 pub type StartDate = Date where it.year < 9999
 
 // A lodge's promise of a bed on a date. It isn't tied to one of the trip's days, so nothing that
-// shifts those can move it. They can only stop fitting it, and such a change is refused.
+// shifts those can move it. They can only stop fitting it.
 pub data Bed is Json, Row { date: Date, lodge_id: LodgeId, reference: Text }
 
 pub fn Bed.is_at(self, date: Date, lodge_id: LodgeId) -> Bool {
@@ -26,19 +26,24 @@ pub fn Bed.fits(self, starts_on: Date, days: [Day]) -> Bool {
 }
 
 // The days fall on consecutive dates, and the party leaves on the morning after the last.
-// `version` is that of the master which the trip was last brought level with.
+// `version` is that of the master which the trip was last brought level with. `spares` are the beds
+// that lodges hold for the party besides its confirmed nights.
 pub type Trip {
   pub readonly starts_on: StartDate,
   pub readonly version: Int,
   pub readonly days: List<Day>,
   pub readonly chosen: Choices = Choices {},
   pub readonly confirmations: List<Bed> = [],
+  pub readonly spares: List<Bed> = [],
 }
   // On each confirmed night, the party sleeps at the lodge that confirmed it.
   claim every night in @confirmations { lodge_on(@starts_on, @days, night.date) == night.lodge_id }
 
   // No day comes twice.
   claim @days.all_distinct(day => day.id)
+
+  // No bed is counted twice.
+  claim (@confirmations + @spares).all_distinct(bed => (bed.date, bed.lodge_id))
 
 pub data Refused { conflicts: List<Conflict> }
 
@@ -52,16 +57,19 @@ pub fn Trip.new(starts_on: StartDate, version: Int, take days: Days, today: Date
   Trip { starts_on, version, days }
 }
 
-// This is none if a confirmation doesn't fit the days.
+// This is none if a confirmation doesn't fit the days, or a bed comes twice.
 pub fn Trip.restore(
   starts_on: StartDate,
   version: Int,
   take days: Days,
   take chosen: Choices,
   take confirmations: List<Bed>,
+  take spares: List<Bed>,
 ) -> Trip? {
+  places = (confirmations + spares).map(bed => (bed.date, bed.lodge_id))
+  if Set.of(places).size != places.size { return none }
   if not lost_nights(confirmations, starts_on, days).is_empty() { return none }
-  Trip { starts_on, version, days, chosen, confirmations }
+  Trip { starts_on, version, days, chosen, confirmations, spares }
 }
 
 pub fn Trip.date_of(self, position: Int) -> Date {
@@ -97,10 +105,12 @@ pub fn Trip.confirm(edit self, take night: Bed) -> Bool {
   claim result == (lodge_on(@starts_on, @days, night.date) == night.lodge_id)
   claim if result { @confirmations.has(night) } else { self == old self }
   claim every other in old @confirmations { other.date == night.date or @confirmations.has(other) }
-  claim self == Trip { ..old self, confirmations: @confirmations }
+  claim self == Trip { ..old self, confirmations: @confirmations, spares: @spares }
+  claim @has_other_beds_of(old self, night.date, night.lodge_id)
 
   if lodge_on(@starts_on, @days, night.date) != night.lodge_id { return false }
   @release(night.date)
+  @remove_spare(night.date, night.lodge_id)
   @confirmations.push(night)
   true
 }
@@ -155,6 +165,74 @@ fn lost_nights(confirmations: [Bed], starts_on: Date, days: [Day]) -> List<Confl
   lost
 }
 
+// ## Spares
+
+spec fn Trip.has_bed(self, bed: Bed) -> Bool { @confirmations.has(bed) or @spares.has(bed) }
+
+// No bed was lost, gained or altered, though a spare may now be a confirmation, or the reverse.
+spec fn Trip.has_beds_of(self, before: Trip) -> Bool {
+  every bed: Bed { @has_bed(bed) == before.has_bed(bed) }
+}
+
+// Apart from the bed on this date at this lodge, each confirmation and each spare is as it was.
+spec fn Trip.has_other_beds_of(self, before: Trip, date: Date, lodge_id: LodgeId) -> Bool {
+  every bed: Bed {
+    if bed.date != date or bed.lodge_id != lodge_id {
+      @confirmations.has(bed) == before.confirmations.has(bed)
+        and @spares.has(bed) == before.spares.has(bed)
+    }
+  }
+}
+
+// No spare is for a night that the party spends at its lodge.
+pub spec fn Trip.has_used_spares(self) -> Bool {
+  every bed in @spares {
+    day_on(@starts_on, @days, bed.date)?.lodge_id != bed.lodge_id
+  }
+}
+
+pub fn Trip.spare_at(self, date: Date, lodge_id: LodgeId) -> read Bed? {
+  @spares.first_where(bed => bed.is_at(date, lodge_id))
+}
+
+// Records a spare, or corrects its reference.
+pub fn Trip.put_spare(edit self, take spare: Bed) {
+  require not @confirmations.any(bed => bed.is_at(spare.date, spare.lodge_id))
+  claim @spares.has(spare) and @has_other_beds_of(old self, spare.date, spare.lodge_id)
+  claim self == Trip { ..old self, spares: @spares }
+
+  @remove_spare(spare.date, spare.lodge_id)
+  @spares.push(spare)
+}
+
+pub fn Trip.remove_spare(edit self, date: Date, lodge_id: LodgeId) {
+  claim every bed in @spares { bed.date != date or bed.lodge_id != lodge_id }
+  claim @has_other_beds_of(old self, date, lodge_id)
+  claim self == Trip { ..old self, spares: @spares }
+
+  @spares.retain(bed => not bed.is_at(date, lodge_id))
+}
+
+// Makes a confirmation of each spare that the party sleeps in. This comes last in a write, since a
+// spare that was confirmed any sooner could hold up the rest of it.
+pub fn Trip.use_spares(edit self) {
+  claim @has_used_spares() and @has_beds_of(old self)
+  claim every bed in old @confirmations { @confirmations.has(bed) }
+  claim self == Trip { ..old self, confirmations: @confirmations, spares: @spares }
+
+  if not @spares.is_empty() { @sort_out_beds(@days) }
+}
+
+// Gives the trip these days. The beds that fit them are its confirmations, and the rest its spares.
+fn Trip.sort_out_beds(edit self, take days: List<Day>) {
+  proved require days.all_distinct(day => day.id)
+
+  beds = @confirmations + @spares
+  @confirmations = beds.filter(bed => bed.fits(@starts_on, days))
+  @spares = beds.filter(bed => not bed.fits(@starts_on, days))
+  @days = days
+}
+
 // ## A planner's changes
 
 // What the party does on a date, if that's during its trip.
@@ -173,7 +251,7 @@ pub fn Trip.tailor(
   roads: Roads,
   today: Date,
 ) {
-  claim @confirmations == old @confirmations and @version == old @version
+  claim @confirmations == old @confirmations and @spares == old @spares and @version == old @version
   claim if succeeds {
     @starts_on == starts_on and @days == old days and route.can_be_driven(@days, roads)
   } else {
@@ -287,6 +365,7 @@ pub fn Trip.follow(edit self, change: Change, version: Int, roads: Roads, today:
 
   // With the type's claim, this means that no confirmed night moves.
   claim @confirmations == old @confirmations and @starts_on == old @starts_on
+  claim @spares == old @spares
 
   // Each day that was added or altered for the party is still there, just as it was.
   claim every day in old @days { change.base.has(day) or @days.has(day) }
@@ -325,8 +404,9 @@ pub fn Trip.decline(edit self, version: Int) {
 
 // Returns the trip as rebooking would leave it, even if that would now be refused.
 pub fn Trip.if_rebooked(self, change: Change, version: Int) -> Trip {
+  var after = Trip { ..copy self, version }
+
   // allow(slow-guard): it costs less than the merge itself
-  days = change.applied_to(@days)
-  confirmations = @confirmations.filter(bed => bed.fits(@starts_on, days))
-  Trip { starts_on: @starts_on, version, days, chosen: @chosen, confirmations }
+  after.sort_out_beds(change.applied_to(@days))
+  after
 }

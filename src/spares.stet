@@ -1,0 +1,65 @@
+// The routes for spares, which are the beds that lodges hold for a party besides its confirmed
+// nights.
+import error
+import json { Json }
+import time { Date }
+import server/db { Tx }
+import server/http
+import server/verbs { Verbs }
+import ./access { Planner, User }
+import ./calendar
+import ./departure_view { DepartureView }
+import ./departures
+import ./fields { Name }
+import ./itinerary { LodgeId }
+import ./plan { Plan }
+import ./push
+import ./stored { Departure }
+import ./trip { Bed, Refused }
+
+pub fn add_routes(edit router: http.Router<User>) {
+  router.change("PUT /departures/:id/spares/:date/:lodge_id", put_spare)
+  router.change("DELETE /departures/:id/spares/:date/:lodge_id", remove_spare)
+}
+
+// The beds that a departure needs are unknown while other conflicts prevent a plan.
+type Needs = nothing | unknown | planned(Plan)
+
+fn needs_of(edit tx: Tx, departure: Departure, today: Date) -> Needs {
+  pending = push.pending_for(edit tx, departure, today) else return :nothing
+  :planned(pending.plan_for(edit tx, departure.trip) catch Refused(_) { return :unknown })
+}
+
+fn Needs.include(self, date: Date, lodge_id: LodgeId) -> Bool? {
+  match self {
+    :nothing => false
+    :unknown => none
+    :planned(found) => found.books(date, lodge_id)
+  }
+}
+
+data NewSpare is Json { reference: Name }
+
+fn put_spare(
+  planner: Planner,
+  edit tx: Tx,
+  id: Int,
+  date: Date,
+  lodge_id: LodgeId,
+  new: NewSpare,
+) -> DepartureView {
+  departures.update(planner, edit tx, id, (same, departure) => {
+    if needs_of(edit same, departure, calendar.today()).include(date, lodge_id) != true {
+      fail error.conflict("No plan needs a bed at that lodge on that date.", code: "no_such_night")
+    }
+
+    departure.trip.put_spare(Bed { date, lodge_id, reference: new.reference })
+  })
+}
+
+fn remove_spare(planner: Planner, edit tx: Tx, id: Int, date: Date, lodge_id: LodgeId) {
+  _ = departures.update(planner, edit tx, id, (_, departure) => {
+    if departure.trip.spare_at(date, lodge_id) is none { fail error.not_found() }
+    departure.trip.remove_spare(date, lodge_id)
+  })
+}
