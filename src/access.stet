@@ -139,6 +139,7 @@ pub fn visible_departures(user: MaybeStaff<User>) -> Rows<Departures> {
   Departures.rows().where("agent_id = {user.caller.id.account_id}").read_only()
 }
 
+pub fn staff_departures(_: Staff<User>) -> Rows<Departures> { Departures.rows().read_only() }
 pub fn all_departures(_: Planner) -> Rows<Departures> { Departures.rows().read_only() }
 
 pub fn departures_to_change(_: Planner) -> Writable<Departures, Everyone> { Departures.rows() }

@@ -77,6 +77,7 @@ fn set_up_agent(name: Str) -> Customer {
       "/lodges",
       "/roads",
       "/masters/*",
+      "/spares",
       "POST /departures",
       "PATCH /departures/:id",
       "DELETE /departures/:id",

@@ -85,6 +85,16 @@ fn Party.decline(self, version: Int) -> Reply {
 
 fn Party.cancel(self) -> Reply { @pat.delete("/departures/{@id}") }
 
+// The reference of each listed spare, and whether it's needed.
+fn Party.spares(self, query: Str = "") -> Text {
+  page = @pat.get("/spares{query}")
+  List
+    .filled_by(page.int_at("items.size"), at => {
+      page.text_at("items.{at}.reference") + "=" + page.json_at("items.{at}.is_needed")
+    })
+    .join(" ")
+}
+
 // A fully confirmed party that's held by the insert, and has each spare that it needs.
 fn ready_to_rebook() -> Party {
   party = held_by_the_insert()
@@ -184,6 +194,7 @@ test "a spare is recorded or corrected only for a night that the plan books" {
     expect party.plan().json_at("book")
       == beds([(3, karatu, "K-3"), (5, serengeti, "S5"), (6, crater, "C6")])
     expect confirmations(party.plan()) == "R1 R2 K-3 R4 S5 C6"
+    expect party.spares() == "K-3=true S5=true C6=true"
 
     expect party.decline(2).status() == 200
     expect_refused(party.put_spare(3, karatu, "K3"), "no_such_night")
@@ -214,7 +225,7 @@ test "a spare becomes a confirmation when the departure catches up by itself" {
     expect party.put_spare(6, crater, "C6").status() == 200
     shown = party.release(5)
     expect shown.int_at("version") == 2 and confirmations(shown) == "- - - - - C6"
-    expect party.remove_spare(6, crater).status() == 404
+    expect party.remove_spare(6, crater).status() == 404 and party.spares() == ""
   })
 }
 
@@ -270,5 +281,44 @@ test "one party's spare doesn't show in another's plan for the same nights" {
     expect party.put_spare(6, crater, "C6").status() == 200
     expect bo.client.get("/departures/{other.id}/rebooking").body == before.body
     expect other.remove_spare(6, crater).status() == 404
+  })
+}
+
+test "spares are listed by date, lodge and departure, a page at a time" {
+  with_server(() => {
+    party = set_up([5])
+    other = party.beside(add_account("bo", "agent"))
+    expect other.confirm(5, crater, "B5").status() == 200
+    (low, high) = if party.id < other.id { (party, other) } else { (other, party) }
+
+    expect change_master(party.pat, [insert_day(3, karatu)]).status() == 201
+    expect high.put_spare(6, crater, "H6").status() == 200
+    expect low.put_spare(6, crater, "L6").status() == 200
+    expect low.put_spare(5, serengeti, "L5").status() == 200
+    expect change_master(party.pat, [replace_lodge(4, arusha)]).status() == 201
+    expect high.put_spare(5, arusha, "H5").status() == 200
+
+    expect party.spares() == "H5=true L5=false L6=true H6=true"
+    expect party.spares("?lodge_id={crater}") == "L6=true H6=true"
+      and party.spares("?lodge_id=99") == ""
+    first = party.pat.get("/spares?limit=3")
+    expect party.spares("?after={first.text_at("next")}") == "H6=true"
+    expect first.json_at("items.0")
+      == "\{\"departure_id\":{high.id},"
+        + `"party":"The Okafors","date":"2035-07-05","lodge_id":1,"reference":"H5","is_needed":true}`
+    expect party.agent.get("/spares").status() == 403
+  })
+}
+
+test "whether a spare is needed is unknown while other conflicts prevent a plan" {
+  with_server(() => {
+    party = ready_to_rebook()
+    expect scene.tailor(party.pat, party.id, [retitle(2, "Balloon")]).status() == 200
+    expect change_master(party.pat, [replace_lodge(2, manyara)]).status() == 201
+    expect party.spares() == "K3=null S5=null C6=null"
+    expect_refused(party.put_spare(3, karatu, "K3"), "no_such_night")
+
+    expect party.decline(3).status() == 200
+    expect party.spares() == "K3=false S5=false C6=false"
   })
 }

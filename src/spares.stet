@@ -3,21 +3,22 @@
 import error
 import json { Json }
 import time { Date }
-import server/db { Tx }
-import server/http
+import server/db { Page, Tx }
+import server/http { Staff }
 import server/verbs { Verbs }
 import ./access { Planner, User }
 import ./calendar
 import ./departure_view { DepartureView }
 import ./departures
-import ./fields { Name }
+import ./fields { Name, Paging }
 import ./itinerary { LodgeId }
 import ./plan { Plan }
 import ./push
-import ./stored { Departure }
+import ./stored { Departure, SpareRow }
 import ./trip { Bed, Refused }
 
 pub fn add_routes(edit router: http.Router<User>) {
+  router.query("GET /spares", list_spares)
   router.change("PUT /departures/:id/spares/:date/:lodge_id", put_spare)
   router.change("DELETE /departures/:id/spares/:date/:lodge_id", remove_spare)
 }
@@ -36,6 +37,44 @@ fn Needs.include(self, date: Date, lodge_id: LodgeId) -> Bool? {
     :unknown => none
     :planned(found) => found.books(date, lodge_id)
   }
+}
+
+data Filter is http.Query { lodge_id: Int? = none }
+
+data SpareView {
+  departure_id: Int,
+  party: Text,
+  date: Date,
+  lodge_id: LodgeId,
+  reference: Text,
+  is_needed: Bool?,
+}
+
+SpareView is Json { writes_null = true }
+
+fn list_spares(staff: Staff<User>, edit tx: Tx, filter: Filter, paging: Paging) -> Page<SpareView> {
+  allowed = access.staff_departures(staff)
+  var rows = stored.spares_of(allowed)
+  if filter.lodge_id is some(id) { rows = rows.where("lodge_id = {id}") }
+  page = tx.page<SpareRow>(rows, "date, lodge_id, departure_id", paging.page())
+
+  today = calendar.today()
+  ids = Set.of(page.items.map(row => row.departure_id)).keys()
+  needs = Map.of(ids, id => {
+    departure = stored.load(edit tx, allowed, id)
+    (id, needs_of(edit tx, departure, today))
+  })
+
+  items = page.items.map(row => SpareView {
+    departure_id: row.departure_id,
+    party: row.party,
+    date: row.bed.date,
+    lodge_id: row.bed.lodge_id,
+    reference: row.bed.reference,
+    is_needed: needs[row.departure_id].include(row.bed.date, row.bed.lodge_id),
+  })
+
+  Page { items, next: page.next }
 }
 
 data NewSpare is Json { reference: Name }

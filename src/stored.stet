@@ -54,6 +54,15 @@ pub fn load(edit tx: Tx, allowed: Rows<Departures>, id: Int) -> Departure {
   }
 }
 
+pub data SpareRow is Row { departure_id: Int, party: Text, bed: Bed }
+
+pub fn spares_of(allowed: Rows<Departures>) -> Rows<SpareRow> {
+  """
+    select departure_id, party, date, lodge_id, reference
+    from {access.spares()} join {allowed} on departure.id = spare.departure_id
+    """
+}
+
 pub fn add(
   planner: Planner,
   edit tx: Tx,

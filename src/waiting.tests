@@ -86,7 +86,7 @@ test "no kind of waiting write holds up a read, or the admin's accounts" {
       () => tasks.map_index(crowd, _ => pat.call(method, path, body).status()),
       () => {
         for own in ["/departures", "/departures/{id}"] { expect_at_once(200, () => ann.get(own)) }
-        for common in ["/accounts", "/lodges", "/roads", "/masters", "/masters/1"] {
+        for common in ["/accounts", "/lodges", "/roads", "/masters", "/masters/1", "/spares"] {
           expect_at_once(200, () => pat.get(common))
         }
 
