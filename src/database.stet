@@ -295,5 +295,21 @@ pub Migrations is db.Schema {
         create index on spare (lodge_id, date, departure_id)
         """,
     ),
+
+    // Rebooking marks a confirmation as both released and given back, and must keep it as a spare.
+    db.step(
+      "add_confirmation_is_given_back",
+      "alter table confirmation add column is_given_back boolean not null default false",
+    ),
+    db_rules.on_delete(
+      "given_back_bed_is_a_spare",
+      "confirmation",
+      """
+        not old.is_given_back or exists (
+          select from spare
+          where spare.departure_id = old.departure_id and spare.date = old.date
+            and spare.lodge_id = old.lodge_id and spare.reference = old.reference)
+        """,
+    ),
   ]
 }

@@ -164,7 +164,7 @@ fn decline_changes(planner: Planner, edit tx: Tx, id: Int, declined: Declined) -
     version = declined.through_version
     if not (push.pending_for(edit same, departure, today()) is some(pending)
         and departure.trip.version < version <= pending.version) {
-      fail error.conflict("That version isn't pending for this departure.", code: "not_pending")
+      fail refusals.for_version_not_pending()
     }
 
     stored.mark_declined(planner, edit same, id, version)

@@ -26,12 +26,16 @@ import ./write_queue { WriteQueue }
 // These marks let a save past the database's rules, so only a planner's own request makes each.
 claim never uses stored.mark_declined except [departures.decline_changes]
 claim never uses stored.mark_released except [departures.release_night]
+claim never uses stored.mark_given_back except [rebooking.rebook]
 
 // The database can't tell a push from tailoring. So a push has no way to give a trip other days
 // but `Trip.follow`, which is proved to keep the custom ones.
 claim never uses Trip.tailor except [departures.amend_departure, departures.tailor_days]
 claim never uses Trip.new except [departures.add_departure]
 claim never uses Trip.restore except [stored.load]
+
+// Only a planner's own request rebooks a party. The plan's route can't save anything.
+claim never uses Trip.rebook except [rebooking.rebook]
 claim never uses Trip.if_rebooked except [rebooking.show_plan]
 
 fn add_routes(edit router: http.Router<User>) {

@@ -83,6 +83,7 @@ fn set_up_agent(name: Str) -> Customer {
       "DELETE /departures/:id",
       "/departures/:id/edits",
       "/departures/:id/decline",
+      "/departures/:id/rebook",
       "/departures/:id/confirmations/:date",
       "/departures/:id/spares/:date/:lodge_id",
     ],
@@ -116,7 +117,9 @@ fn set_up_planner(name: Str) -> Customer {
   expect scene.change_master(planner, [scene.replace_lodge(1, new_lodge)]).status() == 201
   expect planner.get("/departures/{id}/rebooking").status() == 200
   expect scene.put_spare(planner, id, "2027-07-01", new_lodge, "S").status() == 200
-  expect planner.delete("/departures/{id}/spares/2027-07-01/{new_lodge}").status() == 204
+  approved = json.object().put("version", version + 1).finish()
+  expect planner.post("/departures/{id}/rebook", approved).status() == 200
+  expect planner.delete("/departures/{id}/spares/2027-07-01/{lodge}").status() == 204
 
   expect planner.delete("/departures/{id}/confirmations/2027-07-01").status() == 200
   expect planner.patch("/departures/{id}", `{"starts_on":"2027-07-02"}`).status() == 200

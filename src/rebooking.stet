@@ -5,9 +5,10 @@ import time { Date }
 import server/db { Tx }
 import server/http { MaybeStaff }
 import server/verbs { Verbs }
-import ./access { User }
-import ./calendar { today }
-import ./departure_view { DayView }
+import ./access { Planner, User }
+import ./calendar
+import ./departure_view { DayView, DepartureView }
+import ./departures
 import ./plan { NeededBed }
 import ./push
 import ./refusals
@@ -16,6 +17,7 @@ import ./trip { Bed }
 
 pub fn add_routes(edit router: http.Router<User>) {
   router.query("GET /departures/:id/rebooking", show_plan)
+  router.change("POST /departures/:id/rebook", rebook)
 }
 
 data PlanView is Json {
@@ -28,7 +30,7 @@ data PlanView is Json {
 
 fn show_plan(user: MaybeStaff<User>, edit tx: Tx, id: Int) -> PlanView {
   departure = stored.load(edit tx, access.visible_departures(user), id)
-  pending = push.pending_for(edit tx, departure, today())
+  pending = push.pending_for(edit tx, departure, calendar.today())
     else fail error.conflict("Nothing is pending for this departure.", code: "not_pending")
   beds = pending.plan_for(edit tx, departure.trip) catch trip.Refused(refused) {
     fail refusals.for_conflicts(refused.conflicts)
@@ -42,4 +44,24 @@ fn show_plan(user: MaybeStaff<User>, edit tx: Tx, id: Int) -> PlanView {
     book: beds.book,
     give_back: beds.give_back,
   }
+}
+
+// The planner names the plan's version, so that they don't take a later one that they haven't seen.
+data Approved is Json { version: Int }
+
+fn rebook(planner: Planner, edit tx: Tx, id: Int, approved: Approved) -> DepartureView {
+  departures.update(planner, edit tx, id, (same, departure) => {
+    today = calendar.today()
+    pending =
+      push.pending_for(edit same, departure, today) else fail refusals.for_version_not_pending()
+    if pending.version != approved.version { fail refusals.for_version_not_pending() }
+
+    known = pending.roads_for(edit same, departure.trip)
+    match departure.trip.rebook(pending.change, pending.version, known, today) {
+      :done(given_back) => stored.mark_given_back(planner, edit same, id, given_back)
+      :held(conflicts) => fail refusals.for_conflicts(conflicts)
+      :beds_missing(nights) => fail refusals.for_missing_beds(nights)
+      :not_due => panic("pending_for and rebook agree")
+    }
+  })
 }

@@ -83,6 +83,10 @@ fn Party.decline(self, version: Int) -> Reply {
   @pat.post("/departures/{@id}/decline", json.object().put("through_version", version).finish())
 }
 
+fn Party.rebook(self, version: Int) -> Reply {
+  @pat.post("/departures/{@id}/rebook", json.object().put("version", version).finish())
+}
+
 fn Party.cancel(self) -> Reply { @pat.delete("/departures/{@id}") }
 
 // The reference of each listed spare, and whether it's needed.
@@ -320,5 +324,80 @@ test "whether a spare is needed is unknown while other conflicts prevent a plan"
 
     expect party.decline(3).status() == 200
     expect party.spares() == "K3=false S5=false C6=false"
+  })
+}
+
+// ## The switch
+
+test "rebooking is refused until each bed to book has a spare" {
+  with_server(() => {
+    party = held_by_the_insert()
+    expect party.put_spare(3, karatu, "K3").status() == 200
+    before = party.put_spare(5, serengeti, "S5")
+
+    refused = party.rebook(2)
+    expect_refused(refused, "beds_missing")
+    expect refused.json_at("nights") == beds([(6, crater, none)])
+    expect party.shown().body == before.body and party.spares() == "K3=true S5=true"
+  })
+}
+
+test "rebooking takes the change, confirms the spares and keeps the old beds as spares" {
+  with_server(() => {
+    party = ready_to_rebook()
+    (planned, shown) = (party.plan(), party.rebook(2))
+    expect shown.int_at("version") == 2 and shown.json_at("pending") == "null"
+    expect shown.json_at("days") == planned.json_at("days") and shown.body == party.shown().body
+    expect confirmations(shown) == "R1 R2 K3 R4 S5 C6"
+    expect party.spares() == "R3=false R5=false"
+      and party.spares("?lodge_id={crater}") == "R5=false"
+
+    expect party.remove_spare(3, serengeti).status() == 204
+    expect party.remove_spare(3, serengeti).status() == 404
+    expect_refused(party.rebook(2), "not_pending")
+    expect_refused(party.plan(), "not_pending")
+  })
+}
+
+test "a later version needs its own plan, and the spares that it doesn't use are kept" {
+  with_server(() => {
+    party = ready_to_rebook()
+    expect change_master(party.pat, [replace_lodge(6, manyara)]).status() == 201
+    for version in [2, 4] { expect_refused(party.rebook(version), "not_pending") }
+    expect party.plan().json_at("book")
+      == beds([(3, manyara, none), (5, serengeti, "S5"), (6, crater, "C6")])
+    expect party.spares() == "K3=false S5=true C6=true"
+
+    expect party.put_spare(3, manyara, "M3").status() == 200
+    expect confirmations(party.rebook(3)) == "R1 R2 M3 R4 S5 C6"
+    expect party.spares() == "K3=false R3=false R5=false"
+  })
+}
+
+test "rebooking is refused for other conflicts, whether or not beds are missing" {
+  with_server(() => {
+    party = if each(true, false) { ready_to_rebook() } else { held_by_the_insert() }
+    expect scene.tailor(party.pat, party.id, [retitle(2, "Balloon")]).status() == 200
+    expect change_master(party.pat, [replace_lodge(2, manyara)]).status() == 201
+    expect_refused(party.rebook(2), "not_pending")
+
+    (before, refused) = (party.shown(), party.rebook(3))
+    expect_refused(refused, "conflicts")
+    expect refused.json_at("conflicts") == `[{"reason":"custom_day","day_id":2}]`
+    expect party.shown().body == before.body
+  })
+}
+
+test "a bed that's yet to be given back is confirmed again if a push returns to it" {
+  with_server(() => {
+    party = set_up()
+    expect change_master(party.pat, [remove_day(5)]).status() == 201
+    expect party.plan().json_at("book") == "[]"
+    expect party.plan().json_at("give_back") == beds([(5, crater, "R5")])
+    expect party.rebook(2).text_at("ends_on") == july(5) and party.spares() == "R5=false"
+
+    expect change_master(party.pat, [insert_day(none, crater)]).json_at("departures.applied")
+      == "[{party.id}]"
+    expect confirmations(party.shown()) == "R1 R2 R3 R4 R5" and party.spares() == ""
   })
 }

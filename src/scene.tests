@@ -145,6 +145,7 @@ pub fn each_write(departure_id: Int) -> (Str, Text, Str) {
     ("POST", "{departure}/decline", `{"through_version":2}`),
     ("PUT", "{departure}/spares/2027-07-02/4", `{"reference":"S"}`),
     ("DELETE", "{departure}/spares/2027-07-02/4", ""),
+    ("POST", "{departure}/rebook", `{"version":2}`),
     ("DELETE", "{departure}", ""),
   ]
 

@@ -137,6 +137,14 @@ pub fn mark_released(planner: Planner, edit tx: Tx, id: Int, date: Date) {
     """)
 }
 
+// Tells the database that a planner has rebooked these nights, so that `save` may make them spares.
+pub fn mark_given_back(planner: Planner, edit tx: Tx, id: Int, beds: [Bed]) {
+  tx.execute("""
+    update {access.confirmations_to_change(planner)} set is_released = true, is_given_back = true
+    where departure_id = {id} and date = any({beds.map(bed => bed.date)})
+    """)
+}
+
 // Tells the database that a planner has declined the changes up to this version, so that `save` may
 // reach it without them.
 pub fn mark_declined(planner: Planner, edit tx: Tx, id: Int, version: Int) {

@@ -7,6 +7,7 @@ import ./choices { Choices }
 import ./conflict { Conflict, LostNight }
 import ./itinerary { Day, DayId, Days, LodgeId }
 import ./merge { Change }
+import ./plan { NeededBed }
 import ./route { Roads }
 
 // This leaves room in the calendar for the longest trip.
@@ -404,9 +405,36 @@ pub fn Trip.decline(edit self, version: Int) {
 
 // Returns the trip as rebooking would leave it, even if that would now be refused.
 pub fn Trip.if_rebooked(self, change: Change, version: Int) -> Trip {
-  var after = Trip { ..copy self, version }
-
-  // allow(slow-guard): it costs less than the merge itself
-  after.sort_out_beds(change.applied_to(@days))
+  var after = copy self
+  after.switch_to(change, version)
   after
+}
+
+pub type Rebooking =
+  | done(given_back: List<Bed>)
+  | not_due
+  | held(List<Conflict>)
+  | beds_missing(List<NeededBed>)
+
+// Takes all of the change and swaps the old beds for the spares, or stays as it was.
+pub fn Trip.rebook(
+  edit self,
+  change: Change,
+  version: Int,
+  roads: Roads,
+  today: Date,
+) -> Rebooking {
+  if not @is_future(today) { return :not_due }
+  beds = plan.of(self, change, roads) catch refused { return :held(refused.conflicts) }
+  missing = beds.book.filter(needed => needed.reference is none)
+  if not missing.is_empty() { return :beds_missing(missing) }
+
+  @switch_to(change, version)
+  :done(beds.give_back)
+}
+
+fn Trip.switch_to(edit self, change: Change, version: Int) {
+  // allow(slow-guard): it costs less than the merge itself
+  @sort_out_beds(change.applied_to(@days))
+  @version = version
 }
