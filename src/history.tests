@@ -17,17 +17,30 @@ with scenarios, Keys, KeyChecks = scene.test_keys()
 // Few parties, lodges, titles and dates are used, so that steps often collide.
 const max_future_parties = 3
 
-table Step      | weight: F64 {
-  change_master | 6.0
-  tailor        | 5.0
-  confirm       | 3.0
-  release       | 2.0
-  decline       | 2.0
-  put_road      | 1.0
-  add_party     | 3.0
-  amend         | 1.0
-  cancel        | 0.5
-  next_day      | 0.6
+// A history is mostly about one of these, which gives each kind of step its weight.
+type Theme = tailoring | rebooking
+
+table Step      | tailoring: F64 | rebooking: F64 {
+  change_master | 6.0            | 4.0
+  tailor        | 5.0            | 2.0
+  confirm       | 3.0            | 5.0
+  release       | 2.0            | 2.0
+  put_spare     | 0.0            | 8.0
+  remove_spare  | 0.0            | 1.0
+  rebook        | 0.0            | 3.0
+  decline       | 2.0            | 1.0
+  put_road      | 1.0            | 1.0
+  add_party     | 3.0            | 2.0
+  amend         | 1.0            | 1.0
+  cancel        | 0.5            | 0.5
+  next_day      | 0.6            | 0.2
+}
+
+fn Step.weight(self, theme: Theme) -> F64 {
+  match theme {
+    :tailoring => @tailoring
+    :rebooking => @rebooking
+  }
 }
 
 data History {
@@ -177,6 +190,40 @@ fn History.release(edit self, at: Int, party: Party) {
   @plain.release(at, date)
 }
 
+// It's usually for a night that the plan books.
+fn History.put_spare(edit self, at: Int, party: Party) {
+  book = (@plain.plan(party).book catch _ { [] }).filter(
+    night => night.reference is none or @rng.chance(0.2)
+  )
+  (date, lodge_id) = if @rng.choice(book) is some(night) and @rng.chance(0.9) {
+    (night.date, night.lodge_id)
+  } else {
+    (days_after(party.starts_on, @rng.below(party.days.size + 1)), LodgeId(@any_lodge()))
+  }
+
+  reference = "S-{@rng.below(100)}"
+  body = json.object().put("reference", reference).finish()
+  _ = @send("PUT", "/departures/{party.id}/spares/{date}/{Int(lodge_id)}", body)
+  @plain.put_spare(at, Night { date, lodge_id, reference })
+}
+
+// It may name another party's spare.
+fn History.remove_spare(edit self) {
+  spare = @rng.choice(@plain.parties.flat_map(party => party.spares)) else return
+  at = @rng.below(@plain.parties.size)
+  _ = @send(
+    "DELETE",
+    "/departures/{@plain.parties[at].id}/spares/{spare.date}/{Int(spare.lodge_id)}",
+  )
+  @plain.remove_spare(at, spare.date, spare.lodge_id)
+}
+
+fn History.rebook(edit self, at: Int, party: Party) {
+  version = @plain.latest(party.master_id) - (if @rng.chance(0.1) { 1 } else { 0 })
+  _ = @send("POST", "/departures/{party.id}/rebook", json.object().put("version", version).finish())
+  @plain.rebook(at, version)
+}
+
 fn History.decline(edit self, at: Int, party: Party) {
   version = party.version + @pick([0, 1, 1, 1, 2])
   body = json.object().put("through_version", version).finish()
@@ -226,6 +273,9 @@ fn History.run(edit self, step: Step) {
     :tailor => @with_party(History.tailor)
     :confirm => @with_party(History.confirm)
     :release => @with_party(History.release)
+    :put_spare => @with_party(History.put_spare)
+    :remove_spare => @remove_spare()
+    :rebook => @with_party(History.rebook)
     :decline => @with_party(History.decline)
     :amend => @with_party(History.amend)
     :put_road => {
@@ -251,22 +301,29 @@ fn History.run(edit self, step: Step) {
 // ## Comparing
 
 fn History.take_step(edit self, step: Step) {
-  held = @plain.parties.filter(party => @plain.has_pending(party))
+  parties = copy @plain.parties
+  held = parties.filter(party => @plain.has_pending(party))
   @reply = none
   @run(step) catch Refusal(refusal) {
-    reply = @reply else panic("only a request can be refused")
-    expect reply.status() == refusal.status
-    if refusal.code is some(code) { expect reply.text_at("code") == code }
-    if refusal.code == "conflicts" {
-      conflicts = json.decode<List<Conflict>>(reply.json_at("conflicts"))
-      expect model.sorted(conflicts) == model.sorted(refusal.conflicts)
-      for conflict in conflicts { @outcomes.add("{step} refused: {reason(conflict)}") }
-    }
-
+    replies.expect_refusal(@reply else panic("only a request can be refused"), refusal)
+    if refusal.code is some(code) { @outcomes.add("{step} refused: {code}") }
+    for conflict in refusal.conflicts { @outcomes.add("{step} refused: {reason(conflict)}") }
     return
   }
 
   if @reply is some(reply) { expect reply.status() < 300 }
+  for before in parties {
+    after = @plain.parties.first_where(party => party.id == before.id) else continue
+    if before.spares.any(bed => after.confirmed.has(bed)) { @outcomes.add("{step} used a spare") }
+    if before.confirmed.any(bed => after.spares.has(bed)) {
+      @outcomes.add("{step} gave a bed back")
+    }
+
+    if before.spares.any(bed => not (after.confirmed + after.spares).has(bed)) {
+      @outcomes.add("{step} ended a spare")
+    }
+  }
+
   for before in held {
     after = @plain.parties.first_where(party => party.id == before.id) else continue
     if @plain.has_pending(after) {
@@ -280,6 +337,7 @@ fn History.take_step(edit self, step: Step) {
       }
     } else if after.version == before.version {
       @outcomes.add("began while held")
+      if not after.spares.is_empty() { @outcomes.add("began with spares") }
     } else if after.days != before.days {
       @outcomes.add("{step} let one catch up")
       if after.version > before.version + 2 { @outcomes.add("caught up by three versions") }
@@ -290,6 +348,7 @@ fn History.take_step(edit self, step: Step) {
 fn reason(conflict: Conflict) -> Text { json.parse(json.encode(conflict)).at("reason").text() }
 
 fn History.compare_reads(edit self) {
+  replies.expect_spares(@planner, @plain)
   (master_id, has_pending) = (@pick([1, 2]), @rng.chance(0.5))
   for agent in @agents {
     own = @plain.parties.filter(party => party.agent_id == agent.id)
@@ -307,6 +366,9 @@ fn History.compare_reads(edit self) {
       reply = agent.client.get("/departures/{party.id}")
       if party.agent_id == agent.id {
         replies.expect_itinerary(reply, @plain, party)
+        if @plain.has_pending(party) {
+          replies.expect_plan(agent.client.get("/departures/{party.id}/rebooking"), @plain, party)
+        }
       } else {
         expect reply.status() == 404
       }
@@ -315,7 +377,7 @@ fn History.compare_reads(edit self) {
 }
 
 // Returns the outcomes that it came to.
-fn play(seed: u64, step_count: Int) -> Set<Text> {
+fn play(theme: Theme, seed: u64, step_count: Int) -> Set<Text> {
   var outcomes = Set<Text>()
   with_server(() => {
     var history = History {
@@ -333,8 +395,9 @@ fn play(seed: u64, step_count: Int) -> Set<Text> {
     history.add_master([1, 2, 2, 3, 4])
     history.add_master([1, 3])
 
+    weights = Step.all.map(step => step.weight(theme))
     for _ in 0..step_count {
-      history.take_step(Step.all[history.rng.weighted(Step.all.map(step => step.weight)) else 0])
+      history.take_step(Step.all[history.rng.weighted(weights) else 0])
       history.compare_reads()
     }
 
@@ -346,14 +409,14 @@ fn play(seed: u64, step_count: Int) -> Set<Text> {
 
 test "the server agrees with the model through any history" (seed: u64) {
   set_time_limit(5m)
-  _ = play(seed, 60)
+  _ = play(each(Theme.all), seed, 60)
 }
 
 // This also shows that the steps still reach the cases that matter. If a change to them loses one,
 // look for another seed.
 test "the server agrees with the model through a long history, which meets each hard case" {
   set_time_limit(5m)
-  outcomes = play(18, 300)
+  outcomes = play(:tailoring, 18, 300)
   missed = [
     "held: confirmed_night",
     "held: custom_day",
@@ -370,6 +433,26 @@ test "the server agrees with the model through a long history, which meets each 
     "tailor refused: no_road",
     "amend refused: in_the_past",
     "amend refused: confirmed_night",
+  ].filter(outcome => not outcomes.has(outcome))
+
+  expect missed.join(", ") == ""
+}
+
+test "the server agrees with the model through a long history of rebookings" {
+  set_time_limit(5m)
+  outcomes = play(:rebooking, 27, 300)
+  missed = [
+    "rebook used a spare",
+    "rebook gave a bed back",
+    "rebook refused: not_pending",
+    "rebook refused: custom_day",
+    "rebook refused: beds_missing",
+    "change_master used a spare",
+    "release used a spare",
+    "put_spare refused: no_such_night",
+    "put_spare ended a spare",
+    "remove_spare ended a spare",
+    "began with spares",
   ].filter(outcome => not outcomes.has(outcome))
 
   expect missed.join(", ") == ""

@@ -1,7 +1,7 @@
 // A slow, plain outfitter, written from README.md and NOTES.md for tests to compare with the
 // server. It shares the server's types for days, edits and conflicts, and must call none of its
 // functions.
-import json
+import json { Json }
 import time { Date }
 import ./conflict { Conflict, CustomDay, Leg, LostNight }
 import ./itinerary { Day, DayId, Edit, LodgeId }
@@ -16,6 +16,7 @@ pub data Party {
   starts_on: Date,
   days: List<Day>,
   confirmed: List<Night> = [],
+  spares: List<Night> = [],
   wishes: Set<(DayId, Wish)> = Set(),
 }
 
@@ -34,7 +35,14 @@ pub data Model {
   parties: List<Party> = [],
 }
 
-pub data Refusal { status: Int = 409, code: Text? = none, conflicts: List<Conflict> = [] }
+pub data Refusal {
+  status: Int = 409,
+  code: Text? = none,
+  conflicts: List<Conflict> = [],
+  nights: List<ToBook> = [],
+}
+
+pub data ToBook is Json { date: Date, lodge_id: LodgeId, reference: Text? }
 
 // Each departure that a push tried, by its id. Those with no conflicts took the change.
 pub type Report = Map<Int, List<Conflict>>
@@ -150,12 +158,25 @@ fn add_new_days(edit days: List<Day>, from: [Day], base: [Day]) {
 
 // ## What planners do
 
-// Returns none if nothing is pending.
+fn Party.is_confirmed(self, date: Date) -> Bool { @confirmed.any(night => night.date == date) }
+
+fn Party.use_spares(edit self) {
+  for spare in replace(edit @spares, []) {
+    if @day_on(spare.date)?.lodge_id == spare.lodge_id and not @is_confirmed(spare.date) {
+      @confirmed.push(spare)
+    } else {
+      @spares.push(spare)
+    }
+  }
+}
+
+// This ends a write. It returns none if nothing was pending.
 fn Model.catch_up(edit self, at: Int) -> List<Conflict>? {
-  if not @has_pending(@parties[at]) { return none }
+  was_pending = @has_pending(@parties[at])
   (merged, conflicts) = @caught_up(@parties[at])
-  if conflicts.is_empty() { @parties[at] = merged }
-  conflicts
+  if was_pending and conflicts.is_empty() { @parties[at] = merged }
+  @parties[at].use_spares()
+  if was_pending { conflicts } else { none }
 }
 
 fn Model.push(edit self, master_id: Int?) -> Report {
@@ -268,5 +289,73 @@ pub fn Model.decline(edit self, at: Int, version: Int) {
 pub fn Model.cancel(edit self, at: Int) {
   if not @past(@parties[at]).is_empty() { refuse_any([:in_the_past]) }
   refuse_any(Party { ..copy @parties[at], days: [] }.lost_nights())
+  if not @parties[at].spares.is_empty() { fail Refusal { code: "has_spares" } }
   _ = @parties.remove(at)
+}
+
+// ## Rebooking
+
+pub data Plan { after: Party, book: List<ToBook>, give_back: List<Night> }
+
+fn bed_at(beds: [Night], date: Date, lodge_id: LodgeId) -> Int? {
+  beds.find_where(bed => bed.date == date and bed.lodge_id == lodge_id)
+}
+
+pub fn Model.plan(self, party: Party) -> Plan {
+  if not @has_pending(party) { fail Refusal { code: "not_pending" } }
+  (merged, conflicts) = @caught_up(party)
+  lost = merged.lost_nights()
+  refuse_any(conflicts.filter(conflict => not lost.has(conflict)))
+
+  confirmed_days = party.confirmed.filter_map(night => party.day_on(night.date)?.id)
+  var book = List<ToBook>()
+  for at, day in merged.days {
+    date = days_after(party.starts_on, at)
+    if bed_at(party.confirmed, date, day.lodge_id) is not none { continue }
+    if party.is_confirmed(date) or confirmed_days.has(day.id) {
+      reference =
+        bed_at(party.spares, date, day.lodge_id).map(found => party.spares[found].reference)
+      book.push(ToBook { date, lodge_id: day.lodge_id, reference })
+    }
+  }
+
+  give_back = party.confirmed
+    .filter(night => merged.day_on(night.date)?.lodge_id != night.lodge_id)
+    .sorted_by(night => night.date)
+  var after = copy merged
+  after.confirmed.retain(night => not give_back.has(night))
+  after.spares.extend(give_back)
+  after.use_spares()
+  Plan { after, book, give_back }
+}
+
+pub fn Model.is_needed(self, party: Party, spare: Night) -> Bool? {
+  found = @plan(party) catch refusal {
+    return if refusal.code == "conflicts" { none } else { false }
+  }
+
+  found.book.any(night => night.date == spare.date and night.lodge_id == spare.lodge_id)
+}
+
+pub fn Model.put_spare(edit self, at: Int, take spare: Night) {
+  if @is_needed(@parties[at], spare) != true { fail Refusal { code: "no_such_night" } }
+  match bed_at(@parties[at].spares, spare.date, spare.lodge_id) {
+    some(found) => @parties[at].spares[found] = spare
+    none => @parties[at].spares.push(spare)
+  }
+
+  _ = @catch_up(at)
+}
+
+pub fn Model.remove_spare(edit self, at: Int, date: Date, lodge_id: LodgeId) {
+  found = bed_at(@parties[at].spares, date, lodge_id) else fail Refusal { status: 404 }
+  _ = @parties[at].spares.remove(found)
+}
+
+pub fn Model.rebook(edit self, at: Int, version: Int) {
+  if version != @latest(@parties[at].master_id) { fail Refusal { code: "not_pending" } }
+  found = @plan(@parties[at])
+  nights = found.book.filter(night => night.reference is none)
+  if not nights.is_empty() { fail Refusal { code: "beds_missing", nights } }
+  @parties[at] = found.after
 }

@@ -4,7 +4,7 @@ import time { Date }
 import server/scenarios { Reply, TestClient }
 import ./conflict { Conflict }
 import ./itinerary { Day, DayId, LodgeId }
-import ./model { Model, Party, Report, days_after, with_id }
+import ./model { Model, Night, Party, Refusal, Report, ToBook, days_after, with_id }
 
 pub const lodge_names: List<Text> = ["Arusha", "Tarangire", "Serengeti", "Manyara", "Zanzibar"]
 
@@ -77,6 +77,10 @@ fn dated_day(plain: Model, party: Party, date: Date) -> DatedDay {
   }
 }
 
+fn dated_days(plain: Model, party: Party) -> List<DatedDay> {
+  List.filled_by(party.days.size, at => dated_day(plain, party, days_after(party.starts_on, at)))
+}
+
 pub fn expect_itinerary(reply: Reply, plain: Model, party: Party) {
   var shown = json.decode_strict<Itinerary>(reply.body)
   if edit shown.pending is some(held) {
@@ -92,9 +96,7 @@ pub fn expect_itinerary(reply: Reply, plain: Model, party: Party) {
     version: party.version,
     starts_on: party.starts_on,
     ends_on: days_after(party.starts_on, party.days.size),
-    days: List.filled_by(party.days.size, at => {
-      dated_day(plain, party, days_after(party.starts_on, at))
-    }),
+    days: dated_days(plain, party),
     pending: pending(plain, party),
   }
 }
@@ -140,4 +142,66 @@ pub fn expect_report(text: Str, report: Report) {
     report.keys().filter(id => not report[id].is_empty()),
     id => (id, model.sorted(report[id])),
   )
+}
+
+pub fn expect_refusal(reply: Reply, refusal: Refusal) {
+  expect reply.status() == refusal.status
+  if refusal.code is some(code) { expect reply.text_at("code") == code }
+  if refusal.code == "conflicts" {
+    conflicts = json.decode<List<Conflict>>(reply.json_at("conflicts"))
+    expect model.sorted(conflicts) == model.sorted(refusal.conflicts)
+  } else if refusal.code == "beds_missing" {
+    expect json.decode_strict<List<ToBook>>(reply.json_at("nights")) == refusal.nights
+  }
+}
+
+data Plan is Json {
+  version: Int,
+  ends_on: Date,
+  days: List<DatedDay>,
+  book: List<ToBook>,
+  give_back: List<Night>,
+}
+
+pub fn expect_plan(reply: Reply, plain: Model, party: Party) {
+  planned = plain.plan(party) catch refusal { return expect_refusal(reply, refusal) }
+  expect json.decode_strict<Plan>(reply.body) == Plan {
+    version: plain.latest(party.master_id),
+    ends_on: days_after(party.starts_on, planned.after.days.size),
+    days: dated_days(plain, planned.after),
+    book: planned.book,
+    give_back: planned.give_back,
+  }
+}
+
+data Spare {
+  departure_id: Int,
+  party: Text,
+  date: Date,
+  lodge_id: LodgeId,
+  reference: Text,
+  is_needed: Bool?,
+}
+
+data Spares is Json { items: List<Spare>, next: Text? = none }
+
+// Reads the list five at a time.
+pub fn expect_spares(planner: TestClient, plain: Model) {
+  var listed = List<Spare>(), after = ""
+  loop {
+    page = json.decode_strict<Spares>(planner.get("/spares?limit=5&after={after}").body)
+    listed.extend(page.items)
+    after = page.next else break
+  }
+
+  spares = plain.parties.flat_map(party => party.spares.map(spare => Spare {
+    departure_id: party.id,
+    party: "The Okafors",
+    date: spare.date,
+    lodge_id: spare.lodge_id,
+    reference: spare.reference,
+    is_needed: plain.is_needed(party, spare),
+  }))
+
+  expect listed == spares.sorted_by(spare => (spare.date, Int(spare.lodge_id), spare.departure_id))
 }
