@@ -311,5 +311,42 @@ pub Migrations is db.Schema {
             and spare.lodge_id = old.lodge_id and spare.reference = old.reference)
         """,
     ),
+
+    // A spare is removed as a confirmation is released. Any other delete has to put the same bed
+    // back, or make it a confirmation.
+    db.step(
+      "add_spare_is_removed",
+      "alter table spare add column is_removed boolean not null default false",
+    ),
+    db_rules.on_delete(
+      "spare_stays_until_removed",
+      "spare",
+      """
+        old.is_removed or exists (
+          select from spare kept
+          where kept.departure_id = old.departure_id and kept.date = old.date
+            and kept.lodge_id = old.lodge_id
+        ) or exists (
+          select from confirmation used
+          where used.departure_id = old.departure_id and used.date = old.date
+            and used.lodge_id = old.lodge_id and used.reference = old.reference)
+        """,
+    ),
+    db_rules.on_update(
+      "spare_keeps_its_night",
+      "spare",
+      "new.departure_id = old.departure_id and new.date = old.date and new.lodge_id = old.lodge_id",
+    ),
+    db_rules.always("removed_spare_goes", "spare", "not is_removed"),
+    db_rules.always(
+      "bed_is_counted_once",
+      "spare",
+      """
+        not exists (
+          select from confirmation
+          where confirmation.departure_id = spare.departure_id and confirmation.date = spare.date
+            and confirmation.lodge_id = spare.lodge_id)
+        """,
+    ),
   ]
 }

@@ -91,6 +91,67 @@ test "the database itself keeps a confirmation until it's released" {
   })
 }
 
+// Leaves 2027-07-03 confirmed at lodge 3 as R-3, with the spare S-4 at lodge 4.
+fn set_up_spare() {
+  (pat, _, id) = set_up_departure()
+  expect scene.confirm(pat, id, "2027-07-03", 3).status() == 200
+  expect scene.change_master(pat, [replace_lodge(3, 4)]).status() == 201
+  expect scene.put_spare(pat, id, "2027-07-03", 4, "S-4").status() == 200
+}
+
+test "the database itself keeps a spare until it's removed" {
+  with_server(() => {
+    set_up_spare()
+    expect_refused("spare_stays_until_removed", ["delete from spare"])
+    expect_refused("spare_keeps_its_night", ["update spare set date = '2027-07-04'"])
+    expect_refused("spare_keeps_its_night", ["update spare set lodge_id = 5"])
+    expect_refused("spare_departure_id_fkey", [
+      "update confirmation set is_released = true",
+      "delete from confirmation",
+      "delete from departure",
+    ])
+
+    expect_refused("removed_spare_goes", ["update spare set is_removed = true"])
+    expect_accepted(["update spare set is_removed = true", "delete from spare"])
+  })
+}
+
+test "the database itself refuses a bed that's both a confirmation and a spare" {
+  with_server(() => {
+    set_up_spare()
+    expect_refused("bed_is_counted_once", [
+      "insert into spare select id, '2027-07-03', 3, 'S-3' from departure",
+    ])
+    expect_refused("bed_is_counted_once", [
+      "update confirmation set is_released = true",
+      "delete from confirmation",
+      "update departure_day set lodge_id = 4 where date = '2027-07-03'",
+      "insert into confirmation select id, '2027-07-03', 4, 'S-4' from departure",
+    ])
+  })
+}
+
+// Swaps the beds of `set_up_spare`, and gives them these references.
+fn swapping(confirmation: Sql, spare: Sql) -> List<Sql> {
+  [
+    "update confirmation set is_released = true, is_given_back = true",
+    "delete from confirmation",
+    "delete from spare",
+    "update departure_day set lodge_id = 4 where date = '2027-07-03'",
+    "insert into confirmation select id, '2027-07-03', 4, {confirmation} from departure",
+    "insert into spare select id, '2027-07-03', 3, {spare} from departure",
+  ]
+}
+
+test "the database itself keeps each bed's reference through a rebooking" {
+  with_server(() => {
+    set_up_spare()
+    expect_refused("spare_stays_until_removed", swapping("'X'", "'R-3'"))
+    expect_refused("given_back_bed_is_a_spare", swapping("'S-4'", "'X'"))
+    expect_accepted(swapping("'S-4'", "'R-3'"))
+  })
+}
+
 test "the database itself refuses a day that comes twice" {
   with_server(() => {
     _ = set_up_departure()

@@ -27,6 +27,7 @@ import ./write_queue { WriteQueue }
 claim never uses stored.mark_declined except [departures.decline_changes]
 claim never uses stored.mark_released except [departures.release_night]
 claim never uses stored.mark_given_back except [rebooking.rebook]
+claim never uses stored.mark_removed except [spares.remove_spare]
 
 // The database can't tell a push from tailoring. So a push has no way to give a trip other days
 // but `Trip.follow`, which is proved to keep the custom ones.

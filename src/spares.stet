@@ -97,8 +97,9 @@ fn put_spare(
 }
 
 fn remove_spare(planner: Planner, edit tx: Tx, id: Int, date: Date, lodge_id: LodgeId) {
-  _ = departures.update(planner, edit tx, id, (_, departure) => {
-    if departure.trip.spare_at(date, lodge_id) is none { fail error.not_found() }
+  _ = departures.update(planner, edit tx, id, (same, departure) => {
+    spare = departure.trip.spare_at(date, lodge_id) else fail error.not_found()
+    stored.mark_removed(planner, edit same, id, spare)
     departure.trip.remove_spare(date, lodge_id)
   })
 }

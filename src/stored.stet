@@ -50,7 +50,7 @@ pub fn load(edit tx: Tx, allowed: Rows<Departures>, id: Int) -> Departure {
     party: found.party,
     // allow(slow-guard): a trip has at most 120 days
     trip: Trip.restore(found.starts_on, found.version, days, found.chosen, confirmations, spares)
-      else panic("each confirmation is saved with its night, and each bed once"),
+      else panic("the database ties each confirmation to its night, and has each bed once"),
   }
 }
 
@@ -142,6 +142,14 @@ pub fn mark_given_back(planner: Planner, edit tx: Tx, id: Int, beds: [Bed]) {
   tx.execute("""
     update {access.confirmations_to_change(planner)} set is_released = true, is_given_back = true
     where departure_id = {id} and date = any({beds.map(bed => bed.date)})
+    """)
+}
+
+// Tells the database that a planner has removed this spare, so that `save` may drop it.
+pub fn mark_removed(planner: Planner, edit tx: Tx, id: Int, spare: Bed) {
+  tx.must_change("""
+    update {access.spares_to_change(planner)} set is_removed = true
+    where departure_id = {id} and date = {spare.date} and lodge_id = {spare.lodge_id}
     """)
 }
 
