@@ -1,5 +1,6 @@
 import json
 import keys { KeyChecks }
+import tasks
 import server/scenarios { Reply, TestClient }
 import ./scene {
   add_account, change_master, insert_day, nights, remove_day, replace_lodge, retitle, with_server,
@@ -399,5 +400,65 @@ test "a bed that's yet to be given back is confirmed again if a push returns to 
     expect change_master(party.pat, [insert_day(none, crater)]).json_at("departures.applied")
       == "[{party.id}]"
     expect confirmations(party.shown()) == "R1 R2 R3 R4 R5" and party.spares() == ""
+  })
+}
+
+// ## Races and failures
+
+// Rebooks with version 2 while another planner's request runs, and returns both replies.
+fn Party.rebook_during(self, other: concurrent fn() -> Reply) -> (Reply, Reply) {
+  simulate(only: [], () => tasks.all(() => @rebook(2), other))
+}
+
+test "of a rebooking and the removal of a spare that it needs, exactly one wins" {
+  set_time_limit(5m)
+  with_server(() => {
+    party = ready_to_rebook()
+    (rebooked, removed) = party.rebook_during(() => party.remove_spare(6, crater))
+    if rebooked.status() == 200 {
+      expect removed.status() == 404 and confirmations(party.shown()) == "R1 R2 K3 R4 S5 C6"
+      expect party.spares() == "R3=false R5=false"
+    } else {
+      expect_refused(rebooked, "beds_missing")
+      expect removed.status() == 204 and confirmations(party.shown()) == "R1 R2 R3 R4 R5"
+      expect party.spares() == "K3=true S5=true"
+    }
+  })
+}
+
+test "a rebooking never takes a change that's made while it's being sent" {
+  set_time_limit(5m)
+  with_server(() => {
+    party = ready_to_rebook()
+    (rebooked, changed) = party.rebook_during(() => change_master(party.pat, [remove_day(5)]))
+    expect changed.int_at("departures.held.size") == 1
+    if rebooked.status() == 200 {
+      expect confirmations(party.shown()) == "R1 R2 K3 R4 S5 C6"
+      expect party.spares() == "R3=false R5=false"
+    } else {
+      expect_refused(rebooked, "not_pending")
+      expect confirmations(party.shown()) == "R1 R2 R3 R4 R5"
+      expect party.spares() == "K3=true S5=true C6=false"
+    }
+  })
+}
+
+test "whatever fails, a party is rebooked completely or not at all, and keeps each bed" {
+  set_time_limit(5m)
+  with_server(() => {
+    party = ready_to_rebook()
+    retrying = Party { ..copy party, pat: party.pat.with_header("idempotency-key", "k") }
+    first = simulate(() => retrying.rebook(2))
+
+    shown = party.shown()
+    if shown.int_at("version") == 1 {
+      expect first.end is not :status(200) and confirmations(shown) == "R1 R2 R3 R4 R5"
+      expect party.spares() == "K3=true S5=true C6=true"
+    } else {
+      expect confirmations(shown) == "R1 R2 K3 R4 S5 C6" and party.spares() == "R3=false R5=false"
+    }
+
+    expect confirmations(retrying.rebook(2)) == "R1 R2 K3 R4 S5 C6"
+    expect party.spares() == "R3=false R5=false"
   })
 }

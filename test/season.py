@@ -109,6 +109,57 @@ def run():
     assert len(call("GET", f"/departures/{ids[0]}")["pending"]["changes"]) == DAYS
     assert len(call("POST", f"/departures/{ids[0]}/edits", {"edits": retitles})["days"]) == DAYS - 1
 
+    rebook([departure for departure in ids if departure not in confirmed], lodges, start)
+
+
+def timed(method, path, body=None):
+    began = time.monotonic()
+    reply = call(method, path, body)
+    print(f"{method} {path}: {time.monotonic() - began:.2f} s", flush=True)
+    return reply
+
+
+def reference(date, lodge):
+    return f"{date} at {lodge}".ljust(200, "\N{TENT}")
+
+
+def gather_spares(departure, book):
+    for bed in book:
+        path = f"/departures/{departure}/spares/{bed['date']}/{bed['lodge_id']}"
+        call("PUT", path, {"reference": reference(bed["date"], bed["lodge_id"])}, copy=1)
+
+
+def all_spares():
+    page = timed("GET", "/spares")
+    spares = page["items"]
+    while page.get("next"):
+        page = call("GET", f"/spares?after={page['next']}")
+        spares += page["items"]
+    return spares
+
+
+def rebook(ids, lodges, start):
+    """Moves every night of one fully confirmed trip. Each of the others has one spare."""
+    for departure in ids:
+        for offset, lodge in enumerate(lodges if departure == ids[0] else lodges[:1]):
+            date = start + datetime.timedelta(offset)
+            booking = {"lodge_id": lodge, "reference": reference(date, lodge)}
+            call("PUT", f"/departures/{departure}/confirmations/{date}", booking)
+
+    first = call("GET", "/masters/1")["days"][0]
+    assert change_master([{"type": "remove_day", "day_id": first["id"]}])["held"]
+    plan = timed("GET", f"/departures/{ids[0]}/rebooking")
+    assert (len(plan["book"]), len(plan["give_back"])) == (DAYS - 1, DAYS)
+    for departure in ids:
+        gather_spares(departure, plan["book"] if departure == ids[0] else plan["book"][:1])
+    assert [spare["is_needed"] for spare in all_spares()] == [True] * (DAYS - 2 + len(ids))
+
+    shown = timed("POST", f"/departures/{ids[0]}/rebook", {"version": plan["version"]})
+    assert nights(shown) == lodges[1:]
+    assert all(day["confirmation"] == reference(day["date"], day["lodge"]["id"]) for day in shown["days"])
+    unneeded = [spare["reference"] for spare in all_spares() if not spare["is_needed"]]
+    assert unneeded == [bed["reference"] for bed in plan["give_back"]]
+
 
 servers = [
     subprocess.Popen([os.environ["PROGRAM"]], env={**os.environ, "PORT": str(port), "ADMIN_TOKEN": TOKEN})
