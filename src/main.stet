@@ -37,7 +37,7 @@ claim never uses Trip.restore except [stored.load]
 
 // Only a planner's own request rebooks a party. The plan's route can't save anything.
 claim never uses Trip.rebook except [rebooking.rebook]
-claim never uses Trip.if_rebooked except [rebooking.show_plan]
+claim never uses Trip.if_rebooked except [rebooking.show_plan, Trip.rebook]
 
 fn add_routes(edit router: http.Router<User>) {
   accounts.add_routes(edit router)

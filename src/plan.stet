@@ -4,7 +4,7 @@ import time { Date }
 import ./itinerary { Day, LodgeId }
 import ./merge { Change }
 import ./route { Roads }
-import ./trip { Bed, Refused, Trip }
+import ./trip { Bed, Refused, Trip, day_on }
 
 pub data Plan { book: List<NeededBed>, give_back: List<Bed> }
 
@@ -18,6 +18,12 @@ pub fn Plan.books(self, date: Date, lodge_id: LodgeId) -> Bool {
 
 // Fails with the conflicts that no new beds would clear.
 pub fn of(held: Trip, change: Change, roads: Roads) -> Plan {
+  claim succeeds == held.conflicts_with(change, roads).all(found => found is :confirmed_night(_))
+  claim if succeeds {
+    is_book(result.book, held, change.applied_to(held.days))
+      and is_give_back(result.give_back, held, change.applied_to(held.days))
+  }
+
   others = held.conflicts_with(change, roads).filter(found => found is not :confirmed_night(_))
   if not others.is_empty() { fail Refused { conflicts: others } }
 
@@ -26,9 +32,53 @@ pub fn of(held: Trip, change: Change, roads: Roads) -> Plan {
   Plan { book: to_book(held, days), give_back: to_give_back(held, days) }
 }
 
+// It's a night of `days` whose date or day is confirmed now, and its lodge hasn't confirmed it.
+pub spec fn must_book(held: Trip, days: [Day], date: Date, lodge_id: LodgeId) -> Bool {
+  day_on(held.starts_on, days, date) is some(day)
+    and day.lodge_id == lodge_id
+    and held.has_bed_for(date, day.id)
+    and held.confirmations.all(bed => bed.date != date or bed.lodge_id != lodge_id)
+}
+
+pub spec fn has_each_spare(held: Trip, days: [Day]) -> Bool {
+  every date: Date {
+    every lodge_id: LodgeId {
+      if must_book(held, days, date, lodge_id) {
+        held.spares.any(bed => bed.date == date and bed.lodge_id == lodge_id)
+      }
+    }
+  }
+}
+
+// The list has just those nights, in date order, each with the reference of its spare.
+spec fn is_book(book: [NeededBed], held: Trip, days: [Day]) -> Bool {
+  has_the_nights = every date: Date {
+    every lodge_id: LodgeId {
+      book.any(needed => needed.date == date and needed.lodge_id == lodge_id)
+        == must_book(held, days, date, lodge_id)
+    }
+  }
+
+  has_references = every needed in book {
+    needed.reference
+      == held.spares.first_where(
+        bed => bed.date == needed.date and bed.lodge_id == needed.lodge_id
+      )?.reference
+  }
+
+  has_the_nights
+    and has_references
+    and every at in 1..book.size { book[at - 1].date.day_number() < book[at].date.day_number() }
+}
+
 fn to_book(held: Trip, days: [Day]) -> List<NeededBed> {
+  claim is_book(result, held, days)
+
   var book = List<NeededBed>()
   for at, day in days {
+    invariant is_book(book, held, days[..at])
+    invariant every needed in book { needed.date.day_number() < held.starts_on.day_number() + at }
+
     (date, lodge_id) = (held.date_of(at), day.lodge_id)
     has_bed = held.confirmation_on(date) is not none or held.has_confirmed_day(day.id)
     if has_bed and not held.confirmations.any(bed => bed.is_at(date, lodge_id)) {
@@ -39,7 +89,21 @@ fn to_book(held: Trip, days: [Day]) -> List<NeededBed> {
   book
 }
 
+// The list has just the confirmations that `days` wouldn't keep, in date order.
+spec fn is_give_back(beds: [Bed], held: Trip, days: [Day]) -> Bool {
+  has_the_beds = every bed: Bed {
+    beds.has(bed)
+      == (held.confirmations.has(bed)
+        and day_on(held.starts_on, days, bed.date)?.lodge_id != bed.lodge_id)
+  }
+
+  has_the_beds
+    and every at in 1..beds.size { beds[at - 1].date.day_number() <= beds[at].date.day_number() }
+}
+
 fn to_give_back(held: Trip, days: [Day]) -> List<Bed> {
+  claim is_give_back(result, held, days)
+
   held.confirmations
     .filter(bed => not bed.fits(held.starts_on, days))
     .sorted_by(bed => bed.date.day_number())

@@ -92,6 +92,7 @@ fn put_spare(
       fail error.conflict("No plan needs a bed at that lodge on that date.", code: "no_such_night")
     }
 
+    // allow(slow-guard): a trip has at most 120 confirmations
     departure.trip.put_spare(Bed { date, lodge_id, reference: new.reference })
   })
 }

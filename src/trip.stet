@@ -95,7 +95,14 @@ pub fn Trip.confirmation_on(self, date: Date) -> read Bed? {
   @confirmations.first_where(night => night.date == date)
 }
 
+// The date is confirmed, or the day is, on whatever date it now falls.
+pub spec fn Trip.has_bed_for(self, date: Date, id: DayId) -> Bool {
+  @confirmations.any(bed => bed.date == date or day_on(@starts_on, @days, bed.date)?.id == id)
+}
+
 pub fn Trip.has_confirmed_day(self, id: DayId) -> Bool {
+  claim result == @confirmations.any(bed => day_on(@starts_on, @days, bed.date)?.id == id)
+
   at = @days.find_where(day => day.id == id) else return false
   @confirmation_on(@date_of(at)) is not none
 }
@@ -227,6 +234,8 @@ pub fn Trip.use_spares(edit self) {
 // Gives the trip these days. The beds that fit them are its confirmations, and the rest its spares.
 fn Trip.sort_out_beds(edit self, take days: List<Day>) {
   proved require days.all_distinct(day => day.id)
+  claim @has_used_spares() and @has_beds_of(old self)
+  claim self == Trip { ..old self, days: old days, confirmations: @confirmations, spares: @spares }
 
   beds = @confirmations + @spares
   @confirmations = beds.filter(bed => bed.fits(@starts_on, days))
@@ -237,7 +246,7 @@ fn Trip.sort_out_beds(edit self, take days: List<Day>) {
 // ## A planner's changes
 
 // What the party does on a date, if that's during its trip.
-spec fn day_on(starts_on: Date, days: [Day], date: Date) -> Day? {
+pub spec fn day_on(starts_on: Date, days: [Day], date: Date) -> Day? {
   at = date.day_number() - starts_on.day_number()
   if 0 <= at < days.size { days[at] } else { none }
 }
@@ -405,8 +414,14 @@ pub fn Trip.decline(edit self, version: Int) {
 
 // Returns the trip as rebooking would leave it, even if that would now be refused.
 pub fn Trip.if_rebooked(self, change: Change, version: Int) -> Trip {
-  var after = copy self
-  after.switch_to(change, version)
+  claim result.days == change.applied_to(@days) and result.version == version
+  claim result.starts_on == @starts_on and result.chosen == @chosen
+  claim result.has_used_spares() and result.has_beds_of(self)
+
+  var after = Trip { ..copy self, version }
+
+  // allow(slow-guard): it costs less than the merge itself
+  after.sort_out_beds(change.applied_to(@days))
   after
 }
 
@@ -424,17 +439,87 @@ pub fn Trip.rebook(
   roads: Roads,
   today: Date,
 ) -> Rebooking {
+  // It's all or nothing, and just what the plan showed.
+  claim if result is :done(_) {
+    change.is_taken(old @days, @days)
+      and change.is_in_order(old @days, @days)
+      and @version == version
+      and route.can_be_driven(@days, roads)
+      and self == (old self).if_rebooked(change, version)
+  } else {
+    self == old self
+  }
+
+  // It keeps the start, the custom days and every bed.
+  claim @starts_on == old @starts_on and @chosen == old @chosen and @has_beds_of(old self)
+  claim every day in old @days {
+    (change.base.has(day) and not @chosen.cover(day.id)) or @days.has(day)
+  }
+
+  // Nobody is left short. Each date and each day that had a confirmed bed, and is still in the
+  // trip, has one.
+  claim every date: Date {
+    if day_on(@starts_on, @days, date) is some(day) and (old self).has_bed_for(date, day.id) {
+      @confirmations.any(bed => bed.date == date)
+    }
+  } by {
+    spares_fill_the_gaps(old self, self, date)
+  }
+
+  // It's refused only for these, and for the first that applies.
+  spec has_begun = today.day_number() >= (old @starts_on).day_number()
+  claim (result is :not_due) == has_begun
+  claim (result is :held(_))
+    == (not has_begun
+      and (old self).conflicts_with(change, roads).any(found => found is not :confirmed_night(_)))
+  claim if result is :held(others) {
+    others
+      == (old self).conflicts_with(change, roads).filter(found => found is not :confirmed_night(_))
+  }
+
+  claim if result is :beds_missing(nights) {
+    not nights.is_empty() and every night in nights {
+      plan.must_book(old self, change.applied_to(old @days), night.date, night.lodge_id)
+        and @spares.all(bed => bed.date != night.date or bed.lodge_id != night.lodge_id)
+    }
+  }
+
   if not @is_future(today) { return :not_due }
   beds = plan.of(self, change, roads) catch refused { return :held(refused.conflicts) }
   missing = beds.book.filter(needed => needed.reference is none)
   if not missing.is_empty() { return :beds_missing(missing) }
 
-  @switch_to(change, version)
+  // No custom day is in the way, and each bed to book is among the spares.
+  spec lost = change.custom_days_lost(@days, @chosen)
+  prove if lost.size > 0 {
+    lost.has(lost[0]) and @conflicts_with(change, roads).has(lost[0])
+  }
+
+  prove lost.is_empty()
+  prove plan.has_each_spare(self, change.applied_to(@days))
+
+  // allow(repeated-copy): it's one copy of one trip
+  self = @if_rebooked(change, version)
   :done(beds.give_back)
 }
 
-fn Trip.switch_to(edit self, change: Change, version: Int) {
-  // allow(slow-guard): it costs less than the merge itself
-  @sort_out_beds(change.applied_to(@days))
-  @version = version
+proof fn spares_fill_the_gaps(before: Trip, after: Trip, date: Date) {
+  claim if after.starts_on == before.starts_on
+      and after.has_beds_of(before)
+      and after.has_used_spares()
+      and plan.has_each_spare(before, after.days)
+      and day_on(after.starts_on, after.days, date) is some(day)
+      and before.has_bed_for(date, day.id) {
+    after.confirmations.any(bed => bed.date == date)
+  }
+
+  day = day_on(after.starts_on, after.days, date) else return
+  beds = if plan.must_book(before, after.days, date, day.lodge_id) {
+    before.spares
+  } else {
+    before.confirmations
+  }
+
+  found = beds.first_where(bed => bed.date == date and bed.lodge_id == day.lodge_id) else return
+  prove before.has_bed(found)
 }
