@@ -45,6 +45,7 @@ pub fn conflicts(days: [Day], roads: Roads) -> List<Conflict> {
 
   var found = List<Conflict>()
   for at in 1..days.size {
+    // `found` has just the missing roads of the days so far.
     invariant every conflict: Conflict {
       found.has(conflict) == (conflict is :no_road(leg) and lacks_road(days[..at], leg, roads))
     }

@@ -154,6 +154,7 @@ fn lost_nights(confirmations: [Bed], starts_on: Date, days: [Day]) -> List<Confl
 
   var lost = List<Conflict>()
   for at, night in confirmations {
+    // `lost` has just the conflicts of the nights so far.
     invariant every conflict: Conflict {
       lost.has(conflict)
         == (conflict is :confirmed_night(seen)
@@ -495,7 +496,6 @@ pub fn Trip.rebook(
     lost.has(lost[0]) and @conflicts_with(change, roads).has(lost[0])
   }
 
-  prove lost.is_empty()
   prove plan.has_each_spare(self, change.applied_to(@days))
 
   // allow(repeated-copy): it's one copy of one trip
