@@ -18,7 +18,9 @@ import ./stored { Departure, SpareRow }
 import ./trip { Bed, Refused }
 
 pub fn add_routes(edit router: http.Router<User>) {
-  router.query("GET /spares", list_spares)
+  // A page can need the plans of 100 long trips. Without a time limit of its own, it would be
+  // stopped for its CPU time when several are read at once.
+  router.with(http.Options { time_limit: 30s }, group => group.query("GET /spares", list_spares))
   router.change("PUT /departures/:id/spares/:date/:lodge_id", put_spare)
   router.change("DELETE /departures/:id/spares/:date/:lodge_id", remove_spare)
 }

@@ -152,7 +152,11 @@ def rebook(ids, lodges, start):
     assert (len(plan["book"]), len(plan["give_back"])) == (DAYS - 1, DAYS)
     for departure in ids:
         gather_spares(departure, plan["book"] if departure == ids[0] else plan["book"][:1])
-    assert [spare["is_needed"] for spare in all_spares()] == [True] * (DAYS - 2 + len(ids))
+
+    # The first page needs a plan for each departure, and many planners read it at once.
+    with ThreadPoolExecutor(12) as pool:
+        for listed in [pool.submit(all_spares) for _ in range(12)]:
+            assert [spare["is_needed"] for spare in listed.result()] == [True] * (DAYS - 2 + len(ids))
 
     shown = timed("POST", f"/departures/{ids[0]}/rebook", {"version": plan["version"]})
     assert nights(shown) == lodges[1:]
