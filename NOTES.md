@@ -2,7 +2,7 @@
 
 ## Open questions about the spec
 
-- **Is a spare needed if the rebooked trip would use it, though it isn't in `book`?** That happens when the confirmation that called for it is released, and another still holds the party. We follow the ticket, so `is_needed` is false. But the plan's `days` show it as a confirmation, since it would become one.
+- **What should a restore do for a party that still has the restored day, because it declined the day's removal?** The ticket gives the day to every departure whose version lacks it, but rules 4 and 8 come first. So the party keeps the one that it has, in its place. If that one's title or lodge isn't the restored one's, or it's out of the restored order, the party is held by `custom_day`. Should it instead take the restore, and keep the day as it is?
 
 ## Rules that must always hold
 
@@ -17,6 +17,8 @@
 9. A day that's over keeps its date, its title and its lodge.
 10. Only a planner rebooks my party, and it happens completely or not at all. Every date and every day that had a confirmed bed, and is still in the trip, has one afterwards.
 11. No bed is forgotten or counted twice. Each stays exactly one confirmation or one spare, with its date, lodge and reference, until a planner releases, removes or corrects that very bed.
+12. A restored master has exactly the named version's days, and every earlier version still reads as it did.
+13. If a planner restores the version before a change, a future party with no tailoring and no beds has exactly the days, dates and transfers that it had before that change.
 
 ## Other rules
 
@@ -34,10 +36,13 @@
 - A planner's own edits can't move a confirmed night either, and a departure that has one can't be canceled.
 - A departure can't start before today. Once it's under way, a planner may still tailor today and the days to come, but can't move or cancel it after its first day.
 - Once a trip has begun, it has no pending changes, even if it was held. So it can't be rebooked, and none of its spares is needed.
-- After a change is declined, it never comes back. The days that it would have altered or removed count as custom while they differ from the master's, and those that it would have added count as dropped.
+- After a change is declined, it only comes back if the master undoes it and then makes it again, as two restores can. The days that it would have altered or removed count as custom while they differ from the master's, and those that it would have added count as dropped.
+- A party that declines a restore keeps its days in its own order, even if the master now has them in another, and takes later changes as usual.
+- A restore is a new change, and is pushed like any other. A departure whose version already has exactly the restored days just takes the new number, and is reported as applied.
 - Spares never hold up a master's change, an edit or a move. They keep their dates and lodges through those, a decline and the trip's start. A departure that has one can't be canceled.
 - At the end of every write, and after any catching up, a spare at the date and lodge of an unconfirmed night becomes its confirmation. From then on it's corrected or released as a confirmation, and can hold up a change like any other.
-- A spare can only be recorded or corrected while a plan has its night in `book`. Any spare can be removed.
+- While there's a plan, a spare is needed just when the plan's `days` have the party at its lodge on its date.
+- A spare can only be recorded or corrected while a plan has its night in `book`, even if it's needed. Any spare can be removed.
 - A departure's id, and that of a day which is added for one party, is a random number of 15 digits, so that an agent can't count other agents' parties or days from the gaps. Those that were made by an earlier build keep their small ids.
 - Once the admin has replaced a planner's token, a write that was sent with it and is still waiting for its turn is refused. One that already has its turn, such as a push that's under way, runs to its end.
 - Lists of departures and reports are in order of start, and then of id.
