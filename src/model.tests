@@ -334,11 +334,15 @@ pub fn Model.is_needed(self, party: Party, spare: Night) -> Bool? {
     return if refusal.code == "conflicts" { none } else { false }
   }
 
-  found.book.any(night => night.date == spare.date and night.lodge_id == spare.lodge_id)
+  found.after.day_on(spare.date)?.lodge_id == spare.lodge_id
 }
 
 pub fn Model.put_spare(edit self, at: Int, take spare: Night) {
-  if @is_needed(@parties[at], spare) != true { fail Refusal { code: "no_such_night" } }
+  book = @plan(@parties[at]).book catch _ { [] }
+  if not book.any(night => night.date == spare.date and night.lodge_id == spare.lodge_id) {
+    fail Refusal { code: "no_such_night" }
+  }
+
   match bed_at(@parties[at].spares, spare.date, spare.lodge_id) {
     some(found) => @parties[at].spares[found] = spare
     none => @parties[at].spares.push(spare)

@@ -6,7 +6,8 @@ import ./merge { Change }
 import ./route { Roads }
 import ./trip { Bed, Refused, Trip, day_on }
 
-pub data Plan { book: List<NeededBed>, give_back: List<Bed> }
+// `needed_spares` are those that the rebooked party would sleep in, even if they aren't in `book`.
+pub data Plan { book: List<NeededBed>, give_back: List<Bed>, needed_spares: List<Bed> }
 
 // `reference` is that of the party's spare, if it has one yet.
 pub data NeededBed { date: Date, lodge_id: LodgeId, reference: Text? }
@@ -22,6 +23,7 @@ pub fn of(held: Trip, change: Change, roads: Roads) -> Plan {
   claim if succeeds {
     is_book(result.book, held, change.applied_to(held.days))
       and is_give_back(result.give_back, held, change.applied_to(held.days))
+      and are_needed(result.needed_spares, held, change.applied_to(held.days))
   }
 
   others = held.conflicts_with(change, roads).filter(found => found is not :confirmed_night(_))
@@ -29,7 +31,19 @@ pub fn of(held: Trip, change: Change, roads: Roads) -> Plan {
 
   // allow(slow-guard): it costs less than the merge itself
   days = change.applied_to(held.days)
-  Plan { book: to_book(held, days), give_back: to_give_back(held, days) }
+  Plan {
+    book: to_book(held, days),
+    give_back: to_give_back(held, days),
+    needed_spares: held.spares.filter(bed => bed.fits(held.starts_on, days)),
+  }
+}
+
+// The list has just the spares at whose lodge `days` have the party on that date.
+spec fn are_needed(beds: [Bed], held: Trip, days: [Day]) -> Bool {
+  every bed: Bed {
+    beds.has(bed)
+      == (held.spares.has(bed) and day_on(held.starts_on, days, bed.date)?.lodge_id == bed.lodge_id)
+  }
 }
 
 // It's a night of `days` whose date or day is confirmed now, and its lodge hasn't confirmed it.

@@ -328,6 +328,17 @@ test "whether a spare is needed is unknown while other conflicts prevent a plan"
   })
 }
 
+test "a spare that the plan's days use is needed, but can't be corrected unless it's in `book`" {
+  with_server(() => {
+    party = held_by_the_insert([3, 5])
+    expect party.put_spare(6, crater, "C6").status() == 200
+    expect party.release(5).int_at("version") == 1
+    expect party.plan().json_at("book") == beds([(3, karatu, none), (4, serengeti, none)])
+    expect party.spares() == "C6=true"
+    expect_refused(party.put_spare(6, crater, "C-6"), "no_such_night")
+  })
+}
+
 // ## The switch
 
 test "rebooking is refused until each bed to book has a spare" {

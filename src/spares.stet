@@ -33,11 +33,11 @@ fn needs_of(edit tx: Tx, departure: Departure, today: Date) -> Needs {
   :planned(pending.plan_for(edit tx, departure.trip) catch Refused(_) { return :unknown })
 }
 
-fn Needs.include(self, date: Date, lodge_id: LodgeId) -> Bool? {
+fn Needs.include(self, spare: Bed) -> Bool? {
   match self {
     :nothing => false
     :unknown => none
-    :planned(found) => found.books(date, lodge_id)
+    :planned(found) => found.needed_spares.has(spare)
   }
 }
 
@@ -73,7 +73,7 @@ fn list_spares(staff: Staff<User>, edit tx: Tx, filter: Filter, paging: Paging) 
     date: row.bed.date,
     lodge_id: row.bed.lodge_id,
     reference: row.bed.reference,
-    is_needed: needs[row.departure_id].include(row.bed.date, row.bed.lodge_id),
+    is_needed: needs[row.departure_id].include(row.bed),
   })
 
   Page { items, next: page.next }
@@ -90,7 +90,8 @@ fn put_spare(
   new: NewSpare,
 ) -> DepartureView {
   departures.update(planner, edit tx, id, (same, departure) => {
-    if needs_of(edit same, departure, calendar.today()).include(date, lodge_id) != true {
+    needs = needs_of(edit same, departure, calendar.today())
+    if not (needs is :planned(found) and found.books(date, lodge_id)) {
       fail error.conflict("No plan needs a bed at that lodge on that date.", code: "no_such_night")
     }
 
