@@ -4,7 +4,8 @@ import json { Json }
 import sql { Row }
 
 // A day keeps its id through every version of its master, and in each departure's copy. That's how
-// a change in the master finds the same day in a trip whose days have shifted. No id is used twice.
+// a change in the master finds the same day in a trip whose days have shifted. No two days share an
+// id, but a removed day comes back with its own if the master is restored.
 pub type DayId = distinct Int
 pub DayId is Json
 pub DayId is Row

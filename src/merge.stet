@@ -42,6 +42,12 @@ spec fn Change.adds(self, id: DayId) -> Bool {
   @latest.any(day => day.id == id) and not @base.any(day => day.id == id)
 }
 
+// A party may already have a day that's added, if it declined the day's removal and the master has
+// since been restored.
+spec fn Change.gives(self, id: DayId, days: [Day]) -> Bool {
+  @adds(id) and days.all(day => day.id != id)
+}
+
 spec fn Change.removes(self, id: DayId) -> Bool {
   @base.any(day => day.id == id) and not @latest.any(day => day.id == id)
 }
@@ -63,7 +69,7 @@ spec fn Change.first_undropped(self, from: Int, days: [Day]) -> Int {
 
 // Apart from the new days, the party has those that it had and that remain, in the same order.
 spec fn Change.keeps_order(self, before: [Day], after: [Day]) -> Bool {
-  after.filter(day => not @adds(day.id)).map(day => day.id)
+  after.filter(day => not @gives(day.id, before)).map(day => day.id)
     == before.filter(day => not @removes(day.id)).map(day => day.id)
 }
 
@@ -71,7 +77,7 @@ spec fn Change.keeps_order(self, before: [Day], after: [Day]) -> Bool {
 spec fn Change.places_new_days(self, before: [Day], after: [Day]) -> Bool {
   every at in 0..after.size {
     every place in 0..@latest.size {
-      if after[at].id == @latest[place].id and @adds(@latest[place].id) {
+      if after[at].id == @latest[place].id and @gives(@latest[place].id, before) {
         after.get(at + 1)?.id == @latest.get(@first_undropped(place + 1, before))?.id
       }
     }
@@ -98,11 +104,7 @@ pub spec fn follows_order_of(days: [Day], master: [Day]) -> Bool {
 
 // Returns the party's days with all of the change made, even where it has conflicts.
 pub fn Change.applied_to(self, days: [Day]) -> List<Day> {
-  // No id is used twice, so none of the party's days has that of a day which the master has added.
   require have_different_ids(days)
-  require every day in days {
-    find(@base, day.id) is not none or find(@latest, day.id) is none
-  }
 
   claim @is_taken(days, result)
   claim @is_in_order(days, result)
@@ -121,7 +123,7 @@ pub fn Change.applied_to(self, days: [Day]) -> List<Day> {
   proof revising_keeps_order(self, days)
   proof revising_follows_order(self, days)
   proof revising_keeps_ids_different(self, days)
-  proof filter_all(merged, day => not @adds(day.id))
+  proof filter_all(merged, day => not @gives(day.id, days))
 
   // A new day goes just before the next of the master's days that the party has, or else at the
   // end. So custom days stay with the day that they follow.
@@ -137,7 +139,7 @@ pub fn Change.applied_to(self, days: [Day]) -> List<Day> {
 
     invariant every kept in merged {
       every earlier in 0..place {
-        kept.id != @latest[earlier].id or find(@base, kept.id) is not none
+        kept.id != @latest[earlier].id or days.any(own => own.id == kept.id)
       }
     }
 
@@ -155,16 +157,14 @@ pub fn Change.applied_to(self, days: [Day]) -> List<Day> {
         @first_undropped(place + 1, days)
       }
 
-    prove if not @adds(day.id) {
-      merged.any(kept => kept.id == day.id) == days.any(own => own.id == day.id)
-    }
+    prove merged.any(kept => kept.id == day.id) == days.any(own => own.id == day.id)
 
-    if find(@base, day.id) is none {
-      proof inserting_keeps_order(self, days, merged, next, day)
-      prove if next > 0 { not @adds(merged[next - 1].id) }
-      merged.insert(next, day)
-    } else if merged.find_where(kept => kept.id == day.id) is some(at) {
+    if merged.find_where(kept => kept.id == day.id) is some(at) {
       next = at
+    } else if find(@base, day.id) is none {
+      proof inserting_keeps_order(self, days, merged, next, day)
+      prove if next > 0 { not @gives(merged[next - 1].id, days) }
+      merged.insert(next, day)
     }
   }
 
@@ -179,9 +179,12 @@ pub fn Change.applied_to(self, days: [Day]) -> List<Day> {
 }
 
 // The party has tailored this one of the master's days, and the master has since removed it, or
-// given it a new title or lodge that isn't the party's.
+// given it a new title or lodge that isn't the party's. Or the party has kept a day that the master
+// removed, and it's restored with another title or lodge.
 pub spec fn Change.loses(self, id: DayId, days: [Day], chosen: Choices) -> Bool {
-  was = find(@base, id) else return false
+  was = find(@base, id)
+    else return find(@latest, id) is some(now) and any day in days { day.id == id and day != now }
+
   any day in days {
     day.id == id
       and (day != was or chosen.cover(id))
@@ -189,25 +192,57 @@ pub spec fn Change.loses(self, id: DayId, days: [Day], chosen: Choices) -> Bool 
   }
 }
 
-// Returns a conflict for each custom day that the change would alter or remove.
+// The party has kept this day, and it's restored on the other side of another of the party's days.
+pub spec fn Change.reorders(self, id: DayId, days: [Day]) -> Bool {
+  @adds(id) and any other in days {
+    (is_before(days, id, other.id) and is_before(@latest, other.id, id))
+      or (is_before(days, other.id, id) and is_before(@latest, id, other.id))
+  }
+}
+
+spec fn is_before(days: [Day], first: DayId, second: DayId) -> Bool {
+  any at in 0..days.size {
+    any earlier in 0..at { days[earlier].id == first and days[at].id == second }
+  }
+}
+
+fn Change.would_move(self, days: [Day], at: Size) -> Bool {
+  proved require at < days.size and days.all_distinct(day => day.id)
+  claim result == @reorders(days[at].id, days)
+
+  if find(@base, days[at].id) is not none { return false }
+  place = @latest.find_where(day => day.id == days[at].id) else return false
+  any own_at in 0..days.size {
+    @latest.find_where(day => day.id == days[own_at].id) is some(own_place)
+      and (own_at < at) != (own_place < place)
+  }
+}
+
+// Returns a conflict for each custom day that the change would alter, remove or reorder.
 pub fn Change.custom_days_lost(self, days: [Day], chosen: Choices) -> List<Conflict> {
+  proved require days.all_distinct(day => day.id)
   claim result.is_empty() == every day in days {
-    (@base.has(day) and not chosen.cover(day.id)) or @revised(day) == day
+    (@base.has(day) and not chosen.cover(day.id))
+      or (@revised(day) == day and not @reorders(day.id, days))
   }
 
   claim every conflict: Conflict {
     result.has(conflict)
-      == (conflict is :custom_day(custom) and @loses(custom.day_id, days, chosen))
+      == (conflict is :custom_day(custom)
+        and (@loses(custom.day_id, days, chosen) or @reorders(custom.day_id, days)))
   }
 
   var lost = List<Conflict>()
   for at, day in days {
     invariant every conflict: Conflict {
       lost.has(conflict)
-        == (conflict is :custom_day(custom) and @loses(custom.day_id, days[..at], chosen))
+        == (conflict is :custom_day(custom)
+          and (@loses(custom.day_id, days[..at], chosen)
+            or (@reorders(custom.day_id, days)
+              and days[..at].any(seen => seen.id == custom.day_id))))
     }
 
-    if is_custom(day, @base, chosen) and @revised(day) != day {
+    if is_custom(day, @base, chosen) and (@revised(day) != day or @would_move(days, at)) {
       lost.push(:custom_day(CustomDay { day_id: day.id }))
     }
   }
@@ -238,7 +273,7 @@ pub fn Change.differences(self) -> List<Difference> {
 
 // Returns one of the party's days as the change leaves it, or none if it's removed.
 fn Change.revised(self, day: Day) -> Day? {
-  was = find(@base, day.id) else return day
+  was = find(@base, day.id) else return (find(@latest, day.id) else day)
   now = try find(@latest, day.id)
   Day {
     id: day.id,
@@ -270,6 +305,6 @@ proof fn revising_keeps_ids_different(change: Change, days: [Day]) {
 }
 
 proof fn inserting_keeps_order(change: Change, days: [Day], merged: [Day], at: Int, new: Day) {
-  require 0 <= at <= merged.size and change.adds(new.id) and change.keeps_order(days, merged)
+  require 0 <= at <= merged.size and change.gives(new.id, days) and change.keeps_order(days, merged)
   claim change.keeps_order(days, merged[..at] + [new] + merged[at..])
 }

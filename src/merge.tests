@@ -32,6 +32,28 @@ test "a tailored day that already has the master's change is no conflict" {
   expect change.custom_days_lost(days, Choices {}).is_empty() and change.applied_to(days) == days
 }
 
+// In these, the party has kept day 3 by declining its removal, and the master is restored.
+
+test "a restored day that the party has kept stays in its place, and doesn't come twice" {
+  change = change_to([day(1, 10), day(4, 40), day(3, 30), day(2, 20)])
+  days = [day(1, 10), day(3, 30), day(91, 30), day(2, 20)]
+  expect change.custom_days_lost(days, Choices {}).is_empty()
+  expect ids(change.applied_to(days)) == [1, 4, 3, 91, 2]
+}
+
+test "restoring a kept day with another title, lodge or place is a conflict" {
+  latest: List<List<Day>> = [
+    [day(1, 10), day(3, 30, "Walk"), day(2, 20)],
+    [day(1, 10), day(3, 40), day(2, 20)],
+    [day(3, 30), day(1, 10), day(2, 20)],
+    [day(1, 10), day(2, 20), day(3, 30)],
+  ]
+
+  (change, days) = (change_to(latest[each(0..4)]), [day(1, 10), day(3, 30), day(2, 20)])
+  expect change.custom_days_lost(days, Choices {}) == lost(3)
+  expect ids(change.applied_to(days)) == [1, 3, 2]
+}
+
 test "if only one side has changed, the merge is that side" (steps: Steps) {
   (base, changed) = (four_days(), after_steps(four_days(), steps, 10))
   (by_master, by_nobody) = (Change { base, latest: changed }, Change { base, latest: base })

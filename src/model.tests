@@ -137,23 +137,35 @@ pub fn Model.caught_up(self, party: Party) -> (Party, List<Conflict>) {
       if @is_custom(party, own) and after != own {
         conflicts.push(:custom_day(CustomDay { day_id: own.id }))
       }
+    } else if with_id(latest, own.id) is some(restored) {
+      // The party kept this day when the master removed it.
+      after = restored
+      if restored != own
+          or shared_before(own.id, party.days, latest)
+            != shared_before(own.id, latest, party.days) {
+        conflicts.push(:custom_day(CustomDay { day_id: own.id }))
+      }
     }
 
-    // A new day waits until a later one of the master's days needs it in front.
-    add_new_days(edit days, latest[..latest.find_where(day => day.id == own.id) else 0], base)
     if after is some(kept) { days.push(kept) }
   }
 
-  add_new_days(edit days, latest, base)
+  // A new day goes just before the next of the master's days that the party has, or else last.
+  for place, day in latest {
+    if with_id(base + party.days, day.id) is not none { continue }
+    next = latest[place..].first_where(later => with_id(party.days, later.id) is not none)
+    days.insert(days.find_where(own => next?.id == own.id) else days.size, day)
+  }
+
   merged = Party { ..copy party, version, days }
   conflicts += merged.lost_nights() + @route_conflicts(merged.days)
   (merged, conflicts)
 }
 
-fn add_new_days(edit days: List<Day>, from: [Day], base: [Day]) {
-  for day in from {
-    if with_id(base, day.id) is none { days.push_unique(day) }
-  }
+// The days that come before this one in `days`, and are also in `others`.
+fn shared_before(id: DayId, days: [Day], others: [Day]) -> Set<DayId> {
+  earlier = days[..days.find_where(day => day.id == id) else 0]
+  Set.of(earlier.filter_map(day => with_id(others, day.id)?.id))
 }
 
 // ## What planners do

@@ -346,7 +346,8 @@ pub fn Trip.conflicts_with(self, change: Change, roads: Roads) -> List<Conflict>
     result.has(conflict) == match conflict {
       :confirmed_night(night) =>
         is_lost(night, @confirmations, @starts_on, change.applied_to(@days))
-      :custom_day(custom) => change.loses(custom.day_id, @days, @chosen)
+      :custom_day(custom) =>
+        change.loses(custom.day_id, @days, @chosen) or change.reorders(custom.day_id, @days)
       :no_days | :too_many_days | :no_road(_) =>
         route.is_conflict(conflict, change.applied_to(@days), roads)
       :in_the_past => false

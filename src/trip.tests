@@ -79,15 +79,7 @@ test "a trip takes a change just when the plain version finds it safe" (
 
 type Places = List<Place> where it.size <= 3
 
-// This starts from any master, has several confirmed nights, and compares the conflicts too.
-test "a trip takes a change, or is held, just as the model's is" (
-  earlier: Steps,
-  by_master: Steps,
-  by_party: Steps,
-  confirmed: Places,
-) {
-  base = after_steps(four_days(), earlier, 30)
-  (latest, days) = (after_steps(base, by_master, 10), after_steps(base, by_party, 20))
+fn expect_as_the_model(base: [Day], latest: [Day], days: [Day], confirmed: Places) {
   var followed = july_trip(copy days), roads = roads_among([1, 2, 3])
   for at in confirmed {
     if at < days.size { confirm_at(edit followed, at) }
@@ -118,6 +110,32 @@ test "a trip takes a change, or is held, just as the model's is" (
     :held(found) => expect model.sorted(found) == model.sorted(conflicts)
     else => expect conflicts.is_empty() and followed.days == merged.days
   }
+}
+
+// This starts from any master, has several confirmed nights, and compares the conflicts too.
+test "a trip takes a change, or is held, just as the model's is" (
+  earlier: Steps,
+  by_master: Steps,
+  by_party: Steps,
+  confirmed: Places,
+) {
+  base = after_steps(four_days(), earlier, 30)
+  (latest, days) = (after_steps(base, by_master, 10), after_steps(base, by_party, 20))
+  expect_as_the_model(base, latest, days, confirmed)
+}
+
+// The party has declined the steps that made its version, so it may have days which that one lacks.
+test "a trip that has kept some of the restored days follows just as the model's does" (
+  declined: Steps,
+  by_master: Steps,
+  by_party: Steps,
+  swapped: (Place, Place),
+  confirmed: Places,
+) {
+  base = after_steps(four_days(), declined, 30)
+  var days = after_steps(four_days(), by_party, 20)
+  if max(swapped.0, swapped.1) < days.size { days.swap(swapped.0, swapped.1) }
+  expect_as_the_model(base, after_steps(four_days(), by_master, 10), days, confirmed)
 }
 
 test "a change is held if it would end the trip before a confirmed night" {
