@@ -124,6 +124,7 @@ fn set_up_planner(name: Str) -> Customer {
   expect planner.delete("/departures/{id}/confirmations/2027-07-01").status() == 200
   expect planner.patch("/departures/{id}", `{"starts_on":"2027-07-02"}`).status() == 200
   expect planner.delete("/departures/{other}").status() == 204
+  expect scene.restore(planner, version).status() == 201
   Customer { people: [planner] }
 }
 

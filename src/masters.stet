@@ -19,7 +19,10 @@ pub fn add_routes(edit router: http.Router<User>) {
   router.read("GET /masters", list_masters)
   router.query("GET /masters/:id", show_master)
   router.change("POST /masters", add_master)
-  router.with(push.route_options, group => group.change("POST /masters/:id/changes", change_master))
+  router.with(push.route_options, group => {
+    group.change("POST /masters/:id/changes", change_master)
+    group.change("POST /masters/:id/restore", restore_master)
+  })
 }
 
 fn list_masters(_: Staff<User>, paging: Paging) -> Page<Master> {
@@ -89,9 +92,30 @@ fn change_master(planner: Planner, edit tx: Tx, id: Int, change: Edits) -> Creat
     fail error.conflict("These edits change nothing.", code: "no_change")
   }
 
+  publish(planner, edit tx, before, days)
+}
+
+data Restore is Json { version: Int }
+
+fn restore_master(planner: Planner, edit tx: Tx, id: Int, wanted: Restore) -> Created<Changed> {
+  before = error.found(tx.find<Master>(access.masters(), id))
+  if not (1 <= wanted.version <= before.version) {
+    fail error.bad_request("The master has no such version.", code: "unknown_version")
+  }
+
+  days = versions.days(edit tx, id, wanted.version)
+  if days == versions.days(edit tx, id, before.version) {
+    fail error.conflict("The master already has that version's days.", code: "no_change")
+  }
+
+  publish(planner, edit tx, before, days)
+}
+
+// Makes these days the master's next version, and pushes it.
+fn publish(planner: Planner, edit tx: Tx, before: Master, days: [Day]) -> Created<Changed> {
   master = Master { ..copy before, version: before.version + 1 }
   tx.save(access.masters_to_change(planner), before, master)
   versions.add(planner, edit tx, master, days)
-  departures = push.to_departures(planner, edit tx, id)
+  departures = push.to_departures(planner, edit tx, master.id)
   Created(Changed { master: view(edit tx, master, days), departures })
 }

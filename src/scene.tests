@@ -81,6 +81,10 @@ pub fn change_master(planner: TestClient, edits: [Edit]) -> Reply {
   planner.post("/masters/1/changes", json.object().put("edits", edits).finish())
 }
 
+pub fn restore(planner: TestClient, version: Int) -> Reply {
+  planner.post("/masters/1/restore", json.object().put("version", version).finish())
+}
+
 pub fn tailor(planner: TestClient, departure_id: Int, edits: [Edit]) -> Reply {
   planner.post("/departures/{departure_id}/edits", json.object().put("edits", edits).finish())
 }
@@ -137,6 +141,7 @@ pub fn each_write(departure_id: Int) -> (Str, Text, Str) {
     ("PUT", "/roads", `{"from_lodge_id":1,"to_lodge_id":5,"km":60,"minutes":120}`),
     ("POST", "/masters", `{"name":"Short","days":[{"title":"Arrive","lodge_id":1}]}`),
     ("POST", "/masters/1/changes", edits),
+    ("POST", "/masters/1/restore", `{"version":1}`),
     ("POST", "/departures", `{"master_id":1,"agent_id":3,"party":"Lee","starts_on":"2027-08-01"}`),
     ("PATCH", "{departure}", `{"party":"The Lees"}`),
     ("POST", "{departure}/edits", edits),

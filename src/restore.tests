@@ -1,0 +1,170 @@
+// Putting a master back as it was.
+import keys { KeyChecks }
+import server/scenarios { Reply }
+import ./circuit {
+  Party, arusha, beds, confirmations, crater, expect_refused, first_nights, held_by_the_insert,
+  july, karatu, manyara, ready_to_rebook, serengeti, set_up,
+}
+import ./scene {
+  change_master, insert_day, nights, remove_day, replace_lodge, restore, retitle, tailor,
+  with_server,
+}
+
+with scenarios, Keys, KeyChecks = scene.test_keys()
+
+fn expect_applied(report: Reply, party: Party) {
+  expect report.status() == 201
+  expect report.json_at("departures") == "\{\"applied\":[{party.id}],\"held\":[]}"
+  shown = party.shown()
+  expect shown.int_at("version") == report.int_at("master.version")
+  expect shown.json_at("pending") == "null"
+}
+
+fn expect_held_by_day(report: Reply, day_id: Int) {
+  expect report.json_at("departures.held.0.conflicts")
+    == "[\{\"reason\":\"custom_day\",\"day_id\":{day_id}}]"
+}
+
+fn custom_titles(shown: Reply) -> List<Text> {
+  List
+    .filled_by(shown.int_at("days.size"), at => "days.{at}")
+    .filter(day => shown.json_at("{day}.is_custom") == "true")
+    .map(day => shown.text_at("{day}.title"))
+}
+
+test "a restore brings a removed day back to the master and its party" {
+  with_server(() => {
+    party = set_up([])
+    (first, before) = (party.pat.get("/masters/1"), party.shown())
+    second = change_master(party.pat, [remove_day(2)])
+    expect party.shown().text_at("ends_on") == july(5)
+
+    report = restore(party.pat, 1)
+    expect_applied(report, party)
+    expect report.int_at("master.version") == 3
+    expect report.json_at("master.days") == first.json_at("days")
+    expect party.pat.get("/masters/1").body == report.json_at("master")
+    expect party.pat.get("/masters/1?version=1").body == first.body
+    expect party.pat.get("/masters/1?version=2").body == second.json_at("master")
+
+    shown = party.shown()
+    expect shown.json_at("days") == before.json_at("days") and shown.text_at("ends_on") == july(6)
+    expect nights(shown) == first_nights and custom_titles(shown).is_empty()
+  })
+}
+
+test "a planner can restore any version that differs from the latest, and no other" {
+  with_server(() => {
+    party = set_up([])
+    expect change_master(party.pat, [remove_day(2)]).status() == 201
+    expect restore(party.pat, 1).status() == 201
+
+    for version in [1, 3] { expect_refused(restore(party.pat, version), "no_change") }
+    for version in [0, 4, -1, Int.max_value()] {
+      refused = restore(party.pat, version)
+      expect refused.status() == 400 and refused.text_at("code") == "unknown_version"
+    }
+
+    expect party.pat.post("/masters/1/restore", "\{}").status() == 400
+    expect party.pat.post("/masters/9/restore", `{"version":2}`).status() == 404
+    expect restore(party.agent, 2).status() == 403
+    expect party.pat.get("/masters/1").int_at("version") == 3
+
+    expect restore(party.pat, 2).int_at("master.version") == 4
+    expect party.shown().text_at("ends_on") == july(5)
+  })
+}
+
+test "a restore frees a party that had tailored the removed day" {
+  with_server(() => {
+    party = set_up([])
+    before = tailor(party.pat, party.id, [retitle(2, "Birthday")])
+    expect_held_by_day(change_master(party.pat, [remove_day(2)]), 2)
+
+    expect_applied(restore(party.pat, 1), party)
+    expect party.shown().json_at("days") == before.json_at("days")
+    expect custom_titles(party.shown()) == ["Birthday"]
+  })
+}
+
+test "a restore frees a party that was held by its beds, which keeps its spare" {
+  with_server(() => {
+    party = held_by_the_insert()
+    expect party.put_spare(3, karatu, "K3").status() == 200
+    expect_applied(restore(party.pat, 1), party)
+    expect confirmations(party.shown()) == "R1 R2 R3 R4 R5" and party.spares() == "K3=false"
+  })
+}
+
+test "a rebooked party is held by a restore, and can be rebooked into its old beds" {
+  with_server(() => {
+    party = ready_to_rebook()
+    expect party.rebook(2).status() == 200
+    (report, conflicts) = (restore(party.pat, 1), "departures.held.0.conflicts")
+    dates = List.filled_by(report.int_at("{conflicts}.size"), at => {
+      report.text_at("{conflicts}.{at}.date")
+    })
+
+    expect dates == [july(3), july(5), july(6)] and party.shown().int_at("version") == 2
+    expect party.plan().json_at("book") == beds([(3, serengeti, "R3"), (5, crater, "R5")])
+    expect confirmations(party.rebook(3)) == "R1 R2 R3 R4 R5"
+    expect party.spares() == "K3=false S5=false C6=false"
+  })
+}
+
+test "a restore undoes several changes, and keeps the tailoring that came after them" {
+  with_server(() => {
+    party = set_up([])
+    expect_applied(change_master(party.pat, [insert_day(3, karatu)]), party)
+    expect_applied(change_master(party.pat, [replace_lodge(5, manyara)]), party)
+    expect tailor(party.pat, party.id, [retitle(1, "Late arrival")]).status() == 200
+
+    expect_applied(restore(party.pat, 1), party)
+    shown = party.shown()
+    expect shown.int_at("version") == 4 and nights(shown) == first_nights
+    expect custom_titles(shown) == ["Late arrival"]
+  })
+}
+
+test "a party that dropped a day gets it back only if it had taken the day's removal" {
+  with_server(() => {
+    party = set_up([1])
+    expect tailor(party.pat, party.id, [remove_day(2)]).status() == 200
+    held = change_master(party.pat, [remove_day(2), replace_lodge(1, manyara)])
+    expect held.int_at("departures.held.size") == 1
+    expect_applied(restore(party.pat, 1), party)
+    expect nights(party.shown()) == [arusha, serengeti, serengeti, crater]
+
+    expect_applied(change_master(party.pat, [remove_day(2)]), party)
+    expect_applied(restore(party.pat, 1), party)
+    expect nights(party.shown()) == first_nights
+  })
+}
+
+// ## After a decline
+
+test "a party that declined a day's removal doesn't get the day twice" {
+  with_server(() => {
+    party = set_up()
+    before = party.shown()
+    expect change_master(party.pat, [remove_day(2)]).status() == 201
+    expect custom_titles(party.decline(2)) == ["Drive"]
+
+    expect_applied(restore(party.pat, 1), party)
+    expect party.shown().json_at("days") == before.json_at("days")
+  })
+}
+
+test "a restore doesn't alter a tailored day that a party kept by declining its removal" {
+  with_server(() => {
+    party = set_up([])
+    before = tailor(party.pat, party.id, [each(retitle(2, "Birthday"), replace_lodge(2, manyara))])
+    expect change_master(party.pat, [remove_day(2)]).status() == 201
+    expect party.decline(2).status() == 200
+
+    expect_held_by_day(restore(party.pat, 1), 2)
+    expect_refused(party.rebook(3), "conflicts")
+    shown = party.decline(3)
+    expect shown.json_at("days") == before.json_at("days") and shown.json_at("pending") == "null"
+  })
+}
