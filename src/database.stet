@@ -348,5 +348,27 @@ pub Migrations is db.Schema {
             and confirmation.lodge_id = spare.lodge_id)
         """,
     ),
+
+    // A party that declines a restore can be left with the master's days in its own order. So a
+    // trip is let off once it has declined a version by which a removed day had come back.
+    db_rules.on_update(
+      "version_is_in_order_unless_declined",
+      "departure",
+      """
+        new.version = old.version or (
+          select array_agg(own.id order by own.date)
+            is not distinct from array_agg(own.id order by array_position(latest.ids, own.id))
+          from departure_day own, (
+            select array_agg(id order by position) as ids from master_day
+            where master_id = new.master_id and version = new.version
+          ) latest
+          where own.departure_id = new.id and own.id = any(latest.ids)
+        ) or exists (
+          select from master_day
+          where master_id = new.master_id and version <= new.declined_through
+          group by id having count(*) <= max(version) - min(version))
+        """,
+    ),
+    db_rules.drop("version_is_taken_in_order"),
   ]
 }

@@ -253,7 +253,7 @@ test "the database itself refuses a version that's taken only in part, or out of
 
     for days in partial { expect_refused("version_is_taken_whole", taking(days)) }
     expect_refused(
-      "version_is_taken_in_order",
+      "version_is_in_order_unless_declined",
       taking("(0, 1, 'Land', 1), (1, 3, 'Migration', 4), (2, 4, 'Walk', 2)"),
     )
 
@@ -276,6 +276,29 @@ test "the database itself only lets a departure pass over a version that's decli
     ])
 
     expect_accepted(["update departure set declined_through = 2, version = 2"])
+  })
+}
+
+test "the database itself keeps a trip in order, unless it declined once a day had come back" {
+  with_server(() => {
+    (pat, _, id) = set_up_departure()
+    expect scene.tailor(pat, id, [retitle(1, "Balloon")]).status() == 200
+    expect scene.change_master(pat, [retitle(1, "Land")]).status() == 201
+    expect scene.change_master(pat, [remove_day(2)]).status() == 201
+    expect scene.restore(pat, 2).int_at("departures.held.size") == 1
+
+    expect_accepted([
+      "update departure_day set title = 'Land' where id = 1",
+      "update departure_day set date = '2027-07-04' where id = 2",
+      "update departure_day set date = '2027-07-02' where id = 3",
+      "update departure_day set date = '2027-07-03' where id = 2",
+    ])
+
+    expect_refused("version_is_in_order_unless_declined", [
+      "update departure set declined_through = 3, version = 4",
+    ])
+
+    expect_accepted(["update departure set declined_through = 4, version = 4"])
   })
 }
 

@@ -3,7 +3,7 @@ import keys { KeyChecks }
 import server/scenarios { Reply }
 import ./circuit {
   Party, arusha, beds, confirmations, crater, expect_refused, first_nights, held_by_the_insert,
-  july, karatu, manyara, ready_to_rebook, serengeti, set_up,
+  july, karatu, manyara, ready_to_rebook, serengeti, set_up, tarangire,
 }
 import ./scene {
   change_master, insert_day, nights, remove_day, replace_lodge, restore, retitle, tailor,
@@ -166,5 +166,36 @@ test "a restore doesn't alter a tailored day that a party kept by declining its 
     expect_refused(party.rebook(3), "conflicts")
     shown = party.decline(3)
     expect shown.json_at("days") == before.json_at("days") and shown.json_at("pending") == "null"
+  })
+}
+
+// The party keeps its Crater day (5) by a decline, and day 4 is restored after it. Version 5 then
+// restores both, the other way round.
+fn held_by_its_order() -> Party {
+  party = set_up([5])
+  expect change_master(party.pat, [remove_day(5)]).status() == 201
+  expect party.decline(2).status() == 200 and party.release(5).status() == 200
+  expect_applied(change_master(party.pat, [remove_day(4)]), party)
+  expect_applied(restore(party.pat, 2), party)
+
+  expect_held_by_day(restore(party.pat, 1), 5)
+  expect nights(party.shown()) == [arusha, tarangire, serengeti, crater, serengeti]
+  party
+}
+
+test "a restore waits for a kept day that's out of its order, until the party drops it" {
+  with_server(() => {
+    party = held_by_its_order()
+    shown = tailor(party.pat, party.id, [remove_day(5)])
+    expect shown.int_at("version") == 5 and nights(shown) == first_nights
+  })
+}
+
+test "a party that declines a restore keeps its own order, and takes later changes" {
+  with_server(() => {
+    party = held_by_its_order()
+    expect nights(party.decline(5)) == [arusha, tarangire, serengeti, crater, serengeti]
+    expect_applied(change_master(party.pat, [insert_day(4, karatu)]), party)
+    expect nights(party.shown()) == [arusha, tarangire, serengeti, crater, karatu, serengeti]
   })
 }
