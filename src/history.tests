@@ -5,7 +5,7 @@ import keys { KeyChecks }
 import random { Rng }
 import time { Date }
 import server/scenarios { Reply, TestClient }
-import ./conflict { Conflict }
+import ./conflict { Conflict, CustomDay }
 import ./itinerary { Day, DayId, Edit, LodgeId }
 import ./model { Model, Night, Party, Refusal, days_after }
 import ./replies
@@ -18,28 +18,31 @@ with scenarios, Keys, KeyChecks = scene.test_keys()
 const max_future_parties = 3
 
 // A history is mostly about one of these, which gives each kind of step its weight.
-type Theme = tailoring | rebooking
+type Theme = tailoring | rebooking | restoring
 
-table Step      | tailoring: F64 | rebooking: F64 {
-  change_master | 6.0            | 4.0
-  tailor        | 5.0            | 2.0
-  confirm       | 3.0            | 5.0
-  release       | 2.0            | 2.0
-  put_spare     | 0.0            | 8.0
-  remove_spare  | 0.0            | 1.0
-  rebook        | 0.0            | 3.0
-  decline       | 2.0            | 1.0
-  put_road      | 1.0            | 1.0
-  add_party     | 3.0            | 2.0
-  amend         | 1.0            | 1.0
-  cancel        | 0.5            | 0.5
-  next_day      | 0.6            | 0.2
+table Step      | tailoring: F64 | rebooking: F64 | restoring: F64 {
+  change_master | 6.0            | 4.0            | 1.0
+  drop_a_day    | 0.0            | 0.0            | 6.0
+  restore       | 0.0            | 0.0            | 6.0
+  tailor        | 5.0            | 2.0            | 2.0
+  confirm       | 3.0            | 5.0            | 2.0
+  release       | 2.0            | 2.0            | 3.0
+  put_spare     | 0.0            | 8.0            | 2.0
+  remove_spare  | 0.0            | 1.0            | 0.2
+  rebook        | 0.0            | 3.0            | 1.0
+  decline       | 2.0            | 1.0            | 2.0
+  put_road      | 1.0            | 1.0            | 1.0
+  add_party     | 3.0            | 2.0            | 2.0
+  amend         | 1.0            | 1.0            | 0.2
+  cancel        | 0.5            | 0.5            | 0.2
+  next_day      | 0.6            | 0.2            | 0.2
 }
 
 fn Step.weight(self, theme: Theme) -> F64 {
   match theme {
     :tailoring => @tailoring
     :rebooking => @rebooking
+    :restoring => @restoring
   }
 }
 
@@ -136,10 +139,38 @@ fn History.change_master(edit self) {
     )
   if @rng.choice(tailored) is some(day) and @rng.chance(0.3) { edits = edits_to_match(day) }
 
+  @edit_master(id, edits)
+}
+
+fn History.edit_master(edit self, id: Int, edits: [Edit]) {
   reply = @send("POST", "/masters/{id}/changes", json.object().put("edits", edits).finish())
   ids = @new_day_ids(reply, "master.days")
   report = @plain.change_master(id, edits, ids)
   replies.expect_report(reply.json_at("departures"), report)
+}
+
+// This leaves a day for a restore to bring back. Parties that are held often keep it, by declining.
+fn History.drop_a_day(edit self) {
+  day = @pick(@plain.master_days(1, @plain.latest(1)))
+  @edit_master(1, [scene.remove_day(Int(day.id))])
+  for at, party in copy @plain.parties {
+    if @plain.has_pending(party) and @rng.chance(0.7) {
+      @decline_through(at, party, @plain.latest(party.master_id))
+    }
+  }
+}
+
+fn History.restore(edit self) {
+  id = @pick([1, 1, 1, 2])
+  latest = @plain.latest(id)
+  version = @pick([1, latest - 1, @rng.below(latest + 2)])
+  reply = @send("POST", "/masters/{id}/restore", json.object().put("version", version).finish())
+  report = @plain.restore(id, version)
+  replies.expect_report(reply.json_at("departures"), report)
+  replies.expect_master(reply.json_at("master"), @plain, id, latest + 1)
+  for earlier in [version, latest, 1 + @rng.below(latest)] {
+    replies.expect_master(@planner.get("/masters/{id}?version={earlier}").body, @plain, id, earlier)
+  }
 }
 
 fn History.add_party(edit self) {
@@ -225,7 +256,10 @@ fn History.rebook(edit self, at: Int, party: Party) {
 }
 
 fn History.decline(edit self, at: Int, party: Party) {
-  version = party.version + @pick([0, 1, 1, 1, 2])
+  @decline_through(at, party, party.version + @pick([0, 1, 1, 1, 2]))
+}
+
+fn History.decline_through(edit self, at: Int, party: Party, version: Int) {
   body = json.object().put("through_version", version).finish()
   _ = @send("POST", "/departures/{party.id}/decline", body)
   @plain.decline(at, version)
@@ -270,6 +304,8 @@ fn History.awaited_road(self) -> (Int, Int)? {
 fn History.run(edit self, step: Step) {
   match step {
     :change_master => @change_master()
+    :drop_a_day => @drop_a_day()
+    :restore => @restore()
     :tailor => @with_party(History.tailor)
     :confirm => @with_party(History.confirm)
     :release => @with_party(History.release)
@@ -322,6 +358,8 @@ fn History.take_step(edit self, step: Step) {
     if before.spares.any(bed => not (after.confirmed + after.spares).has(bed)) {
       @outcomes.add("{step} ended a spare")
     }
+
+    @note_kept_days(step, before, after)
   }
 
   for before in held {
@@ -341,6 +379,29 @@ fn History.take_step(edit self, step: Step) {
     } else if after.days != before.days {
       @outcomes.add("{step} let one catch up")
       if after.version > before.version + 2 { @outcomes.add("caught up by three versions") }
+    }
+  }
+}
+
+// Notes what became of each day that the party had kept, and that the master has brought back.
+fn History.note_kept_days(edit self, step: Step, before: Party, after: Party) {
+  base = @plain.master_days(before.master_id, before.version)
+  latest = @plain.master_days(before.master_id, @plain.latest(before.master_id))
+  for day in before.days {
+    if model.with_id(base, day.id) is not none or model.with_id(latest, day.id) is none { continue }
+    is_in_the_way = @plain.caught_up(before).1.has(:custom_day(CustomDay { day_id: day.id }))
+    how = if not is_in_the_way {
+      "as it was"
+    } else if latest.has(day) {
+      "out of order"
+    } else {
+      "altered"
+    }
+
+    if @plain.has_pending(after) {
+      @outcomes.add("held with a kept day back {how}")
+    } else if after.version > before.version {
+      @outcomes.add("{step} settled a kept day back {how}")
     }
   }
 }
@@ -453,6 +514,22 @@ test "the server agrees with the model through a long history of rebookings" {
     "put_spare ended a spare",
     "remove_spare ended a spare",
     "began with spares",
+  ].filter(outcome => not outcomes.has(outcome))
+
+  expect missed.join(", ") == ""
+}
+
+test "the server agrees with the model through a long history of restores" {
+  set_time_limit(5m)
+  outcomes = play(:restoring, 1, 300)
+  missed = [
+    "restore refused: unknown_version",
+    "restore refused: no_change",
+    "restore let one catch up",
+    "restore settled a kept day back as it was",
+    "held with a kept day back altered",
+    "held with a kept day back out of order",
+    "decline settled a kept day back out of order",
   ].filter(outcome => not outcomes.has(outcome))
 
   expect missed.join(", ") == ""

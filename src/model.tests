@@ -242,6 +242,14 @@ pub fn Model.change_master(edit self, id: Int, edits: [Edit], ids: Map<Text, Day
   @push(id)
 }
 
+pub fn Model.restore(edit self, id: Int, version: Int) -> Report {
+  days =
+    copy (@versions[id].get(version - 1) else fail Refusal { status: 400, code: "unknown_version" })
+  if days == @master_days(id, @latest(id)) { fail Refusal { code: "no_change" } }
+  @versions[id].push(days)
+  @push(id)
+}
+
 pub fn Model.add_party(edit self, id: Int, agent_id: Int, master_id: Int, starts_on: Date) {
   if starts_on.is_before(@today) { refuse_any([:in_the_past]) }
   version = @latest(master_id)

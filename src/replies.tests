@@ -1,4 +1,4 @@
-// Checks all that the server shows of a departure against the model.
+// Checks all that the server shows of a departure or a master against the model.
 import json { Json }
 import time { Date }
 import server/scenarios { Reply, TestClient }
@@ -99,6 +99,17 @@ pub fn expect_itinerary(reply: Reply, plain: Model, party: Party) {
     days: dated_days(plain, party),
     pending: pending(plain, party),
   }
+}
+
+data UndatedDay { id: DayId, title: Text, lodge: Lodge }
+data Master is Json { id: Int, version: Int, days: List<UndatedDay> }
+
+pub fn expect_master(text: Str, plain: Model, id: Int, version: Int) {
+  days = plain.master_days(id, version).map(day => {
+    UndatedDay { id: day.id, title: day.title, lodge: lodge(day.lodge_id) }
+  })
+
+  expect json.decode<Master>(text) == Master { id, version, days }
 }
 
 data Summary {

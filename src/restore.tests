@@ -112,6 +112,16 @@ test "a rebooked party is held by a restore, and can be rebooked into its old be
   })
 }
 
+test "a restore confirms a bed again that's yet to be given back" {
+  with_server(() => {
+    party = set_up()
+    expect change_master(party.pat, [remove_day(5)]).status() == 201
+    expect party.rebook(2).status() == 200 and party.spares() == "R5=false"
+    expect_applied(restore(party.pat, 1), party)
+    expect confirmations(party.shown()) == "R1 R2 R3 R4 R5" and party.spares() == ""
+  })
+}
+
 test "a restore undoes several changes, and keeps the tailoring that came after them" {
   with_server(() => {
     party = set_up([])
