@@ -1,5 +1,6 @@
 // Putting a master back as it was.
 import keys { KeyChecks }
+import tasks
 import server/scenarios { Reply }
 import ./circuit {
   Party, arusha, beds, confirmations, crater, expect_refused, first_nights, held_by_the_insert,
@@ -207,5 +208,38 @@ test "a party that declines a restore keeps its own order, and takes later chang
     expect nights(party.decline(5)) == [arusha, tarangire, serengeti, crater, serengeti]
     expect_applied(change_master(party.pat, [insert_day(4, karatu)]), party)
     expect nights(party.shown()) == [arusha, tarangire, serengeti, crater, karatu, serengeti]
+  })
+}
+
+// ## Races and failures
+
+test "of two planners who restore the same version at once, exactly one makes a version" {
+  set_time_limit(5m)
+  with_server(() => {
+    (pat, ann, id) = scene.set_up_departure()
+    sam = scene.add_account("sam", "planner").client
+    expect change_master(pat, [remove_day(2)]).status() == 201
+    replies = simulate(only: [], () => tasks.map([pat, sam], planner => restore(planner, 1)))
+    expect replies.map(reply => reply.status()).sorted() == [201, 409]
+
+    shown = ann.get("/departures/{id}")
+    expect shown.int_at("version") == 3 and nights(shown) == [1, 2, 3]
+  })
+}
+
+test "whatever fails, a restore reaches the master and its party together, and once" {
+  set_time_limit(5m)
+  with_server(() => {
+    (pat, ann, id) = scene.set_up_departure()
+    expect change_master(pat, [remove_day(2)]).status() == 201
+    retrying = pat.with_header("idempotency-key", "k")
+    first = simulate(() => restore(retrying, 1))
+
+    lodges = nights(pat.get("/masters/1"))
+    expect lodges == [1, 2, 3] or (lodges == [1, 3] and first.end is not :status(201))
+    expect nights(ann.get("/departures/{id}")) == lodges
+
+    expect restore(retrying, 1).int_at("master.version") == 3
+    expect nights(ann.get("/departures/{id}")) == [1, 2, 3]
   })
 }

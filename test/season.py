@@ -58,12 +58,16 @@ def nights(shown):
     return [day["lodge"]["id"] for day in shown["days"]]
 
 
-def change_master(edits):
+def push(route, body):
     began = time.monotonic()
-    report = call("POST", "/masters/1/changes", {"edits": edits})["departures"]
-    print(f"{len(report['applied'])} applied, {len(report['held'])} held:",
+    report = call("POST", f"/masters/1/{route}", body)["departures"]
+    print(f"{route}: {len(report['applied'])} applied, {len(report['held'])} held:",
           f"{time.monotonic() - began:.1f} s", flush=True)
     return report
+
+
+def change_master(edits):
+    return push("changes", {"edits": edits})
 
 
 def run():
@@ -110,6 +114,7 @@ def run():
     assert len(call("POST", f"/departures/{ids[0]}/edits", {"edits": retitles})["days"]) == DAYS - 1
 
     rebook([departure for departure in ids if departure not in confirmed], lodges, start)
+    restore(ids, new)
 
 
 def timed(method, path, body=None):
@@ -163,6 +168,28 @@ def rebook(ids, lodges, start):
     assert all(day["confirmation"] == reference(day["date"], day["lodge"]["id"]) for day in shown["days"])
     unneeded = [spare["reference"] for spare in all_spares() if not spare["is_needed"]]
     assert unneeded == [bed["reference"] for bed in plan["give_back"]]
+
+
+def restore(ids, new):
+    """Brings back all days but one. The parties with beds have kept them, and as many others haven't."""
+    master = call("GET", "/masters/1?version=3")
+    assert len(master["days"]) == DAYS
+    report = change_master([{"type": "remove_day", "day_id": day["id"]} for day in master["days"][1:-1]])
+    assert len(report["held"]) == len(ids)
+    for departure in ids:
+        call("POST", f"/departures/{departure}/decline", {"through_version": 5})
+    others = [call("POST", "/departures", new)["id"] for _ in ids]
+
+    # It would shift the confirmed nights of those that lack the first day.
+    shifted = [departure for departure in ids if len(call("GET", f"/departures/{departure}")["days"]) < DAYS]
+    report = push("restore", {"version": 3})
+    assert [held["departure_id"] for held in report["held"]] == sorted(shifted)
+    assert report["applied"] == sorted(set(ids + others) - set(shifted))
+    assert call("GET", "/masters/1")["days"] == master["days"]
+    for departure in report["applied"]:
+        days = call("GET", f"/departures/{departure}", copy=1)["days"]
+        assert [{key: day[key] for key in master["days"][0]} for day in days] == master["days"]
+    timed("GET", f"/departures/{shifted[-1]}")
 
 
 servers = [
