@@ -133,6 +133,10 @@ pub fn Change.applied_to(self, days: [Day]) -> List<Day> {
     invariant merged.all_distinct(kept => kept.id)
     invariant every kept in merged { @adds(kept.id) or days.any(own => own.id == kept.id) }
     invariant every own in days { @removes(own.id) or merged.any(kept => kept.id == own.id) }
+    invariant every own in days {
+      if @revised(own) is some(kept) { merged.has(kept) }
+    }
+
     invariant every later in place..@latest.size {
       find(@base, @latest[later].id) is not none or merged.has(@latest[later])
     }
@@ -283,6 +287,30 @@ fn Change.revised(self, day: Day) -> Day? {
 }
 
 // ## Lemmas
+
+// A party that has just its version's days gets just the latest's.
+pub proof fn untailored_gets_latest(change: Change) {
+  require follows_order_of(change.base, change.latest)
+  claim change.applied_to(change.base) == change.latest
+
+  merged = change.applied_to(change.base)
+  prove every day in change.latest { merged.has(day) }
+  prove every day in merged { change.latest.has(day) }
+  same_days_in_order(merged, change.latest)
+}
+
+proof fn same_days_in_order(days: [Day], master: [Day]) {
+  require days.all_distinct(day => day.id) and master.all_distinct(day => day.id)
+  require days.all(day => master.has(day)) and master.all(day => days.has(day))
+  require follows_order_of(days, master)
+  claim days == master
+
+  if master.size > 0 {
+    prove days.has(master[master.size - 1]) and master.has(days[days.size - 1])
+    prove days[days.size - 1] == master[master.size - 1]
+    same_days_in_order(days[..days.size - 1], master[..master.size - 1])
+  }
+}
 
 proof fn revising_keeps_order(change: Change, days: [Day]) {
   claim days.filter_map(day => change.revised(day)).map(day => day.id)

@@ -388,6 +388,19 @@ pub fn Trip.follow(edit self, change: Change, version: Int, roads: Roads, today:
     if @chosen.cover(day.id) { @days.has(day) }
   }
 
+  // A future party with no tailoring and no confirmed night gets exactly the master's days. So a
+  // restore gives it back the days that it had, and with them their dates and transfers.
+  claim if (old self).is_future(today)
+      and old @days == change.base
+      and @chosen == Choices {}
+      and @confirmations.is_empty()
+      and merge.follows_order_of(change.base, change.latest)
+      and route.can_be_driven(change.latest, roads) {
+    result is :applied and @days == change.latest
+  } by {
+    merge.untailored_gets_latest(change)
+  }
+
   // A trip is left alone once it has begun. One that's held is told why.
   claim (result is :not_due) == (today.day_number() >= @starts_on.day_number())
   claim if result is :held(conflicts) {
