@@ -294,8 +294,6 @@ pub proof fn untailored_gets_latest(change: Change) {
   claim change.applied_to(change.base) == change.latest
 
   merged = change.applied_to(change.base)
-  prove every day in change.latest { merged.has(day) }
-  prove every day in merged { change.latest.has(day) }
   same_days_in_order(merged, change.latest)
 }
 
@@ -306,8 +304,6 @@ proof fn same_days_in_order(days: [Day], master: [Day]) {
   claim days == master
 
   if master.size > 0 {
-    prove days.has(master[master.size - 1]) and master.has(days[days.size - 1])
-    prove days[days.size - 1] == master[master.size - 1]
     same_days_in_order(days[..days.size - 1], master[..master.size - 1])
   }
 }
