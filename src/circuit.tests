@@ -63,8 +63,8 @@ pub fn Party.confirm(self, day: Int, lodge: Int, reference: Str) -> Reply {
   @pat.put("/departures/{@id}/confirmations/{july(day)}", booking)
 }
 
-pub fn Party.release(self, day: Int) -> Reply {
-  @pat.delete("/departures/{@id}/confirmations/{july(day)}")
+pub fn Party.release(self, day: Int, lodge: Int) -> Reply {
+  scene.release(@pat, @id, july(day), lodge)
 }
 
 pub fn Party.put_spare(self, day: Int, lodge: Int, reference: Str) -> Reply {

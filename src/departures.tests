@@ -106,7 +106,7 @@ test "a night that's over can still be confirmed and released" {
     id = scene.add_departure(pat, ann.id, "2027-03-01").int_at("id")
     scenarios.move_clock(48h)
     expect scene.confirm(pat, id, "2027-03-01", 1).text_at("days.0.confirmation") == "R-1"
-    released = pat.delete("/departures/{id}/confirmations/2027-03-01")
+    released = scene.release(pat, id, "2027-03-01", 1)
     expect nights(released) == [1, 2, 3] and released.json_at("days.0.confirmation") == "null"
   })
 }
@@ -140,8 +140,8 @@ test "not even a planner moves a confirmed night without releasing it" {
       == `[{"reason":"confirmed_night","date":"2027-07-02","lodge_id":2}]`
     expect nights(scene.tailor(pat, id, [scene.insert_day(3, 4)])) == [1, 2, 4, 3]
 
-    expect pat.delete("/departures/{id}/confirmations/2027-07-01").status() == 404
-    expect pat.delete("/departures/{id}/confirmations/2027-07-02").status() == 200
+    expect scene.release(pat, id, "2027-07-01", 1).status() == 404
+    expect scene.release(pat, id, "2027-07-02", 2).status() == 200
     expect nights(scene.tailor(pat, id, [scene.insert_day(2, 4)])) == [1, 4, 2, 4, 3]
   })
 }

@@ -121,7 +121,7 @@ fn set_up_planner(name: Str) -> Customer {
   expect planner.post("/departures/{id}/rebook", approved).status() == 200
   expect planner.delete("/departures/{id}/spares/2027-07-01/{lodge}").status() == 204
 
-  expect planner.delete("/departures/{id}/confirmations/2027-07-01").status() == 200
+  expect scene.release(planner, id, "2027-07-01", new_lodge).status() == 200
   expect planner.patch("/departures/{id}", `{"starts_on":"2027-07-02"}`).status() == 200
   expect planner.delete("/departures/{other}").status() == 204
   expect scene.restore(planner, version).status() == 201

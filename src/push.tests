@@ -39,7 +39,7 @@ test "a confirmed night holds back all of a change, for that party alone, until 
     behind = ann.get("/departures?has_pending=true")
     expect behind.int_at("items.size") == 1 and behind.int_at("items.0.id") == id
 
-    expect pat.delete("/departures/{id}/confirmations/2027-07-03").status() == 200
+    expect scene.release(pat, id, "2027-07-03", 3).status() == 200
     expect ann.get("/departures/{id}").json_at("days")
       == ann.get("/departures/{other}").json_at("days")
     expect ann.get("/departures?has_pending=true").int_at("items.size") == 0
@@ -141,7 +141,7 @@ test "once a planner declines a change for a party, it takes the later ones" {
     expect after.json_at("days.1.is_custom") == "true" and after.json_at("pending") == "null"
 
     // What was declined doesn't come back, even once nothing is in its way.
-    expect pat.delete("/departures/{id}/confirmations/2027-07-02").status() == 200
+    expect scene.release(pat, id, "2027-07-02", 2).status() == 200
     expect change_master(pat, [retitle(1, "Land")]).json_at("departures.applied") == "[{id}]"
     expect nights(ann.get("/departures/{id}")) == [1, 2, 1]
   })

@@ -2,8 +2,8 @@ import keys { KeyChecks }
 import tasks
 import server/scenarios { Reply }
 import ./circuit {
-  Party, arusha, beds, confirmations, crater, expect_refused, held_by_the_insert, july, karatu,
-  manyara, ready_to_rebook, serengeti, set_up, tarangire,
+  Party, arusha, beds, confirmations, crater, expect_refused, first_nights, held_by_the_insert,
+  july, karatu, manyara, ready_to_rebook, serengeti, set_up, tarangire,
 }
 import ./scene {
   add_account, change_master, insert_day, nights, remove_day, replace_lodge, retitle, with_server,
@@ -91,7 +91,9 @@ test "a departure can't be canceled until its spares are removed" {
     party = ready_to_rebook()
     expect party.decline(2).status() == 200
     expect_refused(party.cancel(), "conflicts")
-    for day in 1..=5 { expect party.release(day).status() == 200 }
+    for day in 1..=5 {
+      expect party.release(day, first_nights[day - 1]).status() == 200
+    }
 
     for (day, lodge) in [(3, karatu), (5, serengeti), (6, crater)] {
       expect_refused(party.cancel(), "has_spares")
@@ -108,7 +110,7 @@ test "a spare becomes a confirmation when the departure catches up by itself" {
   with_server(() => {
     party = held_by_the_insert([5])
     expect party.put_spare(6, crater, "C6").status() == 200
-    shown = party.release(5)
+    shown = party.release(5, crater)
     expect shown.int_at("version") == 2 and confirmations(shown) == "- - - - - C6"
     expect party.remove_spare(6, crater).status() == 404 and party.spares() == ""
   })
@@ -129,7 +131,7 @@ test "a spare keeps its date through an edit or a move, and is used once it fits
     party = held_by_the_insert([5])
     expect party.put_spare(6, crater, "C6").status() == 200
     expect party.decline(2).status() == 200
-    expect confirmations(party.release(5)) == "- - - - -"
+    expect confirmations(party.release(5, crater)) == "- - - - -"
 
     if each(true, false) {
       path = "/departures/{party.id}"
@@ -212,7 +214,7 @@ test "a spare that the plan's days use is needed, but can't be corrected unless 
   with_server(() => {
     party = held_by_the_insert([3, 5])
     expect party.put_spare(6, crater, "C6").status() == 200
-    expect party.release(5).int_at("version") == 1
+    expect party.release(5, crater).int_at("version") == 1
     expect party.plan().json_at("book") == beds([(3, karatu, none), (4, serengeti, none)])
     expect party.spares() == "C6=true"
     expect_refused(party.put_spare(6, crater, "C-6"), "no_such_night")

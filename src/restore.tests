@@ -185,7 +185,7 @@ test "a restore doesn't alter a tailored day that a party kept by declining its 
 fn held_by_its_order() -> Party {
   party = set_up([5])
   expect change_master(party.pat, [remove_day(5)]).status() == 201
-  expect party.decline(2).status() == 200 and party.release(5).status() == 200
+  expect party.decline(2).status() == 200 and party.release(5, crater).status() == 200
   expect_applied(change_master(party.pat, [remove_day(4)]), party)
   expect_applied(restore(party.pat, 2), party)
 

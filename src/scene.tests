@@ -94,6 +94,10 @@ pub fn confirm(planner: TestClient, departure_id: Int, date: Str, lodge_id: Int)
   planner.put("/departures/{departure_id}/confirmations/{date}", booking)
 }
 
+pub fn release(planner: TestClient, departure_id: Int, date: Str, lodge_id: Int) -> Reply {
+  planner.delete("/departures/{departure_id}/confirmations/{date}?lodge_id={lodge_id}")
+}
+
 pub fn put_spare(
   planner: TestClient,
   departure_id: Int,
@@ -146,7 +150,7 @@ pub fn each_write(departure_id: Int) -> (Str, Text, Str) {
     ("PATCH", "{departure}", `{"party":"The Lees"}`),
     ("POST", "{departure}/edits", edits),
     ("PUT", "{departure}/confirmations/2027-07-02", `{"lodge_id":2,"reference":"R"}`),
-    ("DELETE", "{departure}/confirmations/2027-07-01", ""),
+    ("DELETE", "{departure}/confirmations/2027-07-01?lodge_id=1", ""),
     ("POST", "{departure}/decline", `{"through_version":2}`),
     ("PUT", "{departure}/spares/2027-07-02/4", `{"reference":"S"}`),
     ("DELETE", "{departure}/spares/2027-07-02/4", ""),
