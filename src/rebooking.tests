@@ -296,6 +296,35 @@ test "a bed that's yet to be given back is confirmed again if a push returns to 
   })
 }
 
+// ## Giving up a bed that has just changed
+
+test "a release that's sent again doesn't erase the spare that has taken its night" {
+  with_server(() => {
+    party = ready_to_rebook()
+    expect party.release(3, serengeti).status() == 200
+    shown = party.release(5, crater)
+    expect shown.int_at("version") == 2 and confirmations(shown) == "R1 R2 K3 R4 S5 C6"
+
+    expect party.release(5, crater).status() == 404
+    for query in ["", "?lodge_id=", "?lodge_id=crater"] {
+      expect party.pat.delete("/departures/{party.id}/confirmations/{july(5)}{query}").status()
+        == 400
+    }
+
+    expect party.shown().body == shown.body
+  })
+}
+
+test "a release just after a rebooking is told that its bed is now a spare" {
+  with_server(() => {
+    party = ready_to_rebook()
+    shown = party.rebook(2)
+    expect_refused(party.release(3, serengeti), "is_spare")
+    expect party.shown().body == shown.body and confirmations(shown) == "R1 R2 K3 R4 S5 C6"
+    expect party.spares() == "R3=false R5=false"
+  })
+}
+
 // ## Races and failures
 
 // Rebooks with version 2 while another planner's request runs, and returns both replies.
