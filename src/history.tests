@@ -215,10 +215,18 @@ fn History.confirm(edit self, at: Int, party: Party) {
   @plain.confirm(at, Night { date, lodge_id, reference })
 }
 
+// It's usually one of `meant`. But a planner may be out of date, and name any of the party's beds,
+// or another lodge on the same date.
+fn History.any_bed(edit self, party: Party, meant: [Night]) -> (Date, LodgeId) {
+  beds = if @rng.chance(0.7) { copy meant } else { party.confirmed + party.spares }
+  bed = @rng.choice(beds) else return (party.starts_on, LodgeId(@any_lodge()))
+  (bed.date, if @rng.chance(0.85) { bed.lodge_id } else { LodgeId(@any_lodge()) })
+}
+
 fn History.release(edit self, at: Int, party: Party) {
-  date = @rng.choice(party.confirmed)?.date else party.starts_on
-  _ = @send("DELETE", "/departures/{party.id}/confirmations/{date}")
-  @plain.release(at, date)
+  (date, lodge_id) = @any_bed(party, party.confirmed)
+  _ = @send("DELETE", "/departures/{party.id}/confirmations/{date}?lodge_id={Int(lodge_id)}")
+  @plain.release(at, date, lodge_id)
 }
 
 // It's usually for a night that the plan books.
@@ -510,6 +518,7 @@ test "the server agrees with the model through a long history of rebookings" {
     "rebook refused: beds_missing",
     "change_master used a spare",
     "release used a spare",
+    "release refused: is_spare",
     "put_spare refused: no_such_night",
     "put_spare ended a spare",
     "remove_spare ended a spare",

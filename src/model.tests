@@ -290,9 +290,10 @@ pub fn Model.confirm(edit self, at: Int, take night: Night) {
   @parties[at].confirmed.push(night)
 }
 
-pub fn Model.release(edit self, at: Int, date: Date) {
-  if @parties[at].confirmed.all(night => night.date != date) { fail Refusal { status: 404 } }
-  @parties[at].confirmed.retain(night => night.date != date)
+pub fn Model.release(edit self, at: Int, date: Date, lodge_id: LodgeId) {
+  if bed_at(@parties[at].spares, date, lodge_id) is not none { fail Refusal { code: "is_spare" } }
+  found = bed_at(@parties[at].confirmed, date, lodge_id) else fail Refusal { status: 404 }
+  _ = @parties[at].confirmed.remove(found)
   _ = @catch_up(at)
 }
 

@@ -348,6 +348,21 @@ test "of a rebooking and the removal of a spare that it needs, exactly one wins"
   })
 }
 
+test "a release that races a rebooking erases no bed but the one that it names" {
+  set_time_limit(5m)
+  with_server(() => {
+    party = ready_to_rebook()
+    (rebooked, released) = party.rebook_during(() => party.release(3, serengeti))
+    expect rebooked.status() == 200 and confirmations(party.shown()) == "R1 R2 K3 R4 S5 C6"
+    if released.status() == 200 {
+      expect party.spares() == "R5=false"
+    } else {
+      expect_refused(released, "is_spare")
+      expect party.spares() == "R3=false R5=false"
+    }
+  })
+}
+
 test "a rebooking never takes a change that's made while it's being sent" {
   set_time_limit(5m)
   with_server(() => {
