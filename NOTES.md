@@ -19,6 +19,7 @@
 11. No bed is forgotten or counted twice. Each stays exactly one confirmation or one spare, with its date, lodge and reference, until a planner releases, removes or corrects that very bed.
 12. A restored master has exactly the named version's days, and every earlier version still reads as it did.
 13. If a planner restores the version before a change, a future party with no tailoring and no beds has exactly the days, dates and transfers that it had before that change.
+14. A release only ever erases the bed that it names, however it's repeated or whatever it races.
 
 ## Other rules
 

@@ -148,11 +148,25 @@ fn confirm_night(
   })
 }
 
-fn release_night(planner: Planner, edit tx: Tx, id: Int, date: Date) -> DepartureView {
+// The planner names the lodge, since the date may have come to have another bed since they looked.
+data Released is http.Query { lodge_id: LodgeId }
+
+fn release_night(
+  planner: Planner,
+  edit tx: Tx,
+  id: Int,
+  date: Date,
+  released: Released,
+) -> DepartureView {
   update(planner, edit tx, id, (same, departure) => {
-    if departure.trip.confirmation_on(date) is none { fail error.not_found() }
-    stored.mark_released(planner, edit same, id, date)
-    departure.trip.release(date)
+    lodge_id = released.lodge_id
+    if departure.trip.spare_at(date, lodge_id) is not none {
+      fail error.conflict("That bed is one of the party's spares.", code: "is_spare")
+    }
+
+    if not departure.trip.is_confirmed_at(date, lodge_id) { fail error.not_found() }
+    stored.mark_released(planner, edit same, id, date, lodge_id)
+    departure.trip.release(date, lodge_id)
   })
 }
 

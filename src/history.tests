@@ -485,7 +485,7 @@ test "the server agrees with the model through any history" (seed: u64) {
 // look for another seed.
 test "the server agrees with the model through a long history, which meets each hard case" {
   set_time_limit(5m)
-  outcomes = play(:tailoring, 18, 300)
+  outcomes = play(:tailoring, 6, 300)
   missed = [
     "held: confirmed_night",
     "held: custom_day",
@@ -509,7 +509,7 @@ test "the server agrees with the model through a long history, which meets each 
 
 test "the server agrees with the model through a long history of rebookings" {
   set_time_limit(5m)
-  outcomes = play(:rebooking, 27, 300)
+  outcomes = play(:rebooking, 8, 300)
   missed = [
     "rebook used a spare",
     "rebook gave a bed back",
@@ -530,7 +530,7 @@ test "the server agrees with the model through a long history of rebookings" {
 
 test "the server agrees with the model through a long history of restores" {
   set_time_limit(5m)
-  outcomes = play(:restoring, 1, 300)
+  outcomes = play(:restoring, 14, 300)
   missed = [
     "restore refused: unknown_version",
     "restore refused: no_change",

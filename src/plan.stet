@@ -95,7 +95,7 @@ fn to_book(held: Trip, days: [Day]) -> List<NeededBed> {
 
     (date, lodge_id) = (held.date_of(at), day.lodge_id)
     has_bed = held.confirmation_on(date) is not none or held.has_confirmed_day(day.id)
-    if has_bed and not held.confirmations.any(bed => bed.is_at(date, lodge_id)) {
+    if has_bed and not held.is_confirmed_at(date, lodge_id) {
       book.push(NeededBed { date, lodge_id, reference: held.spare_at(date, lodge_id)?.reference })
     }
   }

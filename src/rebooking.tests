@@ -315,6 +315,18 @@ test "a release that's sent again doesn't erase the spare that has taken its nig
   })
 }
 
+test "a release's idempotency key covers its lodge" {
+  with_server(() => {
+    party = ready_to_rebook()
+    expect party.release(3, serengeti).status() == 200
+    retrying = Party { ..copy party, pat: party.pat.with_header("idempotency-key", "k") }
+    shown = retrying.release(5, crater)
+    expect retrying.release(5, crater).body == shown.body
+    expect_refused(retrying.release(5, serengeti), "key_reused")
+    expect confirmations(party.shown()) == "R1 R2 K3 R4 S5 C6"
+  })
+}
+
 test "a release just after a rebooking is told that its bed is now a spare" {
   with_server(() => {
     party = ready_to_rebook()

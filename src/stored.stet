@@ -6,7 +6,7 @@ import server/db { Tx }
 import ./access { Departures, Planner }
 import ./choices { Choices }
 import ./ids
-import ./itinerary { Day }
+import ./itinerary { Day, LodgeId }
 import ./trip { Bed, StartDate, Trip }
 
 pub data Departure { id: Int, master_id: Int, agent_id: Int, party: Text, trip: Trip }
@@ -130,10 +130,10 @@ fn without(beds: [Bed], others: [Bed]) -> List<Bed> {
 }
 
 // Tells the database that a planner has released this night, so that `save` may drop it.
-pub fn mark_released(planner: Planner, edit tx: Tx, id: Int, date: Date) {
+pub fn mark_released(planner: Planner, edit tx: Tx, id: Int, date: Date, lodge_id: LodgeId) {
   tx.must_change("""
     update {access.confirmations_to_change(planner)} set is_released = true
-    where departure_id = {id} and date = {date}
+    where departure_id = {id} and date = {date} and lodge_id = {lodge_id}
     """)
 }
 

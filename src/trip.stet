@@ -95,6 +95,10 @@ pub fn Trip.confirmation_on(self, date: Date) -> read Bed? {
   @confirmations.first_where(night => night.date == date)
 }
 
+pub fn Trip.is_confirmed_at(self, date: Date, lodge_id: LodgeId) -> Bool {
+  @confirmations.any(night => night.is_at(date, lodge_id))
+}
+
 // The date is confirmed, or the day is, on whatever date it now falls.
 pub spec fn Trip.has_bed_for(self, date: Date, id: DayId) -> Bool {
   @confirmations.any(bed => bed.date == date or day_on(@starts_on, @days, bed.date)?.id == id)
@@ -117,17 +121,18 @@ pub fn Trip.confirm(edit self, take night: Bed) -> Bool {
   claim @has_other_beds_of(old self, night.date, night.lodge_id)
 
   if lodge_on(@starts_on, @days, night.date) != night.lodge_id { return false }
-  @release(night.date)
+  @release(night.date, night.lodge_id)
   @remove_spare(night.date, night.lodge_id)
   @confirmations.push(night)
   true
 }
 
-pub fn Trip.release(edit self, date: Date) {
-  claim every night in old @confirmations { @confirmations.has(night) == (night.date != date) }
+pub fn Trip.release(edit self, date: Date, lodge_id: LodgeId) {
+  claim every night in @confirmations { night.date != date or night.lodge_id != lodge_id }
+  claim @has_other_beds_of(old self, date, lodge_id)
   claim self == Trip { ..old self, confirmations: @confirmations }
 
-  @confirmations.retain(night => night.date != date)
+  @confirmations.retain(night => not night.is_at(date, lodge_id))
 }
 
 spec fn keeps_nights(confirmations: [Bed], starts_on: Date, days: [Day]) -> Bool {
@@ -206,7 +211,7 @@ pub fn Trip.spare_at(self, date: Date, lodge_id: LodgeId) -> read Bed? {
 
 // Records a spare, or corrects its reference.
 pub fn Trip.put_spare(edit self, take spare: Bed) {
-  require not @confirmations.any(bed => bed.is_at(spare.date, spare.lodge_id))
+  require not @is_confirmed_at(spare.date, spare.lodge_id)
   claim @spares.has(spare) and @has_other_beds_of(old self, spare.date, spare.lodge_id)
   claim self == Trip { ..old self, spares: @spares }
 
