@@ -337,6 +337,21 @@ test "a release just after a rebooking is told that its bed is now a spare" {
   })
 }
 
+test "removing a spare that a restore has just confirmed is refused, and says why" {
+  with_server(() => {
+    party = set_up()
+    expect change_master(party.pat, [remove_day(5)]).status() == 201
+    expect party.rebook(2).status() == 200 and scene.restore(party.pat, 1).status() == 201
+
+    expect_refused(party.remove_spare(5, crater), "is_confirmed")
+    expect party.remove_spare(5, karatu).status() == 404
+    expect confirmations(party.shown()) == "R1 R2 R3 R4 R5"
+
+    expect confirmations(party.release(5, crater)) == "R1 R2 R3 R4 -"
+    expect party.remove_spare(5, crater).status() == 404
+  })
+}
+
 // ## Races and failures
 
 // Rebooks with version 2 while another planner's request runs, and returns both replies.
