@@ -248,13 +248,12 @@ fn History.put_spare(edit self, at: Int, party: Party) {
 
 // It may name another party's spare.
 fn History.remove_spare(edit self) {
-  spare = @rng.choice(@plain.parties.flat_map(party => party.spares)) else return
+  spares = @plain.parties.flat_map(party => party.spares)
+  if spares.is_empty() { return }
   at = @rng.below(@plain.parties.size)
-  _ = @send(
-    "DELETE",
-    "/departures/{@plain.parties[at].id}/spares/{spare.date}/{Int(spare.lodge_id)}",
-  )
-  @plain.remove_spare(at, spare.date, spare.lodge_id)
+  (date, lodge_id) = @any_bed(@plain.parties[at], spares)
+  _ = @send("DELETE", "/departures/{@plain.parties[at].id}/spares/{date}/{Int(lodge_id)}")
+  @plain.remove_spare(at, date, lodge_id)
 }
 
 fn History.rebook(edit self, at: Int, party: Party) {
@@ -509,7 +508,7 @@ test "the server agrees with the model through a long history, which meets each 
 
 test "the server agrees with the model through a long history of rebookings" {
   set_time_limit(5m)
-  outcomes = play(:rebooking, 8, 300)
+  outcomes = play(:rebooking, 226, 300)
   missed = [
     "rebook used a spare",
     "rebook gave a bed back",
@@ -522,6 +521,7 @@ test "the server agrees with the model through a long history of rebookings" {
     "put_spare refused: no_such_night",
     "put_spare ended a spare",
     "remove_spare ended a spare",
+    "remove_spare refused: is_confirmed",
     "began with spares",
   ].filter(outcome => not outcomes.has(outcome))
 

@@ -373,6 +373,10 @@ pub fn Model.put_spare(edit self, at: Int, take spare: Night) {
 }
 
 pub fn Model.remove_spare(edit self, at: Int, date: Date, lodge_id: LodgeId) {
+  if bed_at(@parties[at].confirmed, date, lodge_id) is not none {
+    fail Refusal { code: "is_confirmed" }
+  }
+
   found = bed_at(@parties[at].spares, date, lodge_id) else fail Refusal { status: 404 }
   _ = @parties[at].spares.remove(found)
 }
