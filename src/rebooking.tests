@@ -112,7 +112,8 @@ test "a spare becomes a confirmation when the departure catches up by itself" {
     expect party.put_spare(6, crater, "C6").status() == 200
     shown = party.release(5, crater)
     expect shown.int_at("version") == 2 and confirmations(shown) == "- - - - - C6"
-    expect party.remove_spare(6, crater).status() == 404 and party.spares() == ""
+    expect_refused(party.remove_spare(6, crater), "is_confirmed")
+    expect party.spares() == ""
   })
 }
 
@@ -365,7 +366,8 @@ test "of a rebooking and the removal of a spare that it needs, exactly one wins"
     party = ready_to_rebook()
     (rebooked, removed) = party.rebook_during(() => party.remove_spare(6, crater))
     if rebooked.status() == 200 {
-      expect removed.status() == 404 and confirmations(party.shown()) == "R1 R2 K3 R4 S5 C6"
+      expect_refused(removed, "is_confirmed")
+      expect confirmations(party.shown()) == "R1 R2 K3 R4 S5 C6"
       expect party.spares() == "R3=false R5=false"
     } else {
       expect_refused(rebooked, "beds_missing")

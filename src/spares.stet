@@ -102,6 +102,10 @@ fn put_spare(
 
 fn remove_spare(planner: Planner, edit tx: Tx, id: Int, date: Date, lodge_id: LodgeId) {
   _ = departures.update(planner, edit tx, id, (same, departure) => {
+    if departure.trip.is_confirmed_at(date, lodge_id) {
+      fail error.conflict("That bed is one of the party's confirmations.", code: "is_confirmed")
+    }
+
     spare = departure.trip.spare_at(date, lodge_id) else fail error.not_found()
     stored.mark_removed(planner, edit same, id, spare)
     departure.trip.remove_spare(date, lodge_id)
