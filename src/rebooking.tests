@@ -37,6 +37,30 @@ test "a plan books a confirmed date, and the day that leaves it" {
   })
 }
 
+test "new last days come between an extra night and the flight home, in a push and in a plan" {
+  with_server(() => {
+    party = set_up([])
+    own = [insert_day(none, crater, "Extra night"), insert_day(none, arusha, "Fly home")]
+    expect scene.tailor(party.pat, party.id, own).status() == 200
+    edits = [insert_day(none, karatu), insert_day(none, manyara)]
+    expected = first_nights + [crater, karatu, manyara, arusha]
+
+    if each(true, false) {
+      expect change_master(party.pat, edits).json_at("departures.applied") == "[{party.id}]"
+      expect nights(party.shown()) == expected
+      expect party.shown().text_at("days.5.title") == "Extra night"
+    } else {
+      expect party.confirm(7, arusha, "A7").status() == 200
+      expect change_master(party.pat, edits).json_at("departures.held.0.conflicts")
+        == `[{"reason":"confirmed_night","date":"2035-07-07","lodge_id":1,"new_lodge_id":3}]`
+      planned = party.plan()
+      expect nights(planned) == expected
+      expect planned.json_at("book") == beds([(7, karatu, none), (9, arusha, none)])
+      expect planned.json_at("give_back") == beds([(7, arusha, "A7")])
+    }
+  })
+}
+
 test "there's no plan with nothing pending, or once the trip has begun" {
   with_server(() => {
     party = set_up([])

@@ -152,6 +152,17 @@ test "a party that dropped a day gets it back only if it had taken the day's rem
   })
 }
 
+test "a restored last day comes before the party's flight home" {
+  with_server(() => {
+    party = set_up([])
+    before = tailor(party.pat, party.id, [insert_day(none, arusha, "Fly home")])
+    expect_applied(change_master(party.pat, [remove_day(5)]), party)
+    expect_applied(restore(party.pat, 1), party)
+    expect nights(party.shown()) == first_nights + [arusha]
+    expect party.shown().json_at("days") == before.json_at("days")
+  })
+}
+
 // ## After a decline
 
 test "a party that declined a day's removal doesn't get the day twice" {
