@@ -73,12 +73,28 @@ spec fn Change.keeps_order(self, before: [Day], after: [Day]) -> Bool {
     == before.filter(day => not @removes(day.id)).map(day => day.id)
 }
 
-// A new day is just before the next of the master's days that the party has, or else it's last.
+// A party's way home is whatever follows the last of its days that the latest version has, and any
+// extra nights at that day's lodge. It's empty if the party has none of that version's days.
+spec fn Change.is_way_home(self, days: [Day], from: Int) -> Bool {
+  last =
+    days.find_last_where(day => find(@latest, day.id) is not none) else return from == days.size
+
+  last < from <= days.size
+    and days.get(from)?.lodge_id != days[last].lodge_id
+    and every at in last..from { days[at].lodge_id == days[last].lodge_id }
+}
+
+// A new day is just before the next of the master's days that the party has, or else just before
+// its way home.
 spec fn Change.places_new_days(self, before: [Day], after: [Day]) -> Bool {
+  remaining = before.filter_map(day => @revised(day))
   every at in 0..after.size {
     every place in 0..@latest.size {
       if after[at].id == @latest[place].id and @gives(@latest[place].id, before) {
-        after.get(at + 1)?.id == @latest.get(@first_undropped(place + 1, before))?.id
+        match @latest.get(@first_undropped(place + 1, before)) {
+          some(next) => after.get(at + 1)?.id == next.id
+          none => @is_way_home(remaining, remaining.size - (after.size - (at + 1)))
+        }
       }
     }
   }

@@ -12,6 +12,24 @@ test "new days go after the custom days in the same gap" {
   expect change.applied_to(days).map(merged => Int(merged.id)) == [91, 5, 1, 92, 6, 2, 93, 7]
 }
 
+test "new last days go after the master's last day and its extra nights" {
+  change = change_to([day(1, 10), day(2, 20), day(7, 50), day(8, 60)])
+  expect ids(change.applied_to([day(2, 20), day(91, 20), day(92, 20), day(93, 10), day(94, 20)]))
+    == [2, 91, 92, 7, 8, 93, 94]
+
+  // The party has dropped the master's last day, or has another lodge for it, or has dropped both.
+  expect ids(change.applied_to([day(1, 10), day(91, 10), day(92, 20)])) == [1, 91, 7, 8, 92]
+  expect ids(change.applied_to([day(2, 30), day(91, 30), day(92, 20)])) == [2, 91, 7, 8, 92]
+  expect ids(change.applied_to([day(91, 10), day(92, 20)])) == [91, 92, 7, 8]
+}
+
+test "extra nights go by the days and lodges that the change leaves" {
+  days = [day(1, 10), day(2, 20), day(91, 10), day(92, 30)]
+  expect ids(change_to([day(1, 10), day(2, 10), day(7, 50)]).applied_to(days)) == [1, 2, 91, 7, 92]
+  expect ids(change_to([day(1, 10), day(7, 50)]).applied_to(days)) == [1, 91, 7, 92]
+  expect ids(change_to([day(1, 40), day(7, 50)]).applied_to(days)) == [1, 7, 91, 92]
+}
+
 test "a day that the party dropped stays out, whatever the master does to it" {
   change = change_to([day(5, 50), day(1, 30), day(2, 20)])
   expect change.custom_days_lost([day(2, 20)], Choices {}).is_empty()

@@ -150,16 +150,33 @@ pub fn Model.caught_up(self, party: Party) -> (Party, List<Conflict>) {
     if after is some(kept) { days.push(kept) }
   }
 
-  // A new day goes just before the next of the master's days that the party has, or else last.
+  // A new day goes just before the next of the master's days that the party has, or else before its
+  // way home.
+  home = way_home(days, latest).first()?.id
   for place, day in latest {
     if with_id(base + party.days, day.id) is not none { continue }
     next = latest[place..].first_where(later => with_id(party.days, later.id) is not none)
-    days.insert(days.find_where(own => next?.id == own.id) else days.size, day)
+    days.insert(days.find_where(own => (next?.id else home) == own.id) else days.size, day)
   }
 
   merged = Party { ..copy party, version, days }
   conflicts += merged.lost_nights() + @route_conflicts(merged.days)
   (merged, conflicts)
+}
+
+// The days that are left once the party has moved on from the last of the master's that it has.
+fn way_home(days: [Day], latest: [Day]) -> List<Day> {
+  var home = List<Day>(), stay: LodgeId? = none
+  for day in days {
+    if with_id(latest, day.id) is not none {
+      home = []
+      stay = day.lodge_id
+    } else if stay is some(lodge_id) and (lodge_id != day.lodge_id or not home.is_empty()) {
+      home.push(day)
+    }
+  }
+
+  home
 }
 
 // The days that come before this one in `days`, and are also in `others`.

@@ -38,6 +38,14 @@ fn plain_merge(base: [Day], latest: [Day], days: [Day]) -> List<Day>? {
     }
   }
 
+  // The rest follow the last of the master's days, and any extra nights at its lodge.
+  for at, own in reverse merged {
+    if latest.any(now => now.id == own.id) {
+      stay = merged[at..].find_where(later => later.lodge_id != own.lodge_id) else break
+      return merged[..at + stay] + waiting + merged[at + stay..]
+    }
+  }
+
   merged + waiting
 }
 
