@@ -26,7 +26,7 @@
 - A confirmed night is what the lodge has promised: a date at that lodge. So a change is safe if the party still sleeps there on that date, even if another of the trip's days now falls on it.
 - A master's change to a day that a party has tailored is a conflict, even if one changed the title and the other the lodge. A change to a day that the party has dropped is no conflict, and the day stays out.
 - A day whose title or lodge a planner chose for the party stays custom when the master comes to match it. A choice ends when a planner changes that title or lodge to the master's, from the trip's version or the latest.
-- A new master day goes after the party's custom days in the same gap, so that an extra night stays beside the day that it follows.
+- A new master day goes after the party's custom days in the same gap, so that an extra night stays beside the day that it follows. The end of a trip has its own rule, which is in README.md. That goes by the days which the change leaves, so a removed day doesn't keep an extra night apart from the day before it.
 - A departure takes all that's pending at once, or nothing. Once a planner declines an earlier change, the later ones are tried. Declining a later one passes over the earlier ones too, even those that have become safe.
 - A departure stops being a future one at midnight in Tanzania (UTC+3), as its first day begins. A push goes by the date on which it began, so one that runs past midnight can still reach a trip that starts that day.
 - A night that's over may be confirmed or released, so that a planner can correct the record. Releasing any night erases the lodge's reference, and leaves no spare.

@@ -141,9 +141,10 @@ pub fn Change.applied_to(self, days: [Day]) -> List<Day> {
   proof revising_keeps_ids_different(self, days)
   proof filter_all(merged, day => not @gives(day.id, days))
 
-  // A new day goes just before the next of the master's days that the party has, or else at the
-  // end. So custom days stay with the day that they follow.
-  var next = merged.size
+  // A new day goes just before the next of the master's days that the party has, or else just
+  // before its way home. So its other custom days stay with the day that they follow.
+  var next = @start_of_way_home(merged)
+  spec home_size = merged.size - next
   for place, day in reverse @latest {
     // `merged` has the party's remaining days, and the new days from `place` on, once each.
     invariant merged.all_distinct(kept => kept.id)
@@ -163,9 +164,18 @@ pub fn Change.applied_to(self, days: [Day]) -> List<Day> {
       }
     }
 
-    // They're in order, and `next` is where the first of the master's days from `place` on is.
-    invariant 0 <= next <= merged.size
-    invariant merged.get(next)?.id == @latest.get(@first_undropped(place, days))?.id
+    // They're in order, and `next` is where the first of the master's days from `place` on is, or
+    // else where the way home begins.
+    invariant 0 <= next <= merged.size - home_size
+    invariant every at in merged.size - home_size..merged.size {
+      find(@latest, merged[at].id) is none
+    }
+
+    invariant match @latest.get(@first_undropped(place, days)) {
+      some(first) => merged.get(next)?.id == first.id
+      none => next == merged.size - home_size
+    }
+
     invariant @keeps_order(days, merged)
     invariant @places_new_days(days, merged)
     invariant if follows_order_of(days, @latest) { follows_order_of(merged, @latest) }
@@ -184,6 +194,12 @@ pub fn Change.applied_to(self, days: [Day]) -> List<Day> {
     } else if find(@base, day.id) is none {
       proof inserting_keeps_order(self, days, merged, next, day)
       prove if next > 0 { not @gives(merged[next - 1].id, days) }
+      prove if follows_order_of(days, @latest) {
+        every at in 0..next {
+          every later in place..@latest.size { merged[at].id != @latest[later].id }
+        }
+      }
+
       merged.insert(next, day)
     }
   }
@@ -196,6 +212,14 @@ pub fn Change.applied_to(self, days: [Day]) -> List<Day> {
   }
 
   merged
+}
+
+fn Change.start_of_way_home(self, days: [Day]) -> Int {
+  claim @is_way_home(days, result)
+
+  last = days.find_last_where(day => find(@latest, day.id) is not none) else return days.size
+  nights = days[last..].find_where(day => day.lodge_id != days[last].lodge_id) else return days.size
+  last + nights
 }
 
 // The party has tailored this one of the master's days, and the master has since removed it, or

@@ -91,5 +91,10 @@ test "a merge keeps the order of both sides" (by_master: Steps, by_party: Steps)
   expect merged.filter(id => not (10 <= id < 20))
     == ids(days).filter(id => id >= 20 or ids(latest).has(id))
   expect merged.filter(id => id < 20) == ids(latest).filter(id => id >= 10 or ids(days).has(id))
-  for at in 1..merged.size { expect not (10 <= merged[at - 1] < 20 and merged[at] >= 20) }
+
+  // A new day only comes just before one of the party's own if none of the master's is still to
+  // come.
+  for at in 1..merged.size {
+    if 10 <= merged[at - 1] < 20 and merged[at] >= 20 { expect merged[at..].all(id => id >= 20) }
+  }
 }

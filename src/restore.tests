@@ -191,24 +191,24 @@ test "a restore doesn't alter a tailored day that a party kept by declining its 
   })
 }
 
-// The party keeps its Crater day (5) by a decline, and day 4 is restored after it. Version 5 then
-// restores both, the other way round.
+// The party keeps its Tarangire day (2) by a decline, and day 1 is restored after it. Version 5
+// then restores both, the other way round.
 fn held_by_its_order() -> Party {
-  party = set_up([5])
-  expect change_master(party.pat, [remove_day(5)]).status() == 201
-  expect party.decline(2).status() == 200 and party.release(5, crater).status() == 200
-  expect_applied(change_master(party.pat, [remove_day(4)]), party)
+  party = set_up([2])
+  expect change_master(party.pat, [remove_day(2)]).status() == 201
+  expect party.decline(2).status() == 200 and party.release(2, tarangire).status() == 200
+  expect_applied(change_master(party.pat, [remove_day(1)]), party)
   expect_applied(restore(party.pat, 2), party)
 
-  expect_held_by_day(restore(party.pat, 1), 5)
-  expect nights(party.shown()) == [arusha, tarangire, serengeti, crater, serengeti]
+  expect_held_by_day(restore(party.pat, 1), 2)
+  expect nights(party.shown()) == [tarangire, arusha, serengeti, serengeti, crater]
   party
 }
 
 test "a restore waits for a kept day that's out of its order, until the party drops it" {
   with_server(() => {
     party = held_by_its_order()
-    shown = tailor(party.pat, party.id, [remove_day(5)])
+    shown = tailor(party.pat, party.id, [remove_day(2)])
     expect shown.int_at("version") == 5 and nights(shown) == first_nights
   })
 }
@@ -216,9 +216,9 @@ test "a restore waits for a kept day that's out of its order, until the party dr
 test "a party that declines a restore keeps its own order, and takes later changes" {
   with_server(() => {
     party = held_by_its_order()
-    expect nights(party.decline(5)) == [arusha, tarangire, serengeti, crater, serengeti]
-    expect_applied(change_master(party.pat, [insert_day(4, karatu)]), party)
-    expect nights(party.shown()) == [arusha, tarangire, serengeti, crater, karatu, serengeti]
+    expect nights(party.decline(5)) == [tarangire, arusha, serengeti, serengeti, crater]
+    expect_applied(change_master(party.pat, [insert_day(1, karatu)]), party)
+    expect nights(party.shown()) == [tarangire, karatu, arusha, serengeti, serengeti, crater]
   })
 }
 
