@@ -163,6 +163,47 @@ test "a restored last day comes before the party's flight home" {
   })
 }
 
+// ## After an edit by hand
+
+// R5 holds the party from version 2, but it's been given that version's lodge for day 2.
+fn at_manyara_by_hand() -> Party {
+  party = set_up([5])
+  report = change_master(party.pat, [replace_lodge(2, manyara), replace_lodge(5, karatu)])
+  expect report.int_at("departures.held.size") == 1
+  expect tailor(party.pat, party.id, [replace_lodge(2, manyara)]).status() == 200
+  party
+}
+
+test "the master's changes don't take away a lodge that a restore left custom" {
+  with_server(() => {
+    party = at_manyara_by_hand()
+    expect_applied(restore(party.pat, 1), party)
+    expect_applied(change_master(party.pat, [replace_lodge(2, manyara)]), party)
+    shown = party.shown()
+    expect shown.int_at("version") == 4 and shown.json_at("days.1.is_custom") == "true"
+
+    expect_held_by_day(change_master(party.pat, [replace_lodge(2, karatu)]), 2)
+    expect nights(party.shown()) == [arusha, manyara, serengeti, serengeti, crater]
+  })
+}
+
+test "the master's changes don't take away a lodge that a rebooking left custom" {
+  with_server(() => {
+    party = at_manyara_by_hand()
+    expect change_master(party.pat, [replace_lodge(2, tarangire)]).status() == 201
+    expect party.put_spare(5, karatu, "K5").status() == 200 and party.rebook(3).status() == 200
+    expect_applied(change_master(party.pat, [replace_lodge(2, manyara)]), party)
+    expect_held_by_day(change_master(party.pat, [replace_lodge(2, karatu)]), 2)
+  })
+}
+
+test "making a pending edit by hand, and then taking it, leaves an ordinary day" {
+  with_server(() => {
+    shown = at_manyara_by_hand().release(5, crater)
+    expect shown.int_at("version") == 2 and custom_titles(shown).is_empty()
+  })
+}
+
 // ## After a decline
 
 test "a party that declined a day's removal doesn't get the day twice" {
@@ -174,6 +215,19 @@ test "a party that declined a day's removal doesn't get the day twice" {
 
     expect_applied(restore(party.pat, 1), party)
     expect party.shown().json_at("days") == before.json_at("days")
+  })
+}
+
+test "two restores don't take away a day that a party kept by declining its removal" {
+  with_server(() => {
+    party = set_up([2])
+    expect change_master(party.pat, [remove_day(2)]).status() == 201
+    expect party.decline(2).status() == 200 and party.release(2, tarangire).status() == 200
+    expect_applied(restore(party.pat, 1), party)
+    expect party.shown().json_at("days.1.is_custom") == "true"
+
+    expect_held_by_day(restore(party.pat, 2), 2)
+    expect party.shown().int_at("version") == 3 and nights(party.shown()) == first_nights
   })
 }
 
