@@ -530,7 +530,7 @@ test "the server agrees with the model through a long history of rebookings" {
 
 test "the server agrees with the model through a long history of restores" {
   set_time_limit(5m)
-  outcomes = play(:restoring, 4, 300)
+  outcomes = play(:restoring, 9, 300)
   missed = [
     "restore refused: unknown_version",
     "restore refused: no_change",

@@ -20,7 +20,8 @@ pub data Party {
   wishes: Set<(DayId, Wish)> = Set(),
 }
 
-// Something that a planner gave one of the party's days, and that the master didn't have there.
+// Something that a planner gave one of the party's days, or that it had as it came to a version,
+// and that the master didn't have there.
 pub type Wish = title(Text) | lodge(LodgeId)
 
 fn wishes_met(days: [Day]) -> Set<(DayId, Wish)> {
@@ -74,6 +75,11 @@ pub fn Model.has_pending(self, party: Party) -> Bool {
 pub fn Model.is_custom(self, party: Party, day: Day) -> Bool {
   with_id(@master_days(party.master_id, party.version), day.id) != day
     or party.wishes.has_any(wishes_met([day]))
+}
+
+fn Model.at_version(self, party: Party, version: Int) -> Party {
+  own = wishes_met(party.days).difference(wishes_met(@master_days(party.master_id, version)))
+  Party { ..copy party, version, wishes: party.wishes.union(own) }
 }
 
 // ## Conflicts
@@ -159,7 +165,7 @@ pub fn Model.caught_up(self, party: Party) -> (Party, List<Conflict>) {
     days.insert(days.find_where(own => (next?.id else home) == own.id) else days.size, day)
   }
 
-  merged = Party { ..copy party, version, days }
+  merged = @at_version(Party { ..copy party, days }, version)
   conflicts += merged.lost_nights() + @route_conflicts(merged.days)
   (merged, conflicts)
 }
@@ -320,7 +326,7 @@ pub fn Model.decline(edit self, at: Int, version: Int) {
     fail Refusal { code: "not_pending" }
   }
 
-  @parties[at].version = version
+  @parties[at] = @at_version(party, version)
   _ = @catch_up(at)
 }
 

@@ -366,6 +366,10 @@ pub fn Trip.conflicts_with(self, change: Change, roads: Roads) -> List<Conflict>
     + route.conflicts(merged, roads)
 }
 
+spec fn Trip.has_chosen_custom_days(self, version: [Day]) -> Bool {
+  every day in @days { version.has(day) or @chosen.cover(day.id) }
+}
+
 pub type Outcome = applied | held(List<Conflict>) | not_due
 
 // Takes all of the change that leads to the master's `version`, or stays as it was.
@@ -386,6 +390,9 @@ pub fn Trip.follow(edit self, change: Change, version: Int, roads: Roads, today:
 
   // Each day that was added or altered for the party is still there, just as it was.
   claim every day in old @days { change.base.has(day) or @days.has(day) }
+
+  // Each day that's custom at the version which it takes counts as chosen.
+  claim if result is :applied { @has_chosen_custom_days(change.latest) }
 
   // What a planner chose is kept, and still counts as chosen. So it outlasts any run of changes.
   claim @chosen == old @chosen
@@ -475,6 +482,8 @@ pub fn Trip.rebook(
   claim every day in old @days {
     (change.base.has(day) and not @chosen.cover(day.id)) or @days.has(day)
   }
+
+  claim if result is :done(_) { @has_chosen_custom_days(change.latest) }
 
   // Nobody is left short. Each date and each day that had a confirmed bed, and is still in the
   // trip, has one.
