@@ -20,12 +20,14 @@
 12. A restored master has exactly the named version's days, and every earlier version still reads as it did.
 13. If a planner restores the version before a change, a future party with no tailoring and no beds has exactly the days, dates and transfers that it had before that change.
 14. A release only ever erases the bed that it names, however it's repeated or whatever it races.
+15. A day that's custom at the latest version stays custom through any run of the master's changes and restores.
 
 ## Other rules
 
 - A confirmed night is what the lodge has promised: a date at that lodge. So a change is safe if the party still sleeps there on that date, even if another of the trip's days now falls on it.
 - A master's change to a day that a party has tailored is a conflict, even if one changed the title and the other the lodge. A change to a day that the party has dropped is no conflict, and the day stays out.
 - A day whose title or lodge a planner chose for the party stays custom when the master comes to match it. A choice ends when a planner changes that title or lodge to the master's, from the trip's version or the latest.
+- Whenever a party declines or takes a version, including by rebooking, each title or lodge in which it then differs from that version counts as chosen. So do both, for a day which that version lacks. A pending edit that's made by hand and then taken leaves an ordinary day, unless the party first declines or takes a version without that edit.
 - A new master day goes after the party's custom days in the same gap, so that an extra night stays beside the day that it follows. The end of a trip has its own rule, which is in README.md. That goes by the days which the change leaves, so a removed day doesn't keep an extra night apart from the day before it.
 - A departure takes all that's pending at once, or nothing. Once a planner declines an earlier change, the later ones are tried. Declining a later one passes over the earlier ones too, even those that have become safe.
 - A departure stops being a future one at midnight in Tanzania (UTC+3), as its first day begins. A push goes by the date on which it began, so one that runs past midnight can still reach a trip that starts that day.
@@ -37,7 +39,7 @@
 - A planner's own edits can't move a confirmed night either, and a departure that has one can't be canceled.
 - A departure can't start before today. Once it's under way, a planner may still tailor today and the days to come, but can't move or cancel it after its first day.
 - Once a trip has begun, it has no pending changes, even if it was held. So it can't be rebooked, and none of its spares is needed.
-- After a change is declined, it only comes back if the master undoes it and then makes it again, as two restores can. The days that it would have altered or removed count as custom while they differ from the master's, and those that it would have added count as dropped.
+- The days that a declined change would have added count as dropped. They only come back if the master undoes that change and then makes it again, as two restores can.
 - A party that declines a restore keeps its days in its own order, even if the master now has them in another, and takes later changes as usual.
 - A restore is a new change, and is pushed like any other. A departure whose version already has exactly the restored days just takes the new number, and is reported as applied.
 - Spares never hold up a master's change, an edit or a move. They keep their dates and lodges through those, a decline and the trip's start. A departure that has one can't be canceled.

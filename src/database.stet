@@ -370,5 +370,28 @@ pub Migrations is db.Schema {
         """,
     ),
     db_rules.drop("version_is_taken_in_order"),
+
+    // Earlier builds recorded no choices when a trip took or declined a version. So whatever
+    // differs from a stored trip's version is added to its choices, as is a day which that lacks.
+    db.step(
+      "choose_departure_differences",
+      """
+        update departure set
+          chosen_titles = array(select distinct unnest(chosen_titles || found.titles)),
+          chosen_lodges = array(select distinct unnest(chosen_lodges || found.lodges))
+        from (
+          select trip.id,
+            array_agg(own.id) filter (where own.title is distinct from base.title) as titles,
+            array_agg(own.id) filter (where own.lodge_id is distinct from base.lodge_id) as lodges
+          from departure trip
+          join departure_day own on own.departure_id = trip.id
+          left join master_day base
+            on base.master_id = trip.master_id and base.version = trip.version and base.id = own.id
+          where (own.title, own.lodge_id) is distinct from (base.title, base.lodge_id)
+          group by trip.id
+        ) found
+        where departure.id = found.id
+        """,
+    ),
   ]
 }

@@ -325,3 +325,34 @@ test "an upgrade records what was already tailored" {
     expect [0, 1, 2].map(at => shown.json_at("days.{at}.is_custom")) == ["true", "true", "false"]
   })
 }
+
+// Version 2 has removed day 4. The party has its own title for day 1 and its own lodge for day 2,
+// and has kept day 4, but its only recorded choice is day 3's title, which the master has too.
+test "an upgrade adds each difference from a party's version to its choices" {
+  before_differences = Migrations.steps[..37]
+  rows: List<Sql> = [
+    """
+      insert into account (name, role) values ('ann', 'agent');
+      insert into lodge (name) values ('Arusha'), ('Tarangire');
+      insert into road values (1, 2, 30, 60);
+      insert into master (name, version) values ('Short', 2);
+      insert into master_day select 1, 1, at, nextval('day_id'), 'Drive', 1 from generate_series(0, 4) at;
+      insert into master_day select 1, 2, least(position, 3), id, title, 1 from master_day where id <> 4;
+      with trip as (insert into departure values (7, 1, 2, 2, 'The Okafors', '2027-07-01', 2, array[3]))
+      insert into departure_day values
+        (7, '2027-07-01', 1, 'Balloon', 1), (7, '2027-07-02', 2, 'Drive', 2),
+        (7, '2027-07-03', 3, 'Drive', 1), (7, '2027-07-04', 4, 'Drive', 1),
+        (7, '2027-07-05', 5, 'Drive', 1)
+      """,
+  ]
+
+  test_db.run(main.main, before_differences, inserts: rows, () => {
+    titled = test_db.rows("select unnest(chosen_titles) from departure order by 1")
+    lodged = test_db.rows("select unnest(chosen_lodges) from departure order by 1")
+    expect titled == [["1"], ["3"], ["4"]] and lodged == [["2"], ["4"]]
+
+    expect scene.restore(scene.admin(), 1).json_at("departures.applied") == "[7]"
+    expect scene.restore(scene.admin(), 2).json_at("departures.held.0.conflicts")
+      == `[{"reason":"custom_day","day_id":4}]`
+  })
+}

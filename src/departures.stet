@@ -182,6 +182,6 @@ fn decline_changes(planner: Planner, edit tx: Tx, id: Int, declined: Declined) -
     }
 
     stored.mark_declined(planner, edit same, id, version)
-    departure.trip.decline(version)
+    departure.trip.decline(version, versions.days(edit same, departure.master_id, version))
   })
 }

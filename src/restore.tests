@@ -209,9 +209,10 @@ test "making a pending edit by hand, and then taking it, leaves an ordinary day"
 test "a party that declined a day's removal doesn't get the day twice" {
   with_server(() => {
     party = set_up()
-    before = party.shown()
     expect change_master(party.pat, [remove_day(2)]).status() == 201
-    expect custom_titles(party.decline(2)) == ["Drive"]
+    before = party.decline(2)
+    expect custom_titles(before) == ["Drive"] and nights(before) == first_nights
+    expect confirmations(before) == "R1 R2 R3 R4 R5"
 
     expect_applied(restore(party.pat, 1), party)
     expect party.shown().json_at("days") == before.json_at("days")

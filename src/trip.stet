@@ -288,6 +288,11 @@ pub fn Trip.tailor(
     if (old @days).has(day) { @chosen.cover(day.id) == (old @chosen).cover(day.id) }
   }
 
+  // So tailoring a trip at the latest version leaves it no custom day that isn't chosen.
+  claim if (old @chosen).cover_differences(old @days, standard) {
+    @chosen.cover_differences(@days, standard)
+  }
+
   // No date that's over gains a day, loses one or has it altered.
   claim every date: Date {
     if date.day_number() < today.day_number() {
@@ -393,22 +398,24 @@ pub fn Trip.follow(edit self, change: Change, version: Int, roads: Roads, today:
 
   // Each day that's custom at the version which it takes counts as chosen.
   claim if result is :applied { @has_chosen_custom_days(change.latest) }
+  claim if result is :applied {
+    @chosen.have_gained_differences(old @chosen, @days, change.latest)
+  }
 
   // What a planner chose is kept, and still counts as chosen. So it outlasts any run of changes.
-  claim @chosen == old @chosen
   claim every day in old @days {
-    if @chosen.cover(day.id) { @days.has(day) }
+    if (old @chosen).cover(day.id) { @days.has(day) and @chosen.cover(day.id) }
   }
 
   // A future party with no tailoring and no confirmed night gets exactly the master's days. So a
   // restore gives it back the days that it had, and with them their dates and transfers.
   claim if (old self).is_future(today)
       and old @days == change.base
-      and @chosen == Choices {}
+      and old @chosen == Choices {}
       and @confirmations.is_empty()
       and merge.follows_order_of(change.base, change.latest)
       and route.can_be_driven(change.latest, roads) {
-    result is :applied and @days == change.latest
+    result is :applied and @days == change.latest and @chosen == Choices {}
   } by {
     merge.untailored_gets_latest(change)
   }
@@ -425,15 +432,23 @@ pub fn Trip.follow(edit self, change: Change, version: Int, roads: Roads, today:
 
   // allow(slow-guard): it costs less than the merge itself
   @days = change.applied_to(@days)
-  @version = version
+  @reach(version, change.latest)
   :applied
 }
 
 // Passes over the master's changes up to its `version`. The trip stays as it is, so the ways in
-// which it differs from that version now count as tailoring.
-pub fn Trip.decline(edit self, version: Int) {
-  claim self == Trip { ..old self, version }
+// which it differs from that version now count as chosen.
+pub fn Trip.decline(edit self, version: Int, master_days: [Day]) {
+  claim self == Trip { ..old self, version, chosen: @chosen }
+  claim @chosen.have_gained_differences(old @chosen, @days, master_days)
 
+  @reach(version, master_days)
+}
+
+// A trip's version only changes here. Whatever then differs from the master is recorded as chosen,
+// or it would stop being custom as soon as a later version matched it.
+fn Trip.reach(edit self, version: Int, master_days: [Day]) {
+  @chosen.add_differences(@days, master_days)
   @version = version
 }
 
@@ -442,13 +457,15 @@ pub fn Trip.decline(edit self, version: Int) {
 // Returns the trip as rebooking would leave it, even if that would now be refused.
 pub fn Trip.if_rebooked(self, change: Change, version: Int) -> Trip {
   claim result.days == change.applied_to(@days) and result.version == version
-  claim result.starts_on == @starts_on and result.chosen == @chosen
+  claim result.starts_on == @starts_on
+  claim result.chosen.have_gained_differences(@chosen, result.days, change.latest)
   claim result.has_used_spares() and result.has_beds_of(self)
 
-  var after = Trip { ..copy self, version }
+  var after = copy self
 
   // allow(slow-guard): it costs less than the merge itself
   after.sort_out_beds(change.applied_to(@days))
+  after.reach(version, change.latest)
   after
 }
 
@@ -478,12 +495,16 @@ pub fn Trip.rebook(
   }
 
   // It keeps the start, the custom days and every bed.
-  claim @starts_on == old @starts_on and @chosen == old @chosen and @has_beds_of(old self)
+  claim @starts_on == old @starts_on and @has_beds_of(old self)
   claim every day in old @days {
     (change.base.has(day) and not @chosen.cover(day.id)) or @days.has(day)
   }
 
+  // It records choices as any other change does.
   claim if result is :done(_) { @has_chosen_custom_days(change.latest) }
+  claim if result is :done(_) {
+    @chosen.have_gained_differences(old @chosen, @days, change.latest)
+  }
 
   // Nobody is left short. Each date and each day that had a confirmed bed, and is still in the
   // trip, has one.
@@ -518,10 +539,15 @@ pub fn Trip.rebook(
   missing = beds.book.filter(needed => needed.reference is none)
   if not missing.is_empty() { return :beds_missing(missing) }
 
-  // No custom day is in the way, and each bed to book is among the spares.
+  // No custom day or missing road is in the way, and each bed to book is among the spares.
   spec lost = change.custom_days_lost(@days, @chosen)
   prove if lost.size > 0 {
     lost.has(lost[0]) and @conflicts_with(change, roads).has(lost[0])
+  }
+
+  spec gaps = route.conflicts(change.applied_to(@days), roads)
+  prove if gaps.size > 0 {
+    gaps.has(gaps[0]) and @conflicts_with(change, roads).has(gaps[0])
   }
 
   prove plan.has_each_spare(self, change.applied_to(@days))
