@@ -4,6 +4,7 @@ import sql
 import tasks
 import server/scenarios
 import server/test_db
+import ./circuit { Party }
 import ./main
 import ./scene { insert_day, remove_day, replace_lodge, retitle, set_up_departure, with_server }
 
@@ -299,6 +300,39 @@ test "the database itself keeps a trip in order, unless it declined once a day h
     ])
 
     expect_accepted(["update departure set declined_through = 4, version = 4"])
+  })
+}
+
+// Holds the circuit's party from a new version, and returns the statements that would take it.
+fn hold_by_title(party: Party) -> List<Sql> {
+  expect scene.tailor(party.pat, party.id, [retitle(1, "Balloon")]).status() == 200
+  expect scene.change_master(party.pat, [retitle(1, "Land")]).int_at("departures.held.size") == 1
+  [
+    "update departure_day set title = 'Land' where id = 1",
+    "update departure set version = version + 1",
+  ]
+}
+
+fn swapping_last_days() -> List<Sql> {
+  [
+    "update departure_day set date = date + 2 where date = (select max(date) - 1 from departure_day)",
+    "update departure_day set date = date - 1 where date = (select max(date) - 1 from departure_day)",
+    "update departure_day set date = date - 1 where date = (select max(date) from departure_day)",
+  ]
+}
+
+test "the database itself keeps a trip in order that declined a restore, and was left in order" {
+  with_server(() => {
+    party = circuit.set_up([])
+    expect scene.change_master(party.pat, [remove_day(2)]).status() == 201
+    expect party.confirm(2, circuit.serengeti, "S2").status() == 200
+    expect scene.restore(party.pat, 1).status() == 201 and party.decline(3).status() == 200
+
+    catching_up = hold_by_title(party)
+    expect_refused("version_is_in_order", swapping_last_days() + catching_up)
+    expect_refused("version_is_in_order", catching_up + swapping_last_days())
+    expect_accepted(catching_up)
+    expect party.shown().int_at("version") == 4
   })
 }
 
