@@ -1,7 +1,7 @@
 // A five-night circuit with one party, for the scenes about rebooking and restoring.
 import json
 import server/scenarios { Reply, TestClient }
-import ./scene { add_account, change_master, insert_day }
+import ./scene { add_account, change_master, insert_day, nights, remove_day, restore }
 
 pub const arusha = 1
 pub const tarangire = 2
@@ -124,4 +124,31 @@ pub fn beds(listed: [(Int, Int, Str?)]) -> Text {
 
 pub fn expect_refused(reply: Reply, code: Str) {
   expect reply.status() == 409 and reply.text_at("code") == code
+}
+
+pub fn expect_applied(report: Reply, party: Party) {
+  expect report.status() == 201
+  expect report.json_at("departures") == "\{\"applied\":[{party.id}],\"held\":[]}"
+  shown = party.shown()
+  expect shown.int_at("version") == report.int_at("master.version")
+  expect shown.json_at("pending") == "null"
+}
+
+pub fn expect_held_by_day(report: Reply, day_id: Int) {
+  expect report.json_at("departures.held.0.conflicts")
+    == "[\{\"reason\":\"custom_day\",\"day_id\":{day_id}}]"
+}
+
+// The party keeps its Tarangire day (2) by a decline, and day 1 is restored after it. Version 5
+// then restores both, the other way round.
+pub fn held_by_its_order() -> Party {
+  party = set_up([2])
+  expect change_master(party.pat, [remove_day(2)]).status() == 201
+  expect party.decline(2).status() == 200 and party.release(2, tarangire).status() == 200
+  expect_applied(change_master(party.pat, [remove_day(1)]), party)
+  expect_applied(restore(party.pat, 2), party)
+
+  expect_held_by_day(restore(party.pat, 1), 2)
+  expect nights(party.shown()) == [tarangire, arusha, serengeti, serengeti, crater]
+  party
 }

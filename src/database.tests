@@ -2,7 +2,7 @@
 import keys { KeyChecks }
 import sql
 import tasks
-import server/scenarios
+import server/scenarios { Reply }
 import server/test_db
 import ./circuit { Party }
 import ./main
@@ -334,6 +334,61 @@ test "the database itself keeps a trip in order that declined a restore, and was
     expect_accepted(catching_up)
     expect party.shown().int_at("version") == 4
   })
+}
+
+// Each of these ends with the party at the latest version, and has a decline after a restore.
+type Past =
+  | declined_a_later_change
+  | kept_a_day_in_its_place
+  | kept_its_own_order
+  | took_a_change_in_its_own_order
+  | dropped_the_misplaced_day
+  | declined_the_misplaced_days_removal
+
+fn party_after(past: Past) -> Party {
+  if past is :declined_a_later_change | :kept_a_day_in_its_place {
+    party = circuit.set_up([])
+    keeps = past is :kept_a_day_in_its_place
+    expect scene.tailor(party.pat, party.id, [retitle(if keeps { 2 } else { 3 }, "Birthday")])
+        .status()
+      == 200
+    expect scene.change_master(party.pat, [remove_day(2)]).status() == 201
+    if keeps { expect party.decline(2).status() == 200 }
+    expect scene.restore(party.pat, 1).status() == 201
+    expect scene.change_master(party.pat, [retitle(3, "Rest")]).status() == 201
+    expect party.decline(if keeps { 3 } else { 4 }).int_at("version") == 4
+    return party
+  }
+
+  party = circuit.held_by_its_order()
+  expect party.decline(5).status() == 200
+  if past is :dropped_the_misplaced_day {
+    expect scene.tailor(party.pat, party.id, [remove_day(2)]).status() == 200
+  } else if past is :declined_the_misplaced_days_removal {
+    expect scene.change_master(party.pat, [remove_day(2)]).status() == 201
+    expect party.decline(6).status() == 200
+  } else if past is :took_a_change_in_its_own_order {
+    circuit.expect_applied(scene.change_master(party.pat, [retitle(3, "Rest")]), party)
+  }
+
+  party
+}
+
+test "whatever a trip has declined, the database only lets it off if it's in an order of its own" {
+  with_server(() => {
+    party = party_after(each(Past.all))
+    (own, master) = (day_ids(party.shown()), day_ids(party.pat.get("/masters/1")))
+    statements = swapping_last_days() + hold_by_title(party)
+    if own.filter(id => master.has(id)) == master.filter(id => own.has(id)) {
+      expect_refused("version_is_in_order", statements)
+    } else {
+      expect_accepted(statements)
+    }
+  })
+}
+
+fn day_ids(shown: Reply) -> List<Int> {
+  List.filled_by(shown.int_at("days.size"), at => shown.int_at("days.{at}.id"))
 }
 
 test "an upgrade records what was already tailored" {

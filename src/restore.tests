@@ -3,8 +3,9 @@ import keys { KeyChecks }
 import tasks
 import server/scenarios { Reply }
 import ./circuit {
-  Party, arusha, beds, confirmations, crater, expect_refused, first_nights, held_by_the_insert,
-  july, karatu, manyara, ready_to_rebook, serengeti, set_up, tarangire,
+  Party, arusha, beds, confirmations, crater, expect_applied, expect_held_by_day, expect_refused,
+  first_nights, held_by_its_order, held_by_the_insert, july, karatu, manyara, ready_to_rebook,
+  serengeti, set_up, tarangire,
 }
 import ./scene {
   change_master, insert_day, nights, remove_day, replace_lodge, restore, retitle, tailor,
@@ -12,19 +13,6 @@ import ./scene {
 }
 
 with scenarios, Keys, KeyChecks = scene.test_keys()
-
-fn expect_applied(report: Reply, party: Party) {
-  expect report.status() == 201
-  expect report.json_at("departures") == "\{\"applied\":[{party.id}],\"held\":[]}"
-  shown = party.shown()
-  expect shown.int_at("version") == report.int_at("master.version")
-  expect shown.json_at("pending") == "null"
-}
-
-fn expect_held_by_day(report: Reply, day_id: Int) {
-  expect report.json_at("departures.held.0.conflicts")
-    == "[\{\"reason\":\"custom_day\",\"day_id\":{day_id}}]"
-}
 
 fn custom_titles(shown: Reply) -> List<Text> {
   List
@@ -244,20 +232,6 @@ test "a restore doesn't alter a tailored day that a party kept by declining its 
     shown = party.decline(3)
     expect shown.json_at("days") == before.json_at("days") and shown.json_at("pending") == "null"
   })
-}
-
-// The party keeps its Tarangire day (2) by a decline, and day 1 is restored after it. Version 5
-// then restores both, the other way round.
-fn held_by_its_order() -> Party {
-  party = set_up([2])
-  expect change_master(party.pat, [remove_day(2)]).status() == 201
-  expect party.decline(2).status() == 200 and party.release(2, tarangire).status() == 200
-  expect_applied(change_master(party.pat, [remove_day(1)]), party)
-  expect_applied(restore(party.pat, 2), party)
-
-  expect_held_by_day(restore(party.pat, 1), 2)
-  expect nights(party.shown()) == [tarangire, arusha, serengeti, serengeti, crater]
-  party
 }
 
 test "a restore waits for a kept day that's out of its order, until the party drops it" {
