@@ -393,5 +393,78 @@ pub Migrations is db.Schema {
         where departure.id = found.id
         """,
     ),
+
+    // The database keeps this mark itself. It looks at the days as a decline is marked, since the
+    // same transaction may go on to take later versions. It ends the mark at the commit, since a
+    // trip's days are incomplete while they're being saved.
+    db.step(
+      "add_departure_has_own_order",
+      """
+        alter table departure add column has_own_order boolean not null default false;
+
+        create function is_out_of_order(trip_id bigint, of_master bigint, of_version bigint)
+        returns boolean language sql stable set jit = off as $$
+          select array_agg(own.id order by own.date)
+            is distinct from array_agg(own.id order by standard.position)
+          from departure_day own join master_day standard on standard.id = own.id
+          where own.departure_id = trip_id
+            and standard.master_id = of_master and standard.version = of_version
+        $$;
+
+        create function begin_own_order() returns trigger language plpgsql as $$
+        begin
+          new.has_own_order := is_out_of_order(new.id, new.master_id, new.declined_through);
+          return new;
+        end $$;
+        create trigger own_order_begins before update on departure for each row
+          when (new.declined_through > greatest(old.version, old.declined_through))
+          execute function begin_own_order();
+
+        create function end_own_order() returns trigger language plpgsql as $$
+        begin
+          update departure set has_own_order = false
+          where id = new.id and has_own_order and not is_out_of_order(id, master_id, version);
+          return null;
+        end $$;
+        create constraint trigger own_order_ends after update on departure
+          deferrable initially deferred for each row when (new.has_own_order)
+          execute function end_own_order()
+        """,
+    ),
+
+    // Of the stored trips that the last rule let off, this marks those that are out of order.
+    db.step(
+      "fill_departure_has_own_order",
+      """
+        update departure set has_own_order = true
+        where declined_through > 0 and is_out_of_order(id, master_id, version) and exists (
+          select from master_day
+          where master_id = departure.master_id and version <= departure.declined_through
+          group by id having count(*) <= max(version) - min(version))
+        """,
+    ),
+    db_rules.on_update(
+      "own_order_needs_a_decline",
+      "departure",
+      """
+        old.has_own_order or not new.has_own_order
+          or new.declined_through > greatest(old.version, old.declined_through)
+        """,
+    ),
+    db_rules.on_update(
+      "version_is_in_order_unless_own",
+      "departure",
+      """
+        new.version = old.version or new.has_own_order or (
+          select array_agg(own.id order by own.date)
+            is not distinct from array_agg(own.id order by array_position(latest.ids, own.id))
+          from departure_day own, (
+            select array_agg(id order by position) as ids from master_day
+            where master_id = new.master_id and version = new.version
+          ) latest
+          where own.departure_id = new.id and own.id = any(latest.ids))
+        """,
+    ),
+    db_rules.drop("version_is_in_order_unless_declined"),
   ]
 }

@@ -254,7 +254,7 @@ test "the database itself refuses a version that's taken only in part, or out of
 
     for days in partial { expect_refused("version_is_taken_whole", taking(days)) }
     expect_refused(
-      "version_is_in_order_unless_declined",
+      "version_is_in_order_unless_own",
       taking("(0, 1, 'Land', 1), (1, 3, 'Migration', 4), (2, 4, 'Walk', 2)"),
     )
 
@@ -280,7 +280,7 @@ test "the database itself only lets a departure pass over a version that's decli
   })
 }
 
-test "the database itself keeps a trip in order, unless it declined once a day had come back" {
+test "the database itself keeps a trip in order, unless it declined a version that has another" {
   with_server(() => {
     (pat, _, id) = set_up_departure()
     expect scene.tailor(pat, id, [retitle(1, "Balloon")]).status() == 200
@@ -295,7 +295,7 @@ test "the database itself keeps a trip in order, unless it declined once a day h
       "update departure_day set date = '2027-07-03' where id = 2",
     ])
 
-    expect_refused("version_is_in_order_unless_declined", [
+    expect_refused("version_is_in_order_unless_own", [
       "update departure set declined_through = 3, version = 4",
     ])
 
@@ -387,6 +387,15 @@ test "whatever a trip has declined, the database only lets it off if it's in an 
   })
 }
 
+test "the database itself only gives a trip an order of its own as it declines" {
+  with_server(() => {
+    catching_up = hold_by_title(party_after(:declined_a_later_change))
+    expect_accepted(swapping_last_days())
+    expect_refused("version_is_in_order", catching_up)
+    expect_refused("own_order_needs_a_decline", ["update departure set has_own_order = true"])
+  })
+}
+
 fn day_ids(shown: Reply) -> List<Int> {
   List.filled_by(shown.int_at("days.size"), at => shown.int_at("days.{at}.id"))
 }
@@ -443,5 +452,37 @@ test "an upgrade adds each difference from a party's version to its choices" {
     expect scene.restore(scene.admin(), 1).json_at("departures.applied") == "[7]"
     expect scene.restore(scene.admin(), 2).json_at("departures.held.0.conflicts")
       == `[{"reason":"custom_day","day_id":4}]`
+  })
+}
+
+// Version 2 removed day 2, and version 3 restored it. Both parties have declined that, and party 7
+// has day 2 first.
+test "an upgrade lets off only the parties that are in an order of their own" {
+  before_own_order = Migrations.steps[..37]
+  rows: List<Sql> = [
+    """
+      insert into account (name, role) values ('ann', 'agent');
+      insert into lodge (name) values ('Arusha');
+      insert into master (name, version) values ('Short', 3);
+      insert into master_day select 1, 1, at, nextval('day_id'), 'Drive', 1 from generate_series(0, 2) at;
+      insert into master_day select 1, 3, position, id, title, 1 from master_day;
+      insert into master_day values (1, 2, 0, 1, 'Drive', 1), (1, 2, 1, 3, 'Drive', 1);
+      with trips as (
+        insert into departure
+        select id, 1, 3, 2, 'The Okafors', '2027-07-01', 3 from generate_series(7, 8) id)
+      insert into departure_day
+      select trip, date '2027-07-01' + at, id, 'Drive', 1
+      from (values (7, 0, 2), (7, 1, 1), (7, 2, 3), (8, 0, 1), (8, 1, 3)) as days (trip, at, id)
+      """,
+  ]
+
+  test_db.run(main.main, before_own_order, inserts: rows, () => {
+    expect test_db.rows("select id from departure where has_own_order") == [["7"]]
+    for title in ["Walk", "Rest"] {
+      report = scene.change_master(scene.admin(), [retitle(3, title)])
+      expect report.json_at("departures.applied") == "[7,8]"
+    }
+
+    expect day_ids(scene.admin().get("/departures/7")) == [2, 1, 3]
   })
 }

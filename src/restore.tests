@@ -251,6 +251,18 @@ test "a party that declines a restore keeps its own order, and takes later chang
   })
 }
 
+test "a party's own order can pass to a new day, in the request that declines the restore" {
+  with_server(() => {
+    party = held_by_its_order()
+    expect change_master(party.pat, [insert_day(1, karatu)]).status() == 201
+    expect party.decline(5).int_at("version") == 6
+
+    expect_applied(change_master(party.pat, [remove_day(1)]), party)
+    expect_applied(change_master(party.pat, [remove_day(4)]), party)
+    expect nights(party.shown()) == [tarangire, karatu, serengeti, crater]
+  })
+}
+
 // ## Races and failures
 
 test "of two planners who restore the same version at once, exactly one makes a version" {

@@ -154,7 +154,7 @@ pub fn mark_removed(planner: Planner, edit tx: Tx, id: Int, spare: Bed) {
 }
 
 // Tells the database that a planner has declined the changes up to this version, so that `save` may
-// reach it without them.
+// reach it without them. The database notes here whether that leaves the trip in its own order.
 pub fn mark_declined(planner: Planner, edit tx: Tx, id: Int, version: Int) {
   tx.must_change(
     "update {access.departures_to_change(planner)} set declined_through = {version} where id = {id}"
