@@ -2,7 +2,7 @@
 
 ## Open questions about the spec
 
-- **What should a restore do for a party that still has the restored day, because it declined the day's removal?** The ticket gives the day to every departure whose version lacks it, but rules 4 and 8 come first. So the party keeps the one that it has, in its place. If that one's title or lodge isn't the restored one's, or it's out of the restored order, the party is held by `custom_day`. Should it instead take the restore, and keep the day as it is?
+None.
 
 ## Rules that must always hold
 
@@ -11,7 +11,7 @@
 3. A night that's confirmed keeps its date and its lodge until a planner releases it or rebooks the party.
 4. A change to the master never alters or removes my custom days, though their dates may shift.
 5. My departure takes a master change completely, or stays as it was and says why.
-6. A change that's made to the master once my trip has begun doesn't reach it.
+6. A change that's made to the master once my trip has begun doesn't reach it. But a trip that's postponed on its first day is a future one again.
 7. An agent sees only their own parties, and changes nothing. Nothing that they're sent depends on another agent's parties.
 8. No day of my trip comes twice, and a change to the master keeps my days in their order.
 9. A day that's over keeps its date, its title and its lodge.
@@ -40,6 +40,7 @@
 - A departure can't start before today. Once it's under way, a planner may still tailor today and the days to come, but can't move or cancel it after its first day.
 - Once a trip has begun, it has no pending changes, even if it was held. So it can't be rebooked, and none of its spares is needed.
 - The days that a declined change would have added count as dropped. They only come back if the master undoes that change and then makes it again, as two restores can.
+- A party whose kept day differs from the restored one stays held, so that a planner sees it.
 - A party that declines a restore keeps its days in its own order, even if the master now has them in another, and takes later changes as usual.
 - A restore is a new change, and is pushed like any other. A departure whose version already has exactly the restored days just takes the new number, and is reported as applied.
 - Spares never hold up a master's change, an edit or a move. They keep their dates and lodges through those, a decline and the trip's start. A departure that has one can't be canceled.

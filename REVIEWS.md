@@ -1,5 +1,7 @@
 # Reviews
 
+The owner has since decided cases 1 to 13. Cases 1, 3, 4, 9 and 10 are fixed, and README.md gives the rest as limits.
+
 ## 2027-01-07, at b8baa98
 
 **No bug found.** I ran two copies of the built server on one database, and tried:
