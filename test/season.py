@@ -169,6 +169,13 @@ def rebook(ids, lodges, start):
     unneeded = [spare["reference"] for spare in all_spares() if not spare["is_needed"]]
     assert unneeded == [bed["reference"] for bed in plan["give_back"]]
 
+    # The first date now has a confirmation at one lodge, and a spare at another.
+    trip = f"/departures/{ids[0]}"
+    release = f"{trip}/confirmations/{start}?lodge_id="
+    assert call("DELETE", f"{release}{lodges[0]}", allowed=(409,))["code"] == "is_spare"
+    assert call("DELETE", f"{trip}/spares/{start}/{lodges[1]}", allowed=(409,))["code"] == "is_confirmed"
+    assert timed("DELETE", f"{release}{lodges[1]}")["days"] == [{**shown["days"][0], "confirmation": None}] + shown["days"][1:]
+
 
 def restore(ids, new):
     """Brings back all days but one. The parties with beds have kept them, and as many others haven't."""
