@@ -52,6 +52,16 @@ pub Planner is verbs.Caller<User> {
   }
 }
 
+// If a migration has asked for a push, this takes the lock for it. Once that has been committed, a
+// copy that starts gets none, without waiting.
+pub fn planner_for_due_push(edit tx: Tx) -> Planner? {
+  _ = try tx.execute_one<Int>(
+    "update {Outfitter.rows()} set is_push_due = false where is_push_due returning id"
+  )
+
+  Planner {}
+}
+
 // The first migration adds this account.
 const admin = User { account_id: 1, role: :admin }
 

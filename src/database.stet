@@ -466,5 +466,11 @@ pub Migrations is db.Schema {
         """,
     ),
     db_rules.drop("version_is_in_order_unless_declined"),
+
+    // New last days now go before the way home, which clears some stored trips' conflicts.
+    db.step(
+      "add_outfitter_is_push_due",
+      "alter table outfitter add column is_push_due boolean not null default true",
+    ),
   ]
 }

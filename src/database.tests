@@ -486,3 +486,31 @@ test "an upgrade lets off only the parties that are in an order of their own" {
     expect day_ids(scene.admin().get("/departures/7")) == [2, 1, 3]
   })
 }
+
+// Version 2 has day 3 in place of day 2. That used to go after "Fly home", whose night is
+// confirmed.
+test "an upgrade frees a party that was only held by where a new last day used to go" {
+  before_way_home = Migrations.steps[..37]
+  rows: List<Sql> = [
+    """
+      insert into account (name, role) values ('ann', 'agent');
+      insert into lodge (name) values ('Arusha'), ('Tarangire');
+      insert into road values (1, 2, 30, 60);
+      insert into master (name, version) values ('Short', 2);
+      insert into master_day values
+        (1, 1, 0, 1, 'Drive', 2), (1, 1, 1, 2, 'Drive', 2),
+        (1, 2, 0, 1, 'Drive', 2), (1, 2, 1, 3, 'Walk', 2);
+      with trip as (insert into departure values (7, 1, 1, 2, 'The Okafors', '2027-07-01'))
+      insert into departure_day values
+        (7, '2027-07-01', 1, 'Drive', 2), (7, '2027-07-02', 2, 'Drive', 2),
+        (7, '2027-07-03', 9, 'Fly home', 1);
+      insert into confirmation values (7, '2027-07-03', 1, 'R-1')
+      """,
+  ]
+
+  test_db.run(main.main, before_way_home, inserts: rows, () => {
+    shown = scene.admin().get("/departures/7")
+    expect shown.json_at("pending") == "null" and day_ids(shown) == [1, 3, 9]
+    expect shown.text_at("days.2.confirmation") == "R-1"
+  })
+}

@@ -15,6 +15,7 @@ import ./database
 import ./departures
 import ./lodges
 import ./masters
+import ./push
 import ./rebooking
 import ./refusals
 import ./roads
@@ -38,6 +39,9 @@ claim never uses Trip.restore except [stored.load]
 // Only a planner's own request rebooks a party. The plan's route can't save anything.
 claim never uses Trip.rebook except [rebooking.rebook]
 claim never uses Trip.if_rebooked except [rebooking.show_plan, Trip.rebook]
+
+// Only the push at startup has the planners' lock with no planner.
+claim never uses access.planner_for_due_push except [push.after_upgrade]
 
 fn add_routes(edit router: http.Router<User>) {
   accounts.add_routes(edit router)
@@ -69,6 +73,7 @@ pub fn main() {
   // push could be made to start again by every small write that overtook it.
   var opened = db.open_from_settings(db.all_read_committed())
   opened.migrate<database.Migrations>()
+  with Db = opened { db.transaction(tx => push.after_upgrade(edit tx)) }
 
   // Up to four cores serve requests. They share what's created above, and the database's
   // connections. Each has its own copy of anything that's created inside this call

@@ -108,3 +108,9 @@ pub fn to_departures(planner: Planner, edit tx: Tx, master_id: Int?) -> Report {
 
   report
 }
+
+// A build that merges differently may have cleared a departure's last conflict.
+pub fn after_upgrade(edit tx: Tx) {
+  planner = access.planner_for_due_push(edit tx) else return
+  _ = to_departures(planner, edit tx, none)
+}

@@ -63,6 +63,19 @@ test "an agent gets an itinerary at once, however many writes are waiting" {
   })
 }
 
+test "a copy that starts during a push doesn't wait for it" {
+  with_server(() => {
+    (_, ann, id) = set_up_departure()
+    during_a_push(
+      () => scenarios.kill(),
+      () => expect_at_once(200, () => {
+        scenarios.start([])
+        ann.get("/departures/{id}")
+      }),
+    )
+  })
+}
+
 test "writes that wait too long get 503, and aren't saved" {
   with_server(() => {
     (pat, ann, id) = set_up_departure()
