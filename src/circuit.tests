@@ -1,14 +1,10 @@
 // A five-night circuit with one party, for the scenes about rebooking and restoring.
 import json
 import server/scenarios { Reply, TestClient }
-import ./scene { add_account, change_master, insert_day, nights, remove_day, restore }
-
-pub const arusha = 1
-pub const tarangire = 2
-pub const karatu = 3
-pub const serengeti = 4
-pub const crater = 5
-pub const manyara = 6
+import ./scene {
+  add_account, arusha, change_master, crater, insert_day, karatu, manyara, nights, remove_day,
+  restore, serengeti, tarangire,
+}
 
 // The master's days have the ids 1 to 5.
 pub const first_nights: List<Int> = [arusha, tarangire, serengeti, serengeti, crater]
@@ -18,18 +14,14 @@ pub data Party { pat: TestClient, agent: TestClient, id: Int }
 
 // `confirmed` has days of July, whose references are R1 to R5.
 pub fn set_up(confirmed: [Int] = [1, 2, 3, 4, 5]) -> Party {
-  (pat, ann) = (add_account("pat", "planner").client, add_account("ann", "agent").client)
-  scene.add_lodges(pat, ["Arusha", "Tarangire", "Karatu", "Serengeti", "Crater", "Manyara"])
-  for to in 2..=6 {
-    for from in 1..to {
-      expect scene.put_road(pat, from, to, 10 * (from + to)).status() == 200
-    }
+  pat = scene.set_up_master(scene.days_at(first_nights), last_lodge: crater)
+  ann = add_account("ann", "agent")
+  party = Party {
+    pat,
+    agent: ann.client,
+    id: scene.add_departure(pat, ann.id, july(1)).int_at("id"),
   }
 
-  days = first_nights.map(lodge => "\{\"title\":\"Drive\",\"lodge_id\":{lodge}}").join(",")
-  expect pat.post("/masters", `{"name":"Circuit","days":[` + days + "]}").status() == 201
-
-  party = Party { pat, agent: ann, id: scene.add_departure(pat, 3, july(1)).int_at("id") }
   for day in confirmed {
     expect party.confirm(day, first_nights[day - 1], "R{day}").status() == 200
   }

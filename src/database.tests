@@ -325,7 +325,7 @@ test "the database itself keeps a trip in order that declined a restore, and was
   with_server(() => {
     party = circuit.set_up([])
     expect scene.change_master(party.pat, [remove_day(2)]).status() == 201
-    expect party.confirm(2, circuit.serengeti, "S2").status() == 200
+    expect party.confirm(2, scene.serengeti, "S2").status() == 200
     expect scene.restore(party.pat, 1).status() == 201 and party.decline(3).status() == 200
 
     catching_up = hold_by_title(party)

@@ -101,8 +101,7 @@ fn History.new_day_ids(edit self, reply: Reply, days: Str) -> Map<Text, DayId> {
 }
 
 fn History.add_master(edit self, lodges: [Int]) {
-  days = lodges.map(lodge => "\{\"title\":\"Drive\",\"lodge_id\":{lodge}}").join(",")
-  reply = @planner.post("/masters", `{"name":"Circuit","days":[` + days + "]}")
+  reply = scene.add_master(@planner, scene.days_at(lodges))
   first = List.filled_by(
     lodges.size,
     at => samples.day(reply.int_at("days.{at}.id"), lodges[at], "Drive"),
@@ -455,7 +454,7 @@ fn play(theme: Theme, seed: u64, step_count: Int) -> Set<Text> {
       plain: Model { today: Date.parse("2027-03-01") else panic("it's a date") },
     }
 
-    scene.add_lodges(history.planner, replies.lodge_names.map(name => name[..]))
+    scene.add_lodges(history.planner, last_lodge: scene.zanzibar)
     for (from, to) in [(1, 2), (1, 3), (2, 3), (2, 4), (3, 4), (1, 5), (3, 5)] {
       history.put_road(from, to)
     }

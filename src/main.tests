@@ -47,7 +47,7 @@ fn with_master(run: fn()) {
 // An agent whose party has a custom day, a confirmed night, a pending change and a spare.
 fn set_up_agent(name: Str) -> Customer {
   (agent, planner) = (add_account(name, "agent"), add_account("planner", "planner").client)
-  master = planner.post("/masters", `{"name":"Short","days":[{"title":"Arrive","lodge_id":1}]}`)
+  master = scene.add_master(planner, scene.days_at([1]))
   (master_id, day_id) = (master.int_at("id"), master.int_at("days.0.id"))
 
   for starts_on in ["2027-07-01", "2027-08-01"] {

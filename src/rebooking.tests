@@ -2,11 +2,12 @@ import keys { KeyChecks }
 import tasks
 import server/scenarios { Reply }
 import ./circuit {
-  Party, arusha, beds, confirmations, crater, expect_refused, first_nights, held_by_the_insert,
-  july, karatu, manyara, ready_to_rebook, serengeti, set_up, tarangire,
+  Party, beds, confirmations, expect_refused, first_nights, held_by_the_insert, july,
+  ready_to_rebook, set_up,
 }
 import ./scene {
-  add_account, change_master, insert_day, nights, remove_day, replace_lodge, retitle, with_server,
+  add_account, arusha, change_master, crater, insert_day, karatu, manyara, nights, remove_day,
+  replace_lodge, retitle, serengeti, tarangire, with_server,
 }
 
 with scenarios, Keys, KeyChecks = scene.test_keys()
@@ -52,7 +53,7 @@ test "new last days come between an extra night and the flight home, in a push a
     } else {
       expect party.confirm(7, arusha, "A7").status() == 200
       expect change_master(party.pat, edits).json_at("departures.held.0.conflicts")
-        == `[{"reason":"confirmed_night","date":"2035-07-07","lodge_id":1,"new_lodge_id":3}]`
+        == `[{"reason":"confirmed_night","date":"2035-07-07","lodge_id":1,"new_lodge_id":6}]`
       planned = party.plan()
       expect nights(planned) == expected
       expect planned.json_at("book") == beds([(7, karatu, none), (9, arusha, none)])
@@ -289,7 +290,7 @@ test "a later version needs its own plan, and the spares that it doesn't use are
 
     expect party.put_spare(3, manyara, "M3").status() == 200
     expect confirmations(party.rebook(3)) == "R1 R2 M3 R4 S5 C6"
-    expect party.spares() == "K3=false R3=false R5=false"
+    expect party.spares() == "R3=false K3=false R5=false"
   })
 }
 

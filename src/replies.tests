@@ -5,8 +5,7 @@ import server/scenarios { Reply, TestClient }
 import ./conflict { Conflict }
 import ./itinerary { Day, DayId, LodgeId }
 import ./model { Model, Night, Party, Refusal, Report, ToBook, days_after, with_id }
-
-pub const lodge_names: List<Text> = ["Arusha", "Tarangire", "Serengeti", "Manyara", "Zanzibar"]
+import ./scene
 
 data Lodge { id: LodgeId, name: Text }
 data Transfer { from: Lodge, to: Lodge, km: Int, minutes: Int }
@@ -36,7 +35,7 @@ data Itinerary is Json {
   pending: Pending?,
 }
 
-fn lodge(id: LodgeId) -> Lodge { Lodge { id, name: lodge_names[Int(id) - 1] } }
+fn lodge(id: LodgeId) -> Lodge { Lodge { id, name: scene.lodge_name(Int(id)) } }
 
 fn master_day(days: [Day], id: DayId) -> MasterDay? {
   at = try days.find_where(day => day.id == id)

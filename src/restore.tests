@@ -3,13 +3,12 @@ import keys { KeyChecks }
 import tasks
 import server/scenarios { Reply }
 import ./circuit {
-  Party, arusha, beds, confirmations, crater, expect_applied, expect_held_by_day, expect_refused,
-  first_nights, held_by_its_order, held_by_the_insert, july, karatu, manyara, ready_to_rebook,
-  serengeti, set_up, tarangire,
+  Party, beds, confirmations, expect_applied, expect_held_by_day, expect_refused, first_nights,
+  held_by_its_order, held_by_the_insert, july, ready_to_rebook, set_up,
 }
 import ./scene {
-  change_master, insert_day, nights, remove_day, replace_lodge, restore, retitle, tailor,
-  with_server,
+  arusha, change_master, crater, insert_day, karatu, manyara, nights, remove_day, replace_lodge,
+  restore, retitle, serengeti, tailor, tarangire, with_server,
 }
 
 with scenarios, Keys, KeyChecks = scene.test_keys()

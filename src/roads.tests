@@ -7,7 +7,7 @@ with scenarios, Keys, KeyChecks = scene.test_keys()
 test "two lodges have one road, whichever end it's given from" {
   with_server(() => {
     pat = add_account("pat", "planner").client
-    add_lodges(pat, ["Arusha", "Tarangire"])
+    add_lodges(pat, last_lodge: scene.tarangire)
     expect scene.put_road(pat, 1, 2, 120).status() == 200
     expect scene.put_road(pat, 2, 1, 130).status() == 200
     expect pat.get("/roads").json_at("items")
@@ -18,7 +18,7 @@ test "two lodges have one road, whichever end it's given from" {
 test "a road joins two known lodges, within a day's drive" {
   with_server(() => {
     pat = add_account("pat", "planner").client
-    add_lodges(pat, ["Arusha", "Tarangire"])
+    add_lodges(pat, last_lodge: scene.tarangire)
     expect scene.put_road(pat, 1, 1, 120).status() == 400
     expect scene.put_road(pat, 1, 3, 120).text_at("code") == "unknown_lodge"
     expect scene.put_road(pat, 1, 2, 721).status() == 400

@@ -1,6 +1,6 @@
 // Helpers for the scenes, which run the real server beside an empty database, on a simulated
 // network and clock. The clock starts on 2027-03-01, just after noon in Tanzania.
-import json
+import json { Json }
 import keys { FakeKeys }
 import server/db { Schema }
 import server/scenarios { Reply, TestClient, as_user }
@@ -34,9 +34,25 @@ pub fn add_account(name: Str, role: Str) -> Account {
   Account { id, client: with_token(name, token) }
 }
 
-// In a new database, lodges get the ids 1, 2 and so on.
-pub fn add_lodges(planner: TestClient, names: [Str]) {
-  for name in names {
+const lodge_names: List<Text> = [
+  "Arusha", "Tarangire", "Serengeti", "Manyara", "Zanzibar", "Karatu", "Crater",
+]
+
+// The ids that those lodges get in a new database.
+pub const arusha = 1
+pub const tarangire = 2
+pub const serengeti = 3
+pub const manyara = 4
+pub const zanzibar = 5
+pub const karatu = 6
+pub const crater = 7
+
+pub fn lodge_name(id: Int) -> Text { lodge_names[id - 1] }
+
+// A scene stops at the last lodge that it needs, since the searches in privacy.tests try every id
+// that they've seen, and slow down with each.
+pub fn add_lodges(planner: TestClient, last_lodge: Int) {
+  for name in lodge_names[..last_lodge] {
     expect planner.post("/lodges", json.object().put("name", name).finish()).status() == 201
   }
 }
@@ -46,20 +62,35 @@ pub fn put_road(planner: TestClient, from: Int, to: Int, km: Int) -> Reply {
   planner.put("/roads", road.put("minutes", km * 2).finish())
 }
 
-// Adds a planner, five lodges, and master 1, whose days 1, 2 and 3 are at lodges 1, 2 and 3. Roads
-// join every two lodges but Zanzibar, and their km are 10 times the sum of the lodges' ids.
-pub fn set_up_master() -> TestClient {
+pub data NewDay is Json { title: Text, lodge_id: Int }
+
+pub fn days_at(lodges: [Int]) -> List<NewDay> {
+  lodges.map(lodge_id => NewDay { title: "Drive", lodge_id })
+}
+
+pub fn add_master(planner: TestClient, days: [NewDay]) -> Reply {
+  planner.post("/masters", json.object().put("name", "Northern Circuit").put("days", days).finish())
+}
+
+const three_days: List<NewDay> = [
+  NewDay { title: "Arrive", lodge_id: arusha },
+  NewDay { title: "Elephants", lodge_id: tarangire },
+  NewDay { title: "Migration", lodge_id: serengeti },
+]
+
+// Adds a planner, the lodges, and master 1, whose days get the ids 1, 2 and so on. Roads join every
+// two lodges but Zanzibar, and their km are 10 times the sum of the lodges' ids.
+pub fn set_up_master(days: [NewDay] = three_days, last_lodge: Int = zanzibar) -> TestClient {
   pat = add_account("pat", "planner").client
-  add_lodges(pat, ["Arusha", "Tarangire", "Serengeti", "Manyara", "Zanzibar"])
-  for to in 2..=4 {
+  add_lodges(pat, last_lodge)
+  for to in 2..=last_lodge {
     for from in 1..to {
+      if from == zanzibar or to == zanzibar { continue }
       expect put_road(pat, from, to, 10 * (from + to)).status() == 200
     }
   }
 
-  days = `[{"title":"Arrive","lodge_id":1},{"title":"Elephants","lodge_id":2},`
-    + `{"title":"Migration","lodge_id":3}]`
-  expect pat.post("/masters", `{"name":"Northern Circuit","days":` + days + "}").status() == 201
+  expect add_master(pat, days).status() == 201
   pat
 }
 
