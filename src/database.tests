@@ -4,9 +4,13 @@ import sql
 import tasks
 import server/scenarios { Reply }
 import server/test_db
-import ./circuit { Party }
+import ./circuit
 import ./main
-import ./scene { insert_day, remove_day, replace_lodge, retitle, set_up_departure, with_server }
+import ./reading { day_ids, expect_applied }
+import ./requests {
+  PartyClient, change_master, insert_day, put_road, remove_day, replace_lodge, restore, retitle,
+}
+import ./scene { july, set_up_departure, with_server }
 
 with scenarios, Keys, KeyChecks = scene.test_keys()
 
@@ -27,7 +31,7 @@ fn refusal_of(statements: [Sql]) -> Text? {
 fn expect_accepted(statements: [Sql]) { expect refusal_of(statements) == none }
 
 // `rule` is part of the name of a rule or a constraint, so that a slip in the SQL can't pass.
-fn expect_refused(rule: Str, statements: [Sql]) {
+fn expect_broken(rule: Str, statements: [Sql]) {
   expect (refusal_of(statements) else "accepted").contains(rule)
 }
 
@@ -35,10 +39,10 @@ test "the database itself keeps exactly one lodging for each night" {
   with_server(() => {
     _ = set_up_departure()
     rule = "every_night_has_a_lodging"
-    expect_refused(rule, ["delete from departure_day where date = '2027-07-02'"])
-    expect_refused(rule, ["delete from departure_day"])
-    expect_refused(rule, ["update departure set starts_on = '2027-06-30'"])
-    expect_refused("departure_day_pkey", [
+    expect_broken(rule, ["delete from departure_day where date = '2027-07-02'"])
+    expect_broken(rule, ["delete from departure_day"])
+    expect_broken(rule, ["update departure set starts_on = '2027-06-30'"])
+    expect_broken("departure_day_pkey", [
       "insert into departure_day select id, '2027-07-02', 9, 'Twice', 4 from departure",
     ])
 
@@ -53,8 +57,8 @@ test "the database itself keeps a confirmed night in its place" {
     (pat, _, id) = set_up_departure()
     expect scene.confirm(pat, id, "2027-07-03", 3).status() == 200
     rule = "confirmation_departure_id_date_lodge_id_fkey"
-    expect_refused(rule, ["update departure_day set lodge_id = 4 where date = '2027-07-03'"])
-    expect_refused(rule, ["delete from departure_day where date = '2027-07-03'"])
+    expect_broken(rule, ["update departure_day set lodge_id = 4 where date = '2027-07-03'"])
+    expect_broken(rule, ["delete from departure_day where date = '2027-07-03'"])
     expect_accepted(["update departure_day set lodge_id = 4 where date = '2027-07-02'"])
   })
 }
@@ -63,31 +67,31 @@ test "the database itself keeps a confirmation until it's released" {
   with_server(() => {
     (pat, _, id) = set_up_departure()
     expect scene.confirm(pat, id, "2027-07-03", 3).status() == 200
-    expect_refused("confirmation_stays_until_released", ["delete from confirmation"])
-    expect_refused("confirmation_stays_until_released", [
+    expect_broken("confirmation_stays_until_released", ["delete from confirmation"])
+    expect_broken("confirmation_stays_until_released", [
       "delete from confirmation",
       "delete from departure",
     ])
 
     // The night and its confirmation can't move together either.
-    expect_refused("confirmation_keeps_its_night", [
+    expect_broken("confirmation_keeps_its_night", [
       "update departure_day set lodge_id = 4 where date = '2027-07-03'",
       "update confirmation set lodge_id = 4",
     ])
 
-    expect_refused("confirmation_keeps_its_night", [
+    expect_broken("confirmation_keeps_its_night", [
       "update departure_day set lodge_id = 3",
       "update confirmation set date = '2027-07-02'",
     ])
 
-    expect_refused("confirmation_stays_until_released", [
+    expect_broken("confirmation_stays_until_released", [
       "update departure_day set lodge_id = 4 where date = '2027-07-03'",
       "delete from confirmation",
       "insert into confirmation select id, '2027-07-03', 4, 'R-4' from departure",
     ])
 
     // A mark can't be left for a later transaction to use.
-    expect_refused("released_confirmation_goes", ["update confirmation set is_released = true"])
+    expect_broken("released_confirmation_goes", ["update confirmation set is_released = true"])
     expect_accepted(["update confirmation set is_released = true", "delete from confirmation"])
   })
 }
@@ -96,23 +100,23 @@ test "the database itself keeps a confirmation until it's released" {
 fn set_up_spare() {
   (pat, _, id) = set_up_departure()
   expect scene.confirm(pat, id, "2027-07-03", 3).status() == 200
-  expect scene.change_master(pat, [replace_lodge(3, 4)]).status() == 201
+  expect change_master(pat, [replace_lodge(3, 4)]).status() == 201
   expect scene.put_spare(pat, id, "2027-07-03", 4, "S-4").status() == 200
 }
 
 test "the database itself keeps a spare until it's removed" {
   with_server(() => {
     set_up_spare()
-    expect_refused("spare_stays_until_removed", ["delete from spare"])
-    expect_refused("spare_keeps_its_night", ["update spare set date = '2027-07-04'"])
-    expect_refused("spare_keeps_its_night", ["update spare set lodge_id = 5"])
-    expect_refused("spare_departure_id_fkey", [
+    expect_broken("spare_stays_until_removed", ["delete from spare"])
+    expect_broken("spare_keeps_its_night", ["update spare set date = '2027-07-04'"])
+    expect_broken("spare_keeps_its_night", ["update spare set lodge_id = 5"])
+    expect_broken("spare_departure_id_fkey", [
       "update confirmation set is_released = true",
       "delete from confirmation",
       "delete from departure",
     ])
 
-    expect_refused("removed_spare_goes", ["update spare set is_removed = true"])
+    expect_broken("removed_spare_goes", ["update spare set is_removed = true"])
     expect_accepted(["update spare set is_removed = true", "delete from spare"])
   })
 }
@@ -120,10 +124,10 @@ test "the database itself keeps a spare until it's removed" {
 test "the database itself refuses a bed that's both a confirmation and a spare" {
   with_server(() => {
     set_up_spare()
-    expect_refused("bed_is_counted_once", [
+    expect_broken("bed_is_counted_once", [
       "insert into spare select id, '2027-07-03', 3, 'S-3' from departure",
     ])
-    expect_refused("bed_is_counted_once", [
+    expect_broken("bed_is_counted_once", [
       "update confirmation set is_released = true",
       "delete from confirmation",
       "update departure_day set lodge_id = 4 where date = '2027-07-03'",
@@ -147,8 +151,8 @@ fn swapping(confirmation: Sql, spare: Sql) -> List<Sql> {
 test "the database itself keeps each bed's reference through a rebooking" {
   with_server(() => {
     set_up_spare()
-    expect_refused("spare_stays_until_removed", swapping("'X'", "'R-3'"))
-    expect_refused("given_back_bed_is_a_spare", swapping("'S-4'", "'X'"))
+    expect_broken("spare_stays_until_removed", swapping("'X'", "'R-3'"))
+    expect_broken("given_back_bed_is_a_spare", swapping("'S-4'", "'X'"))
     expect_accepted(swapping("'S-4'", "'R-3'"))
   })
 }
@@ -156,11 +160,11 @@ test "the database itself keeps each bed's reference through a rebooking" {
 test "the database itself refuses a day that comes twice" {
   with_server(() => {
     _ = set_up_departure()
-    expect_refused("departure_day_ids_differ", [
+    expect_broken("departure_day_ids_differ", [
       "update departure_day set id = 1 where date = '2027-07-02'",
     ])
 
-    expect_refused("master_day_ids_differ", [
+    expect_broken("master_day_ids_differ", [
       "insert into master_day values (1, 1, 3, 1, 'Again', 3)",
     ])
   })
@@ -171,23 +175,23 @@ test "the database itself refuses two nights with no road between them" {
   with_server(() => {
     _ = set_up_departure()
     rule = "night_has_its_road"
-    expect_refused(rule, ["update departure_day set lodge_id = 5 where date = '2027-07-01'"])
-    expect_refused(rule, ["update departure_day set lodge_id = 5 where date = '2027-07-03'"])
-    expect_refused(rule, [
+    expect_broken(rule, ["update departure_day set lodge_id = 5 where date = '2027-07-01'"])
+    expect_broken(rule, ["update departure_day set lodge_id = 5 where date = '2027-07-03'"])
+    expect_broken(rule, [
       "insert into departure_day select id, '2027-07-04', 9, 'Beach', 5 from departure",
     ])
 
-    expect_refused(rule, [
+    expect_broken(rule, [
       "update departure set starts_on = '2027-06-30'",
       "insert into departure_day select id, '2027-06-30', 9, 'Beach', 5 from departure",
     ])
 
-    expect_refused("master_day_has_its_roads", [
+    expect_broken("master_day_has_its_roads", [
       "insert into master_day values (1, 1, 3, 9, 'Beach', 5)",
     ])
 
-    expect_refused("road_stays", ["delete from road where to_lodge_id = 2"])
-    expect_refused("road_keeps_its_ends", ["update road set to_lodge_id = 5 where to_lodge_id = 2"])
+    expect_broken("road_stays", ["delete from road where to_lodge_id = 2"])
+    expect_broken("road_keeps_its_ends", ["update road set to_lodge_id = 5 where to_lodge_id = 2"])
 
     // A stay at one lodge needs no road, and a road can be driven either way.
     expect_accepted(["update departure_day set lodge_id = 5"])
@@ -198,7 +202,7 @@ test "the database itself refuses two nights with no road between them" {
 test "two programs can't each change one of two nights, and leave no road between them" {
   with_server(() => {
     (pat, _, _) = set_up_departure()
-    expect scene.put_road(pat, 2, 5, 70).status() == 200
+    expect put_road(pat, 2, 5, 70).status() == 200
     changes: List<Sql> = [
       "update departure_day set lodge_id = 5 where date = '2027-07-01'",
       "update departure_day set lodge_id = 4 where date = '2027-07-02'",
@@ -214,8 +218,8 @@ test "two programs can't each change one of two nights, and leave no road betwee
 test "the database itself keeps a master's versions as they were" {
   with_server(() => {
     _ = set_up_departure()
-    expect_refused("master_day_is_final", ["update master_day set title = 'Rest' where id = 2"])
-    expect_refused("master_day_stays", ["delete from master_day where id = 2"])
+    expect_broken("master_day_is_final", ["update master_day set title = 'Rest' where id = 2"])
+    expect_broken("master_day_stays", ["delete from master_day where id = 2"])
   })
 }
 
@@ -225,7 +229,7 @@ fn set_up_held_departure() {
   (pat, _, id) = set_up_departure()
   expect scene.tailor(pat, id, [retitle(2, "Balloon")]).status() == 200
   edits = [insert_day(3, 2), remove_day(2), retitle(1, "Land"), replace_lodge(3, 4)]
-  expect scene.change_master(pat, edits).int_at("departures.held.size") == 1
+  expect change_master(pat, edits).int_at("departures.held.size") == 1
 }
 
 // Gives the departure these days, each as (place, id, title, lodge), and raises it to version 2.
@@ -242,7 +246,7 @@ fn taking(days: Sql) -> List<Sql> {
 test "the database itself refuses a version that's taken only in part, or out of order" {
   with_server(() => {
     set_up_held_departure()
-    expect_refused("version_is_taken_whole", ["update departure set version = 2"])
+    expect_broken("version_is_taken_whole", ["update departure set version = 2"])
     partial: List<Sql> = [
       "(0, 1, 'Arrive', 1), (1, 4, 'Walk', 2), (2, 3, 'Migration', 4)",
       "(0, 1, 'Land', 1), (1, 4, 'Walk', 2), (2, 3, 'Migration', 3)",
@@ -252,27 +256,27 @@ test "the database itself refuses a version that's taken only in part, or out of
       "(0, 1, 'Land', 1), (1, 2, 'Balloon', 2), (2, 4, 'Walk', 2), (3, 3, 'Migration', 4)",
     ]
 
-    for days in partial { expect_refused("version_is_taken_whole", taking(days)) }
-    expect_refused(
+    for days in partial { expect_broken("version_is_taken_whole", taking(days)) }
+    expect_broken(
       "version_is_in_order_unless_own",
       taking("(0, 1, 'Land', 1), (1, 3, 'Migration', 4), (2, 4, 'Walk', 2)"),
     )
 
     // A party may have dropped one of the old days, and have others of its own.
     expect_accepted(taking("(0, 9, 'Market', 1), (1, 4, 'Walk', 2), (2, 3, 'Balloon', 4)"))
-    expect_refused("version_only_rises", ["update departure set version = 1"])
+    expect_broken("version_only_rises", ["update departure set version = 1"])
   })
 }
 
 test "the database itself only lets a departure pass over a version that's declined" {
   with_server(() => {
     set_up_held_departure()
-    expect_refused("version_only_rises", ["update departure set declined_through = 3, version = 3"])
-    expect_refused("version_only_rises", ["update departure set declined_through = 2"])
+    expect_broken("version_only_rises", ["update departure set declined_through = 3, version = 3"])
+    expect_broken("version_only_rises", ["update departure set declined_through = 2"])
 
     // Declining one version doesn't let it off the next.
-    expect scene.change_master(scene.admin(), [retitle(3, "Rest")]).status() == 201
-    expect_refused("version_is_taken_whole", [
+    expect change_master(scene.admin(), [retitle(3, "Rest")]).status() == 201
+    expect_broken("version_is_taken_whole", [
       "update departure set declined_through = 2, version = 3",
     ])
 
@@ -284,9 +288,9 @@ test "the database itself keeps a trip in order, unless it declined a version th
   with_server(() => {
     (pat, _, id) = set_up_departure()
     expect scene.tailor(pat, id, [retitle(1, "Balloon")]).status() == 200
-    expect scene.change_master(pat, [retitle(1, "Land")]).status() == 201
-    expect scene.change_master(pat, [remove_day(2)]).status() == 201
-    expect scene.restore(pat, 2).int_at("departures.held.size") == 1
+    expect change_master(pat, [retitle(1, "Land")]).status() == 201
+    expect change_master(pat, [remove_day(2)]).status() == 201
+    expect restore(pat, 2).int_at("departures.held.size") == 1
 
     expect_accepted([
       "update departure_day set title = 'Land' where id = 1",
@@ -295,7 +299,7 @@ test "the database itself keeps a trip in order, unless it declined a version th
       "update departure_day set date = '2027-07-03' where id = 2",
     ])
 
-    expect_refused("version_is_in_order_unless_own", [
+    expect_broken("version_is_in_order_unless_own", [
       "update departure set declined_through = 3, version = 4",
     ])
 
@@ -304,9 +308,9 @@ test "the database itself keeps a trip in order, unless it declined a version th
 }
 
 // Holds the circuit's party from a new version, and returns the statements that would take it.
-fn hold_by_title(party: Party) -> List<Sql> {
-  expect scene.tailor(party.pat, party.id, [retitle(1, "Balloon")]).status() == 200
-  expect scene.change_master(party.pat, [retitle(1, "Land")]).int_at("departures.held.size") == 1
+fn hold_by_title(party: PartyClient) -> List<Sql> {
+  expect party.tailor([retitle(1, "Balloon")]).status() == 200
+  expect change_master(party.planner, [retitle(1, "Land")]).int_at("departures.held.size") == 1
   [
     "update departure_day set title = 'Land' where id = 1",
     "update departure set version = version + 1",
@@ -324,13 +328,13 @@ fn swapping_last_days() -> List<Sql> {
 test "the database itself keeps a trip in order that declined a restore, and was left in order" {
   with_server(() => {
     party = circuit.set_up([])
-    expect scene.change_master(party.pat, [remove_day(2)]).status() == 201
-    expect party.confirm(2, scene.serengeti, "S2").status() == 200
-    expect scene.restore(party.pat, 1).status() == 201 and party.decline(3).status() == 200
+    expect change_master(party.planner, [remove_day(2)]).status() == 201
+    expect party.confirm(july(2), scene.serengeti, "S2").status() == 200
+    expect restore(party.planner, 1).status() == 201 and party.decline(3).status() == 200
 
     catching_up = hold_by_title(party)
-    expect_refused("version_is_in_order", swapping_last_days() + catching_up)
-    expect_refused("version_is_in_order", catching_up + swapping_last_days())
+    expect_broken("version_is_in_order", swapping_last_days() + catching_up)
+    expect_broken("version_is_in_order", catching_up + swapping_last_days())
     expect_accepted(catching_up)
     expect party.shown().int_at("version") == 4
   })
@@ -345,17 +349,15 @@ type Past =
   | dropped_the_misplaced_day
   | declined_the_misplaced_days_removal
 
-fn party_after(past: Past) -> Party {
+fn party_after(past: Past) -> PartyClient {
   if past is :declined_a_later_change | :kept_a_day_in_its_place {
     party = circuit.set_up([])
     keeps = past is :kept_a_day_in_its_place
-    expect scene.tailor(party.pat, party.id, [retitle(if keeps { 2 } else { 3 }, "Birthday")])
-        .status()
-      == 200
-    expect scene.change_master(party.pat, [remove_day(2)]).status() == 201
+    expect party.tailor([retitle(if keeps { 2 } else { 3 }, "Birthday")]).status() == 200
+    expect change_master(party.planner, [remove_day(2)]).status() == 201
     if keeps { expect party.decline(2).status() == 200 }
-    expect scene.restore(party.pat, 1).status() == 201
-    expect scene.change_master(party.pat, [retitle(3, "Rest")]).status() == 201
+    expect restore(party.planner, 1).status() == 201
+    expect change_master(party.planner, [retitle(3, "Rest")]).status() == 201
     expect party.decline(if keeps { 3 } else { 4 }).int_at("version") == 4
     return party
   }
@@ -363,12 +365,12 @@ fn party_after(past: Past) -> Party {
   party = circuit.held_by_its_order()
   expect party.decline(5).status() == 200
   if past is :dropped_the_misplaced_day {
-    expect scene.tailor(party.pat, party.id, [remove_day(2)]).status() == 200
+    expect party.tailor([remove_day(2)]).status() == 200
   } else if past is :declined_the_misplaced_days_removal {
-    expect scene.change_master(party.pat, [remove_day(2)]).status() == 201
+    expect change_master(party.planner, [remove_day(2)]).status() == 201
     expect party.decline(6).status() == 200
   } else if past is :took_a_change_in_its_own_order {
-    circuit.expect_applied(scene.change_master(party.pat, [retitle(3, "Rest")]), party)
+    expect_applied(change_master(party.planner, [retitle(3, "Rest")]), party)
   }
 
   party
@@ -377,10 +379,10 @@ fn party_after(past: Past) -> Party {
 test "whatever a trip has declined, the database only lets it off if it's in an order of its own" {
   with_server(() => {
     party = party_after(each(Past.all))
-    (own, master) = (day_ids(party.shown()), day_ids(party.pat.get("/masters/1")))
+    (own, master) = (day_ids(party.shown()), day_ids(party.planner.get("/masters/1")))
     statements = swapping_last_days() + hold_by_title(party)
     if own.filter(id => master.has(id)) == master.filter(id => own.has(id)) {
-      expect_refused("version_is_in_order", statements)
+      expect_broken("version_is_in_order", statements)
     } else {
       expect_accepted(statements)
     }
@@ -391,13 +393,9 @@ test "the database itself only gives a trip an order of its own as it declines" 
   with_server(() => {
     catching_up = hold_by_title(party_after(:declined_a_later_change))
     expect_accepted(swapping_last_days())
-    expect_refused("version_is_in_order", catching_up)
-    expect_refused("own_order_needs_a_decline", ["update departure set has_own_order = true"])
+    expect_broken("version_is_in_order", catching_up)
+    expect_broken("own_order_needs_a_decline", ["update departure set has_own_order = true"])
   })
-}
-
-fn day_ids(shown: Reply) -> List<Int> {
-  List.filled_by(shown.int_at("days.size"), at => shown.int_at("days.{at}.id"))
 }
 
 test "an upgrade records what was already tailored" {
@@ -417,7 +415,7 @@ test "an upgrade records what was already tailored" {
   ]
 
   test_db.run(main.main, before_choices, inserts: rows, () => {
-    matching = scene.change_master(scene.admin(), [retitle(1, "Balloon"), replace_lodge(2, 2)])
+    matching = change_master(scene.admin(), [retitle(1, "Balloon"), replace_lodge(2, 2)])
     expect matching.json_at("departures.applied") == "[7]"
     shown = scene.admin().get("/departures/7")
     expect [0, 1, 2].map(at => shown.json_at("days.{at}.is_custom")) == ["true", "true", "false"]
@@ -449,8 +447,8 @@ test "an upgrade adds each difference from a party's version to its choices" {
     lodged = test_db.rows("select unnest(chosen_lodges) from departure order by 1")
     expect titled == [["1"], ["3"], ["4"]] and lodged == [["2"], ["4"]]
 
-    expect scene.restore(scene.admin(), 1).json_at("departures.applied") == "[7]"
-    expect scene.restore(scene.admin(), 2).json_at("departures.held.0.conflicts")
+    expect restore(scene.admin(), 1).json_at("departures.applied") == "[7]"
+    expect restore(scene.admin(), 2).json_at("departures.held.0.conflicts")
       == `[{"reason":"custom_day","day_id":4}]`
   })
 }
@@ -479,7 +477,7 @@ test "an upgrade lets off only the parties that are in an order of their own" {
   test_db.run(main.main, before_own_order, inserts: rows, () => {
     expect test_db.rows("select id from departure where has_own_order") == [["7"]]
     for title in ["Walk", "Rest"] {
-      report = scene.change_master(scene.admin(), [retitle(3, title)])
+      report = change_master(scene.admin(), [retitle(3, title)])
       expect report.json_at("departures.applied") == "[7,8]"
     }
 

@@ -9,8 +9,9 @@ import ./conflict { Conflict, CustomDay }
 import ./itinerary { Day, DayId, Edit, LodgeId }
 import ./model { Model, Night, Party, Refusal, days_after }
 import ./replies
-import ./scene { Account, add_account, with_server }
+import ./requests
 import ./samples
+import ./scene { Account, add_account, add_party, confirm, put_spare, release, tailor, with_server }
 
 with scenarios, Keys, KeyChecks = scene.test_keys()
 
@@ -74,17 +75,17 @@ fn History.any_edits(edit self, days: [Day]) -> List<Edit> {
     match @pick([0, 1, 2, if days.size > 3 or @rng.chance(0.3) { 3 } else { 0 }]) {
       0 => {
         before = if @rng.chance(0.8) { some(id) } else { none }
-        scene.insert_day(before, @any_lodge(), "New {@rng.next()}")
+        requests.insert_day(before, @any_lodge(), "New {@rng.next()}")
       }
-      1 => scene.replace_lodge(id, @any_lodge())
-      2 => scene.retitle(id, if @rng.chance(0.5) { "Walk" } else { "Rest" })
-      else => scene.remove_day(id)
+      1 => requests.replace_lodge(id, @any_lodge())
+      2 => requests.retitle(id, if @rng.chance(0.5) { "Walk" } else { "Rest" })
+      else => requests.remove_day(id)
     }
   })
 }
 
 fn edits_to_match(day: Day) -> List<Edit> {
-  [scene.retitle(Int(day.id), day.title), scene.replace_lodge(Int(day.id), Int(day.lodge_id))]
+  [requests.retitle(Int(day.id), day.title), requests.replace_lodge(Int(day.id), Int(day.lodge_id))]
 }
 
 // The ids in a reply's `days` that have never been used before, by title.
@@ -101,7 +102,7 @@ fn History.new_day_ids(edit self, reply: Reply, days: Str) -> Map<Text, DayId> {
 }
 
 fn History.add_master(edit self, lodges: [Int]) {
-  reply = scene.add_master(@planner, scene.days_at(lodges))
+  reply = requests.add_master(@planner, requests.days_at(lodges))
   first = List.filled_by(
     lodges.size,
     at => samples.day(reply.int_at("days.{at}.id"), lodges[at], "Drive"),
@@ -113,7 +114,7 @@ fn History.add_master(edit self, lodges: [Int]) {
 fn History.put_road(edit self, from: Int, to: Int) {
   km = @rng.between(1, 700)
   report = @plain.put_road(LodgeId(from), LodgeId(to), km)
-  replies.expect_report(scene.put_road(@planner, from, to, km).body, report)
+  replies.expect_report(requests.put_road(@planner, from, to, km).body, report)
 }
 
 // ## Steps
@@ -151,7 +152,7 @@ fn History.edit_master(edit self, id: Int, edits: [Edit]) {
 // This leaves a day for a restore to bring back. Parties that are held often keep it, by declining.
 fn History.drop_a_day(edit self) {
   day = @pick(@plain.master_days(1, @plain.latest(1)))
-  @edit_master(1, [scene.remove_day(Int(day.id))])
+  @edit_master(1, [requests.remove_day(Int(day.id))])
   for at, party in copy @plain.parties {
     if @plain.has_pending(party) and @rng.chance(0.7) {
       @decline_through(at, party, @plain.latest(party.master_id))

@@ -3,6 +3,9 @@ import keys { KeyChecks }
 import server/access_test { Customer }
 import server/request_search
 import server/scenarios { anonymous }
+import ./requests {
+  add_departure, add_master, change_master, days_at, insert_day, replace_lodge, restore, retitle,
+}
 import ./scene { add_account, admin, with_server }
 
 with scenarios, Keys, KeyChecks = scene.test_keys()
@@ -47,19 +50,18 @@ fn with_master(run: fn()) {
 // An agent whose party has a custom day, a confirmed night, a pending change and a spare.
 fn set_up_agent(name: Str) -> Customer {
   (agent, planner) = (add_account(name, "agent"), add_account("planner", "planner").client)
-  master = scene.add_master(planner, scene.days_at([1]))
+  master = add_master(planner, days_at([1]))
   (master_id, day_id) = (master.int_at("id"), master.int_at("days.0.id"))
 
   for starts_on in ["2027-07-01", "2027-08-01"] {
     new = json.object().put("master_id", master_id).put("agent_id", agent.id).put("party", name)
     id = planner.post("/departures", new.put("starts_on", starts_on).finish()).int_at("id")
-    expect scene.tailor(planner, id, [scene.insert_day(none, 2, "Balloon for {name}")]).status()
-      == 200
+    expect scene.tailor(planner, id, [insert_day(none, 2, "Balloon for {name}")]).status() == 200
     expect scene.confirm(planner, id, starts_on, 1).status() == 200
     expect agent.client.get("/departures/{id}").status() == 200
   }
 
-  edits = json.object().put("edits", [scene.replace_lodge(day_id, 4)]).finish()
+  edits = json.object().put("edits", [replace_lodge(day_id, 4)]).finish()
   report = planner.post("/masters/{master_id}/changes", edits)
   expect report.int_at("departures.held.size") == 2
   held = report.int_at("departures.held.0.departure_id")
@@ -101,20 +103,19 @@ test "each route keeps agents apart, and none lets them write" {
 fn set_up_planner(name: Str) -> Customer {
   (agent, planner) = (add_account("agent", "agent"), add_account(name, "planner").client)
   (id, other) = (
-    scene.add_departure(planner, agent.id).int_at("id"),
-    scene.add_departure(planner, agent.id, "2027-03-02").int_at("id"),
+    add_departure(planner, agent.id).int_at("id"),
+    add_departure(planner, agent.id, "2027-03-02").int_at("id"),
   )
 
-  shown = scene.tailor(planner, id, [scene.insert_day(none, 4), scene.retitle(3, name)])
+  shown = scene.tailor(planner, id, [insert_day(none, 4), retitle(3, name)])
   lodge = shown.int_at("days.0.lodge.id")
   expect scene.confirm(planner, id, "2027-07-01", lodge).status() == 200
-  version =
-    scene.change_master(planner, [scene.retitle(3, "Rest, says {name}")]).int_at("master.version")
+  version = change_master(planner, [retitle(3, "Rest, says {name}")]).int_at("master.version")
   declined = json.object().put("through_version", version).finish()
   expect planner.post("/departures/{id}/decline", declined).status() == 200
 
   new_lodge = if lodge == 1 { 2 } else { 1 }
-  expect scene.change_master(planner, [scene.replace_lodge(1, new_lodge)]).status() == 201
+  expect change_master(planner, [replace_lodge(1, new_lodge)]).status() == 201
   expect planner.get("/departures/{id}/rebooking").status() == 200
   expect scene.put_spare(planner, id, "2027-07-01", new_lodge, "S").status() == 200
   approved = json.object().put("version", version + 1).finish()
@@ -124,7 +125,7 @@ fn set_up_planner(name: Str) -> Customer {
   expect scene.release(planner, id, "2027-07-01", new_lodge).status() == 200
   expect planner.patch("/departures/{id}", `{"starts_on":"2027-07-02"}`).status() == 200
   expect planner.delete("/departures/{other}").status() == 204
-  expect scene.restore(planner, version).status() == 201
+  expect restore(planner, version).status() == 201
   Customer { people: [planner] }
 }
 

@@ -1,16 +1,16 @@
 import keys { KeyChecks }
 import tasks
 import server/scenarios
-import ./scene {
-  insert_day, nights, remove_day, replace_lodge, retitle, set_up_master, with_server,
-}
+import ./reading { nights }
+import ./requests { insert_day, remove_day, replace_lodge, retitle }
+import ./scene { set_up_master, with_server }
 
 with scenarios, Keys, KeyChecks = scene.test_keys()
 
 test "a change makes a new version, and the old one stays" {
   with_server(() => {
     pat = set_up_master()
-    changed = scene.change_master(pat, [insert_day(3, 4), replace_lodge(1, 2)])
+    changed = requests.change_master(pat, [insert_day(3, 4), replace_lodge(1, 2)])
     expect changed.int_at("master.version") == 2
     expect nights(pat.get("/masters/1")) == [2, 2, 4, 3]
     expect nights(pat.get("/masters/1?version=1")) == [1, 2, 3]
@@ -23,14 +23,15 @@ test "a change makes a new version, and the old one stays" {
 test "a change with one bad edit makes no version" {
   with_server(() => {
     pat = set_up_master()
-    expect scene.change_master(pat, [retitle(1, "Land"), insert_day(none, 5)]).json_at("conflicts")
+    expect requests.change_master(pat, [retitle(1, "Land"), insert_day(none, 5)])
+        .json_at("conflicts")
       == `[{"reason":"no_road","from_lodge_id":3,"to_lodge_id":5}]`
-    expect scene.change_master(pat, [remove_day(1), remove_day(2), remove_day(3)])
+    expect requests.change_master(pat, [remove_day(1), remove_day(2), remove_day(3)])
         .json_at("conflicts")
       == `[{"reason":"no_days"}]`
-    expect scene.change_master(pat, [remove_day(9)]).text_at("code") == "unknown_day"
-    expect scene.change_master(pat, [replace_lodge(1, 9)]).text_at("code") == "unknown_lodge"
-    expect scene.change_master(pat, [replace_lodge(1, 1)]).text_at("code") == "no_change"
+    expect requests.change_master(pat, [remove_day(9)]).text_at("code") == "unknown_day"
+    expect requests.change_master(pat, [replace_lodge(1, 9)]).text_at("code") == "unknown_lodge"
+    expect requests.change_master(pat, [replace_lodge(1, 1)]).text_at("code") == "no_change"
     expect pat.get("/masters/1").int_at("version") == 1
     expect pat.post("/masters", `{"name":"Empty","days":[]}`).status() == 409
     expect pat.get("/masters").int_at("items.size") == 1
@@ -41,7 +42,7 @@ test "changes that are sent at once all take effect" {
   with_server(() => {
     pat = set_up_master()
     statuses =
-      tasks.map_index(3, at => scene.change_master(pat, [replace_lodge(at + 1, 4)]).status())
+      tasks.map_index(3, at => requests.change_master(pat, [replace_lodge(at + 1, 4)]).status())
     expect statuses == [201, 201, 201]
     expect nights(pat.get("/masters/1")) == [4, 4, 4]
   })

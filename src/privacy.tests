@@ -4,10 +4,8 @@ import json
 import keys { KeyChecks }
 import server/scenarios { TestClient, anonymous }
 import server/two_worlds
-import ./scene {
-  Account, add_account, add_departure, change_master, confirm, insert_day, replace_lodge, retitle,
-  tailor, with_server,
-}
+import ./requests { add_departure, change_master, insert_day, replace_lodge, retitle }
+import ./scene { Account, add_account, confirm, tailor, with_server }
 
 with scenarios, Keys, KeyChecks = scene.test_keys()
 

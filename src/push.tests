@@ -1,10 +1,11 @@
 import keys { KeyChecks }
 import tasks
 import server/scenarios
-import ./scene {
-  change_master, confirm, insert_day, nights, remove_day, replace_lodge, retitle, set_up_departure,
-  tailor, with_server,
+import ./reading { nights }
+import ./requests {
+  add_departure, change_master, insert_day, put_road, remove_day, replace_lodge, retitle,
 }
+import ./scene { confirm, set_up_departure, tailor, with_server }
 
 with scenarios, Keys, KeyChecks = scene.test_keys()
 
@@ -27,7 +28,7 @@ test "a safe change shifts the dates and rebuilds the transfers, around the cust
 test "a confirmed night holds back all of a change, for that party alone, until it's released" {
   with_server(() => {
     (pat, ann, id) = set_up_departure()
-    other = scene.add_departure(pat, 3).int_at("id")
+    other = add_departure(pat, 3).int_at("id")
     before = confirm(pat, id, "2027-07-03", 3)
 
     report = change_master(pat, [retitle(1, "Land"), insert_day(2, 4)])
@@ -150,11 +151,11 @@ test "once a planner declines a change for a party, it takes the later ones" {
 test "a change waits for the road to a custom day" {
   with_server(() => {
     (pat, ann, id) = set_up_departure()
-    expect scene.put_road(pat, 3, 5, 80).status() == 200
+    expect put_road(pat, 3, 5, 80).status() == 200
     expect tailor(pat, id, [insert_day(none, 5)]).status() == 200
     expect change_master(pat, [replace_lodge(3, 4)]).json_at("departures.held.0.conflicts")
       == `[{"reason":"no_road","from_lodge_id":4,"to_lodge_id":5}]`
-    expect scene.put_road(pat, 5, 4, 90).json_at("applied") == "[{id}]"
+    expect put_road(pat, 5, 4, 90).json_at("applied") == "[{id}]"
     expect nights(ann.get("/departures/{id}")) == [1, 2, 4, 5]
   })
 }
@@ -207,7 +208,7 @@ test "a departure that's made during a change gets that change" {
   with_server(() => {
     (pat, ann, _) = set_up_departure()
     replies = simulate(only: [], () => tasks.map_index(2, at => {
-      if at == 0 { scene.add_departure(pat, 3) } else { change_master(pat, [insert_day(2, 4)]) }
+      if at == 0 { add_departure(pat, 3) } else { change_master(pat, [insert_day(2, 4)]) }
     }))
 
     other = replies[0].int_at("id")
@@ -219,7 +220,7 @@ test "whatever fails, a change reaches the master and its departures together, a
   set_time_limit(5m)
   with_server(() => {
     (pat, ann, id) = set_up_departure()
-    other = scene.add_departure(pat, 3, "2027-07-02").int_at("id")
+    other = add_departure(pat, 3, "2027-07-02").int_at("id")
     retrying = pat.with_header("idempotency-key", "k")
     _ = simulate(() => change_master(retrying, [insert_day(2, 4)]))
 

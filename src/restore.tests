@@ -2,38 +2,32 @@
 import keys { KeyChecks }
 import tasks
 import server/scenarios { Reply }
-import ./circuit {
-  Party, beds, confirmations, expect_applied, expect_held_by_day, expect_refused, first_nights,
-  held_by_its_order, held_by_the_insert, july, ready_to_rebook, set_up,
+import ./circuit { first_nights, held_by_its_order, held_by_the_insert, ready_to_rebook, set_up }
+import ./reading {
+  beds_json, confirmations, custom_titles, expect_applied, expect_held_by_day, expect_refused,
+  listed_spares, nights,
 }
-import ./scene {
-  arusha, change_master, crater, insert_day, karatu, manyara, nights, remove_day, replace_lodge,
-  restore, retitle, serengeti, tailor, tarangire, with_server,
+import ./requests {
+  PartyClient, change_master, insert_day, remove_day, replace_lodge, restore, retitle,
 }
+import ./scene { arusha, crater, july, karatu, manyara, serengeti, tarangire, with_server }
 
 with scenarios, Keys, KeyChecks = scene.test_keys()
-
-fn custom_titles(shown: Reply) -> List<Text> {
-  List
-    .filled_by(shown.int_at("days.size"), at => "days.{at}")
-    .filter(day => shown.json_at("{day}.is_custom") == "true")
-    .map(day => shown.text_at("{day}.title"))
-}
 
 test "a restore brings a removed day back to the master and its party" {
   with_server(() => {
     party = set_up([])
-    (first, before) = (party.pat.get("/masters/1"), party.shown())
-    second = change_master(party.pat, [remove_day(2)])
+    (first, before) = (party.planner.get("/masters/1"), party.shown())
+    second = change_master(party.planner, [remove_day(2)])
     expect party.shown().text_at("ends_on") == july(5)
 
-    report = restore(party.pat, 1)
+    report = restore(party.planner, 1)
     expect_applied(report, party)
     expect report.int_at("master.version") == 3
     expect report.json_at("master.days") == first.json_at("days")
-    expect party.pat.get("/masters/1").body == report.json_at("master")
-    expect party.pat.get("/masters/1?version=1").body == first.body
-    expect party.pat.get("/masters/1?version=2").body == second.json_at("master")
+    expect party.planner.get("/masters/1").body == report.json_at("master")
+    expect party.planner.get("/masters/1?version=1").body == first.body
+    expect party.planner.get("/masters/1?version=2").body == second.json_at("master")
 
     shown = party.shown()
     expect shown.json_at("days") == before.json_at("days") and shown.text_at("ends_on") == july(6)
@@ -44,21 +38,21 @@ test "a restore brings a removed day back to the master and its party" {
 test "a planner can restore any version that differs from the latest, and no other" {
   with_server(() => {
     party = set_up([])
-    expect change_master(party.pat, [remove_day(2)]).status() == 201
-    expect restore(party.pat, 1).status() == 201
+    expect change_master(party.planner, [remove_day(2)]).status() == 201
+    expect restore(party.planner, 1).status() == 201
 
-    for version in [1, 3] { expect_refused(restore(party.pat, version), "no_change") }
+    for version in [1, 3] { expect_refused(restore(party.planner, version), "no_change") }
     for version in [0, 4, -1, Int.max_value()] {
-      refused = restore(party.pat, version)
+      refused = restore(party.planner, version)
       expect refused.status() == 400 and refused.text_at("code") == "unknown_version"
     }
 
-    expect party.pat.post("/masters/1/restore", "\{}").status() == 400
-    expect party.pat.post("/masters/9/restore", `{"version":2}`).status() == 404
+    expect party.planner.post("/masters/1/restore", "\{}").status() == 400
+    expect party.planner.post("/masters/9/restore", `{"version":2}`).status() == 404
     expect restore(party.agent, 2).status() == 403
-    expect party.pat.get("/masters/1").int_at("version") == 3
+    expect party.planner.get("/masters/1").int_at("version") == 3
 
-    expect restore(party.pat, 2).int_at("master.version") == 4
+    expect restore(party.planner, 2).int_at("master.version") == 4
     expect party.shown().text_at("ends_on") == july(5)
   })
 }
@@ -66,10 +60,10 @@ test "a planner can restore any version that differs from the latest, and no oth
 test "a restore frees a party that had tailored the removed day" {
   with_server(() => {
     party = set_up([])
-    before = tailor(party.pat, party.id, [retitle(2, "Birthday")])
-    expect_held_by_day(change_master(party.pat, [remove_day(2)]), 2)
+    before = party.tailor([retitle(2, "Birthday")])
+    expect_held_by_day(change_master(party.planner, [remove_day(2)]), 2)
 
-    expect_applied(restore(party.pat, 1), party)
+    expect_applied(restore(party.planner, 1), party)
     expect party.shown().json_at("days") == before.json_at("days")
     expect custom_titles(party.shown()) == ["Birthday"]
   })
@@ -78,9 +72,10 @@ test "a restore frees a party that had tailored the removed day" {
 test "a restore frees a party that was held by its beds, which keeps its spare" {
   with_server(() => {
     party = held_by_the_insert()
-    expect party.put_spare(3, karatu, "K3").status() == 200
-    expect_applied(restore(party.pat, 1), party)
-    expect confirmations(party.shown()) == "R1 R2 R3 R4 R5" and party.spares() == "K3=false"
+    expect party.put_spare(july(3), karatu, "K3").status() == 200
+    expect_applied(restore(party.planner, 1), party)
+    expect confirmations(party.shown()) == "R1 R2 R3 R4 R5"
+      and listed_spares(party.planner) == "K3=false"
   })
 }
 
@@ -88,36 +83,36 @@ test "a rebooked party is held by a restore, and can be rebooked into its old be
   with_server(() => {
     party = ready_to_rebook()
     expect party.rebook(2).status() == 200
-    (report, conflicts) = (restore(party.pat, 1), "departures.held.0.conflicts")
+    (report, conflicts) = (restore(party.planner, 1), "departures.held.0.conflicts")
     dates = List.filled_by(report.int_at("{conflicts}.size"), at => {
       report.text_at("{conflicts}.{at}.date")
     })
 
     expect dates == [july(3), july(5), july(6)] and party.shown().int_at("version") == 2
-    expect party.plan().json_at("book") == beds([(3, serengeti, "R3"), (5, crater, "R5")])
+    expect party.plan().json_at("book") == beds_json([(3, serengeti, "R3"), (5, crater, "R5")])
     expect confirmations(party.rebook(3)) == "R1 R2 R3 R4 R5"
-    expect party.spares() == "K3=false S5=false C6=false"
+    expect listed_spares(party.planner) == "K3=false S5=false C6=false"
   })
 }
 
 test "a restore confirms a bed again that's yet to be given back" {
   with_server(() => {
     party = set_up()
-    expect change_master(party.pat, [remove_day(5)]).status() == 201
-    expect party.rebook(2).status() == 200 and party.spares() == "R5=false"
-    expect_applied(restore(party.pat, 1), party)
-    expect confirmations(party.shown()) == "R1 R2 R3 R4 R5" and party.spares() == ""
+    expect change_master(party.planner, [remove_day(5)]).status() == 201
+    expect party.rebook(2).status() == 200 and listed_spares(party.planner) == "R5=false"
+    expect_applied(restore(party.planner, 1), party)
+    expect confirmations(party.shown()) == "R1 R2 R3 R4 R5" and listed_spares(party.planner) == ""
   })
 }
 
 test "a restore undoes several changes, and keeps the tailoring that came after them" {
   with_server(() => {
     party = set_up([])
-    expect_applied(change_master(party.pat, [insert_day(3, karatu)]), party)
-    expect_applied(change_master(party.pat, [replace_lodge(5, manyara)]), party)
-    expect tailor(party.pat, party.id, [retitle(1, "Late arrival")]).status() == 200
+    expect_applied(change_master(party.planner, [insert_day(3, karatu)]), party)
+    expect_applied(change_master(party.planner, [replace_lodge(5, manyara)]), party)
+    expect party.tailor([retitle(1, "Late arrival")]).status() == 200
 
-    expect_applied(restore(party.pat, 1), party)
+    expect_applied(restore(party.planner, 1), party)
     shown = party.shown()
     expect shown.int_at("version") == 4 and nights(shown) == first_nights
     expect custom_titles(shown) == ["Late arrival"]
@@ -127,14 +122,14 @@ test "a restore undoes several changes, and keeps the tailoring that came after 
 test "a party that dropped a day gets it back only if it had taken the day's removal" {
   with_server(() => {
     party = set_up([1])
-    expect tailor(party.pat, party.id, [remove_day(2)]).status() == 200
-    held = change_master(party.pat, [remove_day(2), replace_lodge(1, manyara)])
+    expect party.tailor([remove_day(2)]).status() == 200
+    held = change_master(party.planner, [remove_day(2), replace_lodge(1, manyara)])
     expect held.int_at("departures.held.size") == 1
-    expect_applied(restore(party.pat, 1), party)
+    expect_applied(restore(party.planner, 1), party)
     expect nights(party.shown()) == [arusha, serengeti, serengeti, crater]
 
-    expect_applied(change_master(party.pat, [remove_day(2)]), party)
-    expect_applied(restore(party.pat, 1), party)
+    expect_applied(change_master(party.planner, [remove_day(2)]), party)
+    expect_applied(restore(party.planner, 1), party)
     expect nights(party.shown()) == first_nights
   })
 }
@@ -142,9 +137,9 @@ test "a party that dropped a day gets it back only if it had taken the day's rem
 test "a restored last day comes before the party's flight home" {
   with_server(() => {
     party = set_up([])
-    before = tailor(party.pat, party.id, [insert_day(none, arusha, "Fly home")])
-    expect_applied(change_master(party.pat, [remove_day(5)]), party)
-    expect_applied(restore(party.pat, 1), party)
+    before = party.tailor([insert_day(none, arusha, "Fly home")])
+    expect_applied(change_master(party.planner, [remove_day(5)]), party)
+    expect_applied(restore(party.planner, 1), party)
     expect nights(party.shown()) == first_nights + [arusha]
     expect party.shown().json_at("days") == before.json_at("days")
   })
@@ -153,23 +148,23 @@ test "a restored last day comes before the party's flight home" {
 // ## After an edit by hand
 
 // R5 holds the party from version 2, but it's been given that version's lodge for day 2.
-fn at_manyara_by_hand() -> Party {
+fn at_manyara_by_hand() -> PartyClient {
   party = set_up([5])
-  report = change_master(party.pat, [replace_lodge(2, manyara), replace_lodge(5, karatu)])
+  report = change_master(party.planner, [replace_lodge(2, manyara), replace_lodge(5, karatu)])
   expect report.int_at("departures.held.size") == 1
-  expect tailor(party.pat, party.id, [replace_lodge(2, manyara)]).status() == 200
+  expect party.tailor([replace_lodge(2, manyara)]).status() == 200
   party
 }
 
 test "the master's changes don't take away a lodge that a restore left custom" {
   with_server(() => {
     party = at_manyara_by_hand()
-    expect_applied(restore(party.pat, 1), party)
-    expect_applied(change_master(party.pat, [replace_lodge(2, manyara)]), party)
+    expect_applied(restore(party.planner, 1), party)
+    expect_applied(change_master(party.planner, [replace_lodge(2, manyara)]), party)
     shown = party.shown()
     expect shown.int_at("version") == 4 and shown.json_at("days.1.is_custom") == "true"
 
-    expect_held_by_day(change_master(party.pat, [replace_lodge(2, karatu)]), 2)
+    expect_held_by_day(change_master(party.planner, [replace_lodge(2, karatu)]), 2)
     expect nights(party.shown()) == [arusha, manyara, serengeti, serengeti, crater]
   })
 }
@@ -177,16 +172,17 @@ test "the master's changes don't take away a lodge that a restore left custom" {
 test "the master's changes don't take away a lodge that a rebooking left custom" {
   with_server(() => {
     party = at_manyara_by_hand()
-    expect change_master(party.pat, [replace_lodge(2, tarangire)]).status() == 201
-    expect party.put_spare(5, karatu, "K5").status() == 200 and party.rebook(3).status() == 200
-    expect_applied(change_master(party.pat, [replace_lodge(2, manyara)]), party)
-    expect_held_by_day(change_master(party.pat, [replace_lodge(2, karatu)]), 2)
+    expect change_master(party.planner, [replace_lodge(2, tarangire)]).status() == 201
+    expect party.put_spare(july(5), karatu, "K5").status() == 200
+      and party.rebook(3).status() == 200
+    expect_applied(change_master(party.planner, [replace_lodge(2, manyara)]), party)
+    expect_held_by_day(change_master(party.planner, [replace_lodge(2, karatu)]), 2)
   })
 }
 
 test "making a pending edit by hand, and then taking it, leaves an ordinary day" {
   with_server(() => {
-    shown = at_manyara_by_hand().release(5, crater)
+    shown = at_manyara_by_hand().release(july(5), crater)
     expect shown.int_at("version") == 2 and custom_titles(shown).is_empty()
   })
 }
@@ -196,12 +192,12 @@ test "making a pending edit by hand, and then taking it, leaves an ordinary day"
 test "a party that declined a day's removal doesn't get the day twice" {
   with_server(() => {
     party = set_up()
-    expect change_master(party.pat, [remove_day(2)]).status() == 201
+    expect change_master(party.planner, [remove_day(2)]).status() == 201
     before = party.decline(2)
     expect custom_titles(before) == ["Drive"] and nights(before) == first_nights
     expect confirmations(before) == "R1 R2 R3 R4 R5"
 
-    expect_applied(restore(party.pat, 1), party)
+    expect_applied(restore(party.planner, 1), party)
     expect party.shown().json_at("days") == before.json_at("days")
   })
 }
@@ -209,12 +205,12 @@ test "a party that declined a day's removal doesn't get the day twice" {
 test "two restores don't take away a day that a party kept by declining its removal" {
   with_server(() => {
     party = set_up([2])
-    expect change_master(party.pat, [remove_day(2)]).status() == 201
-    expect party.decline(2).status() == 200 and party.release(2, tarangire).status() == 200
-    expect_applied(restore(party.pat, 1), party)
+    expect change_master(party.planner, [remove_day(2)]).status() == 201
+    expect party.decline(2).status() == 200 and party.release(july(2), tarangire).status() == 200
+    expect_applied(restore(party.planner, 1), party)
     expect party.shown().json_at("days.1.is_custom") == "true"
 
-    expect_held_by_day(restore(party.pat, 2), 2)
+    expect_held_by_day(restore(party.planner, 2), 2)
     expect party.shown().int_at("version") == 3 and nights(party.shown()) == first_nights
   })
 }
@@ -222,11 +218,11 @@ test "two restores don't take away a day that a party kept by declining its remo
 test "a restore doesn't alter a tailored day that a party kept by declining its removal" {
   with_server(() => {
     party = set_up([])
-    before = tailor(party.pat, party.id, [each(retitle(2, "Birthday"), replace_lodge(2, manyara))])
-    expect change_master(party.pat, [remove_day(2)]).status() == 201
+    before = party.tailor([each(retitle(2, "Birthday"), replace_lodge(2, manyara))])
+    expect change_master(party.planner, [remove_day(2)]).status() == 201
     expect party.decline(2).status() == 200
 
-    expect_held_by_day(restore(party.pat, 1), 2)
+    expect_held_by_day(restore(party.planner, 1), 2)
     expect_refused(party.rebook(3), "conflicts")
     shown = party.decline(3)
     expect shown.json_at("days") == before.json_at("days") and shown.json_at("pending") == "null"
@@ -236,7 +232,7 @@ test "a restore doesn't alter a tailored day that a party kept by declining its 
 test "a restore waits for a kept day that's out of its order, until the party drops it" {
   with_server(() => {
     party = held_by_its_order()
-    shown = tailor(party.pat, party.id, [remove_day(2)])
+    shown = party.tailor([remove_day(2)])
     expect shown.int_at("version") == 5 and nights(shown) == first_nights
   })
 }
@@ -245,7 +241,7 @@ test "a party that declines a restore keeps its own order, and takes later chang
   with_server(() => {
     party = held_by_its_order()
     expect nights(party.decline(5)) == [tarangire, arusha, serengeti, serengeti, crater]
-    expect_applied(change_master(party.pat, [insert_day(1, karatu)]), party)
+    expect_applied(change_master(party.planner, [insert_day(1, karatu)]), party)
     expect nights(party.shown()) == [tarangire, karatu, arusha, serengeti, serengeti, crater]
   })
 }
@@ -253,11 +249,11 @@ test "a party that declines a restore keeps its own order, and takes later chang
 test "a party's own order can pass to a new day, in the request that declines the restore" {
   with_server(() => {
     party = held_by_its_order()
-    expect change_master(party.pat, [insert_day(1, karatu)]).status() == 201
+    expect change_master(party.planner, [insert_day(1, karatu)]).status() == 201
     expect party.decline(5).int_at("version") == 6
 
-    expect_applied(change_master(party.pat, [remove_day(1)]), party)
-    expect_applied(change_master(party.pat, [remove_day(4)]), party)
+    expect_applied(change_master(party.planner, [remove_day(1)]), party)
+    expect_applied(change_master(party.planner, [remove_day(4)]), party)
     expect nights(party.shown()) == [tarangire, karatu, serengeti, crater]
   })
 }

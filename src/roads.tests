@@ -1,5 +1,6 @@
 import keys { KeyChecks }
 import server/scenarios
+import ./requests
 import ./scene { add_account, add_lodges, with_server }
 
 with scenarios, Keys, KeyChecks = scene.test_keys()
@@ -8,8 +9,8 @@ test "two lodges have one road, whichever end it's given from" {
   with_server(() => {
     pat = add_account("pat", "planner").client
     add_lodges(pat, last_lodge: scene.tarangire)
-    expect scene.put_road(pat, 1, 2, 120).status() == 200
-    expect scene.put_road(pat, 2, 1, 130).status() == 200
+    expect requests.put_road(pat, 1, 2, 120).status() == 200
+    expect requests.put_road(pat, 2, 1, 130).status() == 200
     expect pat.get("/roads").json_at("items")
       == `[{"from_lodge_id":1,"to_lodge_id":2,"km":130,"minutes":260}]`
   })
@@ -19,9 +20,9 @@ test "a road joins two known lodges, within a day's drive" {
   with_server(() => {
     pat = add_account("pat", "planner").client
     add_lodges(pat, last_lodge: scene.tarangire)
-    expect scene.put_road(pat, 1, 1, 120).status() == 400
-    expect scene.put_road(pat, 1, 3, 120).text_at("code") == "unknown_lodge"
-    expect scene.put_road(pat, 1, 2, 721).status() == 400
+    expect requests.put_road(pat, 1, 1, 120).status() == 400
+    expect requests.put_road(pat, 1, 3, 120).text_at("code") == "unknown_lodge"
+    expect requests.put_road(pat, 1, 2, 721).status() == 400
     expect pat.get("/roads").int_at("items.size") == 0
   })
 }

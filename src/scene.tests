@@ -1,13 +1,14 @@
 // Helpers for the scenes, which run the real server beside an empty database, on a simulated
 // network and clock. The clock starts on 2027-03-01, just after noon in Tanzania.
-import json { Json }
+import json
 import keys { FakeKeys }
 import server/db { Schema }
 import server/scenarios { Reply, TestClient, as_user }
 import server/test_db
 import ./database
-import ./itinerary { DayId, Edit, InsertDay, LodgeId, RemoveDay, ReplaceLodge, Retitle }
+import ./itinerary { Edit }
 import ./main
+import ./requests { NewDay, PartyClient, add_departure, add_master, put_road }
 
 const admin_token: Str = "the admin's token for tests"
 
@@ -57,21 +58,6 @@ pub fn add_lodges(planner: TestClient, last_lodge: Int) {
   }
 }
 
-pub fn put_road(planner: TestClient, from: Int, to: Int, km: Int) -> Reply {
-  road = json.object().put("from_lodge_id", from).put("to_lodge_id", to).put("km", km)
-  planner.put("/roads", road.put("minutes", km * 2).finish())
-}
-
-pub data NewDay is Json { title: Text, lodge_id: Int }
-
-pub fn days_at(lodges: [Int]) -> List<NewDay> {
-  lodges.map(lodge_id => NewDay { title: "Drive", lodge_id })
-}
-
-pub fn add_master(planner: TestClient, days: [NewDay]) -> Reply {
-  planner.post("/masters", json.object().put("name", "Northern Circuit").put("days", days).finish())
-}
-
 const three_days: List<NewDay> = [
   NewDay { title: "Arrive", lodge_id: arusha },
   NewDay { title: "Elephants", lodge_id: tarangire },
@@ -92,28 +78,6 @@ pub fn set_up_master(days: [NewDay] = three_days, last_lodge: Int = zanzibar) ->
 
   expect add_master(pat, days).status() == 201
   pat
-}
-
-pub fn insert_day(before: Int?, lodge_id: Int, title: Str = "Walk") -> Edit {
-  :insert_day(InsertDay { before: before.map(id => DayId(id)), title, lodge_id: LodgeId(lodge_id) })
-}
-
-pub fn replace_lodge(day_id: Int, lodge_id: Int) -> Edit {
-  :replace_lodge(ReplaceLodge { day_id: DayId(day_id), lodge_id: LodgeId(lodge_id) })
-}
-
-pub fn retitle(day_id: Int, title: Str) -> Edit {
-  :retitle(Retitle { day_id: DayId(day_id), title })
-}
-
-pub fn remove_day(day_id: Int) -> Edit { :remove_day(RemoveDay { day_id: DayId(day_id) }) }
-
-pub fn change_master(planner: TestClient, edits: [Edit]) -> Reply {
-  planner.post("/masters/1/changes", json.object().put("edits", edits).finish())
-}
-
-pub fn restore(planner: TestClient, version: Int) -> Reply {
-  planner.post("/masters/1/restore", json.object().put("version", version).finish())
 }
 
 pub fn tailor(planner: TestClient, departure_id: Int, edits: [Edit]) -> Reply {
@@ -140,25 +104,15 @@ pub fn put_spare(
   planner.put("/departures/{departure_id}/spares/{date}/{lodge_id}", body)
 }
 
-// Returns the lodge of each night of a master or a departure, having checked its transfers.
-pub fn nights(shown: Reply) -> List<Int> {
-  lodges = List.filled_by(shown.int_at("days.size"), at => shown.int_at("days.{at}.lodge.id"))
-  for at, lodge in lodges {
-    if at == 0 or lodges[at - 1] == lodge {
-      expect shown.json_at("days.{at}.transfer") == "null"
-    } else {
-      expect shown.int_at("days.{at}.transfer.from.id") == lodges[at - 1]
-      expect shown.int_at("days.{at}.transfer.to.id") == lodge
-      expect shown.int_at("days.{at}.transfer.km") == 10 * (lodges[at - 1] + lodge)
-    }
-  }
+pub fn july(day: Int) -> Text { "2035-07-{day.zero_pad(2)}" }
 
-  lodges
-}
-
-pub fn add_departure(planner: TestClient, agent_id: Int, starts_on: Str = "2027-07-01") -> Reply {
-  new = json.object().put("master_id", 1).put("agent_id", agent_id).put("party", "The Okafors")
-  planner.post("/departures", new.put("starts_on", starts_on).finish())
+pub fn add_party(
+  planner: TestClient,
+  agent: Account,
+  starts_on: Str = "2035-07-01",
+) -> PartyClient {
+  id = add_departure(planner, agent.id, starts_on).int_at("id")
+  PartyClient { planner, agent: agent.client, id }
 }
 
 // Returns the planner of `set_up_master`, and the agent and id of a departure on 2027-07-01.

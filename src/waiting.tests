@@ -6,6 +6,8 @@ import time
 import server/db
 import server/scenarios { Reply }
 import server/test_db
+import ./reading { nights }
+import ./requests { change_master, remove_day, replace_lodge }
 import ./scene { admin, set_up_departure, with_server }
 
 with scenarios, Keys, KeyChecks = scene.test_keys()
@@ -117,11 +119,11 @@ test "a master's change isn't saved if its planner's token is ended while it wai
   with_server(() => {
     (pat, ann, id) = set_up_departure()
     status = during_a_push(
-      () => scene.change_master(pat, [scene.remove_day(2)]).status(),
+      () => change_master(pat, [remove_day(2)]).status(),
       () => expect_at_once(201, () => admin().post("/accounts/2/token", "")),
     )
 
-    expect scene.nights(ann.get("/departures/{id}")) == [1, 2, 3]
+    expect nights(ann.get("/departures/{id}")) == [1, 2, 3]
     expect status == 401
   })
 }
@@ -152,13 +154,12 @@ test "a push that runs past midnight goes by the date on which it began" {
     )
     report = during_a_push(
       lock: "select id from departure for update",
-      () => scene.change_master(pat, [scene.replace_lodge(1, 4)]),
+      () => change_master(pat, [replace_lodge(1, 4)]),
       () => {},
     )
 
     expect report.json_at("departures.applied") == "[{id}]"
-    expect scene.nights(ann.get("/departures/{id}")) == [4, 2, 3]
-    expect scene.change_master(pat, [scene.replace_lodge(1, 1)]).json_at("departures.applied")
-      == "[]"
+    expect nights(ann.get("/departures/{id}")) == [4, 2, 3]
+    expect change_master(pat, [replace_lodge(1, 1)]).json_at("departures.applied") == "[]"
   })
 }
