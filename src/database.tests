@@ -39,34 +39,34 @@ test "the database itself keeps exactly one lodging for each night" {
   with_server(() => {
     _ = set_up_departure()
     rule = "every_night_has_a_lodging"
-    expect_broken(rule, ["delete from departure_day where date = '2027-07-02'"])
+    expect_broken(rule, ["delete from departure_day where date = '2035-07-02'"])
     expect_broken(rule, ["delete from departure_day"])
-    expect_broken(rule, ["update departure set starts_on = '2027-06-30'"])
+    expect_broken(rule, ["update departure set starts_on = '2035-06-30'"])
     expect_broken("departure_day_pkey", [
-      "insert into departure_day select id, '2027-07-02', 9, 'Twice', 4 from departure",
+      "insert into departure_day select id, '2035-07-02', 9, 'Twice', 4 from departure",
     ])
 
     expect_accepted([
-      "insert into departure_day select id, '2027-07-04', 9, 'More', 4 from departure",
+      "insert into departure_day select id, '2035-07-04', 9, 'More', 4 from departure",
     ])
   })
 }
 
 test "the database itself keeps a confirmed night in its place" {
   with_server(() => {
-    (pat, _, id) = set_up_departure()
-    expect scene.confirm(pat, id, "2027-07-03", 3).status() == 200
+    party = set_up_departure()
+    expect party.confirm(july(3), 3, "R-3").status() == 200
     rule = "confirmation_departure_id_date_lodge_id_fkey"
-    expect_broken(rule, ["update departure_day set lodge_id = 4 where date = '2027-07-03'"])
-    expect_broken(rule, ["delete from departure_day where date = '2027-07-03'"])
-    expect_accepted(["update departure_day set lodge_id = 4 where date = '2027-07-02'"])
+    expect_broken(rule, ["update departure_day set lodge_id = 4 where date = '2035-07-03'"])
+    expect_broken(rule, ["delete from departure_day where date = '2035-07-03'"])
+    expect_accepted(["update departure_day set lodge_id = 4 where date = '2035-07-02'"])
   })
 }
 
 test "the database itself keeps a confirmation until it's released" {
   with_server(() => {
-    (pat, _, id) = set_up_departure()
-    expect scene.confirm(pat, id, "2027-07-03", 3).status() == 200
+    party = set_up_departure()
+    expect party.confirm(july(3), 3, "R-3").status() == 200
     expect_broken("confirmation_stays_until_released", ["delete from confirmation"])
     expect_broken("confirmation_stays_until_released", [
       "delete from confirmation",
@@ -75,19 +75,19 @@ test "the database itself keeps a confirmation until it's released" {
 
     // The night and its confirmation can't move together either.
     expect_broken("confirmation_keeps_its_night", [
-      "update departure_day set lodge_id = 4 where date = '2027-07-03'",
+      "update departure_day set lodge_id = 4 where date = '2035-07-03'",
       "update confirmation set lodge_id = 4",
     ])
 
     expect_broken("confirmation_keeps_its_night", [
       "update departure_day set lodge_id = 3",
-      "update confirmation set date = '2027-07-02'",
+      "update confirmation set date = '2035-07-02'",
     ])
 
     expect_broken("confirmation_stays_until_released", [
-      "update departure_day set lodge_id = 4 where date = '2027-07-03'",
+      "update departure_day set lodge_id = 4 where date = '2035-07-03'",
       "delete from confirmation",
-      "insert into confirmation select id, '2027-07-03', 4, 'R-4' from departure",
+      "insert into confirmation select id, '2035-07-03', 4, 'R-4' from departure",
     ])
 
     // A mark can't be left for a later transaction to use.
@@ -96,19 +96,19 @@ test "the database itself keeps a confirmation until it's released" {
   })
 }
 
-// Leaves 2027-07-03 confirmed at lodge 3 as R-3, with the spare S-4 at lodge 4.
+// Leaves 2035-07-03 confirmed at lodge 3 as R-3, with the spare S-4 at lodge 4.
 fn set_up_spare() {
-  (pat, _, id) = set_up_departure()
-  expect scene.confirm(pat, id, "2027-07-03", 3).status() == 200
-  expect change_master(pat, [replace_lodge(3, 4)]).status() == 201
-  expect scene.put_spare(pat, id, "2027-07-03", 4, "S-4").status() == 200
+  party = set_up_departure()
+  expect party.confirm(july(3), 3, "R-3").status() == 200
+  expect change_master(party.planner, [replace_lodge(3, 4)]).status() == 201
+  expect party.put_spare(july(3), 4, "S-4").status() == 200
 }
 
 test "the database itself keeps a spare until it's removed" {
   with_server(() => {
     set_up_spare()
     expect_broken("spare_stays_until_removed", ["delete from spare"])
-    expect_broken("spare_keeps_its_night", ["update spare set date = '2027-07-04'"])
+    expect_broken("spare_keeps_its_night", ["update spare set date = '2035-07-04'"])
     expect_broken("spare_keeps_its_night", ["update spare set lodge_id = 5"])
     expect_broken("spare_departure_id_fkey", [
       "update confirmation set is_released = true",
@@ -125,13 +125,13 @@ test "the database itself refuses a bed that's both a confirmation and a spare" 
   with_server(() => {
     set_up_spare()
     expect_broken("bed_is_counted_once", [
-      "insert into spare select id, '2027-07-03', 3, 'S-3' from departure",
+      "insert into spare select id, '2035-07-03', 3, 'S-3' from departure",
     ])
     expect_broken("bed_is_counted_once", [
       "update confirmation set is_released = true",
       "delete from confirmation",
-      "update departure_day set lodge_id = 4 where date = '2027-07-03'",
-      "insert into confirmation select id, '2027-07-03', 4, 'S-4' from departure",
+      "update departure_day set lodge_id = 4 where date = '2035-07-03'",
+      "insert into confirmation select id, '2035-07-03', 4, 'S-4' from departure",
     ])
   })
 }
@@ -142,9 +142,9 @@ fn swapping(confirmation: Sql, spare: Sql) -> List<Sql> {
     "update confirmation set is_released = true, is_given_back = true",
     "delete from confirmation",
     "delete from spare",
-    "update departure_day set lodge_id = 4 where date = '2027-07-03'",
-    "insert into confirmation select id, '2027-07-03', 4, {confirmation} from departure",
-    "insert into spare select id, '2027-07-03', 3, {spare} from departure",
+    "update departure_day set lodge_id = 4 where date = '2035-07-03'",
+    "insert into confirmation select id, '2035-07-03', 4, {confirmation} from departure",
+    "insert into spare select id, '2035-07-03', 3, {spare} from departure",
   ]
 }
 
@@ -161,7 +161,7 @@ test "the database itself refuses a day that comes twice" {
   with_server(() => {
     _ = set_up_departure()
     expect_broken("departure_day_ids_differ", [
-      "update departure_day set id = 1 where date = '2027-07-02'",
+      "update departure_day set id = 1 where date = '2035-07-02'",
     ])
 
     expect_broken("master_day_ids_differ", [
@@ -175,15 +175,15 @@ test "the database itself refuses two nights with no road between them" {
   with_server(() => {
     _ = set_up_departure()
     rule = "night_has_its_road"
-    expect_broken(rule, ["update departure_day set lodge_id = 5 where date = '2027-07-01'"])
-    expect_broken(rule, ["update departure_day set lodge_id = 5 where date = '2027-07-03'"])
+    expect_broken(rule, ["update departure_day set lodge_id = 5 where date = '2035-07-01'"])
+    expect_broken(rule, ["update departure_day set lodge_id = 5 where date = '2035-07-03'"])
     expect_broken(rule, [
-      "insert into departure_day select id, '2027-07-04', 9, 'Beach', 5 from departure",
+      "insert into departure_day select id, '2035-07-04', 9, 'Beach', 5 from departure",
     ])
 
     expect_broken(rule, [
-      "update departure set starts_on = '2027-06-30'",
-      "insert into departure_day select id, '2027-06-30', 9, 'Beach', 5 from departure",
+      "update departure set starts_on = '2035-06-30'",
+      "insert into departure_day select id, '2035-06-30', 9, 'Beach', 5 from departure",
     ])
 
     expect_broken("master_day_has_its_roads", [
@@ -201,11 +201,11 @@ test "the database itself refuses two nights with no road between them" {
 
 test "two programs can't each change one of two nights, and leave no road between them" {
   with_server(() => {
-    (pat, _, _) = set_up_departure()
-    expect put_road(pat, 2, 5, 70).status() == 200
+    party = set_up_departure()
+    expect put_road(party.planner, 2, 5, 70).status() == 200
     changes: List<Sql> = [
-      "update departure_day set lodge_id = 5 where date = '2027-07-01'",
-      "update departure_day set lodge_id = 4 where date = '2027-07-02'",
+      "update departure_day set lodge_id = 5 where date = '2035-07-01'",
+      "update departure_day set lodge_id = 4 where date = '2035-07-02'",
     ]
 
     refusals = tasks.map_index(2, at => refusal_of([changes[at]]))
@@ -226,10 +226,10 @@ test "the database itself keeps a master's versions as they were" {
 // Leaves the departure at version 1. Version 2 has the days "Land" (1), "Walk" (4) and "Migration"
 // (3), at lodges 1, 2 and 4.
 fn set_up_held_departure() {
-  (pat, _, id) = set_up_departure()
-  expect scene.tailor(pat, id, [retitle(2, "Balloon")]).status() == 200
+  party = set_up_departure()
+  expect party.tailor([retitle(2, "Balloon")]).status() == 200
   edits = [insert_day(3, 2), remove_day(2), retitle(1, "Land"), replace_lodge(3, 4)]
-  expect change_master(pat, edits).int_at("departures.held.size") == 1
+  expect change_master(party.planner, edits).int_at("departures.held.size") == 1
 }
 
 // Gives the departure these days, each as (place, id, title, lodge), and raises it to version 2.
@@ -286,17 +286,17 @@ test "the database itself only lets a departure pass over a version that's decli
 
 test "the database itself keeps a trip in order, unless it declined a version that has another" {
   with_server(() => {
-    (pat, _, id) = set_up_departure()
-    expect scene.tailor(pat, id, [retitle(1, "Balloon")]).status() == 200
-    expect change_master(pat, [retitle(1, "Land")]).status() == 201
-    expect change_master(pat, [remove_day(2)]).status() == 201
-    expect restore(pat, 2).int_at("departures.held.size") == 1
+    party = set_up_departure()
+    expect party.tailor([retitle(1, "Balloon")]).status() == 200
+    expect change_master(party.planner, [retitle(1, "Land")]).status() == 201
+    expect change_master(party.planner, [remove_day(2)]).status() == 201
+    expect restore(party.planner, 2).int_at("departures.held.size") == 1
 
     expect_accepted([
       "update departure_day set title = 'Land' where id = 1",
-      "update departure_day set date = '2027-07-04' where id = 2",
-      "update departure_day set date = '2027-07-02' where id = 3",
-      "update departure_day set date = '2027-07-03' where id = 2",
+      "update departure_day set date = '2035-07-04' where id = 2",
+      "update departure_day set date = '2035-07-02' where id = 3",
+      "update departure_day set date = '2035-07-03' where id = 2",
     ])
 
     expect_broken("version_is_in_order_unless_own", [
@@ -407,10 +407,10 @@ test "an upgrade records what was already tailored" {
       insert into road values (1, 2, 30, 60);
       insert into master (name, version) values ('Short', 1);
       insert into master_day select 1, 1, at, nextval('day_id'), 'Drive', 1 from generate_series(0, 2) at;
-      with trip as (insert into departure values (7, 1, 1, 2, 'The Okafors', '2027-07-01'))
+      with trip as (insert into departure values (7, 1, 1, 2, 'The Okafors', '2035-07-01'))
       insert into departure_day values
-        (7, '2027-07-01', 1, 'Balloon', 1), (7, '2027-07-02', 2, 'Drive', 2),
-        (7, '2027-07-03', 3, 'Drive', 1)
+        (7, '2035-07-01', 1, 'Balloon', 1), (7, '2035-07-02', 2, 'Drive', 2),
+        (7, '2035-07-03', 3, 'Drive', 1)
       """,
   ]
 
@@ -434,11 +434,11 @@ test "an upgrade adds each difference from a party's version to its choices" {
       insert into master (name, version) values ('Short', 2);
       insert into master_day select 1, 1, at, nextval('day_id'), 'Drive', 1 from generate_series(0, 4) at;
       insert into master_day select 1, 2, least(position, 3), id, title, 1 from master_day where id <> 4;
-      with trip as (insert into departure values (7, 1, 2, 2, 'The Okafors', '2027-07-01', 2, array[3]))
+      with trip as (insert into departure values (7, 1, 2, 2, 'The Okafors', '2035-07-01', 2, array[3]))
       insert into departure_day values
-        (7, '2027-07-01', 1, 'Balloon', 1), (7, '2027-07-02', 2, 'Drive', 2),
-        (7, '2027-07-03', 3, 'Drive', 1), (7, '2027-07-04', 4, 'Drive', 1),
-        (7, '2027-07-05', 5, 'Drive', 1)
+        (7, '2035-07-01', 1, 'Balloon', 1), (7, '2035-07-02', 2, 'Drive', 2),
+        (7, '2035-07-03', 3, 'Drive', 1), (7, '2035-07-04', 4, 'Drive', 1),
+        (7, '2035-07-05', 5, 'Drive', 1)
       """,
   ]
 
@@ -467,9 +467,9 @@ test "an upgrade lets off only the parties that are in an order of their own" {
       insert into master_day values (1, 2, 0, 1, 'Drive', 1), (1, 2, 1, 3, 'Drive', 1);
       with trips as (
         insert into departure
-        select id, 1, 3, 2, 'The Okafors', '2027-07-01', 3 from generate_series(7, 8) id)
+        select id, 1, 3, 2, 'The Okafors', '2035-07-01', 3 from generate_series(7, 8) id)
       insert into departure_day
-      select trip, date '2027-07-01' + at, id, 'Drive', 1
+      select trip, date '2035-07-01' + at, id, 'Drive', 1
       from (values (7, 0, 2), (7, 1, 1), (7, 2, 3), (8, 0, 1), (8, 1, 3)) as days (trip, at, id)
       """,
   ]
@@ -498,11 +498,11 @@ test "an upgrade frees a party that was only held by where a new last day used t
       insert into master_day values
         (1, 1, 0, 1, 'Drive', 2), (1, 1, 1, 2, 'Drive', 2),
         (1, 2, 0, 1, 'Drive', 2), (1, 2, 1, 3, 'Walk', 2);
-      with trip as (insert into departure values (7, 1, 1, 2, 'The Okafors', '2027-07-01'))
+      with trip as (insert into departure values (7, 1, 1, 2, 'The Okafors', '2035-07-01'))
       insert into departure_day values
-        (7, '2027-07-01', 1, 'Drive', 2), (7, '2027-07-02', 2, 'Drive', 2),
-        (7, '2027-07-03', 9, 'Fly home', 1);
-      insert into confirmation values (7, '2027-07-03', 1, 'R-1')
+        (7, '2035-07-01', 1, 'Drive', 2), (7, '2035-07-02', 2, 'Drive', 2),
+        (7, '2035-07-03', 9, 'Fly home', 1);
+      insert into confirmation values (7, '2035-07-03', 1, 'R-1')
       """,
   ]
 

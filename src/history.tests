@@ -9,9 +9,9 @@ import ./conflict { Conflict, CustomDay }
 import ./itinerary { Day, DayId, Edit, LodgeId }
 import ./model { Model, Night, Party, Refusal, days_after }
 import ./replies
-import ./requests
+import ./requests { PartyClient }
 import ./samples
-import ./scene { Account, add_account, add_party, confirm, put_spare, release, tailor, with_server }
+import ./scene { Account, add_account, add_party, with_server }
 
 with scenarios, Keys, KeyChecks = scene.test_keys()
 
@@ -120,10 +120,9 @@ fn History.put_road(edit self, from: Int, to: Int) {
 // ## Steps
 // Each sends its request, and then does the same to the model, which fails if it should be refused.
 
-fn History.send(edit self, method: Str, path: Str, body: Str = "") -> Reply {
-  reply = @planner.call(method, path, body)
-  @reply = reply
-  reply
+fn History.client_for(self, party: Party) -> PartyClient {
+  agent = @agents.first_where(account => account.id == party.agent_id) else panic("it has an agent")
+  PartyClient { planner: @planner, agent: agent.client, id: party.id }
 }
 
 fn History.change_master(edit self) {
@@ -143,7 +142,8 @@ fn History.change_master(edit self) {
 }
 
 fn History.edit_master(edit self, id: Int, edits: [Edit]) {
-  reply = @send("POST", "/masters/{id}/changes", json.object().put("edits", edits).finish())
+  reply = requests.change_master(@planner, edits, id)
+  @reply = reply
   ids = @new_day_ids(reply, "master.days")
   report = @plain.change_master(id, edits, ids)
   replies.expect_report(reply.json_at("departures"), report)
@@ -164,7 +164,8 @@ fn History.restore(edit self) {
   id = @pick([1, 1, 1, 2])
   latest = @plain.latest(id)
   version = @pick([1, latest - 1, @rng.below(latest + 2)])
-  reply = @send("POST", "/masters/{id}/restore", json.object().put("version", version).finish())
+  reply = requests.restore(@planner, version, id)
+  @reply = reply
   report = @plain.restore(id, version)
   replies.expect_report(reply.json_at("departures"), report)
   replies.expect_master(reply.json_at("master"), @plain, id, latest + 1)
@@ -175,11 +176,8 @@ fn History.restore(edit self) {
 
 fn History.add_party(edit self) {
   (agent_id, master_id, starts_on) = (@any_agent(), @pick([1, 1, 1, 2]), @any_start())
-  new = json.object()
-    .put("master_id", master_id)
-    .put("agent_id", agent_id)
-    .put("party", "The Okafors")
-  reply = @send("POST", "/departures", new.put("starts_on", starts_on).finish())
+  reply = requests.add_departure(@planner, agent_id, "{starts_on}", master_id)
+  @reply = reply
   id = if reply.status() == 201 { reply.int_at("id") } else { 0 }
   @plain.add_party(id, agent_id, master_id, starts_on)
   replies.expect_itinerary(reply, @plain, @plain.parties[@plain.parties.size - 1])
@@ -196,7 +194,8 @@ fn History.tailor(edit self, at: Int, party: Party) {
     }
   }
 
-  reply = @send("POST", "/departures/{party.id}/edits", json.object().put("edits", edits).finish())
+  reply = @client_for(party).tailor(edits)
+  @reply = reply
   ids = @new_day_ids(reply, "days")
   @plain.tailor(at, edits, ids)
 }
@@ -210,8 +209,7 @@ fn History.confirm(edit self, at: Int, party: Party) {
   }
 
   reference = "R-{@rng.below(100)}"
-  booking = json.object().put("lodge_id", lodge_id).put("reference", reference).finish()
-  _ = @send("PUT", "/departures/{party.id}/confirmations/{date}", booking)
+  @reply = @client_for(party).confirm("{date}", Int(lodge_id), reference)
   @plain.confirm(at, Night { date, lodge_id, reference })
 }
 
@@ -225,7 +223,7 @@ fn History.any_bed(edit self, party: Party, meant: [Night]) -> (Date, LodgeId) {
 
 fn History.release(edit self, at: Int, party: Party) {
   (date, lodge_id) = @any_bed(party, party.confirmed)
-  _ = @send("DELETE", "/departures/{party.id}/confirmations/{date}?lodge_id={Int(lodge_id)}")
+  @reply = @client_for(party).release("{date}", Int(lodge_id))
   @plain.release(at, date, lodge_id)
 }
 
@@ -241,8 +239,7 @@ fn History.put_spare(edit self, at: Int, party: Party) {
   }
 
   reference = "S-{@rng.below(100)}"
-  body = json.object().put("reference", reference).finish()
-  _ = @send("PUT", "/departures/{party.id}/spares/{date}/{Int(lodge_id)}", body)
+  @reply = @client_for(party).put_spare("{date}", Int(lodge_id), reference)
   @plain.put_spare(at, Night { date, lodge_id, reference })
 }
 
@@ -252,13 +249,13 @@ fn History.remove_spare(edit self) {
   if spares.is_empty() { return }
   at = @rng.below(@plain.parties.size)
   (date, lodge_id) = @any_bed(@plain.parties[at], spares)
-  _ = @send("DELETE", "/departures/{@plain.parties[at].id}/spares/{date}/{Int(lodge_id)}")
+  @reply = @client_for(@plain.parties[at]).remove_spare("{date}", Int(lodge_id))
   @plain.remove_spare(at, date, lodge_id)
 }
 
 fn History.rebook(edit self, at: Int, party: Party) {
   version = @plain.latest(party.master_id) - (if @rng.chance(0.1) { 1 } else { 0 })
-  _ = @send("POST", "/departures/{party.id}/rebook", json.object().put("version", version).finish())
+  @reply = @client_for(party).rebook(version)
   @plain.rebook(at, version)
 }
 
@@ -267,8 +264,7 @@ fn History.decline(edit self, at: Int, party: Party) {
 }
 
 fn History.decline_through(edit self, at: Int, party: Party, version: Int) {
-  body = json.object().put("through_version", version).finish()
-  _ = @send("POST", "/departures/{party.id}/decline", body)
+  @reply = @client_for(party).decline(version)
   @plain.decline(at, version)
 }
 
@@ -276,7 +272,7 @@ fn History.amend(edit self, at: Int, party: Party) {
   (agent_id, starts_on) =
     (@any_agent(), if @rng.chance(0.7) { @any_start() } else { party.starts_on })
   body = json.object().put("agent_id", agent_id).put("starts_on", starts_on).finish()
-  _ = @send("PATCH", "/departures/{party.id}", body)
+  @reply = @client_for(party).amend(body)
   @plain.amend(at, agent_id, starts_on)
 }
 
@@ -331,7 +327,7 @@ fn History.run(edit self, step: Step) {
     }
     :cancel => if not @plain.parties.is_empty() {
       at = @rng.below(@plain.parties.size)
-      _ = @send("DELETE", "/departures/{@plain.parties[at].id}")
+      @reply = @client_for(@plain.parties[at]).cancel()
       @plain.cancel(at)
     }
     :next_day => {

@@ -1,12 +1,12 @@
-import json
 import keys { KeyChecks }
 import server/access_test { Customer }
 import server/request_search
 import server/scenarios { anonymous }
 import ./requests {
-  add_departure, add_master, change_master, days_at, insert_day, replace_lodge, restore, retitle,
+  PartyClient, add_departure, add_master, change_master, days_at, insert_day, replace_lodge,
+  restore, retitle,
 }
-import ./scene { add_account, admin, with_server }
+import ./scene { add_account, add_party, admin, july, with_server }
 
 with scenarios, Keys, KeyChecks = scene.test_keys()
 
@@ -32,10 +32,10 @@ test "no stored token has the admin's role" {
 
 test "a write of over 1 MiB gets 413" {
   with_server(() => {
-    (pat, _, id) = scene.set_up_departure()
-    (method, path, body) = scene.each_write(id)
-    expect pat.call(method, path, body.pad_end((1 << 20) + 1)).status() == 413
-    expect pat.post("/lodges", `{"name":"Ruaha"}`.pad_end(1 << 20)).status() == 201
+    party = scene.set_up_departure()
+    (method, path, body) = scene.each_write(party)
+    expect party.planner.call(method, path, body.pad_end((1 << 20) + 1)).status() == 413
+    expect party.planner.post("/lodges", `{"name":"Ruaha"}`.pad_end(1 << 20)).status() == 201
   })
 }
 
@@ -53,20 +53,19 @@ fn set_up_agent(name: Str) -> Customer {
   master = add_master(planner, days_at([1]))
   (master_id, day_id) = (master.int_at("id"), master.int_at("days.0.id"))
 
-  for starts_on in ["2027-07-01", "2027-08-01"] {
-    new = json.object().put("master_id", master_id).put("agent_id", agent.id).put("party", name)
-    id = planner.post("/departures", new.put("starts_on", starts_on).finish()).int_at("id")
-    expect scene.tailor(planner, id, [insert_day(none, 2, "Balloon for {name}")]).status() == 200
-    expect scene.confirm(planner, id, starts_on, 1).status() == 200
-    expect agent.client.get("/departures/{id}").status() == 200
-  }
+  parties = ["2035-07-01", "2035-08-01"].map(starts_on => {
+    id = add_departure(planner, agent.id, starts_on, master_id, name).int_at("id")
+    party = PartyClient { planner, agent: agent.client, id }
+    expect party.tailor([insert_day(none, 2, "Balloon for {name}")]).status() == 200
+    expect party.confirm(starts_on, 1, "R-1").status() == 200
+    expect party.shown().status() == 200
+    party
+  })
 
-  edits = json.object().put("edits", [replace_lodge(day_id, 4)]).finish()
-  report = planner.post("/masters/{master_id}/changes", edits)
+  report = change_master(planner, [replace_lodge(day_id, 4)], master_id)
   expect report.int_at("departures.held.size") == 2
-  held = report.int_at("departures.held.0.departure_id")
-  expect scene.put_spare(planner, held, "2027-07-01", 4, "Spare for {name}").status() == 200
-  expect agent.client.get("/departures/{held}/rebooking").status() == 200
+  expect parties[0].put_spare(july(1), 4, "Spare for {name}").status() == 200
+  expect parties[0].sent_by(agent.client).plan().status() == 200
   _ = agent.client.get(
     "/departures?after={agent.client.get("/departures?limit=1").text_at("next")}"
   )
@@ -102,29 +101,23 @@ test "each route keeps agents apart, and none lets them write" {
 // A planner who has sent each kind of write, for the search to vary.
 fn set_up_planner(name: Str) -> Customer {
   (agent, planner) = (add_account("agent", "agent"), add_account(name, "planner").client)
-  (id, other) = (
-    add_departure(planner, agent.id).int_at("id"),
-    add_departure(planner, agent.id, "2027-03-02").int_at("id"),
-  )
+  (party, other) = (add_party(planner, agent), add_party(planner, agent, "2027-03-02"))
 
-  shown = scene.tailor(planner, id, [insert_day(none, 4), retitle(3, name)])
-  lodge = shown.int_at("days.0.lodge.id")
-  expect scene.confirm(planner, id, "2027-07-01", lodge).status() == 200
+  lodge = party.tailor([insert_day(none, 4), retitle(3, name)]).int_at("days.0.lodge.id")
+  expect party.confirm(july(1), lodge, "R-{lodge}").status() == 200
   version = change_master(planner, [retitle(3, "Rest, says {name}")]).int_at("master.version")
-  declined = json.object().put("through_version", version).finish()
-  expect planner.post("/departures/{id}/decline", declined).status() == 200
+  expect party.decline(version).status() == 200
 
   new_lodge = if lodge == 1 { 2 } else { 1 }
   expect change_master(planner, [replace_lodge(1, new_lodge)]).status() == 201
-  expect planner.get("/departures/{id}/rebooking").status() == 200
-  expect scene.put_spare(planner, id, "2027-07-01", new_lodge, "S").status() == 200
-  approved = json.object().put("version", version + 1).finish()
-  expect planner.post("/departures/{id}/rebook", approved).status() == 200
-  expect planner.delete("/departures/{id}/spares/2027-07-01/{lodge}").status() == 204
+  expect party.plan().status() == 200
+  expect party.put_spare(july(1), new_lodge, "S").status() == 200
+  expect party.rebook(version + 1).status() == 200
+  expect party.remove_spare(july(1), lodge).status() == 204
 
-  expect scene.release(planner, id, "2027-07-01", new_lodge).status() == 200
-  expect planner.patch("/departures/{id}", `{"starts_on":"2027-07-02"}`).status() == 200
-  expect planner.delete("/departures/{other}").status() == 204
+  expect party.release(july(1), new_lodge).status() == 200
+  expect party.move_to(july(2)).status() == 200
+  expect other.cancel().status() == 204
   expect restore(planner, version).status() == 201
   Customer { people: [planner] }
 }

@@ -5,7 +5,7 @@ import keys { KeyChecks }
 import server/scenarios { TestClient, anonymous }
 import server/two_worlds
 import ./requests { add_departure, change_master, insert_day, replace_lodge, retitle }
-import ./scene { Account, add_account, confirm, tailor, with_server }
+import ./scene { Account, add_account, add_party, july, with_server }
 
 with scenarios, Keys, KeyChecks = scene.test_keys()
 
@@ -17,14 +17,14 @@ test "an agent can't tell how another's party was tailored, or that it's held" {
   set_time_limit(5m)
   two_worlds.run(with_server, worlds => {
     (pat, ann, bo) = set_up()
-    (hers, his) = (add_departure(pat, ann.id).int_at("id"), add_departure(pat, bo.id).int_at("id"))
+    (hers, his) = (add_party(pat, ann), add_party(pat, bo))
     _ = worlds.secretly(owner: ann.client, outsiders: [bo.client, anonymous()], () => {
-      expect confirm(pat, hers, "2027-07-02", 2).status() == 200
-      tailor(pat, hers, [retitle(1, "Proposal"), insert_day(none, 4, "Honeymoon")])
+      expect hers.confirm(july(2), 2, "R-2").status() == 200
+      hers.tailor([retitle(1, "Proposal"), insert_day(none, 4, "Honeymoon")])
     })
 
     // The days that are added after hers mustn't count them.
-    expect tailor(pat, his, [insert_day(none, 4)]).status() == 200
+    expect his.tailor([insert_day(none, 4)]).status() == 200
     expect change_master(pat, [insert_day(2, 4)]).status() == 201
     worlds.also_get(["/departures?has_pending=true", "/departures?has_pending=false"])
   })
@@ -34,20 +34,19 @@ test "an agent can't tell that another has parties, from their own ids, lists or
   set_time_limit(5m)
   two_worlds.run(with_server, worlds => {
     (pat, ann, bo) = set_up()
-    expect add_departure(pat, bo.id, "2027-07-01").status() == 201
+    expect add_departure(pat, bo.id, "2035-07-01").status() == 201
 
     // Hers start before his, with them, between them and after them.
     _ = worlds.secretly(owner: ann.client, outsiders: [bo.client, anonymous()], () => {
-      for starts_on in ["2027-06-01", "2027-07-01", "2027-07-15"] {
+      for starts_on in ["2035-06-01", "2035-07-01", "2035-07-15"] {
         expect add_departure(pat, ann.id, starts_on).status() == 201
       }
 
-      confirm(pat, add_departure(pat, ann.id, "2027-09-01").int_at("id"), "2027-09-02", 2)
+      add_party(pat, ann, "2035-09-01").confirm("2035-09-02", 2, "R-2")
     })
 
-    for starts_on in ["2027-07-01", "2027-08-01"] {
-      id = add_departure(pat, bo.id, starts_on).int_at("id")
-      expect confirm(pat, id, starts_on, 1).status() == 200
+    for starts_on in ["2035-07-01", "2035-08-01"] {
+      expect add_party(pat, bo, starts_on).confirm(starts_on, 1, "R-1").status() == 200
     }
 
     expect change_master(pat, [replace_lodge(1, 4), replace_lodge(2, 4)]).status() == 201

@@ -5,56 +5,57 @@ import ./reading { nights }
 import ./requests {
   add_departure, change_master, insert_day, put_road, remove_day, replace_lodge, retitle,
 }
-import ./scene { confirm, set_up_departure, tailor, with_server }
+import ./scene { july, set_up_departure, with_server }
 
 with scenarios, Keys, KeyChecks = scene.test_keys()
 
 test "a safe change shifts the dates and rebuilds the transfers, around the custom days" {
   with_server(() => {
-    (pat, ann, id) = set_up_departure()
-    expect tailor(pat, id, [insert_day(none, 3, "Balloon")]).status() == 200
-    expect confirm(pat, id, "2027-07-01", 1).status() == 200
-    expect change_master(pat, [insert_day(2, 4), replace_lodge(3, 1)]).json_at("departures")
-      == "\{\"applied\":[{id}],\"held\":[]}"
+    party = set_up_departure()
+    expect party.tailor([insert_day(none, 3, "Balloon")]).status() == 200
+    expect party.confirm(july(1), 1, "R-1").status() == 200
+    expect change_master(party.planner, [insert_day(2, 4), replace_lodge(3, 1)])
+        .json_at("departures")
+      == "\{\"applied\":[{party.id}],\"held\":[]}"
 
-    shown = ann.get("/departures/{id}")
+    shown = party.shown()
     expect nights(shown) == [1, 4, 2, 1, 3] and shown.int_at("version") == 2
     expect shown.text_at("days.4.title") == "Balloon"
-      and shown.text_at("days.4.date") == "2027-07-05"
+      and shown.text_at("days.4.date") == "2035-07-05"
     expect shown.text_at("days.0.confirmation") == "R-1"
   })
 }
 
 test "a confirmed night holds back all of a change, for that party alone, until it's released" {
   with_server(() => {
-    (pat, ann, id) = set_up_departure()
-    other = add_departure(pat, 3).int_at("id")
-    before = confirm(pat, id, "2027-07-03", 3)
+    party = set_up_departure()
+    other = add_departure(party.planner, 3).int_at("id")
+    before = party.confirm(july(3), 3, "R-3")
 
-    report = change_master(pat, [retitle(1, "Land"), insert_day(2, 4)])
+    report = change_master(party.planner, [retitle(1, "Land"), insert_day(2, 4)])
     expect report.json_at("departures.applied") == "[{other}]"
-    expect report.int_at("departures.held.0.departure_id") == id
+    expect report.int_at("departures.held.0.departure_id") == party.id
     expect report.json_at("departures.held.0.conflicts")
-      == `[{"reason":"confirmed_night","date":"2027-07-03","lodge_id":3,"new_lodge_id":2}]`
-    expect ann.get("/departures/{id}").json_at("days") == before.json_at("days")
-    behind = ann.get("/departures?has_pending=true")
-    expect behind.int_at("items.size") == 1 and behind.int_at("items.0.id") == id
+      == `[{"reason":"confirmed_night","date":"2035-07-03","lodge_id":3,"new_lodge_id":2}]`
+    expect party.shown().json_at("days") == before.json_at("days")
+    behind = party.agent.get("/departures?has_pending=true")
+    expect behind.int_at("items.size") == 1 and behind.int_at("items.0.id") == party.id
 
-    expect scene.release(pat, id, "2027-07-03", 3).status() == 200
-    expect ann.get("/departures/{id}").json_at("days")
-      == ann.get("/departures/{other}").json_at("days")
-    expect ann.get("/departures?has_pending=true").int_at("items.size") == 0
+    expect party.release(july(3), 3).status() == 200
+    expect party.shown().json_at("days") == party.agent.get("/departures/{other}").json_at("days")
+    expect party.agent.get("/departures?has_pending=true").int_at("items.size") == 0
   })
 }
 
 test "an agent sees which days are custom, what's pending, and why" {
   with_server(() => {
-    (pat, ann, id) = set_up_departure()
-    expect tailor(pat, id, [retitle(2, "Balloon")]).json_at("pending") == "null"
-    expect change_master(pat, [remove_day(1), replace_lodge(2, 4), insert_day(none, 1)]).status()
+    party = set_up_departure()
+    expect party.tailor([retitle(2, "Balloon")]).json_at("pending") == "null"
+    expect change_master(party.planner, [remove_day(1), replace_lodge(2, 4), insert_day(none, 1)])
+        .status()
       == 201
 
-    shown = ann.get("/departures/{id}")
+    shown = party.shown()
     expect [0, 1, 2].map(at => shown.json_at("days.{at}.is_custom")) == ["false", "true", "false"]
     expect shown.int_at("version") == 1 and shown.int_at("pending.version") == 2
     expect shown.json_at("pending.conflicts") == `[{"reason":"custom_day","day_id":2}]`
@@ -67,7 +68,7 @@ test "an agent sees which days are custom, what's pending, and why" {
     expect shown.int_at("pending.changes.2.now.number") == 3
 
     // Giving the party the master's new lodge clears the conflict, and keeps its own title.
-    after = tailor(pat, id, [replace_lodge(2, 4)])
+    after = party.tailor([replace_lodge(2, 4)])
     expect nights(after) == [4, 3, 1] and after.text_at("days.0.title") == "Balloon"
     expect after.json_at("pending") == "null"
   })
@@ -75,10 +76,11 @@ test "an agent sees which days are custom, what's pending, and why" {
 
 test "a day may shift onto a confirmed night at its own lodge" {
   with_server(() => {
-    (pat, ann, id) = set_up_departure()
-    expect confirm(pat, id, "2027-07-02", 2).status() == 200
-    expect change_master(pat, [insert_day(2, 2)]).json_at("departures.applied") == "[{id}]"
-    shown = ann.get("/departures/{id}")
+    party = set_up_departure()
+    expect party.confirm(july(2), 2, "R-2").status() == 200
+    expect change_master(party.planner, [insert_day(2, 2)]).json_at("departures.applied")
+      == "[{party.id}]"
+    shown = party.shown()
     expect nights(shown) == [1, 2, 2, 3] and shown.text_at("days.1.confirmation") == "R-2"
     expect shown.json_at("days.2.confirmation") == "null"
   })
@@ -86,24 +88,27 @@ test "a day may shift onto a confirmed night at its own lodge" {
 
 test "a change that's undone holds nothing back" {
   with_server(() => {
-    (pat, ann, id) = set_up_departure()
-    expect tailor(pat, id, [replace_lodge(2, 4)]).status() == 200
-    expect change_master(pat, [replace_lodge(2, 3)]).json_at("departures.held.0.conflicts")
+    party = set_up_departure()
+    expect party.tailor([replace_lodge(2, 4)]).status() == 200
+    expect change_master(party.planner, [replace_lodge(2, 3)])
+        .json_at("departures.held.0.conflicts")
       == `[{"reason":"custom_day","day_id":2}]`
-    expect change_master(pat, [remove_day(1)]).json_at("departures.applied") == "[]"
-    expect change_master(pat, [replace_lodge(2, 2)]).json_at("departures.applied") == "[{id}]"
-    expect nights(ann.get("/departures/{id}")) == [4, 3]
+    expect change_master(party.planner, [remove_day(1)]).json_at("departures.applied") == "[]"
+    expect change_master(party.planner, [replace_lodge(2, 2)]).json_at("departures.applied")
+      == "[{party.id}]"
+    expect nights(party.shown()) == [4, 3]
   })
 }
 
 test "a custom day outlasts a master that matches it for a while" {
   with_server(() => {
-    (pat, ann, id) = set_up_departure()
-    expect tailor(pat, id, [replace_lodge(2, 4)]).status() == 200
-    expect change_master(pat, [replace_lodge(2, 4)]).json_at("departures.applied") == "[{id}]"
+    party = set_up_departure()
+    expect party.tailor([replace_lodge(2, 4)]).status() == 200
+    expect change_master(party.planner, [replace_lodge(2, 4)]).json_at("departures.applied")
+      == "[{party.id}]"
 
-    report = change_master(pat, [each(replace_lodge(2, 2), remove_day(2))])
-    shown = ann.get("/departures/{id}")
+    report = change_master(party.planner, [each(replace_lodge(2, 2), remove_day(2))])
+    shown = party.shown()
     expect nights(shown) == [1, 4, 3] and shown.json_at("days.1.is_custom") == "true"
     expect report.json_at("departures.held.0.conflicts") == `[{"reason":"custom_day","day_id":2}]`
   })
@@ -111,92 +116,97 @@ test "a custom day outlasts a master that matches it for a while" {
 
 test "a chosen lodge follows the master again only once a planner gives it the master's" {
   with_server(() => {
-    (pat, _, id) = set_up_departure()
-    expect tailor(pat, id, [replace_lodge(2, 4), retitle(2, "Balloon")]).status() == 200
-    expect change_master(pat, [replace_lodge(2, 4)]).json_at("departures.applied") == "[{id}]"
+    party = set_up_departure()
+    expect party.tailor([replace_lodge(2, 4), retitle(2, "Balloon")]).status() == 200
+    expect change_master(party.planner, [replace_lodge(2, 4)]).json_at("departures.applied")
+      == "[{party.id}]"
 
     // The day is now just like the master's, but only its title was taken back.
-    expect tailor(pat, id, [retitle(2, "Elephants")]).json_at("days.1.is_custom") == "true"
-    expect change_master(pat, [replace_lodge(2, 2)]).json_at("departures.applied") == "[]"
+    expect party.tailor([retitle(2, "Elephants")]).json_at("days.1.is_custom") == "true"
+    expect change_master(party.planner, [replace_lodge(2, 2)]).json_at("departures.applied") == "[]"
 
-    level = tailor(pat, id, [replace_lodge(2, 2)])
+    level = party.tailor([replace_lodge(2, 2)])
     expect level.json_at("days.1.is_custom") == "false" and level.json_at("pending") == "null"
-    expect change_master(pat, [replace_lodge(2, 1)]).json_at("departures.applied") == "[{id}]"
+    expect change_master(party.planner, [replace_lodge(2, 1)]).json_at("departures.applied")
+      == "[{party.id}]"
   })
 }
 
 test "once a planner declines a change for a party, it takes the later ones" {
   with_server(() => {
-    (pat, ann, id) = set_up_departure()
-    expect confirm(pat, id, "2027-07-02", 2).status() == 200
-    expect change_master(pat, [insert_day(1, 4), replace_lodge(2, 4)]).status() == 201
-    expect change_master(pat, [replace_lodge(3, 1)]).json_at("departures.applied") == "[]"
+    party = set_up_departure()
+    expect party.confirm(july(2), 2, "R-2").status() == 200
+    expect change_master(party.planner, [insert_day(1, 4), replace_lodge(2, 4)]).status() == 201
+    expect change_master(party.planner, [replace_lodge(3, 1)]).json_at("departures.applied") == "[]"
 
-    expect ann.post("/departures/{id}/decline", `{"through_version":2}`).status() == 403
-    for body in [`{"through_version":1}`, `{"through_version":4}`] {
-      expect pat.post("/departures/{id}/decline", body).text_at("code") == "not_pending"
+    expect party.sent_by(party.agent).decline(2).status() == 403
+    for version in [1, 4] {
+      expect party.decline(version).text_at("code") == "not_pending"
     }
 
-    after = pat.post("/departures/{id}/decline", `{"through_version":2}`)
+    after = party.decline(2)
     expect nights(after) == [1, 2, 1] and after.int_at("version") == 3
     expect after.json_at("days.1.is_custom") == "true" and after.json_at("pending") == "null"
 
     // What was declined doesn't come back, even once nothing is in its way.
-    expect scene.release(pat, id, "2027-07-02", 2).status() == 200
-    expect change_master(pat, [retitle(1, "Land")]).json_at("departures.applied") == "[{id}]"
-    expect nights(ann.get("/departures/{id}")) == [1, 2, 1]
+    expect party.release(july(2), 2).status() == 200
+    expect change_master(party.planner, [retitle(1, "Land")]).json_at("departures.applied")
+      == "[{party.id}]"
+    expect nights(party.shown()) == [1, 2, 1]
   })
 }
 
 test "a change waits for the road to a custom day" {
   with_server(() => {
-    (pat, ann, id) = set_up_departure()
-    expect put_road(pat, 3, 5, 80).status() == 200
-    expect tailor(pat, id, [insert_day(none, 5)]).status() == 200
-    expect change_master(pat, [replace_lodge(3, 4)]).json_at("departures.held.0.conflicts")
+    party = set_up_departure()
+    expect put_road(party.planner, 3, 5, 80).status() == 200
+    expect party.tailor([insert_day(none, 5)]).status() == 200
+    expect change_master(party.planner, [replace_lodge(3, 4)])
+        .json_at("departures.held.0.conflicts")
       == `[{"reason":"no_road","from_lodge_id":4,"to_lodge_id":5}]`
-    expect put_road(pat, 5, 4, 90).json_at("applied") == "[{id}]"
-    expect nights(ann.get("/departures/{id}")) == [1, 2, 4, 5]
+    expect put_road(party.planner, 5, 4, 90).json_at("applied") == "[{party.id}]"
+    expect nights(party.shown()) == [1, 2, 4, 5]
   })
 }
 
 test "a change never leaves a party with no days" {
   with_server(() => {
-    (pat, _, id) = set_up_departure()
-    expect tailor(pat, id, [remove_day(1), remove_day(2)]).status() == 200
-    expect change_master(pat, [remove_day(3)]).json_at("departures.held.0.conflicts")
+    party = set_up_departure()
+    expect party.tailor([remove_day(1), remove_day(2)]).status() == 200
+    expect change_master(party.planner, [remove_day(3)]).json_at("departures.held.0.conflicts")
       == `[{"reason":"no_days"}]`
   })
 }
 
 test "a departure takes changes until midnight in Tanzania, as its first day begins" {
   with_server(() => {
-    (pat, ann, id) = set_up_departure()
-    expect pat.patch("/departures/{id}", `{"starts_on":"2027-03-02"}`).status() == 200
+    party = set_up_departure()
+    expect party.move_to("2027-03-02").status() == 200
     scenarios.wait(11h + 50m)
-    expect change_master(pat, [replace_lodge(2, 4)]).json_at("departures.applied") == "[{id}]"
+    expect change_master(party.planner, [replace_lodge(2, 4)]).json_at("departures.applied")
+      == "[{party.id}]"
     scenarios.wait(20m)
-    expect change_master(pat, [replace_lodge(3, 4)]).json_at("departures")
+    expect change_master(party.planner, [replace_lodge(3, 4)]).json_at("departures")
       == `{"applied":[],"held":[]}`
-    expect nights(confirm(pat, id, "2027-03-02", 1)) == [1, 4, 3]
-    expect ann.get("/departures/{id}").json_at("pending") == "null"
-    expect ann.get("/departures?has_pending=true").int_at("items.size") == 0
+    expect nights(party.confirm("2027-03-02", 1, "R-1")) == [1, 4, 3]
+    expect party.shown().json_at("pending") == "null"
+    expect party.agent.get("/departures?has_pending=true").int_at("items.size") == 0
   })
 }
 
 test "of a confirmation and a change that would move it, exactly one wins" {
   with_server(() => {
-    (pat, ann, id) = set_up_departure()
+    party = set_up_departure()
     replies = simulate(only: [], () => tasks.map_index(2, at => {
       if at == 0 {
-        confirm(pat, id, "2027-07-02", 2)
+        party.confirm(july(2), 2, "R-2")
       } else {
-        change_master(pat, [insert_day(2, 4)])
+        change_master(party.planner, [insert_day(2, 4)])
       }
     }))
 
-    (status, shown) = (replies[0].status(), ann.get("/departures/{id}"))
-    if replies[1].json_at("departures.applied") == "[{id}]" {
+    (status, shown) = (replies[0].status(), party.shown())
+    if replies[1].json_at("departures.applied") == "[{party.id}]" {
       expect status == 409 and nights(shown) == [1, 4, 2, 3] and not shown.contains("R-2")
     } else {
       expect status == 200 and nights(shown) == [1, 2, 3] and shown.contains("R-2")
@@ -206,31 +216,37 @@ test "of a confirmation and a change that would move it, exactly one wins" {
 
 test "a departure that's made during a change gets that change" {
   with_server(() => {
-    (pat, ann, _) = set_up_departure()
+    party = set_up_departure()
     replies = simulate(only: [], () => tasks.map_index(2, at => {
-      if at == 0 { add_departure(pat, 3) } else { change_master(pat, [insert_day(2, 4)]) }
+      if at == 0 {
+        add_departure(party.planner, 3)
+      } else {
+        change_master(party.planner, [insert_day(2, 4)])
+      }
     }))
 
     other = replies[0].int_at("id")
-    expect nights(ann.get("/departures/{other}")) == [1, 4, 2, 3]
+    expect nights(party.agent.get("/departures/{other}")) == [1, 4, 2, 3]
   })
 }
 
 test "whatever fails, a change reaches the master and its departures together, and once" {
   set_time_limit(5m)
   with_server(() => {
-    (pat, ann, id) = set_up_departure()
-    other = add_departure(pat, 3, "2027-07-02").int_at("id")
-    retrying = pat.with_header("idempotency-key", "k")
+    party = set_up_departure()
+    other = add_departure(party.planner, 3, "2035-07-02").int_at("id")
+    retrying = party.planner.with_header("idempotency-key", "k")
     _ = simulate(() => change_master(retrying, [insert_day(2, 4)]))
 
-    seen = [pat.get("/masters/1"), ann.get("/departures/{id}"), ann.get("/departures/{other}")].map(
-      nights
-    )
+    seen = [
+      party.planner.get("/masters/1"),
+      party.shown(),
+      party.agent.get("/departures/{other}"),
+    ].map(nights)
     expect seen.all(lodges => lodges == [1, 2, 3]) or seen.all(lodges => lodges == [1, 4, 2, 3])
 
     expect change_master(retrying, [insert_day(2, 4)]).json_at("departures.applied")
-      == "[{id},{other}]"
-    expect nights(ann.get("/departures/{other}")) == [1, 4, 2, 3]
+      == "[{party.id},{other}]"
+    expect nights(party.agent.get("/departures/{other}")) == [1, 4, 2, 3]
   })
 }

@@ -36,18 +36,24 @@ pub fn add_master(planner: TestClient, days: [NewDay]) -> Reply {
   planner.post("/masters", json.object().put("name", "Northern Circuit").put("days", days).finish())
 }
 
-pub fn change_master(planner: TestClient, edits: [Edit]) -> Reply {
-  planner.post("/masters/1/changes", json.object().put("edits", edits).finish())
+pub fn change_master(planner: TestClient, edits: [Edit], master_id: Int = 1) -> Reply {
+  planner.post("/masters/{master_id}/changes", json.object().put("edits", edits).finish())
 }
 
-pub fn restore(planner: TestClient, version: Int) -> Reply {
-  planner.post("/masters/1/restore", json.object().put("version", version).finish())
+pub fn restore(planner: TestClient, version: Int, master_id: Int = 1) -> Reply {
+  planner.post("/masters/{master_id}/restore", json.object().put("version", version).finish())
 }
 
 // ## Departures
 
-pub fn add_departure(planner: TestClient, agent_id: Int, starts_on: Str = "2027-07-01") -> Reply {
-  new = json.object().put("master_id", 1).put("agent_id", agent_id).put("party", "The Okafors")
+pub fn add_departure(
+  planner: TestClient,
+  agent_id: Int,
+  starts_on: Str = "2035-07-01",
+  master_id: Int = 1,
+  party: Str = "The Okafors",
+) -> Reply {
+  new = json.object().put("master_id", master_id).put("agent_id", agent_id).put("party", party)
   planner.post("/departures", new.put("starts_on", starts_on).finish())
 }
 

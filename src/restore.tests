@@ -263,13 +263,14 @@ test "a party's own order can pass to a new day, in the request that declines th
 test "of two planners who restore the same version at once, exactly one makes a version" {
   set_time_limit(5m)
   with_server(() => {
-    (pat, ann, id) = scene.set_up_departure()
+    party = scene.set_up_departure()
     sam = scene.add_account("sam", "planner").client
-    expect change_master(pat, [remove_day(2)]).status() == 201
-    replies = simulate(only: [], () => tasks.map([pat, sam], planner => restore(planner, 1)))
+    expect change_master(party.planner, [remove_day(2)]).status() == 201
+    replies =
+      simulate(only: [], () => tasks.map([party.planner, sam], planner => restore(planner, 1)))
     expect replies.map(reply => reply.status()).sorted() == [201, 409]
 
-    shown = ann.get("/departures/{id}")
+    shown = party.shown()
     expect shown.int_at("version") == 3 and nights(shown) == [1, 2, 3]
   })
 }
@@ -277,16 +278,16 @@ test "of two planners who restore the same version at once, exactly one makes a 
 test "whatever fails, a restore reaches the master and its party together, and once" {
   set_time_limit(5m)
   with_server(() => {
-    (pat, ann, id) = scene.set_up_departure()
-    expect change_master(pat, [remove_day(2)]).status() == 201
-    retrying = pat.with_header("idempotency-key", "k")
+    party = scene.set_up_departure()
+    expect change_master(party.planner, [remove_day(2)]).status() == 201
+    retrying = party.planner.with_header("idempotency-key", "k")
     first = simulate(() => restore(retrying, 1))
 
-    lodges = nights(pat.get("/masters/1"))
+    lodges = nights(party.planner.get("/masters/1"))
     expect lodges == [1, 2, 3] or (lodges == [1, 3] and first.end is not :status(201))
-    expect nights(ann.get("/departures/{id}")) == lodges
+    expect nights(party.shown()) == lodges
 
     expect restore(retrying, 1).int_at("master.version") == 3
-    expect nights(ann.get("/departures/{id}")) == [1, 2, 3]
+    expect nights(party.shown()) == [1, 2, 3]
   })
 }

@@ -3,10 +3,9 @@
 import json
 import keys { FakeKeys }
 import server/db { Schema }
-import server/scenarios { Reply, TestClient, as_user }
+import server/scenarios { TestClient, as_user }
 import server/test_db
 import ./database
-import ./itinerary { Edit }
 import ./main
 import ./requests { NewDay, PartyClient, add_departure, add_master, put_road }
 
@@ -80,30 +79,6 @@ pub fn set_up_master(days: [NewDay] = three_days, last_lodge: Int = zanzibar) ->
   pat
 }
 
-pub fn tailor(planner: TestClient, departure_id: Int, edits: [Edit]) -> Reply {
-  planner.post("/departures/{departure_id}/edits", json.object().put("edits", edits).finish())
-}
-
-pub fn confirm(planner: TestClient, departure_id: Int, date: Str, lodge_id: Int) -> Reply {
-  booking = json.object().put("lodge_id", lodge_id).put("reference", "R-{lodge_id}").finish()
-  planner.put("/departures/{departure_id}/confirmations/{date}", booking)
-}
-
-pub fn release(planner: TestClient, departure_id: Int, date: Str, lodge_id: Int) -> Reply {
-  planner.delete("/departures/{departure_id}/confirmations/{date}?lodge_id={lodge_id}")
-}
-
-pub fn put_spare(
-  planner: TestClient,
-  departure_id: Int,
-  date: Str,
-  lodge_id: Int,
-  reference: Str,
-) -> Reply {
-  body = json.object().put("reference", reference).finish()
-  planner.put("/departures/{departure_id}/spares/{date}/{lodge_id}", body)
-}
-
 pub fn july(day: Int) -> Text { "2035-07-{day.zero_pad(2)}" }
 
 pub fn add_party(
@@ -115,15 +90,12 @@ pub fn add_party(
   PartyClient { planner, agent: agent.client, id }
 }
 
-// Returns the planner of `set_up_master`, and the agent and id of a departure on 2027-07-01.
-pub fn set_up_departure() -> (TestClient, TestClient, Int) {
-  (pat, ann) = (set_up_master(), add_account("ann", "agent"))
-  (pat, ann.client, add_departure(pat, ann.id).int_at("id"))
-}
+// A party of the three-day master, which starts on 1 July 2035. Its agent's account is 3.
+pub fn set_up_departure() -> PartyClient { add_party(set_up_master(), add_account("ann", "agent")) }
 
 // The method, path and body of each of the planners' writes, after `set_up_departure`.
-pub fn each_write(departure_id: Int) -> (Str, Text, Str) {
-  departure = "/departures/{departure_id}"
+pub fn each_write(party: PartyClient) -> (Str, Text, Str) {
+  departure = party.path()
   edits = `{"edits":[{"type":"insert_day","title":"Walk","lodge_id":3}]}`
   writes: List<(Str, Text, Str)> = [
     ("POST", "/lodges", `{"name":"Ruaha"}`),
@@ -131,14 +103,14 @@ pub fn each_write(departure_id: Int) -> (Str, Text, Str) {
     ("POST", "/masters", `{"name":"Short","days":[{"title":"Arrive","lodge_id":1}]}`),
     ("POST", "/masters/1/changes", edits),
     ("POST", "/masters/1/restore", `{"version":1}`),
-    ("POST", "/departures", `{"master_id":1,"agent_id":3,"party":"Lee","starts_on":"2027-08-01"}`),
+    ("POST", "/departures", `{"master_id":1,"agent_id":3,"party":"Lee","starts_on":"2035-08-01"}`),
     ("PATCH", "{departure}", `{"party":"The Lees"}`),
     ("POST", "{departure}/edits", edits),
-    ("PUT", "{departure}/confirmations/2027-07-02", `{"lodge_id":2,"reference":"R"}`),
-    ("DELETE", "{departure}/confirmations/2027-07-01?lodge_id=1", ""),
+    ("PUT", "{departure}/confirmations/2035-07-02", `{"lodge_id":2,"reference":"R"}`),
+    ("DELETE", "{departure}/confirmations/2035-07-01?lodge_id=1", ""),
     ("POST", "{departure}/decline", `{"through_version":2}`),
-    ("PUT", "{departure}/spares/2027-07-02/4", `{"reference":"S"}`),
-    ("DELETE", "{departure}/spares/2027-07-02/4", ""),
+    ("PUT", "{departure}/spares/2035-07-02/4", `{"reference":"S"}`),
+    ("DELETE", "{departure}/spares/2035-07-02/4", ""),
     ("POST", "{departure}/rebook", `{"version":2}`),
     ("DELETE", "{departure}", ""),
   ]

@@ -8,7 +8,7 @@ import server/scenarios { Reply }
 import server/test_db
 import ./reading { nights }
 import ./requests { change_master, remove_day, replace_lodge }
-import ./scene { admin, set_up_departure, with_server }
+import ./scene { admin, july, set_up_departure, with_server }
 
 with scenarios, Keys, KeyChecks = scene.test_keys()
 
@@ -55,10 +55,10 @@ const crowd = 20
 
 test "an agent gets an itinerary at once, however many writes are waiting" {
   with_server(() => {
-    (pat, ann, id) = set_up_departure()
+    party = set_up_departure()
     statuses = during_a_push(
-      () => tasks.map_index(crowd, _ => scene.confirm(pat, id, "2027-07-01", 1).status()),
-      () => expect_at_once(200, () => ann.get("/departures/{id}")),
+      () => tasks.map_index(crowd, _ => party.confirm(july(1), 1, "R-1").status()),
+      () => expect_at_once(200, () => party.shown()),
     )
 
     expect statuses.all(status => status == 200)
@@ -67,12 +67,12 @@ test "an agent gets an itinerary at once, however many writes are waiting" {
 
 test "a copy that starts during a push doesn't wait for it" {
   with_server(() => {
-    (_, ann, id) = set_up_departure()
+    party = set_up_departure()
     during_a_push(
       () => scenarios.kill(),
       () => expect_at_once(200, () => {
         scenarios.start([])
-        ann.get("/departures/{id}")
+        party.shown()
       }),
     )
   })
@@ -80,32 +80,32 @@ test "a copy that starts during a push doesn't wait for it" {
 
 test "writes that wait too long get 503, and aren't saved" {
   with_server(() => {
-    (pat, ann, id) = set_up_departure()
+    party = set_up_departure()
     statuses = during_a_push(
       70,
-      () => tasks.map_index(crowd, _ => scene.confirm(pat, id, "2027-07-01", 1).status()),
+      () => tasks.map_index(crowd, _ => party.confirm(july(1), 1, "R-1").status()),
       () => {},
     )
 
     expect statuses.all(status => status == 503)
-    expect ann.get("/departures/{id}").json_at("days.0.confirmation") == "null"
+    expect party.shown().json_at("days.0.confirmation") == "null"
   })
 }
 
 test "no kind of waiting write holds up a read, or the admin's accounts" {
   set_time_limit(5m)
   with_server(() => {
-    (pat, ann, id) = set_up_departure()
-    (method, path, body) = scene.each_write(id)
+    party = set_up_departure()
+    (method, path, body) = scene.each_write(party)
     statuses = during_a_push(
-      () => tasks.map_index(crowd, _ => pat.call(method, path, body).status()),
+      () => tasks.map_index(crowd, _ => party.planner.call(method, path, body).status()),
       () => {
-        for own in ["/departures", "/departures/{id}"] { expect_at_once(200, () => ann.get(own)) }
+        for own in ["/departures", party.path()] { expect_at_once(200, () => party.agent.get(own)) }
         for common in ["/accounts", "/lodges", "/roads", "/masters", "/masters/1", "/spares"] {
-          expect_at_once(200, () => pat.get(common))
+          expect_at_once(200, () => party.planner.get(common))
         }
 
-        expect_at_once(403, () => ann.call(method, path, body))
+        expect_at_once(403, () => party.agent.call(method, path, body))
         expect_at_once(201, () => admin().post("/accounts", `{"name":"bo","role":"agent"}`))
         expect_at_once(201, () => admin().post("/accounts/3/token", ""))
       },
@@ -117,13 +117,13 @@ test "no kind of waiting write holds up a read, or the admin's accounts" {
 
 test "a master's change isn't saved if its planner's token is ended while it waits" {
   with_server(() => {
-    (pat, ann, id) = set_up_departure()
+    party = set_up_departure()
     status = during_a_push(
-      () => change_master(pat, [remove_day(2)]).status(),
+      () => change_master(party.planner, [remove_day(2)]).status(),
       () => expect_at_once(201, () => admin().post("/accounts/2/token", "")),
     )
 
-    expect nights(ann.get("/departures/{id}")) == [1, 2, 3]
+    expect nights(party.shown()) == [1, 2, 3]
     expect status == 401
   })
 }
@@ -131,11 +131,14 @@ test "a master's change isn't saved if its planner's token is ended while it wai
 test "each waiting write is refused once its token is ended, and not for another's" {
   set_time_limit(5m)
   with_server(() => {
-    (pat, _, id) = set_up_departure()
+    party = set_up_departure()
     sam = scene.add_account("sam", "planner").client
-    (method, path, body) = scene.each_write(id)
+    (method, path, body) = scene.each_write(party)
     statuses = during_a_push(
-      () => tasks.map([pat, sam, admin()], sender => sender.call(method, path, body).status()),
+      () => tasks.map(
+        [party.planner, sam, admin()],
+        sender => sender.call(method, path, body).status(),
+      ),
       () => expect_at_once(201, () => admin().post("/accounts/2/token", "")),
     )
 
@@ -147,19 +150,19 @@ test "each waiting write is refused once its token is ended, and not for another
 // Holding the departure's own row stalls the push after it has begun.
 test "a push that runs past midnight goes by the date on which it began" {
   with_server(() => {
-    (pat, ann, id) = set_up_departure()
-    expect pat.patch("/departures/{id}", `{"starts_on":"2027-03-02"}`).status() == 200
+    party = set_up_departure()
+    expect party.move_to("2027-03-02").status() == 200
     scenarios.move_clock(
       (time.parse("2027-03-01T20:59:50Z") else panic("it's a time")) - Clock.now()
     )
     report = during_a_push(
       lock: "select id from departure for update",
-      () => change_master(pat, [replace_lodge(1, 4)]),
+      () => change_master(party.planner, [replace_lodge(1, 4)]),
       () => {},
     )
 
-    expect report.json_at("departures.applied") == "[{id}]"
-    expect nights(ann.get("/departures/{id}")) == [4, 2, 3]
-    expect change_master(pat, [replace_lodge(1, 1)]).json_at("departures.applied") == "[]"
+    expect report.json_at("departures.applied") == "[{party.id}]"
+    expect nights(party.shown()) == [4, 2, 3]
+    expect change_master(party.planner, [replace_lodge(1, 1)]).json_at("departures.applied") == "[]"
   })
 }
