@@ -1,4 +1,4 @@
-// A five-night circuit with one party, for the scenes about rebooking and restoring.
+// A party of a five-night master, at the points in its story where many scenes begin.
 import ./reading { expect_applied, expect_held_by_day, nights }
 import ./requests { PartyClient, change_master, days_at, insert_day, remove_day, restore }
 import ./scene { add_account, add_party, arusha, crater, july, karatu, serengeti, tarangire }

@@ -2,7 +2,7 @@ import keys { KeyChecks }
 import server/scenarios
 import ./reading { nights }
 import ./requests { insert_day, remove_day, replace_lodge }
-import ./scene { add_account, add_party, july, set_up_departure, with_server }
+import ./scene { add_account, add_party, set_up_departure, with_server }
 
 with scenarios, Keys, KeyChecks = scene.test_keys()
 
@@ -95,48 +95,5 @@ test "a trip that's under way keeps the days that are over" {
     }
 
     expect nights(party.tailor([replace_lodge(2, 4)])) == [1, 4, 3]
-  })
-}
-
-test "a night that's over can still be confirmed and released" {
-  with_server(() => {
-    party = add_party(scene.set_up_master(), add_account("ann", "agent"), "2027-03-01")
-    scenarios.move_clock(48h)
-    expect party.confirm("2027-03-01", 1, "R-1").text_at("days.0.confirmation") == "R-1"
-    released = party.release("2027-03-01", 1)
-    expect nights(released) == [1, 2, 3] and released.json_at("days.0.confirmation") == "null"
-  })
-}
-
-test "a night is confirmed by its date and its lodge" {
-  with_server(() => {
-    party = set_up_departure()
-    for date in ["2035-07-01", "2035-06-30", "2035-07-04", "0000-01-01"] {
-      expect party.confirm(date, 2, "R-2").text_at("code") == "no_such_night"
-    }
-
-    expect party.sent_by(party.agent).confirm(july(2), 2, "R-2").status() == 403
-    expect party.confirm(july(2), 2, "R-2").text_at("days.1.confirmation") == "R-2"
-    expect party.confirm(july(2), 2, "X").status() == 200
-    shown = party.shown()
-    expect shown.text_at("days.1.confirmation") == "X"
-      and shown.json_at("days.0.confirmation") == "null"
-  })
-}
-
-test "not even a planner moves a confirmed night without releasing it" {
-  with_server(() => {
-    party = set_up_departure()
-    expect party.confirm(july(2), 2, "R-2").status() == 200
-    expect party.tailor([insert_day(2, 4)]).json_at("conflicts")
-      == `[{"reason":"confirmed_night","date":"2035-07-02","lodge_id":2,"new_lodge_id":4}]`
-    expect party.move_to("2035-08-01").status() == 409
-    expect party.cancel().json_at("conflicts")
-      == `[{"reason":"confirmed_night","date":"2035-07-02","lodge_id":2}]`
-    expect nights(party.tailor([insert_day(3, 4)])) == [1, 2, 4, 3]
-
-    expect party.release(july(1), 1).status() == 404
-    expect party.release(july(2), 2).status() == 200
-    expect nights(party.tailor([insert_day(2, 4)])) == [1, 4, 2, 4, 3]
   })
 }

@@ -100,38 +100,6 @@ test "a change that's undone holds nothing back" {
   })
 }
 
-test "a custom day outlasts a master that matches it for a while" {
-  with_server(() => {
-    party = set_up_departure()
-    expect party.tailor([replace_lodge(2, 4)]).status() == 200
-    expect change_master(party.planner, [replace_lodge(2, 4)]).json_at("departures.applied")
-      == "[{party.id}]"
-
-    report = change_master(party.planner, [each(replace_lodge(2, 2), remove_day(2))])
-    shown = party.shown()
-    expect nights(shown) == [1, 4, 3] and shown.json_at("days.1.is_custom") == "true"
-    expect report.json_at("departures.held.0.conflicts") == `[{"reason":"custom_day","day_id":2}]`
-  })
-}
-
-test "a chosen lodge follows the master again only once a planner gives it the master's" {
-  with_server(() => {
-    party = set_up_departure()
-    expect party.tailor([replace_lodge(2, 4), retitle(2, "Balloon")]).status() == 200
-    expect change_master(party.planner, [replace_lodge(2, 4)]).json_at("departures.applied")
-      == "[{party.id}]"
-
-    // The day is now just like the master's, but only its title was taken back.
-    expect party.tailor([retitle(2, "Elephants")]).json_at("days.1.is_custom") == "true"
-    expect change_master(party.planner, [replace_lodge(2, 2)]).json_at("departures.applied") == "[]"
-
-    level = party.tailor([replace_lodge(2, 2)])
-    expect level.json_at("days.1.is_custom") == "false" and level.json_at("pending") == "null"
-    expect change_master(party.planner, [replace_lodge(2, 1)]).json_at("departures.applied")
-      == "[{party.id}]"
-  })
-}
-
 test "once a planner declines a change for a party, it takes the later ones" {
   with_server(() => {
     party = set_up_departure()

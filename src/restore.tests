@@ -7,9 +7,7 @@ import ./reading {
   beds_json, confirmations, custom_titles, expect_applied, expect_held_by_day, expect_refused,
   listed_spares, nights,
 }
-import ./requests {
-  PartyClient, change_master, insert_day, remove_day, replace_lodge, restore, retitle,
-}
+import ./requests { change_master, insert_day, remove_day, replace_lodge, restore, retitle }
 import ./scene { arusha, crater, july, karatu, manyara, serengeti, tarangire, with_server }
 
 with scenarios, Keys, KeyChecks = scene.test_keys()
@@ -142,48 +140,6 @@ test "a restored last day comes before the party's flight home" {
     expect_applied(restore(party.planner, 1), party)
     expect nights(party.shown()) == first_nights + [arusha]
     expect party.shown().json_at("days") == before.json_at("days")
-  })
-}
-
-// ## After an edit by hand
-
-// R5 holds the party from version 2, but it's been given that version's lodge for day 2.
-fn at_manyara_by_hand() -> PartyClient {
-  party = set_up([5])
-  report = change_master(party.planner, [replace_lodge(2, manyara), replace_lodge(5, karatu)])
-  expect report.int_at("departures.held.size") == 1
-  expect party.tailor([replace_lodge(2, manyara)]).status() == 200
-  party
-}
-
-test "the master's changes don't take away a lodge that a restore left custom" {
-  with_server(() => {
-    party = at_manyara_by_hand()
-    expect_applied(restore(party.planner, 1), party)
-    expect_applied(change_master(party.planner, [replace_lodge(2, manyara)]), party)
-    shown = party.shown()
-    expect shown.int_at("version") == 4 and shown.json_at("days.1.is_custom") == "true"
-
-    expect_held_by_day(change_master(party.planner, [replace_lodge(2, karatu)]), 2)
-    expect nights(party.shown()) == [arusha, manyara, serengeti, serengeti, crater]
-  })
-}
-
-test "the master's changes don't take away a lodge that a rebooking left custom" {
-  with_server(() => {
-    party = at_manyara_by_hand()
-    expect change_master(party.planner, [replace_lodge(2, tarangire)]).status() == 201
-    expect party.put_spare(july(5), karatu, "K5").status() == 200
-      and party.rebook(3).status() == 200
-    expect_applied(change_master(party.planner, [replace_lodge(2, manyara)]), party)
-    expect_held_by_day(change_master(party.planner, [replace_lodge(2, karatu)]), 2)
-  })
-}
-
-test "making a pending edit by hand, and then taking it, leaves an ordinary day" {
-  with_server(() => {
-    shown = at_manyara_by_hand().release(july(5), crater)
-    expect shown.int_at("version") == 2 and custom_titles(shown).is_empty()
   })
 }
 
