@@ -2,7 +2,7 @@
 import keys { KeyChecks }
 import server/scenarios
 import ./circuit { set_up }
-import ./reading { custom_titles, expect_applied, expect_held_by_day, nights }
+import ./reading { custom_dates, custom_titles, expect_applied, expect_held_by_day, nights }
 import ./requests { PartyClient, change_master, remove_day, replace_lodge, restore, retitle }
 import ./scene {
   arusha, crater, july, karatu, manyara, serengeti, set_up_departure, tarangire, with_server,
@@ -39,6 +39,17 @@ test "a chosen lodge follows the master again only once a planner gives it the m
     expect level.json_at("days.1.is_custom") == "false" and level.json_at("pending") == "null"
     expect change_master(party.planner, [replace_lodge(2, 1)]).json_at("departures.applied")
       == "[{party.id}]"
+  })
+}
+
+test "giving a day the lodge that it already has records no choice" {
+  with_server(() => {
+    party = set_up([])
+    same = party.tailor([replace_lodge(2, tarangire)])
+    expect same.status() == 200 and custom_dates(same).is_empty()
+
+    expect_applied(change_master(party.planner, [replace_lodge(2, manyara)]), party)
+    expect nights(party.shown()) == [arusha, manyara, serengeti, serengeti, crater]
   })
 }
 
@@ -81,5 +92,18 @@ test "making a pending edit by hand, and then taking it, leaves an ordinary day"
   with_server(() => {
     shown = at_manyara_by_hand().release(july(5), crater)
     expect shown.int_at("version") == 2 and custom_titles(shown).is_empty()
+  })
+}
+
+test "a pending edit that's made by hand is chosen if an earlier version is declined" {
+  with_server(() => {
+    party = set_up([5])
+    expect change_master(party.planner, [replace_lodge(5, karatu)]).status() == 201
+    expect change_master(party.planner, [replace_lodge(2, manyara)]).status() == 201
+    expect party.tailor([replace_lodge(2, manyara)]).status() == 200
+
+    shown = party.decline(2)
+    expect shown.int_at("version") == 3 and custom_dates(shown) == [july(2), july(5)]
+    expect nights(shown) == [arusha, manyara, serengeti, serengeti, crater]
   })
 }

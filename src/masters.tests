@@ -1,7 +1,8 @@
 import keys { KeyChecks }
 import tasks
 import server/scenarios
-import ./reading { nights }
+import ./circuit { set_up }
+import ./reading { expect_applied, nights }
 import ./requests { insert_day, remove_day, replace_lodge, retitle }
 import ./scene { set_up_master, with_server }
 
@@ -45,5 +46,25 @@ test "changes that are sent at once all take effect" {
       tasks.map_index(3, at => requests.change_master(pat, [replace_lodge(at + 1, 4)]).status())
     expect statuses == [201, 201, 201]
     expect nights(pat.get("/masters/1")) == [4, 4, 4]
+  })
+}
+
+test "a change may have 500 edits, and a title 500 characters, but no more" {
+  with_server(() => {
+    party = set_up([])
+    longest = "é".repeat(500)
+
+    // An Edit can't hold a title that's too long.
+    too_long = `{"edits":[{"type":"retitle","day_id":1,"title":"é` + longest + `"}]}`
+    expect party.planner.post("/masters/1/changes", too_long).status() == 400
+    expect requests.change_master(party.planner, List.filled(501, retitle(1, "Land"))).status()
+      == 400
+    expect party.planner.get("/masters/1").int_at("version") == 1
+
+    expect_applied(
+      requests.change_master(party.planner, List.filled(500, retitle(1, longest))),
+      party,
+    )
+    expect party.shown().int_at("version") == 2 and party.shown().text_at("days.0.title") == longest
   })
 }

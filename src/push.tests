@@ -1,11 +1,12 @@
 import keys { KeyChecks }
 import tasks
 import server/scenarios
-import ./reading { nights }
+import ./circuit { held_by_the_insert, set_up }
+import ./reading { custom_dates, nights }
 import ./requests {
   add_departure, change_master, insert_day, put_road, remove_day, replace_lodge, retitle,
 }
-import ./scene { july, set_up_departure, with_server }
+import ./scene { arusha, crater, july, karatu, serengeti, set_up_departure, tarangire, with_server }
 
 with scenarios, Keys, KeyChecks = scene.test_keys()
 
@@ -124,6 +125,17 @@ test "once a planner declines a change for a party, it takes the later ones" {
   })
 }
 
+test "an insert that's made by hand for a held party comes twice" {
+  with_server(() => {
+    party = held_by_the_insert([5])
+    expect party.tailor([insert_day(3, karatu), remove_day(4)]).int_at("version") == 1
+
+    shown = party.release(july(5), crater)
+    expect shown.int_at("version") == 2 and custom_dates(shown) == [july(3)]
+    expect nights(shown) == [arusha, tarangire, karatu, karatu, serengeti, crater]
+  })
+}
+
 test "a change waits for the road to a custom day" {
   with_server(() => {
     party = set_up_departure()
@@ -159,6 +171,19 @@ test "a departure takes changes until midnight in Tanzania, as its first day beg
     expect nights(party.confirm("2027-03-02", 1, "R-1")) == [1, 4, 3]
     expect party.shown().json_at("pending") == "null"
     expect party.agent.get("/departures?has_pending=true").int_at("items.size") == 0
+  })
+}
+
+test "a trip that's postponed on its first day takes that day's changes" {
+  with_server(() => {
+    party = set_up([])
+    expect party.move_to("2027-03-01").status() == 200
+    expect change_master(party.planner, [remove_day(2)]).json_at("departures")
+      == `{"applied":[],"held":[]}`
+    expect party.shown().json_at("pending") == "null"
+
+    shown = party.move_to("2027-03-02")
+    expect shown.int_at("version") == 2 and nights(shown) == [arusha, serengeti, serengeti, crater]
   })
 }
 

@@ -24,11 +24,14 @@ pub fn day_ids(shown: Reply) -> List<Int> {
   List.filled_by(shown.int_at("days.size"), at => shown.int_at("days.{at}.id"))
 }
 
-pub fn custom_titles(shown: Reply) -> List<Text> {
+pub fn custom_titles(shown: Reply) -> List<Text> { field_of_custom_days(shown, "title") }
+pub fn custom_dates(shown: Reply) -> List<Text> { field_of_custom_days(shown, "date") }
+
+fn field_of_custom_days(shown: Reply, field: Str) -> List<Text> {
   List
     .filled_by(shown.int_at("days.size"), at => "days.{at}")
     .filter(day => shown.json_at("{day}.is_custom") == "true")
-    .map(day => shown.text_at("{day}.title"))
+    .map(day => shown.text_at("{day}.{field}"))
 }
 
 // Each night's reference, or a dash.

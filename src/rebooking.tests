@@ -3,7 +3,7 @@ import keys { KeyChecks }
 import tasks
 import server/scenarios { Reply }
 import ./circuit { first_nights, held_by_the_insert, ready_to_rebook, set_up }
-import ./reading { beds_json, confirmations, expect_refused, listed_spares, nights }
+import ./reading { beds_json, confirmations, custom_dates, expect_refused, listed_spares, nights }
 import ./requests { PartyClient, change_master, insert_day, remove_day, replace_lodge, retitle }
 import ./scene {
   add_account, arusha, crater, july, karatu, manyara, serengeti, tarangire, with_server,
@@ -81,6 +81,27 @@ test "there's no plan while the party has other conflicts" {
     expect change_master(party.planner, [replace_lodge(2, manyara)]).status() == 201
     expect_refused(party.plan(), "conflicts")
     expect party.plan().json_at("conflicts") == `[{"reason":"custom_day","day_id":2}]`
+  })
+}
+
+test "a confirmed custom day that the master moves can only follow once it's released" {
+  with_server(() => {
+    party = set_up([])
+    expect party.tailor([replace_lodge(2, manyara)]).status() == 200
+    expect party.confirm(july(2), manyara, "M2").status() == 200
+    moving = [replace_lodge(2, karatu)]
+    expect change_master(party.planner, moving).int_at("departures.held.size") == 1
+
+    expect_refused(party.plan(), "conflicts")
+    expect party.plan().json_at("conflicts") == `[{"reason":"custom_day","day_id":2}]`
+    by_hand = party.tailor(moving)
+    expect_refused(by_hand, "conflicts")
+    expect by_hand.json_at("conflicts")
+      == `[{"reason":"confirmed_night","date":"2035-07-02","lodge_id":4,"new_lodge_id":6}]`
+
+    expect party.release(july(2), manyara).int_at("version") == 1
+    shown = party.tailor(moving)
+    expect shown.int_at("version") == 2 and custom_dates(shown).is_empty()
   })
 }
 

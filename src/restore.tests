@@ -4,8 +4,8 @@ import tasks
 import server/scenarios { Reply }
 import ./circuit { first_nights, held_by_its_order, held_by_the_insert, ready_to_rebook, set_up }
 import ./reading {
-  beds_json, confirmations, custom_titles, expect_applied, expect_held_by_day, expect_refused,
-  listed_spares, nights,
+  beds_json, confirmations, custom_dates, custom_titles, expect_applied, expect_held_by_day,
+  expect_refused, listed_spares, nights,
 }
 import ./requests { change_master, insert_day, remove_day, replace_lodge, restore, retitle }
 import ./scene { arusha, crater, july, karatu, manyara, serengeti, tarangire, with_server }
@@ -168,6 +168,20 @@ test "two restores don't take away a day that a party kept by declining its remo
 
     expect_held_by_day(restore(party.planner, 2), 2)
     expect party.shown().int_at("version") == 3 and nights(party.shown()) == first_nights
+  })
+}
+
+test "two restores bring a party the insert that it declined" {
+  with_server(() => {
+    party = held_by_the_insert([5])
+    expect party.decline(2).status() == 200 and party.release(july(5), crater).status() == 200
+    expect_applied(restore(party.planner, 1), party)
+    expect nights(party.shown()) == first_nights
+
+    expect_applied(restore(party.planner, 2), party)
+    shown = party.shown()
+    expect shown.int_at("version") == 4 and custom_dates(shown).is_empty()
+    expect nights(shown) == [arusha, tarangire, karatu, serengeti, serengeti, crater]
   })
 }
 

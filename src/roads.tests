@@ -1,5 +1,6 @@
 import keys { KeyChecks }
 import server/scenarios
+import ./circuit { set_up }
 import ./requests
 import ./scene { add_account, add_lodges, with_server }
 
@@ -24,5 +25,20 @@ test "a road joins two known lodges, within a day's drive" {
     expect requests.put_road(pat, 1, 3, 120).text_at("code") == "unknown_lodge"
     expect requests.put_road(pat, 1, 2, 721).status() == 400
     expect pat.get("/roads").int_at("items.size") == 0
+  })
+}
+
+test "a corrected road shows in a confirmed trip and in its master, and changes nothing else" {
+  with_server(() => {
+    party = set_up()
+    before = party.shown()
+    road = `{"from_lodge_id":2,"to_lodge_id":1,"km":140,"minutes":165}`
+    expect party.planner.put("/roads", road).status() == 200
+
+    transfer =
+      `{"from":{"id":1,"name":"Arusha"},"to":{"id":2,"name":"Tarangire"},"km":140,"minutes":165}`
+    expect party.shown().json_at("days.1.transfer") == transfer
+    expect party.shown().body == before.body.replace(before.json_at("days.1.transfer"), transfer)
+    expect party.planner.get("/masters/1?version=1").json_at("days.1.transfer") == transfer
   })
 }
