@@ -34,7 +34,7 @@ claim never uses stored.mark_removed except [spares.remove_spare]
 // but `Trip.follow`, which is proved to keep the custom ones.
 claim never uses Trip.tailor except [departures.amend_departure, departures.tailor_days]
 claim never uses Trip.new except [departures.add_departure]
-claim never uses Trip.restore except [stored.load]
+claim never uses Trip.from_stored except [stored.load]
 
 // Only a planner's own request rebooks a party. The plan's route can't save anything.
 claim never uses Trip.rebook except [rebooking.rebook]

@@ -7,14 +7,14 @@ import ./route { Roads }
 import ./trip { Bed, Refused, Trip, day_on }
 
 // `needed_spares` are those that the rebooked party would sleep in, even if they aren't in `book`.
-pub data Plan { book: List<NeededBed>, give_back: List<Bed>, needed_spares: List<Bed> }
+pub data Plan { book: List<BedToBook>, give_back: List<Bed>, needed_spares: List<Bed> }
 
 // `reference` is that of the party's spare, if it has one yet.
-pub data NeededBed { date: Date, lodge_id: LodgeId, reference: Text? }
-pub NeededBed is Json { writes_null = true }
+pub data BedToBook { date: Date, lodge_id: LodgeId, reference: Text? }
+pub BedToBook is Json { writes_null = true }
 
 pub fn Plan.books(self, date: Date, lodge_id: LodgeId) -> Bool {
-  @book.any(needed => needed.date == date and needed.lodge_id == lodge_id)
+  @book.any(night => night.date == date and night.lodge_id == lodge_id)
 }
 
 // Fails with the conflicts that no new beds would clear.
@@ -65,18 +65,18 @@ pub spec fn has_each_spare(held: Trip, days: [Day]) -> Bool {
 }
 
 // The list has just those nights, in date order, each with the reference of its spare.
-spec fn is_book(book: [NeededBed], held: Trip, days: [Day]) -> Bool {
+spec fn is_book(book: [BedToBook], held: Trip, days: [Day]) -> Bool {
   has_the_nights = every date: Date {
     every lodge_id: LodgeId {
-      book.any(needed => needed.date == date and needed.lodge_id == lodge_id)
+      book.any(night => night.date == date and night.lodge_id == lodge_id)
         == must_book(held, days, date, lodge_id)
     }
   }
 
-  has_references = every needed in book {
-    needed.reference
+  has_references = every night in book {
+    night.reference
       == held.spares.first_where(
-        bed => bed.date == needed.date and bed.lodge_id == needed.lodge_id
+        bed => bed.date == night.date and bed.lodge_id == night.lodge_id
       )?.reference
   }
 
@@ -85,18 +85,18 @@ spec fn is_book(book: [NeededBed], held: Trip, days: [Day]) -> Bool {
     and every at in 1..book.size { book[at - 1].date.day_number() < book[at].date.day_number() }
 }
 
-fn to_book(held: Trip, days: [Day]) -> List<NeededBed> {
+fn to_book(held: Trip, days: [Day]) -> List<BedToBook> {
   claim is_book(result, held, days)
 
-  var book = List<NeededBed>()
+  var book = List<BedToBook>()
   for at, day in days {
     invariant is_book(book, held, days[..at])
-    invariant every needed in book { needed.date.day_number() < held.starts_on.day_number() + at }
+    invariant every night in book { night.date.day_number() < held.starts_on.day_number() + at }
 
     (date, lodge_id) = (held.date_of(at), day.lodge_id)
     has_bed = held.confirmation_on(date) is not none or held.has_confirmed_day(day.id)
     if has_bed and not held.is_confirmed_at(date, lodge_id) {
-      book.push(NeededBed { date, lodge_id, reference: held.spare_at(date, lodge_id)?.reference })
+      book.push(BedToBook { date, lodge_id, reference: held.spare_at(date, lodge_id)?.reference })
     }
   }
 

@@ -9,7 +9,7 @@ import ./access { Planner, User }
 import ./calendar
 import ./departure_view { DayView, DepartureView }
 import ./departures
-import ./plan { NeededBed }
+import ./plan { BedToBook }
 import ./push
 import ./refusals
 import ./stored
@@ -24,7 +24,7 @@ data PlanView is Json {
   version: Int,
   ends_on: Date,
   days: List<DayView>,
-  book: List<NeededBed>,
+  book: List<BedToBook>,
   give_back: List<Bed>,
 }
 

@@ -4,7 +4,7 @@ import json { Json }
 import server/http
 import ./conflict { Conflict }
 import ./itinerary { NoSuchDay }
-import ./plan { NeededBed }
+import ./plan { BedToBook }
 
 const conflicts_key: Str = "conflicts"
 const nights_key: Str = "nights"
@@ -18,7 +18,7 @@ pub fn for_missing_day(missing: NoSuchDay) -> error.Error {
   error.conflict("The itinerary has no day {Int(missing.id)}.", code: "unknown_day")
 }
 
-pub fn for_missing_beds(nights: [NeededBed]) -> error.Error {
+pub fn for_missing_beds(nights: [BedToBook]) -> error.Error {
   refusal = error.conflict("Some of the beds to book have no spare.", code: "beds_missing")
   error.with_attachment(refusal, nights_key, json.encode(nights).into_bytes())
 }

@@ -49,8 +49,9 @@ pub fn load(edit tx: Tx, allowed: Rows<Departures>, id: Int) -> Departure {
     agent_id: found.agent_id,
     party: found.party,
     // allow(slow-guard): a trip has at most 120 days
-    trip: Trip.restore(found.starts_on, found.version, days, found.chosen, confirmations, spares)
-      else panic("the database ties each confirmation to its night, and has each bed once"),
+    trip: Trip.from_stored(
+      found.starts_on, found.version, days, found.chosen, confirmations, spares,
+    ) else panic("the database ties each confirmation to its night, and has each bed once"),
   }
 }
 
@@ -80,7 +81,7 @@ pub fn add(
 // Writes what differs between a departure as it was loaded and as it is now.
 pub fn save(planner: Planner, edit tx: Tx, before: Departure, after: Departure) {
   // Every write ends by making confirmations of the spares that fit.
-  proved require after.trip.has_used_spares()
+  proved require after.trip.has_no_spare_to_use()
 
   tx.save(access.departures_to_change(planner), before.row(), after.row())
 

@@ -7,7 +7,7 @@ import ./choices { Choices }
 import ./conflict { Conflict, LostNight }
 import ./itinerary { Day, DayId, Days, LodgeId }
 import ./merge { Change }
-import ./plan { NeededBed }
+import ./plan { BedToBook }
 import ./route { Roads }
 
 // This leaves room in the calendar for the longest trip.
@@ -59,7 +59,7 @@ pub fn Trip.new(starts_on: StartDate, version: Int, take days: Days, today: Date
 }
 
 // This is none if a confirmation doesn't fit the days, or a bed comes twice.
-pub fn Trip.restore(
+pub fn Trip.from_stored(
   starts_on: StartDate,
   version: Int,
   take days: Days,
@@ -120,7 +120,7 @@ pub fn Trip.confirm(edit self, take night: Bed) -> Bool {
   claim self == Trip { ..old self, confirmations: @confirmations, spares: @spares }
   claim @has_other_beds_of(old self, night.date, night.lodge_id)
 
-  if lodge_on(@starts_on, @days, night.date) != night.lodge_id { return false }
+  if not night.fits(@starts_on, @days) { return false }
   @release(night.date, night.lodge_id)
   @remove_spare(night.date, night.lodge_id)
   @confirmations.push(night)
@@ -199,7 +199,7 @@ spec fn Trip.has_other_beds_of(self, before: Trip, date: Date, lodge_id: LodgeId
 }
 
 // No spare is for a night that the party spends at its lodge.
-pub spec fn Trip.has_used_spares(self) -> Bool {
+pub spec fn Trip.has_no_spare_to_use(self) -> Bool {
   every bed in @spares {
     day_on(@starts_on, @days, bed.date)?.lodge_id != bed.lodge_id
   }
@@ -230,17 +230,17 @@ pub fn Trip.remove_spare(edit self, date: Date, lodge_id: LodgeId) {
 // Makes a confirmation of each spare that the party sleeps in. This comes last in a write, since a
 // spare that was confirmed any sooner could hold up the rest of it.
 pub fn Trip.use_spares(edit self) {
-  claim @has_used_spares() and @has_beds_of(old self)
+  claim @has_no_spare_to_use() and @has_beds_of(old self)
   claim every bed in old @confirmations { @confirmations.has(bed) }
   claim self == Trip { ..old self, confirmations: @confirmations, spares: @spares }
 
-  if not @spares.is_empty() { @sort_out_beds(@days) }
+  if not @spares.is_empty() { @set_days_and_sort_beds(@days) }
 }
 
 // Gives the trip these days. The beds that fit them are its confirmations, and the rest its spares.
-fn Trip.sort_out_beds(edit self, take days: List<Day>) {
+fn Trip.set_days_and_sort_beds(edit self, take days: List<Day>) {
   proved require days.all_distinct(day => day.id)
-  claim @has_used_spares() and @has_beds_of(old self)
+  claim @has_no_spare_to_use() and @has_beds_of(old self)
   claim self == Trip { ..old self, days: old days, confirmations: @confirmations, spares: @spares }
 
   beds = @confirmations + @spares
@@ -371,6 +371,20 @@ pub fn Trip.conflicts_with(self, change: Change, roads: Roads) -> List<Conflict>
     + route.conflicts(merged, roads)
 }
 
+// Each day that differed from `base`, or that has a choice, is still there just as it was. One that
+// had a choice still has one, so it outlasts any run of changes.
+spec fn Trip.keeps_custom_days_of(self, before: Trip, base: [Day]) -> Bool {
+  keeps_days = every day in before.days {
+    if not base.has(day) or @chosen.cover(day.id) { @days.has(day) }
+  }
+
+  keeps_choices = every day in before.days {
+    if before.chosen.cover(day.id) { @chosen.cover(day.id) }
+  }
+
+  keeps_days and keeps_choices
+}
+
 spec fn Trip.has_chosen_custom_days(self, version: [Day]) -> Bool {
   every day in @days { version.has(day) or @chosen.cover(day.id) }
 }
@@ -393,18 +407,12 @@ pub fn Trip.follow(edit self, change: Change, version: Int, roads: Roads, today:
   claim @confirmations == old @confirmations and @starts_on == old @starts_on
   claim @spares == old @spares
 
-  // Each day that was added or altered for the party is still there, just as it was.
-  claim every day in old @days { change.base.has(day) or @days.has(day) }
+  claim @keeps_custom_days_of(old self, change.base)
 
   // Each day that's custom at the version which it takes counts as chosen.
   claim if result is :applied { @has_chosen_custom_days(change.latest) }
   claim if result is :applied {
     @chosen.have_gained_differences(old @chosen, @days, change.latest)
-  }
-
-  // What a planner chose is kept, and still counts as chosen. So it outlasts any run of changes.
-  claim every day in old @days {
-    if (old @chosen).cover(day.id) { @days.has(day) and @chosen.cover(day.id) }
   }
 
   // A future party with no tailoring and no confirmed night gets exactly the master's days. So a
@@ -459,12 +467,12 @@ pub fn Trip.if_rebooked(self, change: Change, version: Int) -> Trip {
   claim result.days == change.applied_to(@days) and result.version == version
   claim result.starts_on == @starts_on
   claim result.chosen.have_gained_differences(@chosen, result.days, change.latest)
-  claim result.has_used_spares() and result.has_beds_of(self)
+  claim result.has_no_spare_to_use() and result.has_beds_of(self)
 
   var after = copy self
 
   // allow(slow-guard): it costs less than the merge itself
-  after.sort_out_beds(change.applied_to(@days))
+  after.set_days_and_sort_beds(change.applied_to(@days))
   after.reach(version, change.latest)
   after
 }
@@ -473,7 +481,7 @@ pub type Rebooking =
   | done(given_back: List<Bed>)
   | not_due
   | held(List<Conflict>)
-  | beds_missing(List<NeededBed>)
+  | beds_missing(List<BedToBook>)
 
 // Takes all of the change and swaps the old beds for the spares, or stays as it was.
 pub fn Trip.rebook(
@@ -496,9 +504,7 @@ pub fn Trip.rebook(
 
   // It keeps the start, the custom days and every bed.
   claim @starts_on == old @starts_on and @has_beds_of(old self)
-  claim every day in old @days {
-    (change.base.has(day) and not @chosen.cover(day.id)) or @days.has(day)
-  }
+  claim @keeps_custom_days_of(old self, change.base)
 
   // It records choices as any other change does.
   claim if result is :done(_) { @has_chosen_custom_days(change.latest) }
@@ -536,7 +542,7 @@ pub fn Trip.rebook(
 
   if not @is_future(today) { return :not_due }
   beds = plan.of(self, change, roads) catch refused { return :held(refused.conflicts) }
-  missing = beds.book.filter(needed => needed.reference is none)
+  missing = beds.book.filter(night => night.reference is none)
   if not missing.is_empty() { return :beds_missing(missing) }
 
   // No custom day or missing road is in the way, and each bed to book is among the spares.
@@ -560,7 +566,7 @@ pub fn Trip.rebook(
 proof fn spares_fill_the_gaps(before: Trip, after: Trip, date: Date) {
   claim if after.starts_on == before.starts_on
       and after.has_beds_of(before)
-      and after.has_used_spares()
+      and after.has_no_spare_to_use()
       and plan.has_each_spare(before, after.days)
       and day_on(after.starts_on, after.days, date) is some(day)
       and before.has_bed_for(date, day.id) {
