@@ -8,8 +8,8 @@ import ./atlas { TransferView }
 import ./itinerary { DayId }
 import ./lodges { Lodge }
 import ./merge
+import ./pending { pending_for }
 import ./pending_view { PendingView }
-import ./push
 import ./stored { Departure }
 import ./trip { Trip }
 import ./versions
@@ -48,7 +48,7 @@ pub DayView is Json { writes_null = true }
 
 pub fn of(edit tx: Tx, departure: Departure, today: Date) -> DepartureView {
   shown = departure.trip
-  pending = push.pending_for(edit tx, departure, today)
+  pending = pending_for(edit tx, departure, today)
 
   DepartureView {
     id: Id<Departures>(departure.id),

@@ -13,10 +13,12 @@ import ./departure_view { DepartureView }
 import ./edits { Edits }
 import ./fields { Name, Paging }
 import ./itinerary { Day, LodgeId }
-import ./push { Summary }
+import ./pending { pending_for }
+import ./push
 import ./refusals
 import ./roads
 import ./stored { Departure }
+import ./summaries { Summary }
 import ./trip { Bed, StartDate, Trip }
 import ./versions { Master }
 
@@ -35,7 +37,7 @@ pub fn add_routes(edit router: http.Router<User>) {
 data Filter is http.Query { master_id: Int? = none, has_pending: Bool? = none }
 
 fn list_departures(user: MaybeStaff<User>, filter: Filter, paging: Paging) -> Page<Summary> {
-  var rows = push.summaries(access.visible_departures(user), today())
+  var rows = summaries.of(access.visible_departures(user), today())
   if filter.master_id is some(id) { rows = rows.where("master_id = {id}") }
   if filter.has_pending is some(wanted) { rows = rows.where("has_pending = {wanted}") }
   db.page<Summary>(rows, "starts_on, id", paging.page())
@@ -176,7 +178,7 @@ data Declined is Json { through_version: Int }
 fn decline_changes(planner: Planner, edit tx: Tx, id: Int, declined: Declined) -> DepartureView {
   update(planner, edit tx, id, (same, departure) => {
     version = declined.through_version
-    if not (push.pending_for(edit same, departure, today()) is some(pending)
+    if not (pending_for(edit same, departure, today()) is some(pending)
         and departure.trip.version < version <= pending.version) {
       fail refusals.for_version_not_pending()
     }

@@ -5,7 +5,7 @@ import ./atlas { Atlas }
 import ./conflict { Conflict }
 import ./itinerary { Day, DayId }
 import ./lodges { Lodge }
-import ./push { Pending }
+import ./pending { Pending }
 import ./trip { Trip }
 
 pub data PendingView is Json { version: Int, changes: List<ChangeView>, conflicts: List<Conflict> }

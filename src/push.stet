@@ -1,75 +1,25 @@
 // Brings future departures level with their masters. It runs in the transaction of each write that
 // could let one catch up, so a departure is only ever behind while it has a conflict.
 import json { Json }
-import sql { Row, Rows }
 import time { Date }
 import server/db { Tx }
 import server/http
-import server/row
-import ./access { Departures, Planner }
+import ./access { Planner }
 import ./calendar
 import ./conflict { Conflict }
-import ./merge { Change }
-import ./plan { Plan }
-import ./roads
-import ./route { Roads }
+import ./pending { Pending, pending_for }
 import ./stored { Departure }
-import ./trip { Outcome, Trip }
-import ./versions { Master }
+import ./summaries { Summary }
+import ./trip { Outcome }
 
 // For the routes that push. A push takes 2 to 15 ms for each departure, and if it ran out of time,
 // a popular master could never be changed.
 pub const route_options = http.Options { time_limit: 10m }
 
-// All that a departure has yet to take.
-pub data Pending { version: Int, change: Change }
-
-pub fn pending_for(edit tx: Tx, departure: Departure, today: Date) -> Pending? {
-  if not departure.trip.is_future(today) { return none }
-  master = row.required(tx.find<Master>(access.masters(), departure.master_id))
-  if master.version == departure.trip.version { return none }
-
-  base = versions.days(edit tx, master.id, departure.trip.version)
-  latest = versions.days(edit tx, master.id, master.version)
-  Pending { version: master.version, change: Change { base, latest } }
-}
-
-// The roads that a trip could need once it has taken this.
-pub fn Pending.roads_for(self, edit tx: Tx, behind: Trip) -> Roads {
-  roads.among(edit tx, behind.days + @change.latest)
-}
-
-pub fn Pending.plan_for(self, edit tx: Tx, behind: Trip) -> Plan {
-  plan.of(behind, @change, @roads_for(edit tx, behind))
-}
-
-fn Pending.offer_to(self, edit tx: Tx, edit behind: Trip, today: Date) -> Outcome {
-  known = @roads_for(edit tx, behind)
-  behind.follow(@change, @version, known, today)
-}
-
 // The caller saves the departure.
 pub fn catch_up(edit tx: Tx, edit departure: Departure, today: Date) -> Outcome {
   pending = pending_for(edit tx, departure, today) else return :not_due
   pending.offer_to(edit tx, edit departure.trip, today)
-}
-
-pub data Summary is Json, Row {
-  id: Int,
-  party: Text,
-  agent_id: Int,
-  master_id: Int,
-  version: Int,
-  starts_on: Date,
-  has_pending: Bool,
-}
-
-pub fn summaries(departures: Rows<Departures>, today: Date) -> Rows<Summary> {
-  """
-    select departure.id, party, agent_id, master_id, departure.version, starts_on,
-      starts_on > {today} and departure.version < master.version as has_pending
-    from {departures} join {access.masters()} on master.id = departure.master_id
-    """
 }
 
 // `applied` has the ids of the departures that took all of their pending changes.
@@ -79,7 +29,7 @@ pub data Held { departure_id: Int, conflicts: List<Conflict> }
 // Tries each future departure that's behind, of one master or of them all.
 pub fn to_departures(planner: Planner, edit tx: Tx, master_id: Int?) -> Report {
   today = calendar.today()
-  var behind = summaries(access.all_departures(planner), today).where("has_pending")
+  var behind = summaries.of(access.all_departures(planner), today).where("has_pending")
   if master_id is some(id) { behind = behind.where("master_id = {id}") }
 
   var report = Report { applied: [], held: [] }

@@ -9,8 +9,8 @@ import ./access { Planner, User }
 import ./calendar
 import ./departure_view { DayView, DepartureView }
 import ./departures
+import ./pending { pending_for }
 import ./plan { BedToBook }
-import ./push
 import ./refusals
 import ./stored
 import ./trip { Bed }
@@ -30,7 +30,7 @@ data PlanView is Json {
 
 fn show_plan(user: MaybeStaff<User>, edit tx: Tx, id: Int) -> PlanView {
   departure = stored.load(edit tx, access.visible_departures(user), id)
-  pending = push.pending_for(edit tx, departure, calendar.today())
+  pending = pending_for(edit tx, departure, calendar.today())
     else fail error.conflict("Nothing is pending for this departure.", code: "not_pending")
   beds = pending.plan_for(edit tx, departure.trip) catch trip.Refused(refused) {
     fail refusals.for_conflicts(refused.conflicts)
@@ -52,8 +52,7 @@ data Approved is Json { version: Int }
 fn rebook(planner: Planner, edit tx: Tx, id: Int, approved: Approved) -> DepartureView {
   departures.update(planner, edit tx, id, (same, departure) => {
     today = calendar.today()
-    pending =
-      push.pending_for(edit same, departure, today) else fail refusals.for_version_not_pending()
+    pending = pending_for(edit same, departure, today) else fail refusals.for_version_not_pending()
     if pending.version != approved.version { fail refusals.for_version_not_pending() }
 
     known = pending.roads_for(edit same, departure.trip)

@@ -12,8 +12,8 @@ import ./departure_view { DepartureView }
 import ./departures
 import ./fields { Name, Paging }
 import ./itinerary { LodgeId }
+import ./pending { pending_for }
 import ./plan { Plan }
-import ./push
 import ./stored { Departure, SpareRow }
 import ./trip { Bed, Refused }
 
@@ -29,7 +29,7 @@ pub fn add_routes(edit router: http.Router<User>) {
 type Needs = nothing | unknown | planned(Plan)
 
 fn needs_of(edit tx: Tx, departure: Departure, today: Date) -> Needs {
-  pending = push.pending_for(edit tx, departure, today) else return :nothing
+  pending = pending_for(edit tx, departure, today) else return :nothing
   :planned(pending.plan_for(edit tx, departure.trip) catch Refused(_) { return :unknown })
 }
 
