@@ -14,13 +14,13 @@ import ./edits { Edits }
 import ./fields { Name, Paging }
 import ./itinerary { Day, LodgeId }
 import ./pending { pending_for }
-import ./push
 import ./refusals
 import ./roads
 import ./stored { Departure }
 import ./summaries { Summary }
 import ./trip { Bed, StartDate, Trip }
 import ./versions { Master }
+import ./writes
 
 pub fn add_routes(edit router: http.Router<User>) {
   router.read("GET /departures", list_departures)
@@ -64,24 +64,6 @@ fn add_departure(planner: Planner, edit tx: Tx, new: NewDeparture) -> Created<De
   Created(departure_view.of(edit tx, added, today()))
 }
 
-// Every change that a planner makes to a departure goes through here. It may have cleared the last
-// conflict, so the master's pending changes are then tried again, and last any spare that fits is
-// used.
-pub fn update(
-  planner: Planner,
-  edit tx: Tx,
-  id: Int,
-  change: fn(edit Tx, edit Departure) fails error.Error,
-) -> DepartureView {
-  before = stored.load(edit tx, access.all_departures(planner), id)
-  var after = copy before
-  change(edit tx, edit after)
-  _ = push.catch_up(edit tx, edit after, today())
-  after.trip.use_spares()
-  stored.save(planner, edit tx, before, after)
-  departure_view.of(edit tx, after, today())
-}
-
 fn tailor(edit tx: Tx, edit departure: Departure, starts_on: StartDate, take days: List<Day>) {
   master = row.required(tx.find<Master>(access.masters(), departure.master_id))
   standard = versions.days(edit tx, master.id, departure.trip.version)
@@ -98,7 +80,7 @@ data Amendment { party: Name? = none, agent_id: Int? = none, starts_on: StartDat
 Amendment is Json { null_is_none = false }
 
 fn amend_departure(planner: Planner, edit tx: Tx, id: Int, new: Amendment) -> DepartureView {
-  update(planner, edit tx, id, (same, departure) => {
+  writes.update(planner, edit tx, id, (same, departure) => {
     if new.party is some(party) { departure.party = party }
     if new.agent_id is some(agent_id) {
       accounts.check_agent(planner, edit same, agent_id)
@@ -112,7 +94,7 @@ fn amend_departure(planner: Planner, edit tx: Tx, id: Int, new: Amendment) -> De
 }
 
 fn tailor_days(planner: Planner, edit tx: Tx, id: Int, change: Edits) -> DepartureView {
-  update(planner, edit tx, id, (same, departure) => {
+  writes.update(planner, edit tx, id, (same, departure) => {
     days = change.applied_to_party(edit same, departure.trip.days)
     tailor(edit same, edit departure, departure.trip.starts_on, days)
   })
@@ -139,7 +121,7 @@ fn confirm_night(
   date: Date,
   new: Booking,
 ) -> DepartureView {
-  update(planner, edit tx, id, (_, departure) => {
+  writes.update(planner, edit tx, id, (_, departure) => {
     night = Bed { date, lodge_id: new.lodge_id, reference: new.reference }
     if not departure.trip.confirm(night) {
       fail error.conflict(
@@ -160,7 +142,7 @@ fn release_night(
   date: Date,
   released: Released,
 ) -> DepartureView {
-  update(planner, edit tx, id, (same, departure) => {
+  writes.update(planner, edit tx, id, (same, departure) => {
     lodge_id = released.lodge_id
     if departure.trip.spare_at(date, lodge_id) is not none {
       fail error.conflict("That bed is one of the party's spares.", code: "is_spare")
@@ -176,7 +158,7 @@ fn release_night(
 data Declined is Json { through_version: Int }
 
 fn decline_changes(planner: Planner, edit tx: Tx, id: Int, declined: Declined) -> DepartureView {
-  update(planner, edit tx, id, (same, departure) => {
+  writes.update(planner, edit tx, id, (same, departure) => {
     version = declined.through_version
     if not (pending_for(edit same, departure, today()) is some(pending)
         and departure.trip.version < version <= pending.version) {

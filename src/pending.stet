@@ -11,8 +11,8 @@ import ./stored { Departure }
 import ./trip { Outcome, Trip }
 import ./versions { Master }
 
-// `version` is the master's latest.
-pub data Pending { version: Int, change: Change }
+// `change` leads from the master's `base_version` to its latest, which is `version`.
+pub data Pending { master_id: Int, base_version: Int, version: Int, change: Change }
 
 pub fn pending_for(edit tx: Tx, departure: Departure, today: Date) -> Pending? {
   if not departure.trip.is_future(today) { return none }
@@ -21,7 +21,16 @@ pub fn pending_for(edit tx: Tx, departure: Departure, today: Date) -> Pending? {
 
   base = versions.days(edit tx, master.id, departure.trip.version)
   latest = versions.days(edit tx, master.id, master.version)
-  Pending { version: master.version, change: Change { base, latest } }
+  Pending {
+    master_id: master.id,
+    base_version: departure.trip.version,
+    version: master.version,
+    change: Change { base, latest },
+  }
+}
+
+pub fn Pending.is_for(self, departure: Departure) -> Bool {
+  @master_id == departure.master_id and @base_version == departure.trip.version
 }
 
 // The roads that a trip could need once it has taken this.

@@ -1,26 +1,19 @@
 // Brings future departures level with their masters. It runs in the transaction of each write that
 // could let one catch up, so a departure is only ever behind while it has a conflict.
 import json { Json }
-import time { Date }
 import server/db { Tx }
 import server/http
 import ./access { Planner }
 import ./calendar
 import ./conflict { Conflict }
 import ./pending { Pending, pending_for }
-import ./stored { Departure }
+import ./stored
 import ./summaries { Summary }
-import ./trip { Outcome }
+import ./writes
 
 // For the routes that push. A push takes 2 to 15 ms for each departure, and if it ran out of time,
 // a popular master could never be changed.
 pub const route_options = http.Options { time_limit: 10m }
-
-// The caller saves the departure.
-pub fn catch_up(edit tx: Tx, edit departure: Departure, today: Date) -> Outcome {
-  pending = pending_for(edit tx, departure, today) else return :not_due
-  pending.offer_to(edit tx, edit departure.trip, today)
-}
 
 // `applied` has the ids of the departures that took all of their pending changes.
 pub data Report is Json { applied: List<Int>, held: List<Held> }
@@ -33,26 +26,20 @@ pub fn to_departures(planner: Planner, edit tx: Tx, master_id: Int?) -> Report {
   if master_id is some(id) { behind = behind.where("master_id = {id}") }
 
   var report = Report { applied: [], held: [] }
-  var pending: Pending? = none, pending_since: (Int, Int)? = none
+  var pending: Pending? = none
   for summary in tx.all<Summary>("select * from {behind} order by starts_on, id") {
     before = stored.load(edit tx, access.all_departures(planner), summary.id)
 
     // Most are at the same version of the same master as the last, and so have the same to take.
-    if pending_since != (summary.master_id, summary.version) {
+    if not (pending is some(last) and last.is_for(before)) {
       pending = pending_for(edit tx, before, today)
-      pending_since = (summary.master_id, summary.version)
     }
 
-    due = pending else panic("has_pending and pending_for agree")
     var after = copy before
-    match due.offer_to(edit tx, edit after.trip, today) {
-      :applied => {
-        after.trip.use_spares()
-        stored.save(planner, edit tx, before, after)
-        report.applied.push(summary.id)
-      }
+    match writes.finish(planner, edit tx, before, edit after, pending, today) {
+      :applied => report.applied.push(summary.id)
       :held(conflicts) => report.held.push(Held { departure_id: summary.id, conflicts })
-      :not_due => panic("has_pending and follow agree")
+      :not_due => panic("has_pending, pending_for and follow agree")
     }
   }
 

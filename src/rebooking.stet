@@ -8,12 +8,12 @@ import server/verbs { Verbs }
 import ./access { Planner, User }
 import ./calendar
 import ./departure_view { DayView, DepartureView }
-import ./departures
 import ./pending { pending_for }
 import ./plan { BedToBook }
 import ./refusals
 import ./stored
 import ./trip { Bed }
+import ./writes
 
 pub fn add_routes(edit router: http.Router<User>) {
   router.query("GET /departures/:id/rebooking", show_plan)
@@ -50,7 +50,7 @@ fn show_plan(user: MaybeStaff<User>, edit tx: Tx, id: Int) -> PlanView {
 data Approved is Json { version: Int }
 
 fn rebook(planner: Planner, edit tx: Tx, id: Int, approved: Approved) -> DepartureView {
-  departures.update(planner, edit tx, id, (same, departure) => {
+  writes.update(planner, edit tx, id, (same, departure) => {
     today = calendar.today()
     pending = pending_for(edit same, departure, today) else fail refusals.for_version_not_pending()
     if pending.version != approved.version { fail refusals.for_version_not_pending() }

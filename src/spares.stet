@@ -9,13 +9,13 @@ import server/verbs { Verbs }
 import ./access { Planner, User }
 import ./calendar
 import ./departure_view { DepartureView }
-import ./departures
 import ./fields { Name, Paging }
 import ./itinerary { LodgeId }
 import ./pending { pending_for }
 import ./plan { Plan }
 import ./stored { Departure, SpareRow }
 import ./trip { Bed, Refused }
+import ./writes
 
 pub fn add_routes(edit router: http.Router<User>) {
   // A page can need the plans of 100 long trips. Without a time limit of its own, it would be
@@ -89,7 +89,7 @@ fn put_spare(
   lodge_id: LodgeId,
   new: NewSpare,
 ) -> DepartureView {
-  departures.update(planner, edit tx, id, (same, departure) => {
+  writes.update(planner, edit tx, id, (same, departure) => {
     needs = needs_of(edit same, departure, calendar.today())
     if not (needs is :planned(found) and found.books(date, lodge_id)) {
       fail error.conflict("No plan needs a bed at that lodge on that date.", code: "no_such_night")
@@ -101,7 +101,7 @@ fn put_spare(
 }
 
 fn remove_spare(planner: Planner, edit tx: Tx, id: Int, date: Date, lodge_id: LodgeId) {
-  _ = departures.update(planner, edit tx, id, (same, departure) => {
+  _ = writes.update(planner, edit tx, id, (same, departure) => {
     if departure.trip.is_confirmed_at(date, lodge_id) {
       fail error.conflict("That bed is one of the party's confirmations.", code: "is_confirmed")
     }
