@@ -1,7 +1,6 @@
 // The routes for departures. Planners make and tailor them, and agents read their own.
 import error
 import json { Json }
-import time { Date }
 import server/db { Page, Tx }
 import server/http { Created, MaybeStaff }
 import server/row
@@ -12,13 +11,13 @@ import ./calendar { today }
 import ./departure_view { DepartureView }
 import ./edits { Edits }
 import ./fields { Name, Paging }
-import ./itinerary { Day, LodgeId }
+import ./itinerary { Day }
 import ./pending { pending_for }
 import ./refusals
 import ./roads
 import ./stored { Departure }
 import ./summaries { Summary }
-import ./trip { Bed, StartDate, Trip }
+import ./trip { StartDate, Trip }
 import ./versions { Master }
 import ./writes
 
@@ -29,8 +28,6 @@ pub fn add_routes(edit router: http.Router<User>) {
   router.change("PATCH /departures/:id", amend_departure)
   router.change("POST /departures/:id/edits", tailor_days)
   router.change("DELETE /departures/:id", cancel_departure)
-  router.change("PUT /departures/:id/confirmations/:date", confirm_night)
-  router.change("DELETE /departures/:id/confirmations/:date", release_night)
   router.change("POST /departures/:id/decline", decline_changes)
 }
 
@@ -109,49 +106,6 @@ fn cancel_departure(planner: Planner, edit tx: Tx, id: Int) {
   }
 
   stored.delete(planner, edit tx, departure)
-}
-
-// `reference` is the lodge's own, for the booking.
-data Booking is Json { lodge_id: LodgeId, reference: Name }
-
-fn confirm_night(
-  planner: Planner,
-  edit tx: Tx,
-  id: Int,
-  date: Date,
-  new: Booking,
-) -> DepartureView {
-  writes.update(planner, edit tx, id, (_, departure) => {
-    night = Bed { date, lodge_id: new.lodge_id, reference: new.reference }
-    if not departure.trip.confirm(night) {
-      fail error.conflict(
-        "The party doesn't sleep at that lodge on that date.",
-        code: "no_such_night",
-      )
-    }
-  })
-}
-
-// The planner names the lodge, since the date may have come to have another bed since they looked.
-data Released is http.Query { lodge_id: LodgeId }
-
-fn release_night(
-  planner: Planner,
-  edit tx: Tx,
-  id: Int,
-  date: Date,
-  released: Released,
-) -> DepartureView {
-  writes.update(planner, edit tx, id, (same, departure) => {
-    lodge_id = released.lodge_id
-    if departure.trip.spare_at(date, lodge_id) is not none {
-      fail error.conflict("That bed is one of the party's spares.", code: "is_spare")
-    }
-
-    if not departure.trip.is_confirmed_at(date, lodge_id) { fail error.not_found() }
-    stored.mark_released(planner, edit same, id, date, lodge_id)
-    departure.trip.release(date, lodge_id)
-  })
 }
 
 // The planner names the version, so that they don't decline a later one that they haven't seen.

@@ -11,6 +11,7 @@ import server/http
 import server/slots { SlotTable, Slots }
 import ./access { Role, User }
 import ./accounts
+import ./beds
 import ./database
 import ./departures
 import ./lodges
@@ -19,16 +20,15 @@ import ./push
 import ./rebooking
 import ./refusals
 import ./roads
-import ./spares
 import ./stored
 import ./trip { Trip }
 import ./write_queue { WriteQueue }
 
 // These marks let a save past the database's rules, so only a planner's own request makes each.
 claim never uses stored.mark_declined except [departures.decline_changes]
-claim never uses stored.mark_released except [departures.release_night]
+claim never uses stored.mark_released except [beds.release_night]
 claim never uses stored.mark_given_back except [rebooking.rebook]
-claim never uses stored.mark_removed except [spares.remove_spare]
+claim never uses stored.mark_removed except [beds.remove_spare]
 
 // The database can't tell a push from tailoring. So a push has no way to give a trip other days
 // but `Trip.follow`, which is proved to keep the custom ones.
@@ -50,7 +50,7 @@ fn add_routes(edit router: http.Router<User>) {
   masters.add_routes(edit router)
   departures.add_routes(edit router)
   rebooking.add_routes(edit router)
-  spares.add_routes(edit router)
+  beds.add_routes(edit router)
   router.health("/healthz", () => true)
 }
 

@@ -147,10 +147,10 @@ pub fn mark_given_back(planner: Planner, edit tx: Tx, id: Int, beds: [Bed]) {
 }
 
 // Tells the database that a planner has removed this spare, so that `save` may drop it.
-pub fn mark_removed(planner: Planner, edit tx: Tx, id: Int, spare: Bed) {
+pub fn mark_removed(planner: Planner, edit tx: Tx, id: Int, date: Date, lodge_id: LodgeId) {
   tx.must_change("""
     update {access.spares_to_change(planner)} set is_removed = true
-    where departure_id = {id} and date = {spare.date} and lodge_id = {spare.lodge_id}
+    where departure_id = {id} and date = {date} and lodge_id = {lodge_id}
     """)
 }
 

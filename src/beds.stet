@@ -1,5 +1,5 @@
-// The routes for spares, which are the beds that lodges hold for a party besides its confirmed
-// nights.
+// The routes for the beds that lodges hold for a party. A bed is a confirmation if the party sleeps
+// in it, and otherwise a spare.
 import error
 import json { Json }
 import time { Date }
@@ -21,9 +21,13 @@ pub fn add_routes(edit router: http.Router<User>) {
   // A page can need the plans of 100 long trips. Without a time limit of its own, it would be
   // stopped for its CPU time when several are read at once.
   router.with(http.Options { time_limit: 30s }, group => group.query("GET /spares", list_spares))
+  router.change("PUT /departures/:id/confirmations/:date", confirm_night)
+  router.change("DELETE /departures/:id/confirmations/:date", release_night)
   router.change("PUT /departures/:id/spares/:date/:lodge_id", put_spare)
   router.change("DELETE /departures/:id/spares/:date/:lodge_id", remove_spare)
 }
+
+// ## Listing spares
 
 // The beds that a departure needs are unknown while other conflicts prevent a plan.
 type Needs = nothing | unknown | planned(Plan)
@@ -79,6 +83,29 @@ fn list_spares(staff: Staff<User>, edit tx: Tx, filter: Filter, paging: Paging) 
   Page { items, next: page.next }
 }
 
+// ## Recording a bed
+
+// `reference` is the lodge's own, for the booking.
+data Booking is Json { lodge_id: LodgeId, reference: Name }
+
+fn confirm_night(
+  planner: Planner,
+  edit tx: Tx,
+  id: Int,
+  date: Date,
+  new: Booking,
+) -> DepartureView {
+  writes.update(planner, edit tx, id, (_, departure) => {
+    night = Bed { date, lodge_id: new.lodge_id, reference: new.reference }
+    if not departure.trip.confirm(night) {
+      fail error.conflict(
+        "The party doesn't sleep at that lodge on that date.",
+        code: "no_such_night",
+      )
+    }
+  })
+}
+
 data NewSpare is Json { reference: Name }
 
 fn put_spare(
@@ -100,14 +127,38 @@ fn put_spare(
   })
 }
 
+// ## Giving up a bed
+
+// The planner names the lodge, since the date may have come to have another bed since they looked.
+data Released is http.Query { lodge_id: LodgeId }
+
+fn release_night(
+  planner: Planner,
+  edit tx: Tx,
+  id: Int,
+  date: Date,
+  released: Released,
+) -> DepartureView {
+  writes.update(planner, edit tx, id, (same, departure) => {
+    lodge_id = released.lodge_id
+    if departure.trip.spare_at(date, lodge_id) is not none {
+      fail error.conflict("That bed is one of the party's spares.", code: "is_spare")
+    }
+
+    if not departure.trip.is_confirmed_at(date, lodge_id) { fail error.not_found() }
+    stored.mark_released(planner, edit same, id, date, lodge_id)
+    departure.trip.release(date, lodge_id)
+  })
+}
+
 fn remove_spare(planner: Planner, edit tx: Tx, id: Int, date: Date, lodge_id: LodgeId) {
   _ = writes.update(planner, edit tx, id, (same, departure) => {
     if departure.trip.is_confirmed_at(date, lodge_id) {
       fail error.conflict("That bed is one of the party's confirmations.", code: "is_confirmed")
     }
 
-    spare = departure.trip.spare_at(date, lodge_id) else fail error.not_found()
-    stored.mark_removed(planner, edit same, id, spare)
+    if departure.trip.spare_at(date, lodge_id) is none { fail error.not_found() }
+    stored.mark_removed(planner, edit same, id, date, lodge_id)
     departure.trip.remove_spare(date, lodge_id)
   })
 }
