@@ -1,5 +1,4 @@
 // The admin adds accounts for planners and agents, and hands out their tokens.
-import error
 import json { Json }
 import sql { Row }
 import server/auth
@@ -9,6 +8,7 @@ import server/row
 import server/verbs { Verbs }
 import ./access { Admin, Planner, Role, User }
 import ./fields { Name, Paging }
+import ./refusals
 
 pub fn add_routes(edit router: http.Router<User>) {
   router.read("GET /accounts", list_accounts)
@@ -29,7 +29,7 @@ data NewAccount is Json { name: Name, role: Role }
 data Added is Json, Row { id: Int }
 
 fn add_account(admin: Admin, edit tx: Tx, new: NewAccount) -> Created<Added> {
-  if new.role == :admin { fail error.bad_request("The role must be agent or planner.") }
+  if new.role == :admin { fail refusals.for_admin_role() }
 
   Created(row.required(tx.execute_one<Added>("""
     insert into {access.accounts_to_manage(admin)} (name, role) values ({new.name}, {new.role})
@@ -47,7 +47,5 @@ fn replace_token(admin: Admin, edit tx: Tx, id: Int) -> http.Response {
 }
 
 pub fn check_agent(planner: Planner, edit tx: Tx, id: Int) {
-  if tx.find<Account>(access.agents(planner), id) is none {
-    fail error.bad_request("There's no such agent.", code: "unknown_agent")
-  }
+  if tx.find<Account>(access.agents(planner), id) is none { fail refusals.for_unknown_agent() }
 }

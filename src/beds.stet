@@ -13,6 +13,7 @@ import ./fields { Name, Paging }
 import ./itinerary { LodgeId }
 import ./pending { pending_for }
 import ./plan { Plan }
+import ./refusals
 import ./stored { Departure, SpareRow }
 import ./trip { Bed, Refused }
 import ./writes
@@ -97,12 +98,7 @@ fn confirm_night(
 ) -> DepartureView {
   writes.update(planner, edit tx, id, (_, departure) => {
     night = Bed { date, lodge_id: new.lodge_id, reference: new.reference }
-    if not departure.trip.confirm(night) {
-      fail error.conflict(
-        "The party doesn't sleep at that lodge on that date.",
-        code: "no_such_night",
-      )
-    }
+    if not departure.trip.confirm(night) { fail refusals.for_night_not_in_trip() }
   })
 }
 
@@ -119,7 +115,7 @@ fn put_spare(
   writes.update(planner, edit tx, id, (same, departure) => {
     needs = needs_of(edit same, departure, calendar.today())
     if not (needs is :planned(found) and found.books(date, lodge_id)) {
-      fail error.conflict("No plan needs a bed at that lodge on that date.", code: "no_such_night")
+      fail refusals.for_night_not_in_plan()
     }
 
     // allow(slow-guard): a trip has at most 120 confirmations
@@ -141,9 +137,7 @@ fn release_night(
 ) -> DepartureView {
   writes.update(planner, edit tx, id, (same, departure) => {
     lodge_id = released.lodge_id
-    if departure.trip.spare_at(date, lodge_id) is not none {
-      fail error.conflict("That bed is one of the party's spares.", code: "is_spare")
-    }
+    if departure.trip.spare_at(date, lodge_id) is not none { fail refusals.for_releasing_a_spare() }
 
     if not departure.trip.is_confirmed_at(date, lodge_id) { fail error.not_found() }
     stored.mark_released(planner, edit same, id, date, lodge_id)
@@ -154,7 +148,7 @@ fn release_night(
 fn remove_spare(planner: Planner, edit tx: Tx, id: Int, date: Date, lodge_id: LodgeId) {
   _ = writes.update(planner, edit tx, id, (same, departure) => {
     if departure.trip.is_confirmed_at(date, lodge_id) {
-      fail error.conflict("That bed is one of the party's confirmations.", code: "is_confirmed")
+      fail refusals.for_removing_a_confirmation()
     }
 
     if departure.trip.spare_at(date, lodge_id) is none { fail error.not_found() }

@@ -1,5 +1,4 @@
 // The routes for departures. Planners make and tailor them, and agents read their own.
-import error
 import json { Json }
 import server/db { Page, Tx }
 import server/http { Created, MaybeStaff }
@@ -48,8 +47,7 @@ fn show_departure(user: MaybeStaff<User>, edit tx: Tx, id: Int) -> DepartureView
 data NewDeparture is Json { master_id: Int, agent_id: Int, party: Name, starts_on: StartDate }
 
 fn add_departure(planner: Planner, edit tx: Tx, new: NewDeparture) -> Created<DepartureView> {
-  master = tx.find<Master>(access.masters(), new.master_id)
-    else fail error.bad_request("There's no such master.", code: "unknown_master")
+  master = tx.find<Master>(access.masters(), new.master_id) else fail refusals.for_unknown_master()
   accounts.check_agent(planner, edit tx, new.agent_id)
 
   days = versions.days(edit tx, master.id, master.version)
@@ -101,9 +99,7 @@ fn cancel_departure(planner: Planner, edit tx: Tx, id: Int) {
   departure = stored.load(edit tx, access.all_departures(planner), id)
   conflicts = departure.trip.conflicts_with_canceling(today())
   if not conflicts.is_empty() { fail refusals.for_conflicts(conflicts) }
-  if not departure.trip.spares.is_empty() {
-    fail error.conflict("Lodges still hold spare beds for this party.", code: "has_spares")
-  }
+  if not departure.trip.spares.is_empty() { fail refusals.for_canceling_with_spares() }
 
   stored.delete(planner, edit tx, departure)
 }

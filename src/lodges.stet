@@ -1,5 +1,4 @@
 // The lodges and camps where guests sleep.
-import error
 import json { Json }
 import sql { Row }
 import server/db { Page, Tx }
@@ -9,6 +8,7 @@ import server/verbs { Verbs }
 import ./access { Planner, User }
 import ./fields { Name, Paging }
 import ./itinerary { LodgeId }
+import ./refusals
 
 pub fn add_routes(edit router: http.Router<User>) {
   router.read("GET /lodges", list_lodges)
@@ -32,7 +32,7 @@ fn add_lodge(planner: Planner, edit tx: Tx, new: NewLodge) -> Created<Lodge> {
     on conflict (name) do nothing returning *
     """)
 
-  Created(added else fail error.conflict("Another lodge has that name.", code: "name_taken"))
+  Created(added else fail refusals.for_taken_lodge_name())
 }
 
 pub fn with_ids(edit tx: Tx, ids: [LodgeId]) -> Map<LodgeId, Lodge> {
@@ -42,7 +42,5 @@ pub fn with_ids(edit tx: Tx, ids: [LodgeId]) -> Map<LodgeId, Lodge> {
 
 pub fn check_known(edit tx: Tx, ids: [LodgeId]) {
   known = with_ids(edit tx, ids)
-  if ids.first_where(id => not known.has(id)) is some(id) {
-    fail error.bad_request("There's no lodge {Int(id)}.", code: "unknown_lodge")
-  }
+  if ids.first_where(id => not known.has(id)) is some(id) { fail refusals.for_unknown_lodge(id) }
 }

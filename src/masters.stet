@@ -13,6 +13,7 @@ import ./fields { Name, Paging }
 import ./itinerary { Day, DayId, LodgeId, Title }
 import ./lodges { Lodge }
 import ./push
+import ./refusals
 import ./versions { Master }
 
 pub fn add_routes(edit router: http.Router<User>) {
@@ -88,9 +89,7 @@ fn change_master(planner: Planner, edit tx: Tx, id: Int, change: Edits) -> Creat
   before = error.found(tx.find<Master>(access.masters(), id))
   old_days = versions.days(edit tx, id, before.version)
   days = change.applied_to_master(edit tx, old_days)
-  if days == old_days {
-    fail error.conflict("These edits change nothing.", code: "no_change")
-  }
+  if days == old_days { fail refusals.for_edits_with_no_effect() }
 
   publish(planner, edit tx, before, days)
 }
@@ -99,13 +98,11 @@ data Restore is Json { version: Int }
 
 fn restore_master(planner: Planner, edit tx: Tx, id: Int, wanted: Restore) -> Created<Changed> {
   before = error.found(tx.find<Master>(access.masters(), id))
-  if not (1 <= wanted.version <= before.version) {
-    fail error.bad_request("The master has no such version.", code: "unknown_version")
-  }
+  if not (1 <= wanted.version <= before.version) { fail refusals.for_unknown_version() }
 
   days = versions.days(edit tx, id, wanted.version)
   if days == versions.days(edit tx, id, before.version) {
-    fail error.conflict("The master already has that version's days.", code: "no_change")
+    fail refusals.for_restore_with_no_effect()
   }
 
   publish(planner, edit tx, before, days)

@@ -1,5 +1,4 @@
 // The routes for rebooking a party that's held by its confirmed nights.
-import error
 import json { Json }
 import time { Date }
 import server/db { Tx }
@@ -30,8 +29,8 @@ data PlanView is Json {
 
 fn show_plan(user: MaybeStaff<User>, edit tx: Tx, id: Int) -> PlanView {
   departure = stored.load(edit tx, access.visible_departures(user), id)
-  pending = pending_for(edit tx, departure, calendar.today())
-    else fail error.conflict("Nothing is pending for this departure.", code: "not_pending")
+  pending =
+    pending_for(edit tx, departure, calendar.today()) else fail refusals.for_nothing_pending()
   beds = pending.plan_for(edit tx, departure.trip) catch trip.Refused(refused) {
     fail refusals.for_conflicts(refused.conflicts)
   }

@@ -1,5 +1,4 @@
 // The roads between lodges. A road can be corrected but never removed, since saved trips use it.
-import error
 import json { Json }
 import sql { Row }
 import server/db { Page, Tx }
@@ -10,6 +9,7 @@ import ./fields { Paging }
 import ./itinerary { Day, LodgeId }
 import ./lodges
 import ./push
+import ./refusals
 import ./route { Drive, Roads }
 
 pub fn add_routes(edit router: http.Router<User>) {
@@ -35,7 +35,7 @@ fn list_roads(_: Staff<User>, paging: Paging) -> Page<Road> {
 // A departure may have been waiting for this road, so those that are behind are tried again.
 fn put_road(planner: Planner, edit tx: Tx, road: Road) -> push.Report {
   (from, to) = (Int(road.from_lodge_id), Int(road.to_lodge_id))
-  if from == to { fail error.bad_request("A road joins two different lodges.") }
+  if from == to { fail refusals.for_road_to_same_lodge() }
   lodges.check_known(edit tx, [road.from_lodge_id, road.to_lodge_id])
 
   tx.execute("""
