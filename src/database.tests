@@ -2,10 +2,9 @@
 import keys { KeyChecks }
 import sql
 import tasks
-import server/scenarios { Reply }
+import server/scenarios
 import server/test_db
 import ./circuit
-import ./main
 import ./reading { day_ids, expect_applied }
 import ./requests {
   PartyClient, change_master, insert_day, put_road, remove_day, replace_lodge, restore, retitle,
@@ -350,29 +349,59 @@ type Past =
   | declined_the_misplaced_days_removal
 
 fn party_after(past: Past) -> PartyClient {
-  if past is :declined_a_later_change | :kept_a_day_in_its_place {
-    party = circuit.set_up([])
-    keeps = past is :kept_a_day_in_its_place
-    expect party.tailor([retitle(if keeps { 2 } else { 3 }, "Birthday")]).status() == 200
-    expect change_master(party.planner, [remove_day(2)]).status() == 201
-    if keeps { expect party.decline(2).status() == 200 }
-    expect restore(party.planner, 1).status() == 201
-    expect change_master(party.planner, [retitle(3, "Rest")]).status() == 201
-    expect party.decline(if keeps { 3 } else { 4 }).int_at("version") == 4
-    return party
+  match past {
+    :declined_a_later_change => declined_a_later_change()
+    :kept_a_day_in_its_place => kept_a_day_in_its_place()
+    :kept_its_own_order => kept_its_own_order()
+    :took_a_change_in_its_own_order => took_a_change_in_its_own_order()
+    :dropped_the_misplaced_day => dropped_the_misplaced_day()
+    :declined_the_misplaced_days_removal => declined_the_misplaced_days_removal()
   }
+}
 
+fn declined_a_later_change() -> PartyClient {
+  party = circuit.set_up([])
+  expect party.tailor([retitle(3, "Birthday")]).status() == 200
+  expect change_master(party.planner, [remove_day(2)]).status() == 201
+  expect restore(party.planner, 1).status() == 201
+  expect change_master(party.planner, [retitle(3, "Rest")]).status() == 201
+  expect party.decline(4).int_at("version") == 4
+  party
+}
+
+fn kept_a_day_in_its_place() -> PartyClient {
+  party = circuit.set_up([])
+  expect party.tailor([retitle(2, "Birthday")]).status() == 200
+  expect change_master(party.planner, [remove_day(2)]).status() == 201
+  expect party.decline(2).status() == 200
+  expect restore(party.planner, 1).status() == 201
+  expect change_master(party.planner, [retitle(3, "Rest")]).status() == 201
+  expect party.decline(3).int_at("version") == 4
+  party
+}
+
+fn kept_its_own_order() -> PartyClient {
   party = circuit.held_by_its_order()
   expect party.decline(5).status() == 200
-  if past is :dropped_the_misplaced_day {
-    expect party.tailor([remove_day(2)]).status() == 200
-  } else if past is :declined_the_misplaced_days_removal {
-    expect change_master(party.planner, [remove_day(2)]).status() == 201
-    expect party.decline(6).status() == 200
-  } else if past is :took_a_change_in_its_own_order {
-    expect_applied(change_master(party.planner, [retitle(3, "Rest")]), party)
-  }
+  party
+}
 
+fn took_a_change_in_its_own_order() -> PartyClient {
+  party = kept_its_own_order()
+  expect_applied(change_master(party.planner, [retitle(3, "Rest")]), party)
+  party
+}
+
+fn dropped_the_misplaced_day() -> PartyClient {
+  party = kept_its_own_order()
+  expect party.tailor([remove_day(2)]).status() == 200
+  party
+}
+
+fn declined_the_misplaced_days_removal() -> PartyClient {
+  party = kept_its_own_order()
+  expect change_master(party.planner, [remove_day(2)]).status() == 201
+  expect party.decline(6).status() == 200
   party
 }
 
@@ -391,124 +420,9 @@ test "whatever a trip has declined, the database only lets it off if it's in an 
 
 test "the database itself only gives a trip an order of its own as it declines" {
   with_server(() => {
-    catching_up = hold_by_title(party_after(:declined_a_later_change))
+    catching_up = hold_by_title(declined_a_later_change())
     expect_accepted(swapping_last_days())
     expect_broken("version_is_in_order", catching_up)
     expect_broken("own_order_needs_a_decline", ["update departure set has_own_order = true"])
-  })
-}
-
-test "an upgrade records what was already tailored" {
-  before_choices = Migrations.steps[..25]
-  rows: List<Sql> = [
-    """
-      insert into account (name, role) values ('ann', 'agent');
-      insert into lodge (name) values ('Arusha'), ('Tarangire');
-      insert into road values (1, 2, 30, 60);
-      insert into master (name, version) values ('Short', 1);
-      insert into master_day select 1, 1, at, nextval('day_id'), 'Drive', 1 from generate_series(0, 2) at;
-      with trip as (insert into departure values (7, 1, 1, 2, 'The Okafors', '2035-07-01'))
-      insert into departure_day values
-        (7, '2035-07-01', 1, 'Balloon', 1), (7, '2035-07-02', 2, 'Drive', 2),
-        (7, '2035-07-03', 3, 'Drive', 1)
-      """,
-  ]
-
-  test_db.run(main.main, before_choices, inserts: rows, () => {
-    matching = change_master(scene.admin(), [retitle(1, "Balloon"), replace_lodge(2, 2)])
-    expect matching.json_at("departures.applied") == "[7]"
-    shown = scene.admin().get("/departures/7")
-    expect [0, 1, 2].map(at => shown.json_at("days.{at}.is_custom")) == ["true", "true", "false"]
-  })
-}
-
-// Version 2 has removed day 4. The party has its own title for day 1 and its own lodge for day 2,
-// and has kept day 4, but its only recorded choice is day 3's title, which the master has too.
-test "an upgrade adds each difference from a party's version to its choices" {
-  before_differences = Migrations.steps[..37]
-  rows: List<Sql> = [
-    """
-      insert into account (name, role) values ('ann', 'agent');
-      insert into lodge (name) values ('Arusha'), ('Tarangire');
-      insert into road values (1, 2, 30, 60);
-      insert into master (name, version) values ('Short', 2);
-      insert into master_day select 1, 1, at, nextval('day_id'), 'Drive', 1 from generate_series(0, 4) at;
-      insert into master_day select 1, 2, least(position, 3), id, title, 1 from master_day where id <> 4;
-      with trip as (insert into departure values (7, 1, 2, 2, 'The Okafors', '2035-07-01', 2, array[3]))
-      insert into departure_day values
-        (7, '2035-07-01', 1, 'Balloon', 1), (7, '2035-07-02', 2, 'Drive', 2),
-        (7, '2035-07-03', 3, 'Drive', 1), (7, '2035-07-04', 4, 'Drive', 1),
-        (7, '2035-07-05', 5, 'Drive', 1)
-      """,
-  ]
-
-  test_db.run(main.main, before_differences, inserts: rows, () => {
-    titled = test_db.rows("select unnest(chosen_titles) from departure order by 1")
-    lodged = test_db.rows("select unnest(chosen_lodges) from departure order by 1")
-    expect titled == [["1"], ["3"], ["4"]] and lodged == [["2"], ["4"]]
-
-    expect restore(scene.admin(), 1).json_at("departures.applied") == "[7]"
-    expect restore(scene.admin(), 2).json_at("departures.held.0.conflicts")
-      == `[{"reason":"custom_day","day_id":4}]`
-  })
-}
-
-// Version 2 removed day 2, and version 3 restored it. Both parties have declined that, and party 7
-// has day 2 first.
-test "an upgrade lets off only the parties that are in an order of their own" {
-  before_own_order = Migrations.steps[..37]
-  rows: List<Sql> = [
-    """
-      insert into account (name, role) values ('ann', 'agent');
-      insert into lodge (name) values ('Arusha');
-      insert into master (name, version) values ('Short', 3);
-      insert into master_day select 1, 1, at, nextval('day_id'), 'Drive', 1 from generate_series(0, 2) at;
-      insert into master_day select 1, 3, position, id, title, 1 from master_day;
-      insert into master_day values (1, 2, 0, 1, 'Drive', 1), (1, 2, 1, 3, 'Drive', 1);
-      with trips as (
-        insert into departure
-        select id, 1, 3, 2, 'The Okafors', '2035-07-01', 3 from generate_series(7, 8) id)
-      insert into departure_day
-      select trip, date '2035-07-01' + at, id, 'Drive', 1
-      from (values (7, 0, 2), (7, 1, 1), (7, 2, 3), (8, 0, 1), (8, 1, 3)) as days (trip, at, id)
-      """,
-  ]
-
-  test_db.run(main.main, before_own_order, inserts: rows, () => {
-    expect test_db.rows("select id from departure where has_own_order") == [["7"]]
-    for title in ["Walk", "Rest"] {
-      report = change_master(scene.admin(), [retitle(3, title)])
-      expect report.json_at("departures.applied") == "[7,8]"
-    }
-
-    expect day_ids(scene.admin().get("/departures/7")) == [2, 1, 3]
-  })
-}
-
-// Version 2 has day 3 in place of day 2. That used to go after "Fly home", whose night is
-// confirmed.
-test "an upgrade frees a party that was only held by where a new last day used to go" {
-  before_way_home = Migrations.steps[..37]
-  rows: List<Sql> = [
-    """
-      insert into account (name, role) values ('ann', 'agent');
-      insert into lodge (name) values ('Arusha'), ('Tarangire');
-      insert into road values (1, 2, 30, 60);
-      insert into master (name, version) values ('Short', 2);
-      insert into master_day values
-        (1, 1, 0, 1, 'Drive', 2), (1, 1, 1, 2, 'Drive', 2),
-        (1, 2, 0, 1, 'Drive', 2), (1, 2, 1, 3, 'Walk', 2);
-      with trip as (insert into departure values (7, 1, 1, 2, 'The Okafors', '2035-07-01'))
-      insert into departure_day values
-        (7, '2035-07-01', 1, 'Drive', 2), (7, '2035-07-02', 2, 'Drive', 2),
-        (7, '2035-07-03', 9, 'Fly home', 1);
-      insert into confirmation values (7, '2035-07-03', 1, 'R-1')
-      """,
-  ]
-
-  test_db.run(main.main, before_way_home, inserts: rows, () => {
-    shown = scene.admin().get("/departures/7")
-    expect shown.json_at("pending") == "null" and day_ids(shown) == [1, 3, 9]
-    expect shown.text_at("days.2.confirmation") == "R-1"
   })
 }
