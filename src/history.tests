@@ -1,13 +1,13 @@
 // Long, random histories, played on both the server and the model. After each step, the planner's
 // reply and all that each agent can read have to be what the model says.
-import json { Json }
+import json
 import keys { KeyChecks }
 import random { Rng }
 import time { Date }
 import server/scenarios { Reply, TestClient }
-import ./conflict { Conflict, CustomDay }
 import ./itinerary { Day, DayId, Edit, LodgeId }
 import ./model { Model, Night, Party, Refusal, days_after }
+import ./outcomes { Outcomes }
 import ./replies
 import ./requests { PartyClient }
 import ./samples
@@ -54,7 +54,6 @@ data History {
   plain: Model,
   reply: Reply? = none,         // To the step's request.
   day_ids: Set<DayId> = Set(),  // Every one that the server has given out.
-  outcomes: Set<Text> = Set(),  // Such as "release let one catch up".
 }
 
 fn History.pick<T: Copy>(edit self, items: [T]) -> T {
@@ -339,77 +338,17 @@ fn History.run(edit self, step: Step) {
 
 // ## Comparing
 
-fn History.take_step(edit self, step: Step) {
-  parties = copy @plain.parties
-  held = parties.filter(party => @plain.has_pending(party))
+// The server has to refuse a step just as the model does, or else accept it. Returns the refusal.
+fn History.take_step(edit self, step: Step) -> Refusal? {
   @reply = none
   @run(step) catch Refusal(refusal) {
     replies.expect_refusal(@reply else panic("only a request can be refused"), refusal)
-    if refusal.code is some(code) { @outcomes.add("{step} refused: {code}") }
-    for conflict in refusal.conflicts { @outcomes.add("{step} refused: {reason(conflict)}") }
-    return
+    return refusal
   }
 
   if @reply is some(reply) { expect reply.status() < 300 }
-  for before in parties {
-    after = @plain.parties.first_where(party => party.id == before.id) else continue
-    if before.spares.any(bed => after.confirmed.has(bed)) { @outcomes.add("{step} used a spare") }
-    if before.confirmed.any(bed => after.spares.has(bed)) {
-      @outcomes.add("{step} gave a bed back")
-    }
-
-    if before.spares.any(bed => not (after.confirmed + after.spares).has(bed)) {
-      @outcomes.add("{step} ended a spare")
-    }
-
-    @note_kept_days(step, before, after)
-  }
-
-  for before in held {
-    after = @plain.parties.first_where(party => party.id == before.id) else continue
-    if @plain.has_pending(after) {
-      base = @plain.master_days(after.master_id, after.version)
-      for conflict in @plain.caught_up(after).1 {
-        @outcomes.add("held: {reason(conflict)}")
-        if conflict is :custom_day(custom)
-            and model.with_id(after.days, custom.day_id) == model.with_id(base, custom.day_id) {
-          @outcomes.add("held for a day that the master had matched")
-        }
-      }
-    } else if after.version == before.version {
-      @outcomes.add("began while held")
-      if not after.spares.is_empty() { @outcomes.add("began with spares") }
-    } else if after.days != before.days {
-      @outcomes.add("{step} let one catch up")
-      if after.version > before.version + 2 { @outcomes.add("caught up by three versions") }
-    }
-  }
+  none
 }
-
-// Notes what became of each day that the party had kept, and that the master has brought back.
-fn History.note_kept_days(edit self, step: Step, before: Party, after: Party) {
-  base = @plain.master_days(before.master_id, before.version)
-  latest = @plain.master_days(before.master_id, @plain.latest(before.master_id))
-  for day in before.days {
-    if model.with_id(base, day.id) is not none or model.with_id(latest, day.id) is none { continue }
-    is_in_the_way = @plain.caught_up(before).1.has(:custom_day(CustomDay { day_id: day.id }))
-    how = if not is_in_the_way {
-      "as it was"
-    } else if latest.has(day) {
-      "out of order"
-    } else {
-      "altered"
-    }
-
-    if @plain.has_pending(after) {
-      @outcomes.add("held with a kept day back {how}")
-    } else if after.version > before.version {
-      @outcomes.add("{step} settled a kept day back {how}")
-    }
-  }
-}
-
-fn reason(conflict: Conflict) -> Text { json.parse(json.encode(conflict)).at("reason").text() }
 
 fn History.compare_reads(edit self) {
   replies.expect_spares(@planner, @plain)
@@ -440,35 +379,43 @@ fn History.compare_reads(edit self) {
   }
 }
 
-// Returns the outcomes that it came to.
-fn play(theme: Theme, seed: u64, step_count: Int) -> Set<Text> {
-  var outcomes = Set<Text>()
+// Gives the server and the model the same lodges, roads and masters.
+fn begin_history(seed: u64) -> History {
+  var history = History {
+    rng: random.new(seed),
+    planner: add_account("pat", "planner").client,
+    agents: [add_account("ann", "agent"), add_account("bo", "agent")],
+    plain: Model { today: Date.parse("2027-03-01") else panic("it's a date") },
+  }
+
+  scene.add_lodges(history.planner, last_lodge: scene.zanzibar)
+  for (from, to) in [(1, 2), (1, 3), (2, 3), (2, 4), (3, 4), (1, 5), (3, 5)] {
+    history.put_road(from, to)
+  }
+
+  history.add_master([1, 2, 2, 3, 4])
+  history.add_master([1, 3])
+  history
+}
+
+fn play(theme: Theme, seed: u64, step_count: Int) -> Outcomes {
+  var met = Outcomes {}
   with_server(() => {
-    var history = History {
-      rng: random.new(seed),
-      planner: add_account("pat", "planner").client,
-      agents: [add_account("ann", "agent"), add_account("bo", "agent")],
-      plain: Model { today: Date.parse("2027-03-01") else panic("it's a date") },
-    }
-
-    scene.add_lodges(history.planner, last_lodge: scene.zanzibar)
-    for (from, to) in [(1, 2), (1, 3), (2, 3), (2, 4), (3, 4), (1, 5), (3, 5)] {
-      history.put_road(from, to)
-    }
-
-    history.add_master([1, 2, 2, 3, 4])
-    history.add_master([1, 3])
-
+    var history = begin_history(seed)
     weights = Step.all.map(step => step.weight(theme))
     for _ in 0..step_count {
-      history.take_step(Step.all[history.rng.weighted(weights) else 0])
+      step = Step.all[history.rng.weighted(weights) else 0]
+      earlier = copy history.plain
+      match history.take_step(step) {
+        some(refusal) => met.note_refusal(step.name, refusal)
+        none => met.note_change(step.name, earlier, history.plain)
+      }
+
       history.compare_reads()
     }
-
-    outcomes = history.outcomes
   })
 
-  outcomes
+  met
 }
 
 test "the server agrees with the model through any history" (seed: u64) {
@@ -480,8 +427,7 @@ test "the server agrees with the model through any history" (seed: u64) {
 // look for another seed.
 test "the server agrees with the model through a long history, which meets each hard case" {
   set_time_limit(5m)
-  outcomes = play(:tailoring, 6, 300)
-  missed = [
+  play(:tailoring, 6, 300).expect_each([
     "held: confirmed_night",
     "held: custom_day",
     "held: no_road",
@@ -497,15 +443,12 @@ test "the server agrees with the model through a long history, which meets each 
     "tailor refused: no_road",
     "amend refused: in_the_past",
     "amend refused: confirmed_night",
-  ].filter(outcome => not outcomes.has(outcome))
-
-  expect missed.join(", ") == ""
+  ])
 }
 
 test "the server agrees with the model through a long history of rebookings" {
   set_time_limit(5m)
-  outcomes = play(:rebooking, 226, 300)
-  missed = [
+  play(:rebooking, 226, 300).expect_each([
     "rebook used a spare",
     "rebook gave a bed back",
     "rebook refused: not_pending",
@@ -519,15 +462,12 @@ test "the server agrees with the model through a long history of rebookings" {
     "remove_spare ended a spare",
     "remove_spare refused: is_confirmed",
     "began with spares",
-  ].filter(outcome => not outcomes.has(outcome))
-
-  expect missed.join(", ") == ""
+  ])
 }
 
 test "the server agrees with the model through a long history of restores" {
   set_time_limit(5m)
-  outcomes = play(:restoring, 9, 300)
-  missed = [
+  play(:restoring, 9, 300).expect_each([
     "restore refused: unknown_version",
     "restore refused: no_change",
     "restore let one catch up",
@@ -535,7 +475,5 @@ test "the server agrees with the model through a long history of restores" {
     "held with a kept day back altered",
     "held with a kept day back out of order",
     "decline settled a kept day back out of order",
-  ].filter(outcome => not outcomes.has(outcome))
-
-  expect missed.join(", ") == ""
+  ])
 }
