@@ -159,7 +159,7 @@ pub fn Trip.use_spares(edit self) {
   claim every bed in old @confirmations { @confirmations.has(bed) }
   claim self == Trip { ..old self, confirmations: @confirmations, spares: @spares }
 
-  if not @spares.is_empty() { @set_days_and_sort_beds(@days) }
+  if @spares.any(bed => bed.fits(@starts_on, @days)) { @set_days_and_sort_beds(@days) }
 }
 
 // Gives the trip these days. The beds that fit them are its confirmations, and the rest its spares.
