@@ -98,27 +98,29 @@ test "each route keeps agents apart, and none lets them write" {
   access_test.run(with_master, set_up_agent)
 }
 
-// A planner who has sent each kind of write, for the search to vary.
+// A planner who has sent each kind of write, for the search to vary. The rebooking comes first,
+// since the search seldom manages to replay one that comes later.
 fn set_up_planner(name: Str) -> Customer {
   (agent, planner) = (add_account("agent", "agent"), add_account(name, "planner").client)
   (party, other) = (add_party(planner, agent), add_party(planner, agent, "2027-03-02"))
 
-  lodge = party.tailor([insert_day(none, 4), retitle(3, name)]).int_at("days.0.lodge.id")
-  expect party.confirm(july(1), lodge, "R-{lodge}").status() == 200
-  version = change_master(planner, [retitle(3, "Rest, says {name}")]).int_at("master.version")
-  expect party.decline(version).status() == 200
-
+  lodge = party.shown().int_at("days.0.lodge.id")
   new_lodge = if lodge == 1 { 2 } else { 1 }
-  expect change_master(planner, [replace_lodge(1, new_lodge)]).status() == 201
+  expect party.confirm(july(1), lodge, "R-{lodge}").status() == 200
+  version = change_master(planner, [replace_lodge(1, new_lodge)]).int_at("master.version")
   expect party.plan().status() == 200
   expect party.put_spare(july(1), new_lodge, "S").status() == 200
-  expect party.rebook(version + 1).status() == 200
+  expect party.rebook(version).status() == 200
   expect party.remove_spare(july(1), lodge).status() == 204
+
+  expect party.tailor([insert_day(none, 4), retitle(3, name)]).status() == 200
+  expect change_master(planner, [retitle(3, "Rest, says {name}")]).status() == 201
+  expect party.decline(version + 1).status() == 200
 
   expect party.release(july(1), new_lodge).status() == 200
   expect party.move_to(july(2)).status() == 200
   expect other.cancel().status() == 204
-  expect restore(planner, version).status() == 201
+  expect restore(planner, version - 1).status() == 201
   Customer { people: [planner] }
 }
 
